@@ -1,0 +1,33 @@
+// Tags name cards, files, versions of files and saves. None is ever used twice.
+
+must not panic
+
+// Each mount draws a random number, and counts from 1. So machines that can't see each other, or
+// that work on two copies of a card, still make different tags.
+pub data Tag { mount: u64, serial: u64 }
+
+// The id of the top folder, which has no record.
+pub const root = Tag { mount: 0, serial: 0 }
+
+pub type Tags { last: Tag }
+
+pub fn Tags.new() -> Tags {
+  Tags { last: Tag { mount: Random.bytes(8).load_le64(0), serial: 0 } }
+}
+
+// The count would take centuries to wrap.
+pub fn Tags.next(edit self) -> Tag {
+  @last.serial = @last.serial +% 1
+  @last
+}
+
+pub fn put(edit out: List<u8>, tag: Tag) {
+  out.put_le64(tag.mount)
+  out.put_le64(tag.serial)
+}
+
+pub fn load(bytes: [u8], at: Size) -> Tag {
+  require at + 16 <= bytes.size
+
+  Tag { mount: bytes.load_le64(at), serial: bytes.load_le64(at + 8) }
+}
