@@ -1,0 +1,91 @@
+// Which data blocks are free. A block is either used on the card, promised to an unsaved write, or
+// free. Promises are only in this machine's memory, so another machine can take a promised block.
+
+pub type Bitmap { words: List<u64>, pub readonly size: Size, pub readonly count: Int = 0 }
+  where size <= 64 * words.size
+
+pub fn Bitmap.new(size: Size) -> Bitmap {
+  Bitmap { words: List.filled(size.ceil_div(64), u64(0)), size }
+}
+
+pub fn Bitmap.has(self, block: Int) -> Bool {
+  require 0 <= block < @size
+
+  has_bit(@words[block / 64], block % 64)
+}
+
+fn has_bit(word: u64, bit: Int) -> Bool {
+  require 0 <= bit < 64
+
+  ((word >> bit) & 1) == 1
+}
+
+// Adds or removes `count` consecutive blocks.
+pub fn Bitmap.set(edit self, first: Size, count: Size, is_member: Bool) {
+  require first + count <= @size
+
+  var at = first
+  while at < first + count {
+    decreases first + count - at
+
+    width = min(64 - at % 64, first + count - at)
+    mask = (u64.max_value() >> (64 - width)) <<% (at % 64)
+    before = @words[at / 64]
+    after = if is_member { before | mask } else { before & ~mask }
+    @words[at / 64] = after
+    @count += after.count_ones() - before.count_ones()
+    at += width
+  }
+}
+
+// Returns the first block from `start` on that's in neither bitmap.
+fn first_free(used: Bitmap, promised: Bitmap, start: Size) -> Size? {
+  require used.size == promised.size
+  claim if result is some(block) {
+    block < used.size and not used.has(block) and not promised.has(block)
+  }
+
+  for word in start / 64..used.size.ceil_div(64) {
+    from_bit = if word == start / 64 { start % 64 } else { 0 }
+    bit = first_clear_bit(used.words[word], promised.words[word], from_bit) else continue
+    block = word * 64 + bit
+    return if block < used.size { block } else { none }
+  }
+
+  none
+}
+
+fn first_clear_bit(first: u64, second: u64, from_bit: Int) -> Int? {
+  require 0 <= from_bit < 64
+  claim if result is some(bit) {
+    0 <= bit < 64 and not has_bit(first, bit) and not has_bit(second, bit)
+  }
+
+  clear = ~(first | second) & (u64.max_value() <<% from_bit)
+  if clear == 0 { none } else { clear.trailing_zeros() }
+}
+
+// The blocks that are promised to unsaved writes.
+pub type Homes { promised: Bitmap, next: Size = 0 }
+
+pub fn Homes.new(data_blocks: Size) -> Homes { Homes { promised: Bitmap(data_blocks) } }
+
+// Promises that another machine has broken have to be released before this is right.
+pub fn Homes.free_blocks(self, used: Bitmap) -> Int { used.size - used.count - @promised.count }
+
+// Promises a free block. Each search goes on from the last, which keeps a file's blocks together.
+pub fn Homes.reserve(edit self, used: Bitmap) -> Size? {
+  require used.size == @promised.size
+
+  // A home is never a block that's in use on the card, or one that's already promised.
+  claim if result is some(block) {
+    block < used.size and not used.has(block) and not (old @promised).has(block)
+  }
+
+  block = try (first_free(used, @promised, @next) else first_free(used, @promised, 0))
+  @promised.set(block, 1, true)
+  @next = block + 1
+  block
+}
+
+pub fn Homes.release(edit self, block: Size) { @promised.set(block, 1, false) }
