@@ -1,0 +1,185 @@
+// The card's ledgers in memory, with indexes over them. It only ever holds what is saved, so there
+// is no unsaved bookkeeping that could go stale. Replacing a ledger costs time for that ledger
+// alone.
+
+import ../card { block_size }
+import ./geometry { Geometry, Region }
+import ./ledger { Ledger, Record, Run }
+import ./names { Names }
+import ./space { Bitmap }
+import ./tag { Tag }
+
+data Entry { record: Record, region: Region }
+
+pub type Catalog {
+  pub readonly shape: Geometry,
+  pub readonly ledgers: List<Ledger>,
+  pub readonly names: Names = Names(),
+  pub readonly used: Bitmap,
+  entries: Map<Tag, Entry> = Map(),
+  // Each file's runs, in order of their indexes.
+  runs: Map<Tag, List<Run>> = Map(),
+}
+
+// What a replacement of ledgers did.
+pub data Replaced {
+  old_ledgers: Map<Region, Ledger>,
+  // The files that are new, or whose contents have changed.
+  edited: Set<Tag>,
+}
+
+// The entries and runs that one set of ledgers has, and another lacks.
+data Difference { entries: List<Entry> = [], runs: List<Run> = [] }
+
+pub fn Catalog.new(shape: Geometry) -> Catalog {
+  Catalog {
+    shape,
+    ledgers: List.filled(shape.regions, Ledger {}),
+    used: Bitmap(shape.data_blocks()),
+  }
+}
+
+pub fn Catalog.record(self, id: Tag) -> read Record? { (try @entries.get(id)).record }
+
+pub fn Catalog.is_folder(self, id: Tag) -> Bool { id == tag.root or @record(id)?.kind == :folder }
+
+pub fn Catalog.runs_of(self, file: Tag) -> [Run] { @runs.get(file) else return [] }
+
+// Puts in new ledgers for some regions. If the card would then make no sense as a whole, it returns
+// none and changes nothing.
+pub fn Catalog.replace(edit self, take fresh: Map<Region, Ledger>) -> Replaced? {
+  (removed, added) = try @compare(fresh)
+  if not @has_room_for(added.entries, removed.entries) { return none }
+
+  var edited = Set<Tag>()
+  for Entry { record, .. } in added.entries {
+    if @record(record.id)?.version != record.version { edited.add(record.id) }
+  }
+
+  touched = @apply(removed, added)
+  var rooted = Set.of([tag.root])
+  if not touched.all(id => @is_sound(id, edit rooted)) {
+    _ = @apply(added, removed)
+    return none
+  }
+
+  for region, edit ledger in fresh { swap(edit @ledgers[region], edit ledger) }
+  Replaced { old_ledgers: fresh, edited }
+}
+
+// Returns what the fresh ledgers remove and what they add, or none if they have an id twice.
+fn Catalog.compare(self, fresh: Map<Region, Ledger>) -> (Difference, Difference)? {
+  var removed = Difference {}, added = Difference {}, seen = Set<Tag>(), kept = Set<Tag>()
+  for region, ledger in fresh {
+    for record in ledger.records {
+      if not seen.add(record.id) { return none }
+      if @entries.get(record.id) is some(entry)
+          and entry.region == region
+          and entry.record == record {
+        kept.add(record.id)
+      } else {
+        added.entries.push(Entry { record, region })
+      }
+    }
+
+    before = @ledgers[region]
+    for record in before.records {
+      if not kept.has(record.id) { removed.entries.push(Entry { record, region }) }
+    }
+
+    removed.runs.append(runs_only_in(before.runs, ledger.runs, run => run.block))
+    added.runs.append(runs_only_in(ledger.runs, before.runs, run => run.block))
+  }
+
+  (removed, added)
+}
+
+// Returns the runs that the others lack. Both lists are in order of the key.
+fn runs_only_in(runs: [Run], others: [Run], key: fn(Run) -> Int) -> List<Run> {
+  var only = List<Run>(), at = 0
+  for run in runs {
+    while at < others.size and key(others[at]) < key(run) { at += 1 }
+    if at == others.size or others[at] != run { only.push(run) }
+  }
+
+  only
+}
+
+// Whether each added record's id and name will be its own, once the removed ones have gone.
+fn Catalog.has_room_for(self, added: [Entry], removed: [Entry]) -> Bool {
+  leaving = Set.of(removed.map(entry => entry.record.id))
+  var arriving = Set<(Tag, Str)>()
+  for Entry { record, .. } in added {
+    if @entries.has(record.id) and not leaving.has(record.id) { return false }
+    if @names.get(record.parent, record.name) is some(id) and not leaving.has(id) { return false }
+    if not arriving.add((record.parent, record.name[..])) { return false }
+  }
+
+  true
+}
+
+// Updates the indexes, and returns the ids whose records or runs changed.
+fn Catalog.apply(edit self, removed: Difference, added: Difference) -> Set<Tag> {
+  var touched = Set<Tag>()
+  for run in removed.runs {
+    @used.set(run.block, run.count, false)
+    touched.add(run.file)
+  }
+
+  leaving = Set.of(removed.runs)
+  for file in touched { @runs[file].retain(run => not leaving.has(run)) }
+  for run in added.runs {
+    @used.set(run.block, run.count, true)
+    @runs.get_or_insert(run.file, []).push(run)
+    touched.add(run.file)
+  }
+
+  for file in touched {
+    if @runs[file].is_empty() {
+      @runs.swap_remove(file)
+    } else {
+      @runs[file].sort_by(run => run.index)
+    }
+  }
+
+  for Entry { record, .. } in removed.entries {
+    @names.remove(record)
+    @entries.swap_remove(record.id)
+    touched.add(record.id)
+  }
+
+  for entry in added.entries {
+    @names.add(entry.record)
+    @entries[entry.record.id] = entry
+    touched.add(entry.record.id)
+  }
+
+  touched
+}
+
+// Only a folder has children, only a file has blocks, and everything is under the top folder.
+// `rooted` remembers the folders that are known to be.
+fn Catalog.is_sound(self, id: Tag, edit rooted: Set<Tag>) -> Bool {
+  if @names.has_children(id) and not @is_folder(id) { return false }
+  record = @record(id) else return not @runs.has(id)
+
+  var end = 0
+  for run in @runs_of(id) {
+    if record.kind == :folder or run.index < end { return false }
+    end = run.index + run.count
+  }
+
+  end <= record.size.ceil_div(block_size) and @reaches_root(record.parent, edit rooted)
+}
+
+fn Catalog.reaches_root(self, start: Tag, edit rooted: Set<Tag>) -> Bool {
+  var chain = Set<Tag>(), folder = start
+  while not rooted.has(folder) {
+    record = @record(folder) else return false
+    if record.kind != :folder or not chain.add(folder) { return false }
+    folder = record.parent
+  }
+
+  rooted.add_all(chain)
+  true
+}
