@@ -9,6 +9,10 @@ import ./names { Names }
 import ./space { Bitmap }
 import ./tag { Tag }
 
+// New records go in a region this many at a time, so that no ledger grows long while others are
+// empty, and files that are made together are still saved together.
+const record_batch = 64
+
 data Entry { record: Record, region: Region }
 
 pub type Catalog {
@@ -20,6 +24,9 @@ pub type Catalog {
   // Each file's runs, in order of their indexes.
   runs: Map<Tag, List<Run>> = Map(),
 }
+
+// A change to save. `put` has all of the file's runs, in order of their indexes.
+pub type Update = put(Record, List<Run>) | remove(Tag)
 
 // What a replacement of ledgers did.
 pub data Replaced {
@@ -44,6 +51,53 @@ pub fn Catalog.record(self, id: Tag) -> read Record? { (try @entries.get(id)).re
 pub fn Catalog.is_folder(self, id: Tag) -> Bool { id == tag.root or @record(id)?.kind == :folder }
 
 pub fn Catalog.runs_of(self, file: Tag) -> [Run] { @runs.get(file) else return [] }
+
+// Returns the ledgers that the updates would change, as they would be afterward. The card has to
+// have room for the new records.
+pub fn Catalog.plan(self, updates: [Update]) -> Map<Region, Ledger> {
+  var fresh = Map<Region, Ledger>(), old_records = Set<Tag>(), old_runs = Set<Run>()
+  var counts = @ledgers.map(ledger => Int(ledger.records.size))
+  for update in updates {
+    (id, runs): (Tag, [Run]) = match update {
+      :put(record, new_runs) => (record.id, new_runs[..])
+      :remove(removed) => (removed, [])
+    }
+
+    home = @entries.get(id)?.region else { @take_record(edit counts) }
+    edit ledger = fresh.get_or_insert(home, Ledger {})
+    if update is :put(record, _) { ledger.records.push(record) }
+    old_records.add(id)
+
+    for run in runs_only_in(@runs_of(id), runs, run => run.index) {
+      _ = fresh.get_or_insert(@shape.region_of(run.block), Ledger {})
+      old_runs.add(run)
+    }
+
+    for run in runs_only_in(runs, @runs_of(id), run => run.index) {
+      fresh.get_or_insert(@shape.region_of(run.block), Ledger {}).runs.push(run)
+    }
+  }
+
+  for region, edit ledger in fresh {
+    ledger.records =
+      @ledgers[region].records.filter(record => not old_records.has(record.id)) + ledger.records
+    ledger.runs = @ledgers[region].runs.filter(run => not old_runs.has(run)) + ledger.runs
+    ledger.runs.sort_by(run => run.block)
+  }
+
+  fresh
+}
+
+// Picks the region for a new record, given how many each has.
+fn Catalog.take_record(self, edit counts: [Int]) -> Region {
+  limit = @shape.records_per_region
+  region = counts.find_min_by(count => (count >= limit, count / record_batch))
+    else panic("a card has a region")
+
+  if counts[region] >= limit { panic("the caller checks that there's a record to spare") }
+  counts[region] += 1
+  region
+}
 
 // Puts in new ledgers for some regions. If the card would then make no sense as a whole, it returns
 // none and changes nothing.

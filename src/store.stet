@@ -1,0 +1,167 @@
+// Keeps a catalog in step with the card. This is the only module that writes to the card.
+//
+// A save never overwrites anything that the current header leads to. Data goes in free blocks, and
+// each ledger on its region's spare side. Then one block, the header, makes all of it current.
+
+import xxh
+import ../card { Card, block_size }
+import ./catalog { Catalog, Update }
+import ./device
+import ./error { Error }
+import ./geometry { Region, Side, header_copies }
+import ./header { Header, Stamp }
+import ./ledger { Ledger }
+import ./tag { Tag, Tags }
+
+// The most blocks that are gathered into one write.
+const max_transfer_blocks = 256
+
+pub type Store {
+  pub readonly catalog: Catalog,
+  current: Header,
+  // Both copies of the header, byte for byte as they were last read or written.
+  seen: List<u8> = [],
+  // The copy that's known to hold the current header.
+  side: Side = 0,
+}
+
+// A header that differs from the one that was last seen.
+pub type Sighting { copies: List<u8>, newest: header.Newest }
+
+pub data Reloaded { regions: List<Region>, edited: Set<Tag> }
+
+// The contents of a data block that's to be written.
+pub data Placed { block: Size, bytes: [u8] }
+
+// Makes the card empty, and gives it a new identity.
+pub fn format(regions: Int?) fails Error {
+  shape = geometry.for_card(device.block_count(), regions) else fail :bad_geometry
+  var tags = Tags()
+  device.write_blocks(0, Header.empty(tags.next(), shape).encode().repeat(header_copies))
+  device.flush()
+}
+
+pub fn Store.mount() -> Store fails Error {
+  copies = read_header()
+  newest = header.newest(copies)
+  shape = newest.header.geometry
+  if shape.region_address(shape.regions) > device.block_count() { fail :damaged }
+
+  var store = Store { catalog: Catalog(shape), current: Header.empty(newest.header.card, shape) }
+  _ = store.reload(Sighting { copies, newest })
+  store
+}
+
+fn read_header() -> List<u8> fails Error {
+  var copies = List.filled(header_copies * block_size, u8(0))
+  device.read_blocks(0, edit copies)
+  copies
+}
+
+// Reads the header, and returns it unless the card is just as it was last seen.
+pub fn Store.look(self) -> Sighting? fails Error {
+  claim Card.read.calls.size == 1
+
+  copies = read_header()
+  if copies == @seen { return none }
+  newest = header.newest(copies)
+  if newest.header.card != @current.card { fail :wrong_card }
+  if newest.header.geometry != @current.geometry { fail :damaged }
+  Sighting { copies, newest }
+}
+
+// Reads the ledgers whose stamps have changed. If it fails, nothing has changed.
+pub fn Store.reload(edit self, take sighting: Sighting) -> Reloaded fails Error {
+  // The header may be from a save whose last flush failed. If it were lost after this machine had
+  // built on it, the header before it would lead to blocks that had since been reused.
+  device.flush()
+
+  var fresh = Map<Region, Ledger>()
+  for region, stamp in sighting.newest.header.stamps {
+    if stamp != @current.stamps[region] { fresh[region] = @read_ledger(region, stamp) }
+  }
+
+  regions = fresh.keys()
+  replaced = @catalog.replace(fresh) else fail :damaged
+  @side = sighting.newest.side
+  @current = sighting.newest.header
+  @seen = sighting.copies
+  Reloaded { regions, edited: replaced.edited }
+}
+
+fn Store.read_ledger(self, region: Region, stamp: Stamp) -> Ledger fails Error {
+  if stamp.change == 0 { return Ledger {} }
+  var blocks = List.filled(Int(stamp.size).round_up(block_size), u8(0))
+  device.read_blocks(@current.geometry.ledger_address(region, stamp.side), edit blocks)
+
+  bytes = blocks[..stamp.size]
+  if xxh.xxh64(bytes) != stamp.checksum { fail :damaged }
+  ledger.decode(bytes, @current.geometry, region) else fail :damaged
+}
+
+// Saves the updates and their data, which is in order of its blocks, all or nothing. If it fails,
+// the catalog is as it was, and the next look shows whether the save reached the card after all.
+pub fn Store.save(edit self, updates: [Update], data: [Placed], save: Tag) fails Error {
+  // Nothing is written until the card's header has been read, and is the one that the catalog is
+  // of.
+  claim before Card.write(_, _) { last read_header returned copies and copies == old @seen }
+
+  if read_header() != @seen { fail :changed }
+  @write_data(data)
+
+  // The catalog takes the new ledgers first, so that one that it refuses never reaches the card.
+  replaced = @catalog.replace(@catalog.plan(updates)) else panic("a save keeps the card sound")
+  @publish(replaced.old_ledgers.keys(), save) catch e {
+    if @catalog.replace(replaced.old_ledgers) is none { panic("the old ledgers were sound") }
+    fail e
+  }
+}
+
+fn Store.write_data(self, data: [Placed]) fails Error {
+  var transfer = List<u8>(), first = 0
+  for Placed { block, bytes } in data {
+    if @catalog.used.has(block) { panic("a home is a block that's free on the card") }
+    address = @current.geometry.data_address(block)
+    gathered = transfer.size / block_size
+    if gathered > 0 and (address != first + gathered or gathered == max_transfer_blocks) {
+      device.write_blocks(first, transfer)
+      transfer.clear()
+    }
+
+    if transfer.is_empty() { first = address }
+    transfer.extend(bytes)
+  }
+
+  if not transfer.is_empty() { device.write_blocks(first, transfer) }
+}
+
+// Writes the catalog's ledgers for these regions, and then a header that stamps them.
+fn Store.publish(edit self, regions: [Region], save: Tag) fails Error {
+  var next = copy @current
+  next.change = @current.change.checked_add(1) else fail :damaged
+  for region in regions {
+    var bytes = @catalog.ledgers[region].encode(save)
+    side = 1 - @current.stamps[region].side
+    next.stamps[region] = Stamp {
+      change: next.change,
+      checksum: xxh.xxh64(bytes),
+      size: u32(bytes.size),
+      side,
+    }
+
+    bytes.grow_to(bytes.size.round_up(block_size), 0)
+    device.write_blocks(@current.geometry.ledger_address(region, side), bytes)
+  }
+
+  // The other copy of the header may be torn already, so it goes first. Once it's flushed the save
+  // is safe, and the second write is only a backup, so that a bad block can't undo a save.
+  encoded = next.encode()
+  device.flush()
+  device.write_blocks(1 - @side, encoded)
+  device.flush()
+  device.write_blocks(@side, encoded)
+
+  @current = next
+  @seen = encoded.repeat(header_copies)
+  @side = 0
+}

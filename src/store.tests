@@ -1,0 +1,97 @@
+import ../simulated { SimulatedCard, Traffic }
+import ./ledger { Record, Run }
+
+// Four regions, of six data blocks each.
+with Card = SimulatedCard(34)
+
+fn id(serial: u64) -> Tag { Tag { mount: 7, serial } }
+
+fn formatted() -> Store {
+  format(4)
+  Store.mount()
+}
+
+// Saves a file of one block, which is filled with the version's number.
+fn save_log(edit store: Store, version: u8, block: Size) {
+  record = Record {
+    id: id(1),
+    parent: tag.root,
+    name: "log",
+    kind: :file,
+    version: id(version),
+    size: 9,
+  }
+
+  bytes = List.filled(block_size, version)
+  run = Run { file: id(1), index: 0, block, count: 1 }
+  store.save([:put(record, [run])], [Placed { block, bytes }], id(version))
+}
+
+fn log_on_card() -> u8 {
+  catalog = Store.mount().catalog
+  var bytes = List.filled(block_size, u8(0))
+  device.read_blocks(catalog.shape.data_address(catalog.runs_of(id(1))[0].block), edit bytes)
+  expect bytes.all(byte => catalog.record(id(1))?.version == id(byte))
+  bytes[0]
+}
+
+fn flip_a_bit(address: Size) {
+  var bytes = List.filled(block_size, u8(0))
+  device.read_blocks(address, edit bytes)
+  bytes[30] ^= 1
+  device.write_blocks(address, bytes)
+}
+
+test "only the regions that another machine changed are read again" {
+  var mine = formatted(), theirs = Store.mount()
+  expect mine.look() is none
+  save_log(edit theirs, 5, 13)
+  expect theirs.look() is none
+
+  Card.take_traffic()
+  reloaded = mine.reload(mine.look() else panic("the card has changed"))
+  expect reloaded == Reloaded { regions: [0, 2], edited: Set.of([id(1)]) }
+  expect Card.take_traffic() == Traffic { reads: 3, blocks_read: 4 }
+  expect mine.catalog.ledgers == theirs.catalog.ledgers
+}
+
+test "a stale store writes nothing" {
+  var mine = formatted(), theirs = Store.mount()
+  save_log(edit theirs, 5, 0)
+  Card.take_traffic()
+  expect save_log(edit mine, 6, 0) fails :changed
+  expect Card.take_traffic().writes == 0 and log_on_card() == 5
+}
+
+test "a save that's cut off at any call leaves the old file or the new one" {
+  var store = formatted()
+  save_log(edit store, 5, 0)
+  ledgers = store.catalog.ledgers
+
+  Card.fail_after(each(0..8))
+  expect save_log(edit store, 6, 20) fails :card_failed
+  expect store.catalog.ledgers == ledgers
+
+  Card.lose_power(each(0..12))
+  Card.stop_failing()
+  expect log_on_card() is 5 | 6
+}
+
+test "a damaged header doesn't undo a save, and a damaged ledger is reported" {
+  var store = formatted()
+  save_log(edit store, 5, 0)
+  save_log(edit store, 6, 1)
+  flip_a_bit(each(0, 1))
+  expect log_on_card() == 6
+
+  flip_a_bit(store.catalog.shape.ledger_address(0, 0))
+  expect Store.mount() fails :damaged
+}
+
+test "a card that has been formatted again is another card" {
+  expect Store.mount() fails :not_formatted
+  store = formatted()
+  format(4)
+  expect store.look() fails :wrong_card
+  expect format(5) fails :bad_geometry
+}
