@@ -16,7 +16,7 @@ pub table Error  | message: Str {
   not_a_file     | "that's a folder, and not a file"
   not_empty      | "the folder isn't empty"
   into_itself    | "a folder can't be moved into itself"
-  changed        | "another machine has just changed what's at that path"
+  changed        | "the card has changed, and wake has yet to report how"
   gone           | "the open file has been removed"
   closed         | "the handle is closed, or belongs to another volume"
 }
