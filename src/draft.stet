@@ -1,0 +1,185 @@
+// A file with unsaved writes.
+//
+// Another machine may reuse any of the file's saved blocks while this one sleeps. So a draft that
+// outlasts a call holds the whole file, and not only the pages that were written.
+
+import ../card { block_size }
+import ./error { Error }
+import ./geometry { Geometry }
+import ./ledger { Record, Run }
+import ./space { Bitmap, Homes }
+import ./tag { Tag }
+
+// The block that has a page already, or the one that's promised to it.
+pub type Place = saved(Size) | promised(Size) | homeless
+
+pub data Page { bytes: List<u8>, place: Place }
+
+pub type Draft {
+  pub record: Record,
+  // The version on the card that this one was made from, or none if the file isn't on the card.
+  pub readonly base: Tag?,
+  // By index in the file. One that's missing is all zeros. Bytes past the file's end mean nothing.
+  pub readonly pages: Map<Int, Page>,
+  // How many of the base's blocks haven't been cut off.
+  kept_blocks: Size,
+}
+
+pub fn Draft.of_new_file(take record: Record) -> Draft {
+  Draft { record, base: none, pages: Map(), kept_blocks: 0 }
+}
+
+pub fn Draft.of_saved_file(take record: Record, take pages: Map<Int, Page>) -> Draft {
+  Draft { base: record.version, kept_blocks: record.size.ceil_div(block_size), record, pages }
+}
+
+// The bytes have to be inside the file.
+pub fn Draft.read(self, at: Size, edit into: [u8]) {
+  var done = 0
+  while done < into.size {
+    decreases into.size - done
+
+    offset = (at + done) % block_size
+    size = min(block_size - offset, into.size - done)
+    edit target = into[done..done + size]
+    if @pages.get((at + done) / block_size) is some(page) {
+      target.copy_from(page.bytes[offset..offset + size])
+    } else {
+      target.fill(0)
+    }
+
+    done += size
+  }
+}
+
+// Writes all of the bytes, or fails and changes nothing.
+pub fn Draft.write(edit self, at: Size, bytes: [u8], edit homes: Homes, used: Bitmap) fails Error {
+  require bytes.size > 0
+
+  end = at + bytes.size
+  var needed = 0
+  for index in at / block_size..end.ceil_div(block_size) { needed += Int(@needs_home(index)) }
+  if at > @record.size and @partial_page() is some(last) and last < at / block_size {
+    needed += Int(@needs_home(last))
+  }
+
+  if needed > homes.free_blocks(used) { fail :full }
+  if at > @record.size { @clear_past_end(edit homes, used) }
+
+  var done = 0
+  while done < bytes.size {
+    decreases bytes.size - done
+
+    offset = (at + done) % block_size
+    size = min(block_size - offset, bytes.size - done)
+    edit page = @unsaved_page((at + done) / block_size, edit homes, used)
+    page.bytes[offset..offset + size].copy_from(bytes[done..done + size])
+    done += size
+  }
+
+  @record.size = max(@record.size, end)
+}
+
+// Cuts the file off, which needs no space, or adds zeros to it.
+pub fn Draft.resize(edit self, size: Size, edit homes: Homes, used: Bitmap) fails Error {
+  if size > @record.size {
+    if @partial_page() is some(last) and @needs_home(last) and homes.free_blocks(used) == 0 {
+      fail :full
+    }
+
+    @clear_past_end(edit homes, used)
+  } else {
+    blocks = size.ceil_div(block_size)
+    for index, page in @pages {
+      if index >= blocks and page.place is :promised(block) { homes.release(block) }
+    }
+
+    @pages.retain((index, _) => index < blocks)
+    @kept_blocks = min(@kept_blocks, blocks)
+  }
+
+  @record.size = size
+}
+
+// The index of the page that the file ends in the middle of, unless that's a hole.
+fn Draft.partial_page(self) -> Int? {
+  index = @record.size / block_size
+  if @record.size % block_size != 0 and @pages.has(index) { index } else { none }
+}
+
+// Bytes that were cut off mustn't come back when the file grows.
+fn Draft.clear_past_end(edit self, edit homes: Homes, used: Bitmap) {
+  last = @partial_page() else return
+  end = @record.size % block_size
+  @unsaved_page(last, edit homes, used).bytes[end..].fill(0)
+}
+
+fn Draft.needs_home(self, index: Int) -> Bool {
+  (@pages.get(index) else return true).place is :saved(_)
+}
+
+// Returns a page that's about to be written to.
+fn Draft.unsaved_page(edit self, index: Int, edit homes: Homes, used: Bitmap) -> edit Page {
+  if @needs_home(index) {
+    edit page = @pages.get_or_insert_by(index, () => {
+      Page { bytes: List.filled(block_size, u8(0)), place: :homeless }
+    })
+
+    page.place = :promised(homes.reserve(used) else panic("the free blocks were counted"))
+  }
+
+  @pages[index]
+}
+
+// Returns the index and the home of each page that has been promised one, in order of index.
+pub fn Draft.promises(self) -> List<(Int, Size)> {
+  @pages
+    .filter_map((index, page) => {
+      if page.place is :promised(block) { (index, block) } else { none }
+    })
+    .sorted()
+}
+
+// Gives back all of its homes.
+pub fn Draft.release(edit self, edit homes: Homes) {
+  for _, edit page in @pages {
+    :promised(block) = page.place else continue
+    homes.release(block)
+    page.place = :homeless
+  }
+}
+
+// Returns the file's runs as they will be once it's saved, given those of its base.
+pub fn Draft.runs(self, base_runs: [Run], shape: Geometry) -> List<Run> {
+  promises = @promises()
+  var runs = List<Run>(), next = 0
+  for run in base_runs {
+    end = min(run.index + run.count, @kept_blocks)
+    var from = run.index
+    while next < promises.size and promises[next].0 < end {
+      (index, block) = promises[next]
+      @add_run(edit runs, from, run.block + from - run.index, index - from, shape)
+      @add_run(edit runs, index, block, 1, shape)
+      from = max(from, index + 1)
+      next += 1
+    }
+
+    @add_run(edit runs, from, run.block + from - run.index, end - from, shape)
+  }
+
+  for (index, block) in promises[next..] { @add_run(edit runs, index, block, 1, shape) }
+  runs
+}
+
+// Joins it to the last run, if it carries on from that one in the same region.
+fn Draft.add_run(self, edit runs: List<Run>, index: Int, block: Int, count: Int, shape: Geometry) {
+  if count <= 0 { return }
+  if edit runs.last() is some(last)
+      and last.index + last.count == index
+      and last.block + last.count == block
+      and shape.region_of(last.block) == shape.region_of(block) {
+    last.count += count
+  } else {
+    runs.push(Run { file: @record.id, index, block, count })
+  }
+}
