@@ -3,6 +3,9 @@
 import ../card { Card }
 import ./error { Error }
 
+// The most data blocks that are gathered into one read or write.
+pub const max_transfer_blocks = 256
+
 pub fn block_count() -> Size fails Error {
   :done(count) = Card.block_count() else fail :card_failed
   count

@@ -6,15 +6,12 @@
 import xxh
 import ../card { Card, block_size }
 import ./catalog { Catalog, Update }
-import ./device
+import ./device { max_transfer_blocks }
 import ./error { Error }
 import ./geometry { Region, Side, header_copies }
 import ./header { Header, Stamp }
 import ./ledger { Ledger }
 import ./tag { Tag, Tags }
-
-// The most blocks that are gathered into one write.
-const max_transfer_blocks = 256
 
 pub type Store {
   pub readonly catalog: Catalog,
