@@ -5,22 +5,38 @@
 
 pub module
 
-part folders, waking
+part files, folders, saving, waking
 
-import ./card { Card }
+import ./card { Card, block_size }
+import ./src/cache { Cache }
+import ./src/catalog { Update }
+import ./src/draft { Draft, Page }
 import ./src/error
 import ./src/ledger { Record }
+import ./src/names { Names }
 import ./src/path
-import ./src/store { Store }
+import ./src/space { Homes }
+import ./src/store { Placed, Store }
 import ./src/tag { Tag, Tags }
 
 pub type Error = error.Error
 pub type Kind = ledger.Kind
 
+pub data Options {
+  // The most memory for blocks that are only being read.
+  cache_bytes: Size = 64 << 20,
+}
+
 // One machine's view of one card. It can't be copied, since two copies would make the same ids.
 pub unique type Volume {
   store: Store,
   tags: Tags,
+  cache: Cache,
+  homes: Homes,
+  // The files that have unsaved writes, and the names of those that aren't on the card yet.
+  drafts: Map<Tag, Draft> = Map(),
+  new_names: Names = Names(),
+  open_files: Map<Handle, OpenFile> = Map(),
   // What has been found since `wake` last returned.
   news: Report = Report {},
 }
@@ -28,6 +44,13 @@ pub unique type Volume {
 // Erases the card. Unless `regions` says otherwise, it gets a region for each MiB, up to 192.
 pub fn format(regions: Int? = none) fails Error uses Card, Random { store.format(regions) }
 
-pub fn mount() -> Volume fails Error uses Card, Random {
-  Volume { store: Store.mount(), tags: Tags() }
+pub fn mount(options: Options = Options {}) -> Volume fails Error uses Card, Random {
+  mounted = Store.mount()
+  shape = mounted.catalog.shape
+  Volume {
+    store: mounted,
+    tags: Tags(),
+    cache: Cache(shape, options.cache_bytes),
+    homes: Homes(shape.data_blocks()),
+  }
 }

@@ -7,12 +7,13 @@ pub data Entry { name: Text, kind: Kind, size: Size }
 // Returns what's in a folder, in order of name. The top folder's path is "" or "/".
 pub fn Volume.list(self, folder: Str) -> List<Entry> fails Error {
   id = @find_folder(path.split(folder))
-  @store.catalog.names.children(id)
-    .map(child => {
-      record = @record(child)
-      Entry { name: record.name, kind: record.kind, size: record.size }
-    })
-    .sorted_by(entry => entry.name[..])
+  children = @store.catalog.names.children(id) + @new_names.children(id)
+  entries = children.map(child => {
+    record = @record(child)
+    Entry { name: record.name, kind: record.kind, size: record.size }
+  })
+
+  entries.sorted_by(entry => entry.name[..])
 }
 
 pub fn Volume.make_folder(edit self, at: Str) fails Error uses Card {
@@ -27,15 +28,24 @@ pub fn Volume.rename(edit self, from: Str, to: Str) fails Error uses Card {
   (parent, name) = @free_place(to)
   if @is_inside(parent, id) { fail :into_itself }
 
-  moved = Record { ..@record(id), parent, name }
-  @store.save([:put(moved, copy @store.catalog.runs_of(id))], [], @tags.next())
+  if @store.catalog.record(id) is some(saved) {
+    moved = Record { ..saved, parent, name }
+    @store.save([:put(moved, copy @store.catalog.runs_of(id))], [], @tags.next())
+  }
+
+  if edit @drafts.get(id) is some(draft) {
+    if draft.is_new() { @new_names.remove(draft.record) }
+    draft.move_to(parent, name)
+    if draft.is_new() { @new_names.add(draft.record) }
+  }
 }
 
-// Removes a file or an empty folder.
+// Removes an empty folder, or a file along with its unsaved writes. Its handles then fail as gone.
 pub fn Volume.remove(edit self, at: Str) fails Error uses Card {
   id = @find_to_change(at)
-  if @store.catalog.names.has_children(id) { fail :not_empty }
-  @store.save([:remove(id)], [], @tags.next())
+  if @store.catalog.names.has_children(id) or @new_names.has_children(id) { fail :not_empty }
+  if @store.catalog.record(id) is not none { @store.save([:remove(id)], [], @tags.next()) }
+  _ = @take_draft(id)
 }
 
 // If the card has changed unannounced, the path may not mean what the caller thinks it does.
@@ -47,11 +57,29 @@ fn Volume.find_to_change(edit self, at: Str) -> Tag fails Error {
   @find(names)
 }
 
-fn Volume.record(self, id: Tag) -> read Record {
-  @store.catalog.record(id) else panic("an id comes from a folder")
+// Returns the record as this machine sees it, with its unsaved changes.
+fn Volume.find_record(self, id: Tag) -> read Record? {
+  if @drafts.get(id) is some(draft) { draft.record } else { @store.catalog.record(id) }
 }
 
-fn Volume.child(self, folder: Tag, name: Str) -> Tag? { @store.catalog.names.get(folder, name) }
+fn Volume.record(self, id: Tag) -> read Record {
+  @find_record(id) else panic("an id comes from a folder or a live handle")
+}
+
+fn Volume.path_to(self, id: Tag) -> Text {
+  var names = List<Str>(), at = id
+  while at != tag.root {
+    record = @record(at)
+    names.push(record.name)
+    at = record.parent
+  }
+
+  names.reversed().join("/")
+}
+
+fn Volume.child(self, folder: Tag, name: Str) -> Tag? {
+  @store.catalog.names.get(folder, name) else @new_names.get(folder, name)
+}
 
 fn Volume.find(self, names: [Str]) -> Tag fails Error {
   var id = tag.root
@@ -80,10 +108,11 @@ fn Volume.free_place(self, at: Str) -> (Tag, Text) fails Error {
 
 fn Volume.new_record(edit self, at: Str, kind: Kind) -> Record fails Error {
   (parent, name) = @free_place(at)
-  if @spare_records() <= 0 { fail :too_many_files }
+  if @spare_records() <= @new_names.size { fail :too_many_files }
   Record { id: @tags.next(), parent, name, kind, version: @tags.next() }
 }
 
+// How many more records the card has room for.
 fn Volume.spare_records(self) -> Int {
   @store.catalog.shape.max_records() - @store.catalog.names.size
 }

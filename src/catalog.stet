@@ -52,6 +52,20 @@ pub fn Catalog.is_folder(self, id: Tag) -> Bool { id == tag.root or @record(id)?
 
 pub fn Catalog.runs_of(self, file: Tag) -> [Run] { @runs.get(file) else return [] }
 
+// Returns the parts of a file's runs that hold its blocks from index `from` up to `to`.
+pub fn Catalog.runs_between(self, file: Tag, from: Int, to: Int) -> List<Run> {
+  runs = @runs_of(file)
+  var parts = List<Run>()
+  for run in runs[runs.partition_point(each => each.index + each.count <= from)..] {
+    index = max(run.index, from)
+    count = min(run.index + run.count, to) - index
+    if count <= 0 { break }
+    parts.push(Run { file, index, block: run.block + index - run.index, count })
+  }
+
+  parts
+}
+
 // Returns the ledgers that the updates would change, as they would be afterward. The card has to
 // have room for the new records.
 pub fn Catalog.plan(self, updates: [Update]) -> Map<Region, Ledger> {

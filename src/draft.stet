@@ -7,6 +7,7 @@ import ../card { block_size }
 import ./error { Error }
 import ./geometry { Geometry }
 import ./ledger { Record, Run }
+import ./path { Name }
 import ./space { Bitmap, Homes }
 import ./tag { Tag }
 
@@ -31,6 +32,13 @@ pub fn Draft.of_new_file(take record: Record) -> Draft {
 
 pub fn Draft.of_saved_file(take record: Record, take pages: Map<Int, Page>) -> Draft {
   Draft { base: record.version, kept_blocks: record.size.ceil_div(block_size), record, pages }
+}
+
+pub fn Draft.is_new(self) -> Bool { @base is none }
+
+pub fn Draft.move_to(edit self, parent: Tag, take name: Name) {
+  @record.parent = parent
+  @record.name = name
 }
 
 // The bytes have to be inside the file.
@@ -139,6 +147,16 @@ pub fn Draft.promises(self) -> List<(Int, Size)> {
     })
     .sorted()
 }
+
+// Gives its promised pages the first of these homes instead, in order, and returns how many it
+// took.
+pub fn Draft.exchange_homes(edit self, blocks: [Size]) -> Size {
+  promises = @promises()
+  for i, (index, _) in promises { @pages[index].place = :promised(blocks[i]) }
+  promises.size
+}
+
+pub fn Draft.take_pages(edit self) -> Map<Int, Page> { replace(edit @pages, Map()) }
 
 // Gives back all of its homes.
 pub fn Draft.release(edit self, edit homes: Homes) {

@@ -1,0 +1,146 @@
+// Open files. What's written stays in memory until `sync`.
+
+part of cardfs
+
+// When a file is being read from start to end, a trip to the card brings in this much more.
+const read_ahead_blocks = 32
+
+// Stands for one file for as long as it's open, whatever happens to the file's name or record.
+pub type Handle { tag: Tag }
+
+Handle is Equal
+
+data OpenFile { id: Tag, read_up_to: Size = 0 }
+
+type Edit = write(Size, [u8]) | resize(Size)
+
+// Makes an empty file, which the next `sync` saves.
+pub fn Volume.create(edit self, at: Str) -> Handle fails Error {
+  record = @new_record(at, :file)
+  @new_names.add(record)
+  @drafts[record.id] = Draft.of_new_file(record)
+  @new_handle(record.id)
+}
+
+pub fn Volume.open(edit self, at: Str) -> Handle fails Error {
+  id = @find(path.split(at))
+  if @store.catalog.is_folder(id) { fail :not_a_file }
+  @new_handle(id)
+}
+
+fn Volume.new_handle(edit self, id: Tag) -> Handle {
+  handle = Handle { tag: @tags.next() }
+  @open_files[handle] = OpenFile { id }
+  handle
+}
+
+// Closing doesn't save the file. Its unsaved writes are kept for the next `sync`.
+pub fn Volume.close(edit self, handle: Handle) fails Error {
+  if @open_files.swap_remove(handle) is none { fail :closed }
+}
+
+fn Volume.file_of(self, handle: Handle) -> Tag fails Error {
+  id = @open_files.get(handle)?.id else fail :closed
+  if @find_record(id) is none { fail :gone }
+  id
+}
+
+// Returns where the file is now.
+pub fn Volume.path_of(self, handle: Handle) -> Text fails Error { @path_to(@file_of(handle)) }
+
+pub fn Volume.size_of(self, handle: Handle) -> Size fails Error { @record(@file_of(handle)).size }
+
+// Returns how many bytes were read, which is fewer than asked for only at the end of the file.
+pub fn Volume.read(edit self, handle: Handle, at: Size, edit into: [u8]) -> Size fails Error
+    uses Card {
+  id = @prepare_to_read(handle, at, at + into.size)
+  size = min(into.size, max(0, @record(id).size - at))
+  is_sequential = replace(edit @open_files[handle].read_up_to, at + size) == at
+  @read_range(id, at, edit into[..size], if is_sequential { read_ahead_blocks } else { 0 })
+  size
+}
+
+pub fn Volume.read_all(edit self, handle: Handle) -> List<u8> fails Error uses Card {
+  id = @prepare_to_read(handle, 0, @size_of(handle))
+  var bytes = List.filled(@record(id).size, u8(0))
+  @read_range(id, 0, edit bytes, 0)
+  bytes
+}
+
+// The card's blocks may belong to other files by now, so it's checked before any of them is read.
+fn Volume.prepare_to_read(edit self, handle: Handle, from: Int, to: Int) -> Tag fails Error {
+  id = @file_of(handle)
+  if @drafts.has(id) { return id }
+  runs = @store.catalog.runs_between(id, from / block_size, to.ceil_div(block_size))
+  if from < to and not runs.all(run => @cache.has_all(run)) { @catch_up() }
+  @file_of(handle)
+}
+
+fn Volume.read_range(edit self, id: Tag, at: Size, edit into: [u8], ahead: Size) fails Error {
+  if @drafts.get(id) is some(draft) { return draft.read(at, edit into) }
+
+  end = at + into.size
+  var done = 0
+  for run in @store.catalog.runs_between(id, at / block_size, end.ceil_div(block_size) + ahead) {
+    from = max(run.index * block_size, at)
+    to = min((run.index + run.count) * block_size, end)
+    if from >= to { break }
+    into[done..from - at].fill(0)
+    @cache.read(run, from - run.index * block_size, edit into[from - at..to - at])
+    done = to - at
+  }
+
+  into[done..].fill(0)
+}
+
+// Writes all of the bytes or none. A gap between the end of the file and `at` reads as zeros.
+pub fn Volume.write(edit self, handle: Handle, at: Size, bytes: [u8]) fails Error uses Card {
+  _ = @file_of(handle)
+  if bytes.is_empty() { return }
+  if at + bytes.size > @capacity() { fail :too_large }
+  @change(handle, :write(at, bytes))
+}
+
+pub fn Volume.append(edit self, handle: Handle, bytes: [u8]) fails Error uses Card {
+  @write(handle, @size_of(handle), bytes)
+}
+
+// Cuts the file off, or adds zeros, which take no space until they are written to.
+pub fn Volume.resize(edit self, handle: Handle, size: Size) fails Error uses Card {
+  if size == @size_of(handle) { return }
+  if size > @capacity() { fail :too_large }
+  @change(handle, :resize(size))
+}
+
+fn Volume.change(edit self, handle: Handle, change: Edit) fails Error {
+  id = @file_of(handle)
+  if @drafts.has(id) { return @apply(id, change) }
+
+  kept_size = if change is :resize(size) { min(size, @record(id).size) } else { @record(id).size }
+  _ = @prepare_to_read(handle, 0, kept_size)
+  pages = @take_pages(id, 0, kept_size.ceil_div(block_size))
+  @drafts[id] = Draft.of_saved_file(@record(id), pages)
+  @apply(id, change) catch e {
+    _ = @take_draft(id)
+    fail e
+  }
+}
+
+fn Volume.apply(edit self, id: Tag, change: Edit) fails Error {
+  edit draft = @drafts[id]
+  match change {
+    :write(at, bytes) => draft.write(at, bytes, edit @homes, @store.catalog.used)
+    :resize(size) => draft.resize(size, edit @homes, @store.catalog.used)
+  }
+}
+
+fn Volume.take_pages(edit self, id: Tag, from: Int, to: Int) -> Map<Int, Page> fails Error {
+  var pages = Map<Int, Page>()
+  for run in @store.catalog.runs_between(id, from, to) {
+    for i, bytes in take @cache.take_blocks(run) {
+      pages[run.index + i] = Page { bytes, place: :saved(run.block + i) }
+    }
+  }
+
+  pages
+}

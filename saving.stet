@@ -1,0 +1,62 @@
+// Saving drafts to the card.
+
+part of cardfs
+
+// The bytes that the card has for files, when it's empty.
+pub fn Volume.capacity(self) -> Int { @store.catalog.shape.data_blocks() * block_size }
+
+// The bytes that are neither used nor promised to unsaved writes. Overwriting takes space too,
+// since the old block stays on the card until the new one is saved.
+pub fn Volume.free_bytes(self) -> Int { @homes.free_blocks(@store.catalog.used) * block_size }
+
+// Returns the paths of the files that are new or have unsaved writes, in order.
+pub fn Volume.unsaved_files(self) -> List<Text> { @drafts.map((id, _) => @path_to(id)).sorted() }
+
+// Saves every new file and unsaved write.
+pub fn Volume.sync(edit self) fails Error uses Card {
+  if @drafts.is_empty() { return }
+  @catch_up()
+  @save_drafts(@drafts.keys())
+}
+
+// Every unsaved page of these drafts has to have a home.
+fn Volume.save_drafts(edit self, ids: [Tag]) fails Error {
+  // Homes were given in the order of the writes. Dealing them out again keeps each file together.
+  blocks = ids.flat_map(id => @drafts[id].promises().map(((_, block)) => block)).sorted()
+  var dealt = 0
+  for id in ids {
+    edit draft = @drafts[id]
+    dealt += draft.exchange_homes(blocks[dealt..])
+    draft.record.version = @tags.next()
+  }
+
+  var updates = List<Update>(), data = List<Placed>()
+  for id in ids {
+    draft = @drafts[id]
+    updates.push(:put(draft.record, draft.runs(@store.catalog.runs_of(id), @store.catalog.shape)))
+    for (index, block) in draft.promises() {
+      data.push(Placed { block, bytes: draft.pages[index].bytes })
+    }
+  }
+
+  @store.save(updates, data, @tags.next())
+  for id in ids { @cache_saved_draft(id) }
+}
+
+// Forgets a draft that has just been saved, and keeps its pages for reading.
+fn Volume.cache_saved_draft(edit self, id: Tag) {
+  for (_, page) in take @drafts[id].take_pages().into_list() {
+    if page.place is :promised(block) { @homes.release(block) }
+    if page.place is :saved(block) | :promised(block) { @cache.put(block, page.bytes) }
+  }
+
+  _ = @take_draft(id)
+}
+
+// Removes a file's draft, if it has one, and gives back its homes and its new name.
+fn Volume.take_draft(edit self, id: Tag) -> Draft? {
+  var draft = try @drafts.swap_remove(id)
+  draft.release(edit @homes)
+  if draft.is_new() { @new_names.remove(draft.record) }
+  draft
+}
