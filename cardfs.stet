@@ -39,6 +39,7 @@ pub unique type Volume {
   open_files: Map<Handle, OpenFile> = Map(),
   // What has been found since `wake` last returned.
   news: Report = Report {},
+  unreported_edits: Set<Tag> = Set(),
 }
 
 // Erases the card. Unless `regions` says otherwise, it gets a region for each MiB, up to 192.

@@ -118,6 +118,10 @@ fn Volume.change(edit self, handle: Handle, change: Edit) fails Error {
 
   kept_size = if change is :resize(size) { min(size, @record(id).size) } else { @record(id).size }
   _ = @prepare_to_read(handle, 0, kept_size)
+
+  // The caller chose its offset without knowing of the other machine's edit.
+  if @unreported_edits.has(id) { fail :changed }
+
   pages = @take_pages(id, 0, kept_size.ceil_div(block_size))
   @drafts[id] = Draft.of_saved_file(@record(id), pages)
   @apply(id, change) catch e {
