@@ -12,11 +12,50 @@ pub fn Volume.free_bytes(self) -> Int { @homes.free_blocks(@store.catalog.used) 
 // Returns the paths of the files that are new or have unsaved writes, in order.
 pub fn Volume.unsaved_files(self) -> List<Text> { @drafts.map((id, _) => @path_to(id)).sorted() }
 
-// Saves every new file and unsaved write.
+// Saves every new file and unsaved write, in one step. If another machine has used up the space or
+// the records that they need, it saves the files that still fit, keeps the rest, and fails.
 pub fn Volume.sync(edit self) fails Error uses Card {
   if @drafts.is_empty() { return }
   @catch_up()
-  @save_drafts(@drafts.keys())
+
+  // A save frees the blocks that it replaces, which may make room for the drafts that are left.
+  while not @drafts.is_empty() {
+    _ = @find_homes()
+    ready = @ready_drafts()
+    if ready.is_empty() {
+      fail if @homeless_blocks() > 0 { :full } else { :too_many_files }
+    }
+
+    @save_drafts(ready)
+  }
+}
+
+fn Volume.homeless_blocks(self) -> Int { @drafts.map((_, draft) => draft.homeless_pages()).sum() }
+
+// Finds homes for the unsaved pages that have none, and returns how many it found.
+fn Volume.find_homes(edit self) -> Int {
+  // A file is saved whole or not at all, so one that can't be mustn't hold on to scarce space.
+  if @homeless_blocks() > @homes.free_blocks(@store.catalog.used) {
+    for _, edit draft in @drafts {
+      if draft.homeless_pages() > 0 { draft.release(edit @homes) }
+    }
+  }
+
+  var found = 0
+  for _, edit draft in @drafts { found += draft.find_homes(edit @homes, @store.catalog.used) }
+  found
+}
+
+// Returns the drafts that have all of their homes, and a record.
+fn Volume.ready_drafts(self) -> List<Tag> {
+  var ready = List<Tag>(), spare_records = @spare_records()
+  for id, draft in @drafts {
+    if draft.homeless_pages() > 0 or (draft.is_new() and spare_records == 0) { continue }
+    if draft.is_new() { spare_records -= 1 }
+    ready.push(id)
+  }
+
+  ready
 }
 
 // Every unsaved page of these drafts has to have a home.

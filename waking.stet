@@ -3,7 +3,14 @@
 part of cardfs
 
 // What has happened since `wake` last returned.
-pub data Report { regions_reloaded: Int = 0, notices: List<Notice> = [] }
+pub data Report {
+  regions_reloaded: Int = 0,
+  // Unsaved blocks that were given new homes.
+  blocks_relocated: Int = 0,
+  // Unsaved blocks that there's no room for now. They wait in memory until some is made.
+  blocks_homeless: Int = 0,
+  notices: List<Notice> = [],
+}
 
 // What became of a file that was open or had unsaved writes. Each Text is a path.
 pub type Notice =
@@ -34,6 +41,7 @@ pub fn Volume.wake(edit self) -> Report fails Error uses Card {
 
   @catch_up()
   @unreported_edits.clear()
+  @news.blocks_homeless = @homeless_blocks()
   replace(edit @news, Report {})
 }
 
@@ -55,6 +63,9 @@ fn Volume.catch_up(edit self) fails Error {
     if @drafts.has(id) { @merge_draft(id) }
     @notice_changes(id, old_path, reloaded.edited.has(id))
   }
+
+  for _, edit draft in @drafts { draft.give_up_taken_homes(edit @homes, @store.catalog.used) }
+  @news.blocks_relocated += @find_homes()
 }
 
 // Returns the path of each file that's open or has unsaved writes.

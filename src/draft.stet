@@ -133,7 +133,7 @@ fn Draft.unsaved_page(edit self, index: Int, edit homes: Homes, used: Bitmap) ->
       Page { bytes: List.filled(block_size, u8(0)), place: :homeless }
     })
 
-    page.place = :promised(homes.reserve(used) else panic("the free blocks were counted"))
+    page.place = new_home(edit homes, used)
   }
 
   @pages[index]
@@ -158,10 +158,35 @@ pub fn Draft.exchange_homes(edit self, blocks: [Size]) -> Size {
 
 pub fn Draft.take_pages(edit self) -> Map<Int, Page> { replace(edit @pages, Map()) }
 
+pub fn Draft.homeless_pages(self) -> Int { @pages.count((_, page) => page.place == :homeless) }
+
+// Finds homes for all of its homeless pages or none, and returns how many it found.
+pub fn Draft.find_homes(edit self, edit homes: Homes, used: Bitmap) -> Int {
+  needed = @homeless_pages()
+  if needed > homes.free_blocks(used) { return 0 }
+  for _, edit page in @pages {
+    if page.place == :homeless { page.place = new_home(edit homes, used) }
+  }
+
+  needed
+}
+
+fn new_home(edit homes: Homes, used: Bitmap) -> Place {
+  :promised(homes.reserve(used) else panic("the free blocks were counted"))
+}
+
+// Gives back the homes that are now in use on the card.
+pub fn Draft.give_up_taken_homes(edit self, edit homes: Homes, used: Bitmap) {
+  @release_where(edit homes, block => used.has(block))
+}
+
 // Gives back all of its homes.
-pub fn Draft.release(edit self, edit homes: Homes) {
+pub fn Draft.release(edit self, edit homes: Homes) { @release_where(edit homes, _ => true) }
+
+fn Draft.release_where(edit self, edit homes: Homes, is_lost: fn(Size) -> Bool) {
   for _, edit page in @pages {
     :promised(block) = page.place else continue
+    if not is_lost(block) { continue }
     homes.release(block)
     page.place = :homeless
   }
