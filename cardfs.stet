@@ -13,6 +13,7 @@ import ./src/catalog { Update }
 import ./src/draft { Draft, Page }
 import ./src/error
 import ./src/ledger { Record }
+import ./src/merge
 import ./src/names { Names }
 import ./src/path
 import ./src/space { Homes }

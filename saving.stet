@@ -66,7 +66,7 @@ fn Volume.save_drafts(edit self, ids: [Tag]) fails Error {
   for id in ids {
     edit draft = @drafts[id]
     dealt += draft.exchange_homes(blocks[dealt..])
-    draft.record.version = @tags.next()
+    draft.begin_save(@tags.next())
   }
 
   var updates = List<Update>(), data = List<Placed>()

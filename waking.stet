@@ -20,6 +20,12 @@ pub type Notice =
   | updated(Text)
   // It had no unsaved writes, and was removed. Its handles fail as gone.
   | removed(Text)
+  // Both machines changed it, or both used its name. The other machine's version is at the first
+  // path. This machine's, which its handles follow, is now at the second.
+  | kept_both(Text, Text)
+  // It or its folder was removed. It had unsaved writes, so it's back as a new file at the second
+  // path.
+  | rescued(Text, Text)
 
 Notice is Shown {
   fn text(self) -> Text {
@@ -27,6 +33,8 @@ Notice is Shown {
       :moved(from, to) => "{from} was moved to {to}"
       :updated(at) => "{at} has new contents"
       :removed(at) => "{at} was removed"
+      :kept_both(theirs, mine) => "{theirs} is the other machine's, and this one's is now {mine}"
+      :rescued(from, to) => "{from} was removed, and its unsaved version is now {to}"
     }
   }
 }
@@ -59,11 +67,18 @@ fn Volume.catch_up(edit self) fails Error {
     }
   }
 
+  var displaced = List<Tag>()
   for id, old_path in old_paths {
-    if @drafts.has(id) { @merge_draft(id) }
-    @notice_changes(id, old_path, reloaded.edited.has(id))
+    if not @drafts.has(id) {
+      @notice_changes(id, old_path, reloaded.edited.has(id))
+    } else if @merge_draft(id) {
+      @notice_changes(id, old_path, false)
+    } else {
+      displaced.push(id)
+    }
   }
 
+  @set_aside(displaced, old_paths)
   for _, edit draft in @drafts { draft.give_up_taken_homes(edit @homes, @store.catalog.used) }
   @news.blocks_relocated += @find_homes()
 }
@@ -74,9 +89,66 @@ fn Volume.watched_paths(self) -> Map<Tag, Text> {
   Map.of(ids.filter(id => @find_record(id) is not none), id => (id, @path_to(id)))
 }
 
-fn Volume.merge_draft(edit self, id: Tag) {
-  theirs = @store.catalog.record(id) else return
-  @drafts[id].move_to(theirs.parent, theirs.name)
+// Fits a draft to the card as it is now. Returns false if it needs a new place, and then it has no
+// name until it's set aside.
+fn Volume.merge_draft(edit self, id: Tag) -> Bool {
+  theirs = @store.catalog.record(id)
+  verdict = merge.verdict(@drafts[id].lineage, theirs?.version)
+  if verdict == :already_saved {
+    _ = @take_draft(id)
+    return true
+  }
+
+  edit draft = @drafts[id]
+  if verdict == :keep and draft.is_new() and @store.catalog.is_free(draft.record) { return true }
+  if draft.is_new() { @new_names.remove(draft.record) }
+
+  saved = theirs else return false
+  draft.move_to(saved.parent, saved.name)
+  if verdict == :replace_own_save { draft.detach(id, saved.version) }
+  verdict != :split
+}
+
+// Makes each of these drafts a new file, as near its old place as possible, and takes its handles
+// along. What's on the card keeps its name, since other machines may have seen it there.
+fn Volume.set_aside(edit self, ids: [Tag], old_paths: Map<Tag, Text>) {
+  var new_ids = Map<Tag, Tag>()
+  for id in ids {
+    var draft = @drafts.swap_remove(id) else panic("only a draft is displaced")
+    parent = if @store.catalog.is_folder(draft.record.parent) {
+      draft.record.parent
+    } else {
+      tag.root
+    }
+
+    rival = if parent == draft.record.parent {
+      @store.catalog.names.get(parent, draft.record.name)
+    } else {
+      none
+    }
+
+    draft.move_to(
+      parent,
+      merge.free_name(draft.record.name, name => @child(parent, name) is not none),
+    )
+
+    new_id = @tags.next()
+    new_ids[id] = new_id
+    draft.detach(new_id, none)
+    @new_names.add(draft.record)
+    @drafts[new_id] = draft
+    @news.notices.push(
+      if rival is some(theirs) {
+        :kept_both(@path_to(theirs), @path_to(new_id))
+      } else {
+        :rescued(old_paths[id], @path_to(new_id))
+      }
+    )
+  }
+
+  for _, edit file in @open_files {
+    if new_ids.get(file.id) is some(new_id) { file.id = new_id }
+  }
 }
 
 fn Volume.notice_changes(edit self, id: Tag, old_path: Str, is_edited: Bool) {

@@ -50,6 +50,11 @@ pub fn Catalog.record(self, id: Tag) -> read Record? { (try @entries.get(id)).re
 
 pub fn Catalog.is_folder(self, id: Tag) -> Bool { id == tag.root or @record(id)?.kind == :folder }
 
+// Whether a new record's folder is there, and has nothing of that name.
+pub fn Catalog.is_free(self, record: Record) -> Bool {
+  @is_folder(record.parent) and @names.get(record.parent, record.name) is none
+}
+
 pub fn Catalog.runs_of(self, file: Tag) -> [Run] { @runs.get(file) else return [] }
 
 // Returns the parts of a file's runs that hold its blocks from index `from` up to `to`.

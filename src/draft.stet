@@ -7,6 +7,7 @@ import ../card { block_size }
 import ./error { Error }
 import ./geometry { Geometry }
 import ./ledger { Record, Run }
+import ./merge { Lineage }
 import ./path { Name }
 import ./space { Bitmap, Homes }
 import ./tag { Tag }
@@ -17,9 +18,8 @@ pub type Place = saved(Size) | promised(Size) | homeless
 pub data Page { bytes: List<u8>, place: Place }
 
 pub type Draft {
-  pub record: Record,
-  // The version on the card that this one was made from, or none if the file isn't on the card.
-  pub readonly base: Tag?,
+  pub readonly record: Record,
+  pub readonly lineage: Lineage,
   // By index in the file. One that's missing is all zeros. Bytes past the file's end mean nothing.
   pub readonly pages: Map<Int, Page>,
   // How many of the base's blocks haven't been cut off.
@@ -27,18 +27,36 @@ pub type Draft {
 }
 
 pub fn Draft.of_new_file(take record: Record) -> Draft {
-  Draft { record, base: none, pages: Map(), kept_blocks: 0 }
+  Draft { record, lineage: Lineage { base: none }, pages: Map(), kept_blocks: 0 }
 }
 
 pub fn Draft.of_saved_file(take record: Record, take pages: Map<Int, Page>) -> Draft {
-  Draft { base: record.version, kept_blocks: record.size.ceil_div(block_size), record, pages }
+  lineage = Lineage { base: record.version }
+  Draft { lineage, kept_blocks: record.size.ceil_div(block_size), record, pages }
 }
 
-pub fn Draft.is_new(self) -> Bool { @base is none }
+pub fn Draft.is_new(self) -> Bool { @lineage.base is none }
 
 pub fn Draft.move_to(edit self, parent: Tag, take name: Name) {
   @record.parent = parent
   @record.name = name
+}
+
+// Each try at saving has a version of its own, so that a version always means the same blocks.
+pub fn Draft.begin_save(edit self, version: Tag) {
+  @record.version = version
+  @lineage = Lineage { base: @lineage.base, attempt: version }
+}
+
+// Makes this the draft of the given file, to replace all of `base`. The blocks that it shared with
+// its old base may have been reused, so those pages have to be saved again too.
+pub fn Draft.detach(edit self, id: Tag, base: Tag?) {
+  @record.id = id
+  @lineage = Lineage { base }
+  @kept_blocks = 0
+  for _, edit page in @pages {
+    if page.place is :saved(_) { page.place = :homeless }
+  }
 }
 
 // The bytes have to be inside the file.
@@ -86,6 +104,7 @@ pub fn Draft.write(edit self, at: Size, bytes: [u8], edit homes: Homes, used: Bi
   }
 
   @record.size = max(@record.size, end)
+  @lineage.is_edited_since_attempt = true
 }
 
 // Cuts the file off, which needs no space, or adds zeros to it.
@@ -107,6 +126,7 @@ pub fn Draft.resize(edit self, size: Size, edit homes: Homes, used: Bitmap) fail
   }
 
   @record.size = size
+  @lineage.is_edited_since_attempt = true
 }
 
 // The index of the page that the file ends in the middle of, unless that's a hole.

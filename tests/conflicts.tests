@@ -1,0 +1,117 @@
+import ../card { Card, block_size }
+import ../simulated { SimulatedCard }
+import ./helpers { blocks_of, files_on_card, save, text_of, two_machines }
+
+// Four regions, of 14 data blocks each.
+with Card = SimulatedCard(66)
+
+test "if both machines changed a file, both versions survive, woken or not" {
+  var (mine, theirs) = two_machines()
+  log = save(edit mine, "log.txt", "dry")
+  mine.append(log, ", mine")
+  _ = theirs.wake()
+  theirs.append(theirs.open("log.txt"), ", theirs")
+  theirs.sync()
+
+  if each(true, false) { mine.sync() }
+  expect mine.wake().notices == [:kept_both("log.txt", "log (conflict 1).txt")]
+  mine.append(log, "!")
+  mine.sync()
+  expect files_on_card() == [("log (conflict 1).txt", "dry, mine!"), ("log.txt", "dry, theirs")]
+}
+
+test "this machine's version is whole, though the blocks it never read have been reused" {
+  var (mine, theirs) = two_machines()
+  their_map = save(edit theirs, "map", blocks_of("m", 20))
+  _ = mine.wake()
+  mine.write(mine.open("map"), 0, blocks_of("x", 1))
+
+  theirs.resize(their_map, 1)
+  theirs.sync()
+  save(edit theirs, "filler", blocks_of("f", 55))
+  theirs.remove("filler")
+  theirs.rename("map", "chart")
+
+  expect mine.wake().notices == [:kept_both("chart", "chart (conflict 1)")]
+  mine.sync()
+  expect files_on_card()
+    == [("chart", "m"), ("chart (conflict 1)", blocks_of("x", 1) + blocks_of("m", 19))]
+}
+
+test "two new files with one name both survive, and no third loses its name" {
+  var (mine, theirs) = two_machines()
+  for name in ["log", "log (conflict 1)"] { mine.append(mine.create(name), "my {name}") }
+  save(edit theirs, "log", "their log")
+
+  expect mine.wake().notices == [:kept_both("log", "log (conflict 2)")]
+  mine.sync()
+  expect files_on_card() == [
+    ("log", "their log"),
+    ("log (conflict 1)", "my log (conflict 1)"),
+    ("log (conflict 2)", "my log"),
+  ]
+}
+
+test "unsaved writes don't go into a new file that took the old one's name" {
+  var (mine, theirs) = two_machines()
+  log = save(edit mine, "log", "dry")
+  mine.append(log, "!")
+  _ = theirs.wake()
+  theirs.remove("log")
+  save(edit theirs, "log", "another")
+
+  mine.sync()
+  expect mine.path_of(log) == "log (conflict 1)"
+  expect files_on_card() == [("log", "another"), ("log (conflict 1)", "dry!")]
+}
+
+test "unsaved writes outlive the removal of their file or folder" {
+  var (mine, theirs) = two_machines()
+  mine.make_folder("site")
+  log = save(edit mine, "log", "dry")
+  mine.append(log, "!")
+  mine.append(mine.create("site/note"), "hello")
+  _ = theirs.wake()
+  theirs.remove("log")
+  theirs.remove("site")
+
+  expect mine.wake().notices == [:rescued("log", "log"), :rescued("site/note", "note")]
+  mine.sync()
+  expect files_on_card() == [("log", "dry!"), ("note", "hello")]
+}
+
+test "a sync that failed but reached the card isn't mistaken for another machine's work" {
+  var (mine, _) = two_machines()
+  log = if each(true, false) { save(edit mine, "log", "") } else { mine.create("log") }
+  mine.append(log, "dry")
+  Card.fail_after(each(0..8))  // This sync makes eight calls.
+  expect mine.sync() fails :card_failed
+  Card.stop_failing()
+
+  more = each("", "!")
+  mine.append(log, more)
+  mine.sync()
+  expect mine.wake().notices.is_empty() and files_on_card() == [("log", "dry{more}")]
+  expect mine.free_bytes() == mine.capacity() - block_size
+}
+
+test "a copy of the card that reached the same change number another way is noticed" {
+  var card = SimulatedCard(66)
+  var (mine, theirs) = with Card = edit card { two_machines() }
+  log = with Card = edit card { save(edit mine, "log", "dry") }
+  var twin = copy card
+
+  with Card = edit card {
+    mine.write(log, 0, "wet")
+    mine.sync()
+    mine.append(log, "!")
+  }
+
+  with Card = edit twin {
+    _ = theirs.wake()
+    theirs.write(theirs.open("log"), 0, "icy")
+    theirs.sync()
+    mine.sync()
+    expect files_on_card() == [("log", "icy"), ("log (conflict 1)", "wet!")]
+  }
+}
