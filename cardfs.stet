@@ -26,6 +26,10 @@ pub type Kind = ledger.Kind
 pub data Options {
   // The most memory for blocks that are only being read.
   cache_bytes: Size = 64 << 20,
+  // A file with unsaved writes is held whole in memory, since another machine could reuse any of
+  // its saved blocks. A saved file that's larger than this isn't loaded for that. Instead, each
+  // change to it is saved before the call returns.
+  max_held_bytes: Size = 16 << 20,
 }
 
 // One machine's view of one card. It can't be copied, since two copies would make the same ids.
@@ -34,6 +38,7 @@ pub unique type Volume {
   tags: Tags,
   cache: Cache,
   homes: Homes,
+  max_held_bytes: Size,
   // The files that have unsaved writes, and the names of those that aren't on the card yet.
   drafts: Map<Tag, Draft> = Map(),
   new_names: Names = Names(),
@@ -54,5 +59,6 @@ pub fn mount(options: Options = Options {}) -> Volume fails Error uses Card, Ran
     tags: Tags(),
     cache: Cache(shape, options.cache_bytes),
     homes: Homes(shape.data_blocks()),
+    max_held_bytes: options.max_held_bytes,
   }
 }

@@ -94,6 +94,9 @@ fn Volume.read_range(edit self, id: Tag, at: Size, edit into: [u8], ahead: Size)
 }
 
 // Writes all of the bytes or none. A gap between the end of the file and `at` reads as zeros.
+//
+// A write to a file larger than `Options.max_held_bytes` is saved at once. If the card fails then,
+// the next `wake` reports the file as updated if the write reached it after all.
 pub fn Volume.write(edit self, handle: Handle, at: Size, bytes: [u8]) fails Error uses Card {
   _ = @file_of(handle)
   if bytes.is_empty() { return }
@@ -117,17 +120,41 @@ fn Volume.change(edit self, handle: Handle, change: Edit) fails Error {
   if @drafts.has(id) { return @apply(id, change) }
 
   kept_size = if change is :resize(size) { min(size, @record(id).size) } else { @record(id).size }
-  _ = @prepare_to_read(handle, 0, kept_size)
+  is_held = kept_size <= @max_held_bytes
+  if is_held { _ = @prepare_to_read(handle, 0, kept_size) } else { @catch_up() }
+  record = copy @record(@file_of(handle))
 
   // The caller chose its offset without knowing of the other machine's edit.
   if @unreported_edits.has(id) { fail :changed }
 
-  pages = @take_pages(id, 0, kept_size.ceil_div(block_size))
-  @drafts[id] = Draft.of_saved_file(@record(id), pages)
-  @apply(id, change) catch e {
+  var pages = Map<Int, Page>()
+  if is_held {
+    @take_pages(id, 0, kept_size.ceil_div(block_size), edit pages)
+  } else {
+    for index in partly_changed_pages(change, record.size) {
+      @take_pages(id, index, index + 1, edit pages)
+    }
+  }
+
+  @drafts[id] = Draft.of_saved_file(record, pages)
+  {
+    @apply(id, change)
+    if not is_held { @save_drafts([id]) }
+  } catch e {
     _ = @take_draft(id)
     fail e
   }
+}
+
+// Returns the pages of which a change may keep some bytes and replace others.
+fn partly_changed_pages(change: Edit, file_size: Size) -> Set<Int> {
+  (from, to) = match change {
+    :write(at, bytes) => (at, at + bytes.size)
+    :resize(size) => (size, size)
+  }
+
+  edges = [min(from, file_size), from, to].filter(offset => offset % block_size != 0)
+  Set.of(edges.map(offset => offset / block_size))
 }
 
 fn Volume.apply(edit self, id: Tag, change: Edit) fails Error {
@@ -138,13 +165,11 @@ fn Volume.apply(edit self, id: Tag, change: Edit) fails Error {
   }
 }
 
-fn Volume.take_pages(edit self, id: Tag, from: Int, to: Int) -> Map<Int, Page> fails Error {
-  var pages = Map<Int, Page>()
+fn Volume.take_pages(edit self, id: Tag, from: Int, to: Int, edit pages: Map<Int, Page>)
+    fails Error {
   for run in @store.catalog.runs_between(id, from, to) {
     for i, bytes in take @cache.take_blocks(run) {
       pages[run.index + i] = Page { bytes, place: :saved(run.block + i) }
     }
   }
-
-  pages
 }
