@@ -77,6 +77,41 @@ test "a save that's cut off at any call leaves the old file or the new one" {
   expect log_on_card() is 5 | 6
 }
 
+test "a second cut doesn't tear the only header that the first one left" {
+  var store = formatted()
+  save_log(edit store, 5, 0)
+  device.flush()
+  flip_a_bit(each(0, 1))
+  store = Store.mount()
+
+  Card.fail_after(each(0..8))
+  expect save_log(edit store, 6, 20) fails :card_failed
+  Card.lose_power(each(0..24))
+  Card.stop_failing()
+  expect log_on_card() is 5 | 6
+}
+
+test "a save that a machine has seen can't be lost afterward" {
+  var store = formatted()
+  save_log(edit store, 5, 0)
+  Card.fail_after(6)  // The header is written, but the flush after it fails.
+  expect save_log(edit store, 6, 20) fails :card_failed
+  Card.stop_failing()
+
+  _ = store.reload(store.look() else panic("the header has changed"))
+  Card.lose_power(each(0..12))
+  expect log_on_card() == 6
+}
+
+test "a file system that's larger than its card is damaged" {
+  format(4)
+  copies = read_header()
+  with Card = SimulatedCard(33) {
+    device.write_blocks(0, copies)
+    expect Store.mount() fails :damaged
+  }
+}
+
 test "a damaged header doesn't undo a save, and a damaged ledger is reported" {
   var store = formatted()
   save_log(edit store, 5, 0)

@@ -22,20 +22,20 @@ test "if both machines changed a file, both versions survive, woken or not" {
 
 test "this machine's version is whole, though the blocks it never read have been reused" {
   var (mine, theirs) = two_machines()
-  their_map = save(edit theirs, "map", blocks_of("m", 20))
+  their_map = save(edit theirs, "map", blocks_of('m', 20))
   _ = mine.wake()
-  mine.write(mine.open("map"), 0, blocks_of("x", 1))
+  mine.write(mine.open("map"), 0, blocks_of('x', 1))
 
   theirs.resize(their_map, 1)
   theirs.sync()
-  save(edit theirs, "filler", blocks_of("f", 55))
+  save(edit theirs, "filler", blocks_of('f', 55))
   theirs.remove("filler")
   theirs.rename("map", "chart")
 
   expect mine.wake().notices == [:kept_both("chart", "chart (conflict 1)")]
   mine.sync()
   expect files_on_card()
-    == [("chart", "m"), ("chart (conflict 1)", blocks_of("x", 1) + blocks_of("m", 19))]
+    == [("chart", "m"), ("chart (conflict 1)", blocks_of('x', 1) + blocks_of('m', 19))]
 }
 
 test "two new files with one name both survive, and no third loses its name" {
@@ -93,6 +93,20 @@ test "a sync that failed but reached the card isn't mistaken for another machine
   mine.sync()
   expect mine.wake().notices.is_empty() and files_on_card() == [("log", "dry{more}")]
   expect mine.free_bytes() == mine.capacity() - block_size
+}
+
+test "if a failed sync reached the card and was edited there, neither version is lost" {
+  var (mine, theirs) = two_machines()
+  mine.append(mine.create("log"), "dry")
+  Card.fail_after(7)
+  expect mine.sync() fails :card_failed
+  Card.stop_failing()
+  _ = theirs.wake()
+  theirs.write(theirs.open("log"), 0, "wet")
+  theirs.sync()
+
+  mine.sync()
+  expect files_on_card() == [("log", "wet"), ("log (conflict 1)", "dry")]
 }
 
 test "a copy of the card that reached the same change number another way is noticed" {

@@ -21,14 +21,14 @@ test "a new file is in memory until it's synced" {
 
 test "a file can span regions, and a small edit rewrites one block of it" {
   var (mine, theirs) = two_machines()
-  save(edit theirs, "map", blocks_of("m", 30))
+  save(edit theirs, "map", blocks_of('m', 30))
   _ = mine.wake()
   map = mine.open("map")
-  mine.write(map, 5 * block_size, blocks_of("x", 1))
+  mine.write(map, 5 * block_size, blocks_of('x', 1))
   expect mine.free_bytes() == 25 * block_size
   mine.sync()
 
-  expect files_on_card() == [("map", blocks_of("m", 5) + blocks_of("x", 1) + blocks_of("m", 24))]
+  expect files_on_card() == [("map", blocks_of('m', 5) + blocks_of('x', 1) + blocks_of('m', 24))]
   expect mine.free_bytes() == 26 * block_size
 }
 
@@ -55,7 +55,7 @@ test "a read stops at the end of the file" {
 
 test "a write that doesn't fit changes nothing, and removing a file makes room" {
   var (mine, _) = two_machines()
-  save(edit mine, "map", blocks_of("m", 55))
+  save(edit mine, "map", blocks_of('m', 55))
   log = save(edit mine, "log", "dry")
   expect mine.append(log, "!") fails :full
   expect mine.write(log, 1 << 56, "!") fails :too_large

@@ -11,7 +11,7 @@ pub fn names_in(volume: Volume, folder: Str = "") -> List<Text> {
   volume.list(folder).map(entry => entry.name)
 }
 
-pub fn blocks_of(letter: Str, count: Size) -> Text { letter.repeat(count * block_size) }
+pub fn blocks_of(letter: Char, count: Size) -> Text { "{letter}".repeat(count * block_size) }
 
 // Makes a file and saves it, along with any other unsaved writes.
 pub fn save(edit volume: Volume, at: Str, contents: Str) -> ignorable Handle {

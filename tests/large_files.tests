@@ -9,7 +9,7 @@ with Card = SimulatedCard(66)
 fn machine_with_film() -> Volume {
   cardfs.format(4)
   var maker = cardfs.mount()
-  save(edit maker, "film", blocks_of("f", 40) + "end")
+  save(edit maker, "film", blocks_of('f', 40) + "end")
   cardfs.mount(Options { max_held_bytes: 4 * block_size })
 }
 
@@ -23,7 +23,7 @@ test "a write to a large file is saved at once, without loading the file" {
 
   mine.write(film, 42 * block_size, "!")
   gap = "\u{0}".repeat(2 * block_size - 3)
-  start = blocks_of("f", 1)[1..] + "xy" + blocks_of("f", 39)[1..]
+  start = blocks_of('f', 1)[1..] + "xy" + blocks_of('f', 39)[1..]
   expect files_on_card() == [("film", "{start}end{gap}!")] and mine.unsaved_files() == ["note"]
 }
 
@@ -43,5 +43,5 @@ test "a write that the card fails is all there or not at all, and wake says whic
   Card.stop_failing()
 
   ending = if mine.wake().notices == [:updated("film")] { "end!" } else { "end" }
-  expect text_of(edit mine, film) == blocks_of("f", 40) + ending and mine.unsaved_files().is_empty()
+  expect text_of(edit mine, film) == blocks_of('f', 40) + ending and mine.unsaved_files().is_empty()
 }

@@ -8,46 +8,46 @@ with Card = SimulatedCard(66)
 
 test "only the unsaved blocks whose space was taken get new homes" {
   var (mine, theirs) = two_machines()
-  mine.append(mine.create("mine"), blocks_of("m", 5))
-  save(edit theirs, "theirs", blocks_of("t", 3))
+  mine.append(mine.create("mine"), blocks_of('m', 5))
+  save(edit theirs, "theirs", blocks_of('t', 3))
 
   if each(true, false) {
     expect mine.wake() == Report { regions_reloaded: 1, blocks_relocated: 3 }
   }
 
   mine.sync()
-  expect files_on_card() == [("mine", blocks_of("m", 5)), ("theirs", blocks_of("t", 3))]
+  expect files_on_card() == [("mine", blocks_of('m', 5)), ("theirs", blocks_of('t', 3))]
   expect mine.free_bytes() == 48 * block_size
 }
 
 test "writes that no longer fit wait in memory, and don't hold up those that do" {
   var (mine, theirs) = two_machines()
-  mine.append(mine.create("small"), blocks_of("s", 4))
+  mine.append(mine.create("small"), blocks_of('s', 4))
   large = mine.create("large")
-  mine.append(large, blocks_of("l", 52))
-  save(edit theirs, "theirs", blocks_of("t", 10))
+  mine.append(large, blocks_of('l', 52))
+  save(edit theirs, "theirs", blocks_of('t', 10))
 
   expect mine.wake().blocks_homeless == 52
   expect mine.sync() fails :full
-  expect files_on_card() == [("small", blocks_of("s", 4)), ("theirs", blocks_of("t", 10))]
-  expect mine.unsaved_files() == ["large"] and text_of(edit mine, large) == blocks_of("l", 52)
+  expect files_on_card() == [("small", blocks_of('s', 4)), ("theirs", blocks_of('t', 10))]
+  expect mine.unsaved_files() == ["large"] and text_of(edit mine, large) == blocks_of('l', 52)
 
   mine.remove("theirs")
   mine.sync()
-  expect files_on_card() == [("large", blocks_of("l", 52)), ("small", blocks_of("s", 4))]
+  expect files_on_card() == [("large", blocks_of('l', 52)), ("small", blocks_of('s', 4))]
 }
 
 test "space that a sync frees goes to the writes that were waiting" {
   var (mine, theirs) = two_machines()
-  map = save(edit mine, "map", blocks_of("m", 30))
+  map = save(edit mine, "map", blocks_of('m', 30))
   mine.resize(map, 0)
-  mine.append(mine.create("log"), blocks_of("l", 20))
+  mine.append(mine.create("log"), blocks_of('l', 20))
   _ = theirs.wake()
-  save(edit theirs, "theirs", blocks_of("t", 26))
+  save(edit theirs, "theirs", blocks_of('t', 26))
 
   mine.sync()
   expect files_on_card()
-    == [("log", blocks_of("l", 20)), ("map", ""), ("theirs", blocks_of("t", 26))]
+    == [("log", blocks_of('l', 20)), ("map", ""), ("theirs", blocks_of('t', 26))]
 }
 
 test "new files wait in memory if the records have run out" {

@@ -8,20 +8,20 @@ with Card = SimulatedCard(66)
 
 test "after a loan that touched nothing, one read serves every cached file" {
   var (mine, _) = two_machines()
-  map = save(edit mine, "map", blocks_of("m", 20))
+  map = save(edit mine, "map", blocks_of('m', 20))
   log = save(edit mine, "log", "dry")
   mine.append(log, "!")
 
   Card.take_traffic()
   expect mine.wake() == Report {}
-  expect text_of(edit mine, map) == blocks_of("m", 20) and text_of(edit mine, log) == "dry!"
+  expect text_of(edit mine, map) == blocks_of('m', 20) and text_of(edit mine, log) == "dry!"
   expect Card.take_traffic() == Traffic { reads: 1, blocks_read: 2 }
 }
 
 test "only the changed regions and the changed block are read again" {
   var (mine, theirs) = two_machines()
   save(edit mine, "note", "hello")                  // This is in region 0,
-  map = save(edit mine, "map", blocks_of("m", 14))  // and this ends with one block in region 1.
+  map = save(edit mine, "map", blocks_of('m', 14))  // and this ends with one block in region 1.
   _ = theirs.wake()
   their_map = theirs.open("map")
   theirs.write(their_map, 13 * card.block_size, "x")
@@ -37,15 +37,15 @@ test "only the changed regions and the changed block are read again" {
 
 test "an edited file keeps its cached blocks in the regions that didn't change" {
   var (mine, theirs) = two_machines()
-  save(edit mine, "filler", blocks_of("f", 14))
-  map = save(edit mine, "map", blocks_of("m", 14))  // This is all of region 1.
+  save(edit mine, "filler", blocks_of('f', 14))
+  map = save(edit mine, "map", blocks_of('m', 14))  // This is all of region 1.
   _ = theirs.wake()
   theirs.append(theirs.open("map"), "x")
   theirs.sync()
 
   expect mine.wake() == Report { regions_reloaded: 2, notices: [:updated("map")] }
   Card.take_traffic()
-  expect text_of(edit mine, map) == blocks_of("m", 14) + "x"
+  expect text_of(edit mine, map) == blocks_of('m', 14) + "x"
   expect Card.take_traffic() == Traffic { reads: 2, blocks_read: 3 }  // The header, and one block.
 }
 
@@ -102,6 +102,20 @@ test "a write waits for wake to report that the file has new contents" {
   expect mine.wake().notices == [:updated("log")]
   mine.append(log, "!")
   expect text_of(edit mine, log) == "dry, windy!"
+}
+
+test "a wake that's cut off changes nothing, and can be tried again" {
+  var (mine, theirs) = two_machines()
+  log = save(edit mine, "log", "dry")
+  _ = theirs.wake()
+  theirs.rename("log", "weather")
+  save(edit theirs, "map", blocks_of('m', 20))
+
+  Card.fail_after(each(0..4))
+  expect mine.wake() fails :card_failed
+  expect mine.path_of(log) == "log" and text_of(edit mine, log) == "dry"
+  Card.stop_failing()
+  expect mine.wake() == Report { regions_reloaded: 2, notices: [:moved("log", "weather")] }
 }
 
 test "another card is refused, and the unsaved writes wait for the right one" {
