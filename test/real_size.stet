@@ -1,0 +1,149 @@
+// Runs a loan on a 32 GiB card with 100,000 notes and a 512 MiB film, checks the results, and
+// prints how long each part took.
+import cardfs { Volume }
+import random
+import cardfs/card { Card, block_size }
+import cardfs/simulated { SimulatedCard, Traffic }
+
+const folders = 100
+const notes = 100_000
+const piece_size = 1 << 20
+const film_pieces = 512
+
+fn check(holds: Bool, what: Str) {
+  if not holds { panic("expected that {what}") }
+}
+
+table Job        | title: Str {
+  write_notes    | "write 100,000 notes"
+  write_film     | "write the film"
+  read_by_piece  | "read the film by the MiB"
+  read_by_block  | "read the film by the block"
+  read_at_random | "read 100,000 blocks at random"
+  edit_notes     | "edit 2,000 notes"
+  sync_each_note | "edit and sync 1,000 notes in turn"
+  wake           | "wake"
+  sync           | "sync"
+}
+
+// Does the job with the card in the slot, and prints its time and its traffic.
+fn timed(
+  job: Job,
+  edit volume: Volume,
+  edit card: SimulatedCard,
+  remark: Str = "",
+) -> ignorable Traffic {
+  card.take_traffic()
+  start = Clock.monotonic()
+  with Card = edit card {
+    match job {
+      :write_notes => write_notes(edit volume)
+      :write_film => write_film(edit volume)
+      :read_by_piece => read_film(edit volume, piece_size)
+      :read_by_block => read_film(edit volume, block_size)
+      :read_at_random => read_film_at_random(edit volume)
+      :edit_notes => append_to_notes(edit volume, 2000, ", Ana", false)
+      :sync_each_note => append_to_notes(edit volume, 1000, ", Ben", true)
+      :wake => _ = volume.wake()
+      :sync => volume.sync()
+    }
+  }
+
+  elapsed = "{Clock.monotonic() - start}"
+  traffic = card.take_traffic()
+  Console.print("{"{job.title} {remark}".pad_end(36)}{elapsed.pad_start(10)}  {traffic}")
+  traffic
+}
+
+fn note_path(number: Int) -> Text { "site {number % folders}/note {number}.txt" }
+
+fn film_piece(number: Int) -> List<u8> { List.filled(piece_size, u8(number % 251)) }
+
+fn write_notes(edit volume: Volume) {
+  for folder in 0..folders { volume.make_folder("site {folder}") }
+  for number in 0..notes {
+    note = volume.create(note_path(number))
+    volume.append(note, "note {number}")
+    volume.close(note)
+  }
+
+  volume.sync()
+}
+
+fn write_film(edit volume: Volume) {
+  film = volume.create("film")
+  for piece in 0..film_pieces {
+    volume.append(film, film_piece(piece))
+    if piece % 8 == 7 { volume.sync() }
+  }
+}
+
+fn read_film(edit volume: Volume, buffer_size: Size) {
+  film = volume.open("film")
+  var buffer = List.filled(buffer_size, u8(0))
+  for i in 0..film_pieces * piece_size / buffer_size {
+    size = volume.read(film, i * buffer_size, edit buffer)
+    check(
+      size == buffer_size and buffer[size - 1] == i * size / piece_size % 251,
+      "the film is whole",
+    )
+  }
+}
+
+fn read_film_at_random(edit volume: Volume) {
+  film = volume.open("film")
+  var buffer = [u8(0); block_size], rng = random.new(1)
+  for _ in 0..100_000 {
+    at = rng.below(film_pieces * piece_size / block_size) * block_size
+    _ = volume.read(film, at, edit buffer)
+    check(buffer[0] == at / piece_size % 251, "the film is whole")
+  }
+}
+
+fn append_to_notes(edit volume: Volume, count: Size, text: Str, sync_each: Bool) {
+  for number in 0..count {
+    volume.append(volume.open(note_path(number)), text)
+    if sync_each { volume.sync() }
+  }
+}
+
+fn text_at(edit volume: Volume, path: Str) -> Text {
+  volume.read_all(volume.open(path)).utf8_lossy()
+}
+
+fn main() {
+  var card = SimulatedCard(8 << 20)
+  var (ana, ben) = with Card = edit card {
+    cardfs.format()
+    (cardfs.mount(), cardfs.mount())
+  }
+
+  for job in [Job.write_notes, :write_film] { timed(job, edit ana, edit card) }
+  timed(:wake, edit ben, edit card, "to all of that")
+  for job in [Job.read_by_piece, :read_by_block, :read_at_random] {
+    timed(job, edit ben, edit card)
+  }
+
+  timed(:edit_notes, edit ana, edit card)
+  untouched = timed(:wake, edit ana, edit card, "to an untouched card")
+  check(untouched.reads == 1 and untouched.writes == 0, "an untouched card takes one read")
+
+  with Card = edit card { append_to_notes(edit ben, 1, ", Ben", true) }
+  touched = timed(:wake, edit ana, edit card, "to one edited note")
+  check(touched.reads <= 4, "only the note's record, old block and new block are reloaded")
+
+  timed(:sync_each_note, edit ben, edit card)
+  timed(:wake, edit ana, edit card, "to 999 conflicts")
+  timed(:sync, edit ana, edit card, "2,000 notes")
+
+  with Card = edit card {
+    var cleo = cardfs.mount()
+    for number in 1..3000 {
+      ending = if number < 1000 { ", Ben" } else if number < 2000 { ", Ana" } else { "" }
+      check(text_at(edit cleo, note_path(number)) == "note {number}{ending}", "each note is right")
+      if number >= 1000 { continue }
+      copy_path = note_path(number).replace(".txt", " (conflict 1).txt")
+      check(text_at(edit cleo, copy_path) == "note {number}, Ana", "Ana's versions survive")
+    }
+  }
+}
