@@ -55,10 +55,10 @@ pub fn mount(options: Options = Options {}) -> Volume fails Error uses Card, Ran
   mounted = Store.mount()
   shape = mounted.catalog.shape
   Volume {
+    homes: Homes(shape.data_blocks(), mounted.catalog.quiet_region() * shape.data_per_region),
     store: mounted,
     tags: Tags(),
     cache: Cache(shape, options.cache_bytes),
-    homes: Homes(shape.data_blocks()),
     max_held_bytes: options.max_held_bytes,
   }
 }

@@ -17,8 +17,7 @@ type Edit = write(Size, [u8]) | resize(Size)
 // Makes an empty file, which the next `sync` saves.
 pub fn Volume.create(edit self, at: Str) -> Handle fails Error {
   record = @new_record(at, :file)
-  @new_names.add(record)
-  @drafts[record.id] = Draft.of_new_file(record)
+  @add_draft(Draft.of_new_file(record))
   @new_handle(record.id)
 }
 
@@ -136,7 +135,7 @@ fn Volume.change(edit self, handle: Handle, change: Edit) fails Error {
     }
   }
 
-  @drafts[id] = Draft.of_saved_file(record, pages)
+  @add_draft(Draft.of_saved_file(record, pages))
   {
     @apply(id, change)
     if not is_held { @save_drafts([id]) }

@@ -92,6 +92,13 @@ fn Volume.cache_saved_draft(edit self, id: Tag) {
   _ = @take_draft(id)
 }
 
+fn Volume.add_draft(edit self, take draft: Draft) {
+  @homes.begin_draft(@store.catalog.shape.data_per_region)
+  if draft.is_new() { @new_names.add(draft.record) }
+  id = draft.record.id
+  @drafts[id] = draft
+}
+
 // Removes a file's draft, if it has one, and gives back its homes and its new name.
 fn Volume.take_draft(edit self, id: Tag) -> Draft? {
   var draft = try @drafts.swap_remove(id)

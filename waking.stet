@@ -135,8 +135,7 @@ fn Volume.set_aside(edit self, ids: [Tag], old_paths: Map<Tag, Text>) {
     new_id = @tags.next()
     new_ids[id] = new_id
     draft.detach(new_id, none)
-    @new_names.add(draft.record)
-    @drafts[new_id] = draft
+    @add_draft(draft)
     @news.notices.push(
       if rival is some(theirs) {
         :kept_both(@path_to(theirs), @path_to(new_id))

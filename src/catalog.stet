@@ -6,7 +6,7 @@ import ../card { block_size }
 import ./geometry { Geometry, Region }
 import ./ledger { Ledger, Record, Run }
 import ./names { Names }
-import ./space { Bitmap }
+import ./space { Bitmap, run_batch }
 import ./tag { Tag }
 
 // New records go in a region this many at a time, so that no ledger grows long while others are
@@ -56,6 +56,11 @@ pub fn Catalog.is_free(self, record: Record) -> Bool {
 }
 
 pub fn Catalog.runs_of(self, file: Tag) -> [Run] { @runs.get(file) else return [] }
+
+// Returns the first of the regions that have about the fewest runs.
+pub fn Catalog.quiet_region(self) -> Region {
+  @ledgers.find_min_by(ledger => ledger.runs.size / run_batch) else panic("a card has a region")
+}
 
 // Returns the parts of a file's runs that hold its blocks from index `from` up to `to`.
 pub fn Catalog.runs_between(self, file: Tag, from: Int, to: Int) -> List<Run> {

@@ -1,6 +1,9 @@
 // Which data blocks are free. A block is either used on the card, promised to an unsaved write, or
 // free. Promises are only in this machine's memory, so another machine can take a promised block.
 
+// About this many runs fill one block of a ledger.
+pub const run_batch = 128
+
 pub type Bitmap { words: List<u64>, pub readonly size: Size, pub readonly count: Int = 0 }
   where size <= 64 * words.size
 
@@ -66,9 +69,25 @@ fn first_clear_bit(first: u64, second: u64, from_bit: Int) -> Int? {
 }
 
 // The blocks that are promised to unsaved writes.
-pub type Homes { promised: Bitmap, next: Size = 0 }
+pub type Homes { promised: Bitmap, next: Size, drafts_here: Int = 0 }
 
-pub fn Homes.new(data_blocks: Size) -> Homes { Homes { promised: Bitmap(data_blocks) } }
+// The first search for a free block begins at `start`.
+pub fn Homes.new(data_blocks: Size, start: Size = 0) -> Homes {
+  Homes { promised: Bitmap(data_blocks), next: start }
+}
+
+// Each draft adds a run to some ledger, and a save writes all of that ledger again. So the search
+// moves on to the next region after each batch of drafts, which keeps every ledger short.
+pub fn Homes.begin_draft(edit self, region_size: Size) {
+  require region_size > 0
+
+  if @drafts_here == run_batch {
+    @next = (@next / region_size + 1) * region_size
+    @drafts_here = 0
+  }
+
+  @drafts_here += 1
+}
 
 // Promises that another machine has broken have to be released before this is right.
 pub fn Homes.free_blocks(self, used: Bitmap) -> Int { used.size - used.count - @promised.count }

@@ -39,3 +39,14 @@ test "homes are given in order, and the search starts over at the end of the car
   homes.release(0)
   expect homes.reserve(used) == 0
 }
+
+test "homes move on to the next region after each batch of drafts" {
+  var used = Bitmap(2000), homes = Homes(2000)
+  blocks = List.filled_by(2 * run_batch + 1, _ => {
+    homes.begin_draft(1000)
+    homes.reserve(used)
+  })
+
+  expect blocks[run_batch - 1] == run_batch - 1 and blocks[run_batch] == 1000
+  expect blocks[2 * run_batch] == run_batch
+}

@@ -132,7 +132,8 @@ fn main() {
   touched = timed(:wake, edit ana, edit card, "to one edited note")
   check(touched.reads <= 4, "only the note's record, old block and new block are reloaded")
 
-  timed(:sync_each_note, edit ben, edit card)
+  syncs = timed(:sync_each_note, edit ben, edit card)
+  check(syncs.blocks_written < 1000 * 60, "a small sync writes three short ledgers")
   timed(:wake, edit ana, edit card, "to 999 conflicts")
   timed(:sync, edit ana, edit card, "2,000 notes")
 
