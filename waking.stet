@@ -72,6 +72,7 @@ fn Volume.catch_up(edit self) fails Error {
     if not @drafts.has(id) {
       @notice_changes(id, old_path, reloaded.edited.has(id))
     } else if @merge_draft(id) {
+      @unreported_edits.swap_remove(id)  // Any edit on the card was this machine's own.
       @notice_changes(id, old_path, false)
     } else {
       displaced.push(id)

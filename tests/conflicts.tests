@@ -91,7 +91,11 @@ test "a sync that failed but reached the card isn't mistaken for another machine
   more = each("", "!")
   mine.append(log, more)
   mine.sync()
-  expect mine.wake().notices.is_empty() and files_on_card() == [("log", "dry{more}")]
+  expect files_on_card() == [("log", "dry{more}")]
+
+  mine.append(log, "?")
+  mine.sync()
+  expect mine.wake().notices.is_empty() and files_on_card() == [("log", "dry{more}?")]
   expect mine.free_bytes() == mine.capacity() - block_size
 }
 
