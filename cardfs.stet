@@ -20,6 +20,9 @@ import ./src/space { Homes }
 import ./src/store { Placed, Store }
 import ./src/tag { Tag, Tags }
 
+// Apart from formatting, every write goes through the one function that checks the card first.
+claim never uses Card.write except [store.format, Store.save]
+
 pub type Error = error.Error
 pub type Kind = ledger.Kind
 

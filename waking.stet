@@ -46,6 +46,7 @@ Notice is Shown {
 // loses nothing. What such a call finds is in the next report.
 pub fn Volume.wake(edit self) -> Report fails Error uses Card {
   claim Card.write never called
+  claim if Store.look returned none { Card.read.calls.size == 1 and Card.flush never called }
 
   @catch_up()
   @unreported_edits.clear()

@@ -58,6 +58,7 @@ fn read_header() -> List<u8> fails Error {
 // Reads the header, and returns it unless the card is just as it was last seen.
 pub fn Store.look(self) -> Sighting? fails Error {
   claim Card.read.calls.size == 1
+  claim if last read_header returned copies and copies == @seen { succeeds and result is none }
 
   copies = read_header()
   if copies == @seen { return none }
