@@ -16,3 +16,19 @@
 4. My unsaved writes survive the loan, even if their space on the card was taken.
 5. An untouched card is ready after one read, and a changed one costs only the regions that changed.
 6. A card that is pulled in the middle of a save has each file as it was before or after, never a mix.
+
+## Other rules
+- In a conflict, the version on the card keeps the name. This machine's becomes `name (conflict N).ext`
+  in the same folder, with the first free N, and this machine's handles follow it.
+- Any two edits of one file conflict, even if they touch different bytes or give the same contents.
+  A move on one machine and an edit on the other don't.
+- If the folder of an unsaved file has been removed, the file goes to the top folder.
+- A handle whose file was removed with no unsaved writes fails as gone. Removing a file on this
+  machine discards its unsaved writes too.
+- Another card, or this one formatted again, is refused as the wrong card. Unsaved files can still be
+  read, and are saved when the right card is back.
+- A block-for-block copy of a card counts as the same card, and its differences as another machine's edits.
+- `rename` never replaces anything, and `remove` only takes a folder that's empty.
+- Names are 1 to 255 bytes of UTF-8, compared exactly. They can't be `.` or `..`, or contain `/` or NUL.
+- A card has 10 to 2^32 blocks, and a record for every 8 of them, or at least 8 for each region. Each
+  file or folder takes one record. A file can't be larger than the card, even if it's mostly gaps.
