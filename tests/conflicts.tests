@@ -1,6 +1,7 @@
 import ../card { Card, block_size }
 import ../simulated { SimulatedCard }
 import ./helpers { blocks_of, files_on_card, save, text_of, two_machines }
+import ../cardfs
 
 // Four regions, of 14 data blocks each.
 with Card = SimulatedCard(66)
@@ -131,5 +132,46 @@ test "a copy of the card that reached the same change number another way is noti
     theirs.sync()
     mine.sync()
     expect files_on_card() == [("log", "icy"), ("log (conflict 1)", "wet!")]
+  }
+}
+
+test "a file that's resized after a failed sync reached the card is saved again" {
+  var (mine, _) = two_machines()
+  log = mine.create("log")
+  mine.append(log, "dry and windy")
+  Card.fail_after(each(6, 7))  // The header has been written by then.
+  expect mine.sync() fails :card_failed
+  Card.stop_failing()
+  expect files_on_card() == [("log", "dry and windy")]
+
+  (size, contents) = each((3, "dry"), (14, "dry and windy\u{0}"))
+  mine.resize(log, size)
+  mine.sync()
+  expect files_on_card() == [("log", contents)]
+}
+
+test "the cache is dropped where two copies of the card differ only in a block's contents" {
+  var card = SimulatedCard(66)
+  with Card = edit card {
+    var (maker, _) = two_machines()
+
+    // So the log's block isn't in its record's region.
+    save(edit maker, "filler", blocks_of('f', 14))
+    save(edit maker, "log", "dry")
+  }
+
+  var twin = copy card
+  var (mine, theirs) = with Card = edit card { (cardfs.mount(), cardfs.mount()) }
+  log = mine.open("log")
+  with Card = edit card {
+    mine.append(log, "wet")
+    mine.sync()
+  }
+
+  with Card = edit twin {
+    theirs.append(theirs.open("log"), "icy")
+    theirs.sync()
+    expect mine.wake().notices == [:updated("log")]
+    expect text_of(edit mine, log) == "dryicy"
   }
 }
