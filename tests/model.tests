@@ -1,27 +1,31 @@
-// Three machines take turns with one card, mostly without waking, and are compared with a model in
-// which a file is just a number and its bytes. The model takes three things from the real volume:
-// when it looked at the card, which files it has saved, and where it put a file that's new.
-import random { Rng }
-import ../card { Card, block_size }
-import ../cardfs { Handle, Options, Volume }
-import ../simulated { SimulatedCard }
-import ./helpers { files_on_card }
+// What a machine should see and answer, written from SPEC.md and NOTES.md. A file is just a number
+// and its bytes. games.tests compares the real volume with it.
+import ../cardfs { Entry, Error }
 
-// A draft's edition is that of the file that it was made from, or 0 if it's new.
-data File { path: Text, contents: Text, edition: Int }
+// The number of the top folder, which has no item.
+pub const top = 0
 
-type Machine {
-  volume: Volume,
-  seen: Map<Int, File> = Map(),
-  drafts: Map<Int, File> = Map(),
-  handles: List<(Handle, Int)> = [],
+// A file or a folder. The edition changes whenever contents are saved, and is 0 until then.
+pub data Item { parent: Int, name: Text, kind: cardfs.Kind, contents: Text = "", edition: Int = 0 }
+
+pub data Tree { items: Map<Int, Item> = Map() }
+
+// What's on a card, and the save that left it so.
+pub data Saved { tree: Tree = Tree {}, save: Int = 0 }
+
+// Numbers files, editions and saves, for all of the machines.
+pub data Counter { last: Int = 0 }
+
+pub fn Counter.next(edit self) -> Int {
+  @last += 1
+  @last
 }
 
-type World { card: Map<Int, File> = Map(), last_number: Int = 0, splits: Int = 0, saves: Int = 0 }
-
-type Step =
+// A handle is given by its place in the order of opening.
+pub type Step =
   | create(Text)
   | open(Text)
+  | close(Size)
   | write(Size, Size, Text)
   | resize(Size, Size)
   | read(Size, Size, Size)
@@ -30,232 +34,259 @@ type Step =
   | remove(Text)
   | wake
   | sync
-  | interrupted_sync(Size, Int)
 
-// What the real volume answered.
-type Outcome = done | opened(Handle) | got(Text) | refused(cardfs.Error)
-
-fn random_path(edit rng: Rng) -> Text {
-  paths: List<Text> = ["a", "b", "c", "a (conflict 1)", "x", "y", "x/a", "x/b", "y/a", "x/y"]
-  paths[rng.below(paths.size)]
+pub fn Tree.path(self, number: Int) -> Text {
+  item = @items[number]
+  if item.parent == top { item.name } else { "{@path(item.parent)}/{item.name}" }
 }
 
-fn random_size(edit rng: Rng) -> Size { rng.below(4) * block_size + [0, 0, 1, 4095][rng.below(4)] }
-
-fn random_step(edit rng: Rng, handle_count: Size) -> Step {
-  if handle_count == 0 { return :create(random_path(edit rng)) }
-  handle = handle_count - 1 - rng.below(min(handle_count, 4))
-  letter = Char(u8(97 + rng.below(26)))
-  match rng.below(30) {
-    0..=1 => :create(random_path(edit rng))
-    2..=5 => :open(random_path(edit rng))
-    6..=12 =>
-      :write(handle, random_size(edit rng), "{letter}".repeat(1 + random_size(edit rng) / 2))
-    13..=14 => :resize(handle, random_size(edit rng))
-    15..=18 => :read(handle, random_size(edit rng), random_size(edit rng))
-    19 => :make_folder(if rng.chance(0.5) { "x" } else { "y" })
-    20..=21 => :rename(random_path(edit rng), random_path(edit rng))
-    22..=23 => :remove(random_path(edit rng))
-    24..=26 => :wake
-    27..=28 => :sync
-    else => :interrupted_sync(rng.below(12), rng.below(1000))
-  }
+fn Tree.child(self, folder: Int, name: Str) -> Int? {
+  @items.keys()
+    .first_where(number => @items[number].parent == folder and @items[number].name == name)
 }
 
-fn Machine.perform(edit self, step: Step) -> Outcome fails cardfs.Error {
-  match step {
-    :create(at) => return :opened(@volume.create(at))
-    :open(at) => return :opened(@volume.open(at))
-    :write(i, at, text) => @volume.write(@handles[i].0, at, text)
-    :resize(i, size) => @volume.resize(@handles[i].0, size)
-    :read(i, at, size) => {
-      var bytes = List.filled(size, u8('?'))
-      count = @volume.read(@handles[i].0, at, edit bytes)
-      return :got(bytes[..count].utf8_lossy())
-    }
-    :make_folder(at) => @volume.make_folder(at)
-    :rename(from, to) => @volume.rename(from, to)
-    :remove(at) => @volume.remove(at)
-    :wake => _ = @volume.wake()
-    :sync | :interrupted_sync(_, _) => @volume.sync()
+fn Tree.is_folder(self, number: Int) -> Bool {
+  number == top or @items.get(number)?.kind == :folder
+}
+
+fn Tree.find(self, at: Str) -> Int fails Error {
+  var number = top
+  for name in at.split('/') {
+    if not @is_folder(number) { fail :not_a_folder }
+    number = @child(number, name) else fail :not_found
   }
 
-  :done
+  number
 }
 
-fn Machine.attempt(edit self, edit slot: SimulatedCard, step: Step) -> Outcome {
-  if step is :interrupted_sync(calls, _) { slot.fail_after(calls) }
-  outcome = with Card = edit slot {
-    @perform(step) catch e { Outcome.refused(e) }
+// Returns the folder and the name for something that's to be put at a path.
+fn Tree.free_place(self, at: Str) -> (Int, Text) fails Error {
+  (parent, name): (Int, Text) = match at.cut_last('/') {
+    (folder, some(last)) => (@find(folder), last)
+    (whole, none) => (top, whole)
   }
 
-  if step is :interrupted_sync(_, seed) {
-    slot.lose_power(seed)
-    slot.stop_failing()
-    _ = with Card = edit slot { @volume.wake() }
-  } else {
-    expect outcome != :refused(:card_failed)
+  if not @is_folder(parent) { fail :not_a_folder }
+  if @child(parent, name) is not none { fail :exists }
+  (parent, name)
+}
+
+fn Tree.free_name(self, folder: Int, wanted: Str) -> Text {
+  (stem, extension) = wanted.cut_last('.')
+  ending = extension.map(text => ".{text}") else ""
+  var name = copy wanted, number = 0
+  while @child(folder, name) is not none {
+    number += 1
+    name = "{stem} (conflict {number}){ending}"
   }
 
-  outcome
+  name
 }
 
-fn World.next_number(edit self) -> Int {
-  @last_number += 1
-  @last_number
+// Returns the path of everything in the tree, with its entry, in order.
+pub fn Tree.listing(self) -> List<(Text, Entry)> {
+  @items
+    .map((number, item) => {
+      (@path(number), Entry { name: item.name, kind: item.kind, size: item.contents.size })
+    })
+    .sorted_by(((at, _)) => at[..])
 }
 
-fn Machine.file(self, number: Int) -> read File? { @drafts.get(number) else @seen.get(number) }
+pub fn Tree.files(self) -> List<(Text, Text)> {
+  files = @items.filter((_, item) => item.kind == :file)
+  files.map((number, file) => (@path(number), file.contents)).sorted()
+}
 
-// A draft of a file that has changed or gone becomes a new file, and its handles go with it.
-fn Machine.catch_up(edit self, edit world: World) {
-  @seen = world.card
+// A file with unsaved writes. Its item has the edition that it was made from.
+pub data Draft { item: Item }
+
+// One machine's view of the card.
+pub data View {
+  max_records: Int,
+  seen: Saved = Saved {},
+  drafts: Map<Int, Draft> = Map(),
+  // The file of each handle, unless it's closed.
+  handles: List<Int?> = [],
+  // What has been found since the last wake.
+  has_news: Bool = false,
+  edited: Set<Int> = Set(),
+}
+
+// Returns what was seen on the card, with the unsaved files laid over it.
+pub fn View.tree(self) -> Tree {
+  var tree = copy @seen.tree
+  for number, draft in @drafts { tree.items[number] = draft.item }
+  tree
+}
+
+pub fn View.unsaved_files(self) -> List<Text> {
+  tree = @tree()
+  @drafts.map((number, _) => tree.path(number)).sorted()
+}
+
+pub fn View.file_of(self, handle: Size) -> Int fails Error {
+  number = @handles[handle] else fail :closed
+  if not @drafts.has(number) and not @seen.tree.items.has(number) { fail :gone }
+  number
+}
+
+pub fn View.item_of(self, handle: Size) -> Item fails Error {
+  number = @file_of(handle)
+  if @drafts.get(number) is some(draft) { draft.item } else { @seen.tree.items[number] }
+}
+
+// Takes in what's on the card, and returns how many drafts had to become new files.
+//
+// If several of those want one name, the rules don't say which goes first. So the next is any one
+// whose handle is, by `real_path`, where the rules would put it now.
+pub fn View.catch_up(
+  edit self,
+  card: Saved,
+  edit counter: Counter,
+  real_path: fn(Size) -> Text,
+) -> Int {
+  if card.save == @seen.save { return 0 }
+  for number, item in card.tree.items {
+    if @seen.tree.items.get(number)?.edition != item.edition { @edited.add(number) }
+  }
+
+  @seen = card
+  @has_news = true
+
+  var displaced = List<(Int, Draft)>()
   for number in @drafts.keys() {
-    draft = copy @drafts[number]
-    if draft.edition == (world.card.get(number)?.edition else 0) { continue }
-    new_number = world.next_number()
-    @drafts.swap_remove(number)
-    @drafts[new_number] = File { ..draft, edition: 0 }
-    for edit handle in @handles {
-      if handle.1 == number { handle.1 = new_number }
+    if not @merge(number) {
+      displaced.push((number, @drafts.swap_remove(number) else continue))
     }
+  }
 
-    world.splits += 1
+  splits = displaced.size
+  while not displaced.is_empty() {
+    next = displaced.find_where(((number, draft)) => {
+      real_path(@handles.find(number) else panic("a draft keeps a handle")) == @new_path(draft.item)
+    })
+
+    (number, draft) = displaced.remove(next else panic("a draft isn't where the rules put it"))
+    @set_aside(number, draft, counter.next())
+  }
+
+  splits
+}
+
+// Returns whether the draft can go on as the same file.
+fn View.merge(edit self, number: Int) -> Bool {
+  edit draft = @drafts[number]
+  theirs = @seen.tree.items.get(number)
+    else return draft.item.edition == 0
+      and @seen.tree.is_folder(draft.item.parent)
+      and @seen.tree.child(draft.item.parent, draft.item.name) is none
+
+  draft.item.parent = theirs.parent
+  draft.item.name = theirs.name
+  theirs.edition == draft.item.edition
+}
+
+fn View.new_place(self, item: Item) -> (Int, Text) {
+  parent = if @seen.tree.is_folder(item.parent) { item.parent } else { top }
+  (parent, @tree().free_name(parent, item.name))
+}
+
+fn View.new_path(self, item: Item) -> Text {
+  (parent, name) = @new_place(item)
+  if parent == top { name } else { "{@seen.tree.path(parent)}/{name}" }
+}
+
+// Makes the draft a new file, and takes its handles along.
+fn View.set_aside(edit self, number: Int, draft: Draft, new_number: Int) {
+  (parent, name) = @new_place(draft.item)
+  @drafts[new_number] = Draft { item: Item { ..draft.item, parent, name, edition: 0 } }
+  for edit file in @handles {
+    if file == number { file = new_number }
   }
 }
 
-fn Machine.number_at(self, at: Str) -> Int? {
-  (@drafts.keys() + @seen.keys()).first_where(number => @file(number)?.path == at)
+// Whether the step asks for what the machine already has, and so does nothing at all.
+pub fn View.is_idle(self, step: Step) -> Bool {
+  match step {
+    :resize(handle, size) => (@item_of(handle) catch _ { return false }).contents.size == size
+    :sync => @drafts.is_empty()
+    else => false
+  }
 }
 
-fn Machine.draft(edit self, handle: Size) -> edit File {
-  number = @handles[handle].1
-  if not @drafts.has(number) { @drafts[number] = @seen[number] }
+// Takes any step but a sync, once the view has caught up, or fails as the volume should. Returns
+// what the card should hold, if the step saves at once.
+pub fn View.take_step(edit self, step: Step, edit counter: Counter) -> Tree? fails Error {
+  tree = @tree()
+  var card = copy @seen.tree
+  match step {
+    :create(at) => {
+      item = @new_item(at, :file)
+      number = counter.next()
+      @drafts[number] = Draft { item }
+      @handles.push(number)
+    }
+    :open(at) => {
+      number = tree.find(at)
+      if tree.is_folder(number) { fail :not_a_file }
+      @handles.push(number)
+    }
+    :close(handle) => if @handles[handle].take() is none { fail :closed }
+    :write(handle, at, text) => @draft(handle).write(at, text)
+    :resize(handle, size) => @draft(handle).resize(size)
+    :read(handle, _, _) => _ = @file_of(handle)
+    :make_folder(at) => card.items[counter.next()] = @new_item(at, :folder)
+    :rename(from, to) => {
+      if @has_news { fail :changed }
+      number = tree.find(from)
+      (parent, name) = tree.free_place(to)
+      if to.starts_with("{from}/") { fail :into_itself }
+      if edit @drafts.get(number) is some(draft) {
+        draft.item = Item { ..draft.item, parent, name }
+      }
+
+      if edit card.items.get(number) is some(item) { item = Item { ..item, parent, name } }
+    }
+    :remove(at) => {
+      if @has_news { fail :changed }
+      number = tree.find(at)
+      if tree.items.any((_, item) => item.parent == number) { fail :not_empty }
+      @drafts.swap_remove(number)
+      card.items.swap_remove(number)
+    }
+    :wake => {
+      @has_news = false
+      @edited.clear()
+    }
+    :sync => {}
+  }
+
+  if card == @seen.tree { none } else { card }
+}
+
+fn View.new_item(self, at: Str, kind: cardfs.Kind) -> Item fails Error {
+  tree = @tree()
+  (parent, name) = tree.free_place(at)
+  if tree.items.size >= @max_records { fail :too_many_files }
+  Item { parent, name, kind }
+}
+
+fn View.draft(edit self, handle: Size) -> edit Draft fails Error {
+  number = @file_of(handle)
+  if not @drafts.has(number) {
+    if @edited.has(number) { fail :changed }
+    @drafts[number] = Draft { item: @seen.tree.items[number] }
+  }
+
   @drafts[number]
 }
 
-fn resized(text: Str, size: Size) -> Text { text.first_bytes(size).pad_end(size, '\u{0}') }
-
-// Takes a step that the real volume has accepted.
-fn Machine.follow(edit self, edit world: World, step: Step, outcome: Outcome) {
-  match (step, outcome) {
-    (:create(at), :opened(handle)) => {
-      expect @number_at(at) is none
-      number = world.next_number()
-      @drafts[number] = File { path: at, contents: "", edition: 0 }
-      @handles.push((handle, number))
-    }
-    (:open(at), :opened(handle)) => @handles.push((handle, @number_at(at) else panic("no file")))
-    (:write(i, at, text), _) => {
-      edit draft = @draft(i)
-      rest = draft.contents[min(at + text.size, draft.contents.size)..]
-      draft.contents = resized(draft.contents, at) + text + rest
-    }
-    (:resize(i, size), _) => if @file(@handles[i].1)?.contents.size != size {
-      edit draft = @draft(i)
-      draft.contents = resized(draft.contents, size)
-    }
-    (:read(i, at, size), :got(text)) => {
-      contents = @file(@handles[i].1)?.contents else panic("it read a file that's gone")
-      expect text == contents[min(at, contents.size)..].first_bytes(size)
-    }
-    (:rename(from, to), _) => for _, edit file in world.card {
-      if "{file.path}/".starts_with("{from}/") { file.path = to + file.path[from.size..] }
-    }
-    (:remove(at), _) => if @number_at(at) is some(number) {
-      @drafts.swap_remove(number)
-      world.card.swap_remove(number)
-    }
-    (:sync, _) => expect @volume.unsaved_files().is_empty()
-    else => {}
-  }
-
-  if step is :rename(_, _) | :remove(_) { @seen = world.card }
+fn Draft.write(edit self, at: Size, text: Str) {
+  end = at + text.size
+  @resize(max(end, @item.contents.size))
+  @item.contents = @item.contents[..at] + text + @item.contents[end..]
 }
 
-// Checks every handle, and moves the drafts that the real volume has saved to the model's card.
-fn Machine.settle(edit self, edit world: World) {
-  unsaved = @volume.unsaved_files()
-  for (handle, number) in @handles {
-    if @file(number) is none {
-      expect @volume.path_of(handle) fails :gone
-      continue
-    }
-
-    at = @volume.path_of(handle)
-    expect @volume.size_of(handle) == @file(number)?.contents.size
-    if @seen.get(number) is some(saved) { expect at == saved.path }
-    edit draft = @drafts.get(number) else continue
-    draft.path = at
-    if unsaved.has(at) { continue }
-
-    // Only the edition that this machine started from may be replaced.
-    expect draft.edition == (world.card.get(number)?.edition else 0)
-    world.card[number] = File { ..draft, edition: world.next_number() }
-    world.saves += 1
-    @drafts.swap_remove(number)
-    @seen = world.card
-  }
-
-  expect unsaved.size == @drafts.size
-}
-
-fn Machine.take_turn(edit self, edit slot: SimulatedCard, edit world: World, step: Step) {
-  slot.take_traffic()
-  outcome = @attempt(edit slot, step)
-  traffic = slot.take_traffic()
-  if traffic.reads > 0 { @catch_up(edit world) }
-  if outcome is :refused(error) {
-    expect error is not :damaged | :wrong_card | :closed
-  } else {
-    @follow(edit world, step, outcome)
-  }
-
-  @settle(edit world)
-  if traffic.writes > 0 {
-    found = with Card = edit slot { files_on_card() }
-    expect found == world.card.map((_, file) => (file.path, file.contents)).sorted()
-  }
-}
-
-fn play(seed: Int, step_count: Size) -> World {
-  var rng = random.new(seed), world = World {}, machines = List<Machine>()
-  var slot = SimulatedCard([34, 66, 258][rng.below(3)])
-  with Card = edit slot {
-    cardfs.format(4)
-    for _ in 0..3 {
-      cache_bytes = [0, 3, 100][rng.below(3)] * block_size
-      max_held_bytes = [2, 100, 100][rng.below(3)] * block_size
-      machines.push(Machine { volume: cardfs.mount(Options { cache_bytes, max_held_bytes }) })
-    }
-  }
-
-  var turn = 0
-  for _ in 0..step_count {
-    if rng.chance(0.25) { turn = rng.below(3) }
-    edit machine = machines[turn]
-    machine.take_turn(edit slot, edit world, random_step(edit rng, machine.handles.size))
-  }
-
-  // No promise of a block outlives its draft.
-  with Card = edit slot {
-    for edit machine in machines {
-      _ = machine.volume.wake()
-      for at in machine.volume.unsaved_files() { machine.volume.remove(at) }
-      expect machine.volume.free_bytes() == cardfs.mount().free_bytes()
-    }
-  }
-
-  world
-}
-
-test "machines that share a card agree with the model" (seed: Int) {
-  set_time_limit(120s)
-  _ = play(seed, 200)
-}
-
-test "a long game has many saves and conflicts" {
-  set_time_limit(120s)
-  worlds = List.filled_by(6, seed => play(seed, 1000))
-  expect worlds.sum(world => world.saves) > 200 and worlds.sum(world => world.splits) > 30
+fn Draft.resize(edit self, size: Size) {
+  @item.contents = @item.contents.first_bytes(size).pad_end(size, '\u{0}')
 }
