@@ -3,26 +3,39 @@
 // it has saved, and whether there was room.
 import random { Rng }
 import ../card { Card, block_size }
-import ../cardfs { Entry, Error, Handle, Options, Volume }
+import ../cardfs { Entry, Error, Handle, Notice, Options, Report, Volume }
 import ../simulated { SimulatedCard }
+import ../src/header { Header }
+import ../src/ledger { Ledger }
+import ../src/store { Store }
 import ./helpers { files_on_card }
 import ./model { Counter, Item, Saved, Step, Tree, View }
+import ./spy { Call, Spy }
 
 // The real volume, and the model of it.
-type Machine { volume: Volume, handles: List<Handle> = [], view: View }
+type Machine {
+  volume: Volume,
+  handles: List<Handle> = [],
+  view: View,
+  // The header that it last saw, and how many stamps have differed since it last woke.
+  header: Header,
+  regions_changed: Int = 0,
+  // If its cache can hold the whole card, the editions that have to be in it.
+  cached: Set<Int>?,
+}
 
 // The real card, and the model of it.
-type Slot { card: SimulatedCard, saved: Saved = Saved {} }
+type Slot { spy: Spy, saved: Saved = Saved {} }
 
 // How often the games have met what they're for.
-data Tally { saves: Int = 0, splits: Int = 0, refusals: Set<Error> = Set() }
+data Tally { saves: Int = 0, splits: Int = 0, notices: Int = 0, refusals: Set<Error> = Set() }
 
 type World { slot: Slot, counter: Counter = Counter {}, tally: Tally }
 
 // The card fails after this many calls, and then loses power as the seed chooses.
 data Cut { calls: Size, seed: Int }
 
-type Outcome = done | got(Text) | refused(Error)
+type Outcome = done | got(Text) | woke(Report) | refused(Error)
 
 // Returns a path that's often wanted, or else one that's in use.
 fn random_path(edit rng: Rng, view: View) -> Text {
@@ -46,7 +59,8 @@ fn random_step(edit rng: Rng, view: View) -> Step {
     6..=12 =>
       :write(handle, random_size(edit rng), "{letter}".repeat(1 + random_size(edit rng) / 2))
     13..=14 => :resize(handle, random_size(edit rng))
-    15..=18 => :read(handle, random_size(edit rng), random_size(edit rng))
+    15..=17 => :read(handle, random_size(edit rng), random_size(edit rng))
+    18 => :read_all(handle)
     19 => :make_folder(["x", "y", "x/y"][rng.below(3)])
     20..=21 => :rename(at, random_path(edit rng, view))
     22..=23 => :remove(at)
@@ -76,10 +90,11 @@ fn Machine.perform(edit self, step: Step) -> Outcome fails Error {
       count = @volume.read(@handles[i], at, edit bytes)
       return :got(bytes[..count].utf8_lossy())
     }
+    :read_all(i) => return :got(@volume.read_all(@handles[i]).utf8_lossy())
     :make_folder(at) => @volume.make_folder(at)
     :rename(from, to) => @volume.rename(from, to)
     :remove(at) => @volume.remove(at)
-    :wake => _ = @volume.wake()
+    :wake => return :woke(@volume.wake())
     :sync => @volume.sync()
   }
 
@@ -87,38 +102,84 @@ fn Machine.perform(edit self, step: Step) -> Outcome fails Error {
 }
 
 fn Machine.take_turn(edit self, edit world: World, step: Step, cut: Cut?) {
-  world.slot.card.take_traffic()
-  if cut is some(Cut { calls, .. }) { world.slot.card.fail_after(calls) }
-  outcome = with Card = edit world.slot.card {
+  before = world.slot.bookkeeping()
+  if cut is some(Cut { calls, .. }) { world.slot.spy.card.fail_after(calls) }
+  outcome = with Card = edit world.slot.spy {
     @perform(step) catch e { Outcome.refused(e) }
   }
 
-  if cut is some(Cut { seed, .. }) {
-    world.slot.card.lose_power(seed)
-    world.slot.card.stop_failing()
-    _ = with Card = edit world.slot.card { @volume.wake() }
-  }
-
-  traffic = world.slot.card.take_traffic()
-  if cut is none and @view.is_idle(step) {
-    expect outcome == :done and traffic.reads == 0
-    return @check_view()
-  }
-
-  if traffic.reads > 0 {
-    world.tally.splits += @view.catch_up(
-      world.slot.saved,
-      edit world.counter,
-      i => @volume.path_of(@handles[i]) catch _ { "" },
-    )
-  }
-
   if outcome is :refused(error) { world.tally.refusals.add(error) }
-  if cut is none { @follow(edit world, step, outcome) } else { @follow(edit world, :wake, :done) }
+  calls = world.slot.spy.calls.take()
+  if cut is some(Cut { seed, .. }) {
+    world.slot.spy.card.lose_power(seed)
+    world.slot.spy.card.stop_failing()
+    _ = with Card = edit world.slot.spy.card { @volume.wake() }
+    @catch_up(edit world, before.header)
+    _ = @view.take_step(:wake, edit world.counter)
+    @regions_changed = 0
+  } else if @view.is_idle(step) {
+    expect outcome == :done and calls.is_empty()
+  } else {
+    @check_calls(step, calls, before.header)
+    if not calls.is_empty() { @catch_up(edit world, before.header) }
+    @follow(edit world, step, outcome)
+  }
 
   @save_drafts(edit world)
   @check_view()
-  if traffic.writes > 0 { world.slot.check() }
+  if calls.any(call => call is :write(_)) {
+    world.slot.check(before)
+    @header = world.slot.spy.header()
+  }
+}
+
+// Checks that the step read the header first, and then just the ledgers whose stamps had changed.
+fn Machine.check_calls(self, step: Step, calls: [Call], header: Header) {
+  if @view.goes_to_card(step) is some(goes) { expect goes == not calls.is_empty() }
+  if step is :read(handle, _, _) | :read_all(handle) and @is_cached(handle) {
+    expect calls.is_empty()
+  }
+
+  if calls.is_empty() { return }
+
+  shape = header.geometry
+  changed = @changed_regions(header).filter(region => header.stamps[region].change > 0)
+  wanted =
+    changed.map(region => Call.read(shape.ledger_address(region, header.stamps[region].side)))
+  expect calls[0] == :read(0)
+  expect calls.filter(call => reads_ledger(call, header)) == wanted
+  if step is :wake { expect calls[1..].filter(call => call != :flush) == wanted }
+}
+
+fn reads_ledger(call: Call, header: Header) -> Bool {
+  shape = header.geometry
+  call is :read(address)
+    and address >= 2
+    and (address - 2) % shape.region_blocks < 2 * shape.ledger_blocks
+}
+
+fn Machine.changed_regions(self, header: Header) -> List<Int> {
+  regions = List.filled_by(header.stamps.size, region => Int(region))
+  regions.filter(region => header.stamps[region] != @header.stamps[region])
+}
+
+fn Machine.is_cached(self, handle: Size) -> Bool {
+  item = @view.item_of(handle) catch _ { return false }
+  @cached is some(editions) and editions.has(item.edition)
+}
+
+fn Machine.catch_up(edit self, edit world: World, header: Header) {
+  @regions_changed += @changed_regions(header).size
+  @header = header
+  world.tally.splits += @view.catch_up(
+    world.slot.saved,
+    edit world.counter,
+    i => @volume.path_of(@handles[i]) catch _ { "" },
+  )
+
+  if edit @cached is some(editions) {
+    editions.retain(edition => @view.seen.tree.items.any((_, item) => item.edition == edition))
+  }
 }
 
 // Takes the step in the model, which has to end as it did in the volume.
@@ -135,17 +196,38 @@ fn Machine.follow(edit self, edit world: World, step: Step, outcome: Outcome) {
     return
   }
 
-  if outcome == :refused(:full) and step is :write(_, _, _) | :resize(_, _) { return }
-  if step is :read(handle, at, size) {
-    contents = view.item_of(handle).contents
-    expect outcome == :got(contents[min(at, contents.size)..].first_bytes(size))
-  } else {
-    expect outcome == :done
+  // A draft takes its file's blocks out of the cache.
+  if step is :write(handle, _, _) | :resize(handle, _) {
+    if edit @cached is some(editions) { editions.swap_remove(view.item_of(handle).edition) }
+    if outcome == :refused(:full) { return }
+  }
+
+  match step {
+    :read(handle, at, size) => {
+      contents = view.item_of(handle).contents
+      expect outcome == :got(contents[min(at, contents.size)..].first_bytes(size))
+    }
+    :read_all(handle) => {
+      item = view.item_of(handle)
+      expect outcome == :got(item.contents)
+      if edit @cached is some(editions) and not view.drafts.has(view.file_of(handle)) {
+        editions.add(item.edition)
+      }
+    }
+    :wake => {
+      :woke(report) = outcome else panic("wake was refused")
+      expect report.regions_reloaded == replace(edit @regions_changed, 0)
+      expect in_order(report.notices) == in_order(@view.notices)
+      world.tally.notices += report.notices.size
+    }
+    else => expect outcome == :done
   }
 
   @view = view
   if tree is some(changed) { @save(edit world, changed) }
 }
+
+fn in_order(notices: [Notice]) -> List<Text> { notices.map(notice => "{notice}").sorted() }
 
 fn Machine.save(edit self, edit world: World, tree: Tree) {
   world.slot.saved = Saved { tree, save: world.counter.next() }
@@ -196,26 +278,45 @@ fn listing(volume: Volume) -> List<(Text, Entry)> {
   found.sorted_by(((at, _)) => at[..])
 }
 
+data Bookkeeping { header: Header, ledgers: List<Ledger> }
+
+// Mounting flushes the card, so this looks at a copy.
+fn Slot.bookkeeping(edit self) -> Bookkeeping {
+  ledgers = with Card = copy @spy.card { Store.mount().catalog.ledgers }
+  Bookkeeping { header: @spy.header(), ledgers }
+}
+
 // Checks the card, as a machine that has never seen it finds it.
-fn Slot.check(edit self) {
-  with Card = edit @card {
+fn Slot.check(edit self, before: Bookkeeping) {
+  with Card = copy @spy.card {
     expect listing(cardfs.mount()) == @saved.tree.listing()
     expect files_on_card() == @saved.tree.files()
+  }
+
+  // A region is stamped just when it changes, or else a wake would reload too much or too little.
+  after = @bookkeeping()
+  for region, ledger in after.ledgers {
+    is_stamped = after.header.stamps[region] != before.header.stamps[region]
+    expect is_stamped == (ledger != before.ledgers[region])
   }
 }
 
 fn play(seed: Int, step_count: Size, take tally: Tally = Tally {}) -> Tally {
   var rng = random.new(seed), machines = List<Machine>()
   (blocks, regions) = [(18, 2), (34, 1), (34, 4), (66, 4), (258, 4)][rng.below(5)]
-  var world = World { slot: Slot { card: SimulatedCard(blocks) }, tally }
-  with Card = edit world.slot.card {
-    cardfs.format(regions)
-    for _ in 0..3 {
-      cache_bytes = [0, 3, 100][rng.below(3)] * block_size
-      max_held_bytes = [2, 100, 100][rng.below(3)] * block_size
-      volume = cardfs.mount(Options { cache_bytes, max_held_bytes })
-      machines.push(Machine { volume, view: View { max_records: 8 * regions } })
-    }
+  var world = World { slot: Slot { spy: Spy { card: SimulatedCard(blocks) } }, tally }
+  with Card = edit world.slot.spy.card { cardfs.format(regions) }
+  for _ in 0..3 {
+    cache_bytes = [0, 3, blocks][rng.below(3)] * block_size
+    max_held_bytes = [2, 100, 100][rng.below(3)] * block_size
+    machines.push(Machine {
+      volume: with Card = edit world.slot.spy.card {
+        cardfs.mount(Options { cache_bytes, max_held_bytes })
+      },
+      view: View { max_records: 8 * regions },
+      header: world.slot.spy.header(),
+      cached: if cache_bytes == blocks * block_size { Set() } else { none },
+    })
   }
 
   var turn = 0
@@ -229,7 +330,7 @@ fn play(seed: Int, step_count: Size, take tally: Tally = Tally {}) -> Tally {
   }
 
   // No promise of a block outlives its draft.
-  with Card = edit world.slot.card {
+  with Card = edit world.slot.spy.card {
     for edit machine in machines {
       _ = machine.volume.wake()
       for at in machine.volume.unsaved_files() { machine.volume.remove(at) }
@@ -249,7 +350,7 @@ test "long games meet every kind of refusal, and have many saves and conflicts" 
   set_time_limit(120s)
   var tally = Tally {}
   for seed in 0..6 { tally = play(seed, 1000, tally) }
-  expect tally.saves > 200 and tally.splits > 30
+  expect tally.saves > 200 and tally.splits > 30 and tally.notices > 100
   expect Error.all.filter(error => not tally.refusals.has(error))
     == [:not_formatted, :damaged, :wrong_card, :bad_geometry, :too_large, :bad_path]
 }

@@ -1,6 +1,6 @@
 // What a machine should see and answer, written from SPEC.md and NOTES.md. A file is just a number
 // and its bytes. games.tests compares the real volume with it.
-import ../cardfs { Entry, Error }
+import ../cardfs { Entry, Error, Notice }
 
 // The number of the top folder, which has no item.
 pub const top = 0
@@ -29,6 +29,7 @@ pub type Step =
   | write(Size, Size, Text)
   | resize(Size, Size)
   | read(Size, Size, Size)
+  | read_all(Size)
   | make_folder(Text)
   | rename(Text, Text)
   | remove(Text)
@@ -110,6 +111,7 @@ pub data View {
   // What has been found since the last wake.
   has_news: Bool = false,
   edited: Set<Int> = Set(),
+  notices: List<Notice> = [],
 }
 
 // Returns what was seen on the card, with the unsaved files laid over it.
@@ -146,16 +148,22 @@ pub fn View.catch_up(
   real_path: fn(Size) -> Text,
 ) -> Int {
   if card.save == @seen.save { return 0 }
-  for number, item in card.tree.items {
-    if @seen.tree.items.get(number)?.edition != item.edition { @edited.add(number) }
-  }
+  before = @tree()
+  edited = card.tree.items.filter((number, item) => {
+    @seen.tree.items.get(number)?.edition != item.edition
+  })
 
+  @edited.extend(edited.keys())
   @seen = card
   @has_news = true
 
   var displaced = List<(Int, Draft)>()
-  for number in @drafts.keys() {
-    if not @merge(number) {
+  for number, _ in before.items {
+    if not @drafts.has(number) {
+      if @handles.has(number) { @notice(number, before.path(number), edited.has(number)) }
+    } else if @merge(number) {
+      @notice(number, before.path(number), false)
+    } else {
       displaced.push((number, @drafts.swap_remove(number) else continue))
     }
   }
@@ -167,10 +175,18 @@ pub fn View.catch_up(
     })
 
     (number, draft) = displaced.remove(next else panic("a draft isn't where the rules put it"))
-    @set_aside(number, draft, counter.next())
+    @set_aside(number, draft, before.path(number), counter.next())
   }
 
   splits
+}
+
+fn View.notice(edit self, number: Int, old_path: Str, is_edited: Bool) {
+  tree = @tree()
+  if not tree.items.has(number) { return @notices.push(:removed(old_path)) }
+  at = tree.path(number)
+  if at != old_path { @notices.push(:moved(old_path, at)) }
+  if is_edited { @notices.push(:updated(at)) }
 }
 
 // Returns whether the draft can go on as the same file.
@@ -197,7 +213,17 @@ fn View.new_path(self, item: Item) -> Text {
 }
 
 // Makes the draft a new file, and takes its handles along.
-fn View.set_aside(edit self, number: Int, draft: Draft, new_number: Int) {
+fn View.set_aside(edit self, number: Int, draft: Draft, old_path: Str, new_number: Int) {
+  at = @new_path(draft.item)
+  rival = @seen.tree.child(draft.item.parent, draft.item.name)
+  @notices.push(
+    if rival is some(theirs) {
+      :kept_both(@seen.tree.path(theirs), at)
+    } else {
+      :rescued(old_path, at)
+    }
+  )
+
   (parent, name) = @new_place(draft.item)
   @drafts[new_number] = Draft { item: Item { ..draft.item, parent, name, edition: 0 } }
   for edit file in @handles {
@@ -211,6 +237,19 @@ pub fn View.is_idle(self, step: Step) -> Bool {
     :resize(handle, size) => (@item_of(handle) catch _ { return false }).contents.size == size
     :sync => @drafts.is_empty()
     else => false
+  }
+}
+
+// Whether the step has to check the card. It's none if that depends on the cache.
+pub fn View.goes_to_card(self, step: Step) -> Bool? {
+  if @is_idle(step) { return false }
+  match step {
+    :create(_) | :open(_) | :close(_) => false
+    :write(handle, _, _) | :resize(handle, _) | :read(handle, _, _) | :read_all(handle) => {
+      number = @file_of(handle) catch _ { return false }
+      if @drafts.has(number) { false } else { none }
+    }
+    :make_folder(_) | :rename(_, _) | :remove(_) | :wake | :sync => true
   }
 }
 
@@ -234,7 +273,7 @@ pub fn View.take_step(edit self, step: Step, edit counter: Counter) -> Tree? fai
     :close(handle) => if @handles[handle].take() is none { fail :closed }
     :write(handle, at, text) => @draft(handle).write(at, text)
     :resize(handle, size) => @draft(handle).resize(size)
-    :read(handle, _, _) => _ = @file_of(handle)
+    :read(handle, _, _) | :read_all(handle) => _ = @file_of(handle)
     :make_folder(at) => card.items[counter.next()] = @new_item(at, :folder)
     :rename(from, to) => {
       if @has_news { fail :changed }
@@ -257,6 +296,7 @@ pub fn View.take_step(edit self, step: Step, edit counter: Counter) -> Tree? fai
     :wake => {
       @has_news = false
       @edited.clear()
+      @notices.clear()
     }
     :sync => {}
   }
