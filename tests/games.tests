@@ -1,13 +1,16 @@
 // Three machines take random turns with one card, mostly without waking, and are compared with
-// model.tests. It takes three things from the real volume: when it looked at the card, which files
-// it has saved, and whether there was room.
+// model.tests. The card may fail in any call, and lose power then or later.
+//
+// The model takes three things from the real run: whether the cache spared a trip to the card,
+// which files a sync that failed had saved, and whether there was room.
 import random { Rng }
 import ../card { Card, block_size }
 import ../cardfs { Entry, Error, Handle, Notice, Options, Report, Volume }
 import ../simulated { SimulatedCard }
+import ../src/catalog { Catalog }
 import ../src/header { Header }
-import ../src/ledger { Ledger }
 import ../src/store { Store }
+import ../src/tag { Tag }
 import ./helpers { files_on_card }
 import ./model { Counter, Item, Saved, Step, Tree, View }
 import ./spy { Call, Spy }
@@ -25,15 +28,24 @@ type Machine {
 }
 
 // The real card, and the model of it.
-type Slot { spy: Spy, saved: Saved = Saved {} }
+type Slot {
+  spy: Spy,
+  saved: Saved = Saved {},
+  // What a loss of power may go back to, if the last save failed and nobody has seen it since.
+  earlier: Saved? = none,
+}
 
 // How often the games have met what they're for.
-data Tally { saves: Int = 0, splits: Int = 0, notices: Int = 0, refusals: Set<Error> = Set() }
+data Tally {
+  saves: Int = 0,
+  splits: Int = 0,
+  notices: Int = 0,
+  failed_saves: Int = 0,
+  undone_saves: Int = 0,
+  refusals: Set<Error> = Set(),
+}
 
 type World { slot: Slot, counter: Counter = Counter {}, tally: Tally }
-
-// The card fails after this many calls, and then loses power as the seed chooses.
-data Cut { calls: Size, seed: Int }
 
 type Outcome = done | got(Text) | woke(Report) | refused(Error)
 
@@ -78,6 +90,11 @@ fn random_step(edit rng: Rng, view: View) -> Step {
   }
 }
 
+// Most saves write their header at about the seventh call.
+fn random_cut(edit rng: Rng) -> Size {
+  if rng.chance(0.5) { 5 + rng.below(4) } else { rng.below(16) }
+}
+
 fn Machine.perform(edit self, step: Step) -> Outcome fails Error {
   match step {
     :create(at) => @handles.push(@volume.create(at))
@@ -101,40 +118,43 @@ fn Machine.perform(edit self, step: Step) -> Outcome fails Error {
   :done
 }
 
-fn Machine.take_turn(edit self, edit world: World, step: Step, cut: Cut?) {
+// If there's a cut, the card fails after that many calls.
+fn Machine.take_turn(edit self, edit world: World, step: Step, cut: Size?) {
   before = world.slot.bookkeeping()
-  if cut is some(Cut { calls, .. }) { world.slot.spy.card.fail_after(calls) }
+  if cut is some(calls) { world.slot.spy.card.fail_after(calls) }
   outcome = with Card = edit world.slot.spy {
     @perform(step) catch e { Outcome.refused(e) }
   }
 
+  world.slot.spy.card.stop_failing()
   if outcome is :refused(error) { world.tally.refusals.add(error) }
   calls = world.slot.spy.calls.take()
-  if cut is some(Cut { seed, .. }) {
-    world.slot.spy.card.lose_power(seed)
-    world.slot.spy.card.stop_failing()
-    _ = with Card = edit world.slot.spy.card { @volume.wake() }
-    @catch_up(edit world, before.header)
-    _ = @view.take_step(:wake, edit world.counter)
-    @regions_changed = 0
-  } else if @view.is_idle(step) {
-    expect outcome == :done and calls.is_empty()
-  } else {
-    @check_calls(step, calls, before.header)
+  is_cut = cut is some(limit) and calls.size > limit
+  expect is_cut == (outcome == :refused(:card_failed))
+  @check_calls(step, calls, before.header, is_cut)
+
+  if @view.is_idle(step) {
+    expect outcome == :done
+  } else if not is_cut or not ends_in_catching_up(calls, before.header) {
     if not calls.is_empty() { @catch_up(edit world, before.header) }
-    @follow(edit world, step, outcome)
+    if step is :sync {
+      @follow_sync(edit world, outcome, before)
+    } else {
+      @follow(edit world, step, outcome, before)
+    }
   }
 
-  @save_drafts(edit world)
   @check_view()
-  if calls.any(call => call is :write(_)) {
-    world.slot.check(before)
-    @header = world.slot.spy.header()
-  }
+  world.slot.spy.headers_written.clear()
+  if calls.any(call => call is :write(_)) { world.slot.check(before) }
+}
+
+fn ends_in_catching_up(calls: [Call], header: Header) -> Bool {
+  calls[1..].all(call => call == :flush or reads_ledger(call, header))
 }
 
 // Checks that the step read the header first, and then just the ledgers whose stamps had changed.
-fn Machine.check_calls(self, step: Step, calls: [Call], header: Header) {
+fn Machine.check_calls(self, step: Step, calls: [Call], header: Header, is_cut: Bool) {
   if @view.goes_to_card(step) is some(goes) { expect goes == not calls.is_empty() }
   if step is :read(handle, _, _) | :read_all(handle) and @is_cached(handle) {
     expect calls.is_empty()
@@ -147,8 +167,9 @@ fn Machine.check_calls(self, step: Step, calls: [Call], header: Header) {
   wanted =
     changed.map(region => Call.read(shape.ledger_address(region, header.stamps[region].side)))
   expect calls[0] == :read(0)
-  expect calls.filter(call => reads_ledger(call, header)) == wanted
-  if step is :wake { expect calls[1..].filter(call => call != :flush) == wanted }
+  read = calls.filter(call => reads_ledger(call, header))
+  expect read == if is_cut { wanted.first_items(read.size) } else { wanted[..] }
+  if step is :wake { expect ends_in_catching_up(calls, header) }
 }
 
 fn reads_ledger(call: Call, header: Header) -> Bool {
@@ -171,6 +192,7 @@ fn Machine.is_cached(self, handle: Size) -> Bool {
 fn Machine.catch_up(edit self, edit world: World, header: Header) {
   @regions_changed += @changed_regions(header).size
   @header = header
+  world.slot.earlier = none
   world.tally.splits += @view.catch_up(
     world.slot.saved,
     edit world.counter,
@@ -183,13 +205,7 @@ fn Machine.catch_up(edit self, edit world: World, header: Header) {
 }
 
 // Takes the step in the model, which has to end as it did in the volume.
-fn Machine.follow(edit self, edit world: World, step: Step, outcome: Outcome) {
-  if step is :sync {
-    expect outcome is :done | :refused(:full | :too_many_files)
-    expect (outcome == :done) == @volume.unsaved_files().is_empty()
-    return
-  }
-
+fn Machine.follow(edit self, edit world: World, step: Step, outcome: Outcome, before: Bookkeeping) {
   var view = copy @view
   tree = view.take_step(step, edit world.counter) catch error {
     expect outcome == :refused(error)
@@ -198,8 +214,13 @@ fn Machine.follow(edit self, edit world: World, step: Step, outcome: Outcome) {
 
   // A draft takes its file's blocks out of the cache.
   if step is :write(handle, _, _) | :resize(handle, _) {
-    if edit @cached is some(editions) { editions.swap_remove(view.item_of(handle).edition) }
+    if edit @cached is some(editions) { editions.swap_remove(@view.item_of(handle).edition) }
     if outcome == :refused(:full) { return }
+  }
+
+  if outcome == :refused(:card_failed) {
+    if world.slot.spy.header() != before.header { world.fail_to_save(tree else panic("it saved")) }
+    return
   }
 
   match step {
@@ -232,22 +253,64 @@ fn in_order(notices: [Notice]) -> List<Text> { notices.map(notice => "{notice}")
 fn Machine.save(edit self, edit world: World, tree: Tree) {
   world.slot.saved = Saved { tree, save: world.counter.next() }
   @view.seen = world.slot.saved
+  @header = world.slot.spy.header()
 }
 
-// Moves the drafts that the real volume has saved to the model's card.
-fn Machine.save_drafts(edit self, edit world: World) {
+// The card has the tree, though the machine that saved it was told that it had failed.
+fn World.fail_to_save(edit self, tree: Tree) {
+  @slot.earlier = replace(edit @slot.saved, Saved { tree, save: @counter.next() })
+  @tally.failed_saves += 1
+}
+
+// A sync may take several saves, and only the last can have failed.
+fn Machine.follow_sync(edit self, edit world: World, outcome: Outcome, before: Bookkeeping) {
   unsaved = @volume.unsaved_files()
+  expect outcome is :done | :refused(:full | :too_many_files | :card_failed)
+  expect (outcome == :done) == unsaved.is_empty()
+
+  after = world.slot.bookkeeping()
+  own = @view.tree()
+  var tree = copy world.slot.saved.tree, unconfirmed = List<(Int, Item)>()
   for number in @view.drafts.keys() {
-    if unsaved.has(@view.tree().path(number)) { continue }
-    draft = @view.drafts.swap_remove(number) else continue
+    at = own.path(number)
+    if after.version_at(at) == before.version_at(at) { continue }
 
     // Only the edition that this machine started from may be replaced.
-    var tree = copy world.slot.saved.tree
+    edit draft = @view.drafts[number]
     expect draft.item.edition == (tree.items.get(number)?.edition else 0)
-    tree.items[number] = Item { ..draft.item, edition: world.counter.next() }
-    @save(edit world, tree)
-    world.tally.saves += 1
+    item = Item { ..draft.item, edition: world.counter.next() }
+    if unsaved.has(at) {
+      (draft.attempt, draft.is_edited) = (item.edition, false)
+      unconfirmed.push((number, item))
+    } else {
+      @view.drafts.swap_remove(number)
+      tree.items[number] = item
+      if edit @cached is some(editions) { editions.add(item.edition) }
+      world.tally.saves += 1
+    }
   }
+
+  if tree != world.slot.saved.tree { @save(edit world, tree) }
+  if unconfirmed.is_empty() { return }
+
+  expect outcome == :refused(:card_failed)
+  @header =
+    world.slot.spy.headers_written.last_where(header => header != after.header) else before.header
+  for (number, item) in unconfirmed { tree.items[number] = item }
+  world.fail_to_save(tree)
+}
+
+// Only a save that failed, and that no machine has seen, may be lost.
+fn World.lose_power(edit self, seed: Int) {
+  before = @slot.bookkeeping()
+  earlier = @slot.earlier.take()
+  @slot.spy.card.lose_power(seed)
+  if @slot.spy.header() != before.header {
+    @slot.saved = earlier else panic("a save was lost")
+    @tally.undone_saves += 1
+  }
+
+  @slot.check(before)
 }
 
 // Checks all that the volume answers from memory.
@@ -278,12 +341,18 @@ fn listing(volume: Volume) -> List<(Text, Entry)> {
   found.sorted_by(((at, _)) => at[..])
 }
 
-data Bookkeeping { header: Header, ledgers: List<Ledger> }
+data Bookkeeping { header: Header, catalog: Catalog }
+
+fn Bookkeeping.version_at(self, at: Str) -> Tag? {
+  var id = tag.root
+  for name in at.split('/') { id = try @catalog.names.get(id, name) }
+  @catalog.record(id)?.version
+}
 
 // Mounting flushes the card, so this looks at a copy.
 fn Slot.bookkeeping(edit self) -> Bookkeeping {
-  ledgers = with Card = copy @spy.card { Store.mount().catalog.ledgers }
-  Bookkeeping { header: @spy.header(), ledgers }
+  catalog = with Card = copy @spy.card { Store.mount().catalog }
+  Bookkeeping { header: @spy.header(), catalog }
 }
 
 // Checks the card, as a machine that has never seen it finds it.
@@ -295,9 +364,9 @@ fn Slot.check(edit self, before: Bookkeeping) {
 
   // A region is stamped just when it changes, or else a wake would reload too much or too little.
   after = @bookkeeping()
-  for region, ledger in after.ledgers {
+  for region, ledger in after.catalog.ledgers {
     is_stamped = after.header.stamps[region] != before.header.stamps[region]
-    expect is_stamped == (ledger != before.ledgers[region])
+    expect is_stamped == (ledger != before.catalog.ledgers[region])
   }
 }
 
@@ -313,7 +382,7 @@ fn play(seed: Int, step_count: Size, take tally: Tally = Tally {}) -> Tally {
       volume: with Card = edit world.slot.spy.card {
         cardfs.mount(Options { cache_bytes, max_held_bytes })
       },
-      view: View { max_records: 8 * regions },
+      view: View { max_records: 8 * regions, max_held_bytes },
       header: world.slot.spy.header(),
       cached: if cache_bytes == blocks * block_size { Set() } else { none },
     })
@@ -324,9 +393,9 @@ fn play(seed: Int, step_count: Size, take tally: Tally = Tally {}) -> Tally {
     if rng.chance(0.25) { turn = rng.below(3) }
     edit machine = machines[turn]
     step = random_step(edit rng, machine.view)
-    is_cut = step is :sync and rng.chance(0.33)
-    cut = if is_cut { some(Cut { calls: rng.below(12), seed: rng.below(1000) }) } else { none }
-    machine.take_turn(edit world, step, cut)
+    is_cut = rng.chance(if step is :sync { 0.5 } else { 0.15 })
+    machine.take_turn(edit world, step, if is_cut { random_cut(edit rng) } else { none })
+    if rng.chance(if is_cut { 0.4 } else { 0.05 }) { world.lose_power(rng.below(1000)) }
   }
 
   // No promise of a block outlives its draft.
@@ -349,8 +418,9 @@ test "machines that share a card agree with the model" (seed: Int) {
 test "long games meet every kind of refusal, and have many saves and conflicts" {
   set_time_limit(120s)
   var tally = Tally {}
-  for seed in 0..6 { tally = play(seed, 1000, tally) }
+  for seed in 0..12 { tally = play(seed, 1000, tally) }
   expect tally.saves > 200 and tally.splits > 30 and tally.notices > 100
+  expect tally.failed_saves > 30 and tally.undone_saves > 5
   expect Error.all.filter(error => not tally.refusals.has(error))
     == [:not_formatted, :damaged, :wrong_card, :bad_geometry, :too_large, :bad_path]
 }

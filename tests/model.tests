@@ -99,11 +99,17 @@ pub fn Tree.files(self) -> List<(Text, Text)> {
 }
 
 // A file with unsaved writes. Its item has the edition that it was made from.
-pub data Draft { item: Item }
+pub data Draft {
+  item: Item,
+  // The edition that a failed sync left on the card, and whether the file has been edited since.
+  attempt: Int? = none,
+  is_edited: Bool = false,
+}
 
 // One machine's view of the card.
 pub data View {
   max_records: Int,
+  max_held_bytes: Size,
   seen: Saved = Saved {},
   drafts: Map<Int, Draft> = Map(),
   // The file of each handle, unless it's closed.
@@ -162,6 +168,7 @@ pub fn View.catch_up(
     if not @drafts.has(number) {
       if @handles.has(number) { @notice(number, before.path(number), edited.has(number)) }
     } else if @merge(number) {
+      @edited.swap_remove(number)
       @notice(number, before.path(number), false)
     } else {
       displaced.push((number, @drafts.swap_remove(number) else continue))
@@ -199,7 +206,16 @@ fn View.merge(edit self, number: Int) -> Bool {
 
   draft.item.parent = theirs.parent
   draft.item.name = theirs.name
-  theirs.edition == draft.item.edition
+  if theirs.edition != draft.attempt { return theirs.edition == draft.item.edition }
+
+  // The card has this machine's own save, which it took for a failure.
+  if draft.is_edited {
+    draft = Draft { item: Item { ..draft.item, edition: theirs.edition } }
+  } else {
+    @drafts.swap_remove(number)
+  }
+
+  true
 }
 
 fn View.new_place(self, item: Item) -> (Int, Text) {
@@ -247,16 +263,26 @@ pub fn View.goes_to_card(self, step: Step) -> Bool? {
     :create(_) | :open(_) | :close(_) => false
     :write(handle, _, _) | :resize(handle, _) | :read(handle, _, _) | :read_all(handle) => {
       number = @file_of(handle) catch _ { return false }
-      if @drafts.has(number) { false } else { none }
+      if @drafts.has(number) { false } else if @saves_at_once(step) { true } else { none }
     }
     :make_folder(_) | :rename(_, _) | :remove(_) | :wake | :sync => true
   }
+}
+
+// Whether the step changes a file that's too large to hold.
+fn View.saves_at_once(self, step: Step) -> Bool {
+  :write(handle, _, _) | :resize(handle, _) = step else return false
+  number = @file_of(handle) catch _ { return false }
+  if @drafts.has(number) { return false }
+  size = @seen.tree.items[number].contents.size
+  (if step is :resize(_, new_size) { min(size, new_size) } else { size }) > @max_held_bytes
 }
 
 // Takes any step but a sync, once the view has caught up, or fails as the volume should. Returns
 // what the card should hold, if the step saves at once.
 pub fn View.take_step(edit self, step: Step, edit counter: Counter) -> Tree? fails Error {
   tree = @tree()
+  saves_at_once = @saves_at_once(step)
   var card = copy @seen.tree
   match step {
     :create(at) => {
@@ -301,6 +327,11 @@ pub fn View.take_step(edit self, step: Step, edit counter: Counter) -> Tree? fai
     :sync => {}
   }
 
+  if saves_at_once and step is :write(handle, _, _) | :resize(handle, _) {
+    card.items[@file_of(handle)] = Item { ..@item_of(handle), edition: counter.next() }
+    @drafts.swap_remove(@file_of(handle))
+  }
+
   if card == @seen.tree { none } else { card }
 }
 
@@ -329,4 +360,5 @@ fn Draft.write(edit self, at: Size, text: Str) {
 
 fn Draft.resize(edit self, size: Size) {
   @item.contents = @item.contents.first_bytes(size).pad_end(size, '\u{0}')
+  @is_edited = true
 }

@@ -7,7 +7,7 @@ import ../src/header { Header }
 // A read or a write has the address of its first block.
 pub type Call = read(Size) | write(Size) | flush
 
-pub data Spy { card: SimulatedCard, calls: List<Call> = [] }
+pub data Spy { card: SimulatedCard, calls: List<Call> = [], headers_written: List<Header> = [] }
 
 pub Spy is Card {
   fn block_count(edit self) -> Card.block_count {
@@ -21,6 +21,7 @@ pub Spy is Card {
 
   fn write(edit self, first_block: Size, bytes: [u8]) -> Card.write {
     @calls.push(:write(first_block))
+    if first_block < header_copies { @headers_written.push(newest(bytes + bytes)) }
     with Card = edit @card { Card.write(first_block, bytes) }
   }
 
@@ -34,5 +35,9 @@ pub Spy is Card {
 pub fn Spy.header(edit self) -> Header {
   var copies = List.filled(header_copies * block_size, u8(0))
   with Card = edit @card { expect Card.read(0, edit copies) == :done }
-  header.newest(copies).header
+  newest(copies)
+}
+
+fn newest(copies: [u8]) -> Header {
+  (header.newest(copies) catch _ { panic("a header is whole") }).header
 }
