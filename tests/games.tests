@@ -1,5 +1,6 @@
 // Three machines take random turns with one card, mostly without waking, and are compared with
-// model.tests. The card may fail in any call, and lose power then or later.
+// model.tests. The card may fail in any call, and lose power then or later. It may be copied, and
+// changed for its copy, and a machine may be restarted.
 //
 // The model takes three things from the real run: whether the cache spared a trip to the card,
 // which files a sync that failed had saved, and whether there was room.
@@ -42,10 +43,11 @@ data Tally {
   notices: Int = 0,
   failed_saves: Int = 0,
   undone_saves: Int = 0,
+  swaps: Int = 0,
   refusals: Set<Error> = Set(),
 }
 
-type World { slot: Slot, counter: Counter = Counter {}, tally: Tally }
+type World { slot: Slot, shelf: Slot, counter: Counter = Counter {}, tally: Tally }
 
 type Outcome = done | got(Text) | woke(Report) | refused(Error)
 
@@ -193,15 +195,18 @@ fn Machine.catch_up(edit self, edit world: World, header: Header) {
   @regions_changed += @changed_regions(header).size
   @header = header
   world.slot.earlier = none
+  if edit @cached is some(editions) {
+    trees = [@view.seen.tree, world.slot.saved.tree]
+    editions.retain(
+      edition => trees.all(tree => tree.items.any((_, item) => item.edition == edition))
+    )
+  }
+
   world.tally.splits += @view.catch_up(
     world.slot.saved,
     edit world.counter,
     i => @volume.path_of(@handles[i]) catch _ { "" },
   )
-
-  if edit @cached is some(editions) {
-    editions.retain(edition => @view.seen.tree.items.any((_, item) => item.edition == edition))
-  }
 }
 
 // Takes the step in the model, which has to end as it did in the volume.
@@ -313,6 +318,26 @@ fn World.lose_power(edit self, seed: Int) {
   @slot.check(before)
 }
 
+// A copy is whole on its own card, whatever the original has yet to flush.
+fn World.copy_card(edit self) {
+  @shelf = Slot { ..@slot, earlier: none }
+  with Card = edit @shelf.spy.card { expect Card.flush() == :done }
+}
+
+fn World.swap_cards(edit self, seed: Int) {
+  @lose_power(seed)
+  swap(edit @slot, edit @shelf)
+  @tally.swaps += 1
+}
+
+// A draft only remembers its last try at saving. If an earlier one turns up on another copy of the
+// card, the rules don't say whose it is, so the games don't cut a second try then.
+fn Machine.has_attempt_on(self, slot: Slot) -> Bool {
+  @view.drafts.any((number, draft) => {
+    draft.attempt is not none and slot.saved.tree.items.get(number)?.edition == draft.attempt
+  })
+}
+
 // Checks all that the volume answers from memory.
 fn Machine.check_view(self) {
   tree = @view.tree()
@@ -370,30 +395,50 @@ fn Slot.check(edit self, before: Bookkeeping) {
   }
 }
 
-fn play(seed: Int, step_count: Size, take tally: Tally = Tally {}) -> Tally {
-  var rng = random.new(seed), machines = List<Machine>()
-  (blocks, regions) = [(18, 2), (34, 1), (34, 4), (66, 4), (258, 4)][rng.below(5)]
-  var world = World { slot: Slot { spy: Spy { card: SimulatedCard(blocks) } }, tally }
-  with Card = edit world.slot.spy.card { cardfs.format(regions) }
-  for _ in 0..3 {
-    cache_bytes = [0, 3, blocks][rng.below(3)] * block_size
-    max_held_bytes = [2, 100, 100][rng.below(3)] * block_size
-    machines.push(Machine {
-      volume: with Card = edit world.slot.spy.card {
-        cardfs.mount(Options { cache_bytes, max_held_bytes })
-      },
-      view: View { max_records: 8 * regions, max_held_bytes },
-      header: world.slot.spy.header(),
-      cached: if cache_bytes == blocks * block_size { Set() } else { none },
-    })
+fn World.mount(edit self, edit rng: Rng) -> Machine {
+  header = @slot.spy.header()
+  has_large_cache = rng.chance(0.4)
+  cache_bytes = (if has_large_cache { header.geometry.data_blocks() } else { [0, 3][rng.below(2)] })
+    * block_size
+  max_held_bytes = [2, 100, 100][rng.below(3)] * block_size
+  @slot.earlier = none
+  Machine {
+    volume: with Card = edit @slot.spy.card {
+      cardfs.mount(Options { cache_bytes, max_held_bytes })
+    },
+    view: View { max_records: 8 * header.stamps.size, max_held_bytes, seen: @slot.saved },
+    header,
+    cached: if has_large_cache { Set() } else { none },
   }
+}
+
+fn play(seed: Int, step_count: Size, take tally: Tally = Tally {}) -> Tally {
+  var rng = random.new(seed)
+  (blocks, regions) = [(18, 2), (34, 1), (34, 4), (66, 4), (258, 4)][rng.below(5)]
+  var slot = Slot { spy: Spy { card: SimulatedCard(blocks) } }
+  with Card = edit slot.spy.card { cardfs.format(regions) }
+  var world = World { slot, shelf: slot, tally }
+  var machines = List.filled_by(3, _ => world.mount(edit rng))
+  has_copy = rng.chance(0.5)
 
   var turn = 0
   for _ in 0..step_count {
     if rng.chance(0.25) { turn = rng.below(3) }
     edit machine = machines[turn]
+    match rng.below(100) {
+      0 => machine = world.mount(edit rng)
+      1..=4 if has_copy => world.copy_card()
+      5..=10 if has_copy => world.swap_cards(rng.below(1000))
+      else => {}
+    }
+
     step = random_step(edit rng, machine.view)
-    is_cut = rng.chance(if step is :sync { 0.5 } else { 0.15 })
+    is_cut = if step is :sync {
+      rng.chance(0.5) and not machine.has_attempt_on(world.shelf)
+    } else {
+      rng.chance(0.15)
+    }
+
     machine.take_turn(edit world, step, if is_cut { random_cut(edit rng) } else { none })
     if rng.chance(if is_cut { 0.4 } else { 0.05 }) { world.lose_power(rng.below(1000)) }
   }
@@ -418,9 +463,9 @@ test "machines that share a card agree with the model" (seed: Int) {
 test "long games meet every kind of refusal, and have many saves and conflicts" {
   set_time_limit(120s)
   var tally = Tally {}
-  for seed in 0..12 { tally = play(seed, 1000, tally) }
+  for seed in 0..20 { tally = play(seed, 1000, tally) }
   expect tally.saves > 200 and tally.splits > 30 and tally.notices > 100
-  expect tally.failed_saves > 30 and tally.undone_saves > 5
+  expect tally.failed_saves > 30 and tally.undone_saves > 5 and tally.swaps > 100
   expect Error.all.filter(error => not tally.refusals.has(error))
     == [:not_formatted, :damaged, :wrong_card, :bad_geometry, :too_large, :bad_path]
 }
