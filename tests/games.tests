@@ -3,7 +3,8 @@
 // changed for its copy, and a machine may be restarted.
 //
 // The model takes three things from the real run: whether the cache spared a trip to the card,
-// which files a sync that failed had saved, and whether there was room.
+// which files a sync that failed had saved, and which unsaved blocks have homes when there's no
+// room for all.
 import random { Rng }
 import ../card { Card, block_size }
 import ../cardfs { Entry, Error, Handle, Notice, Options, Report, Volume }
@@ -220,7 +221,10 @@ fn Machine.follow(edit self, edit world: World, step: Step, outcome: Outcome, be
   // A draft takes its file's blocks out of the cache.
   if step is :write(handle, _, _) | :resize(handle, _) {
     if edit @cached is some(editions) { editions.swap_remove(@view.item_of(handle).edition) }
-    if outcome == :refused(:full) { return }
+    if outcome == :refused(:full) {
+      expect @view.blocks_needed(step) > @free_blocks()
+      return
+    }
   }
 
   if outcome == :refused(:card_failed) {
@@ -244,6 +248,7 @@ fn Machine.follow(edit self, edit world: World, step: Step, outcome: Outcome, be
       :woke(report) = outcome else panic("wake was refused")
       expect report.regions_reloaded == replace(edit @regions_changed, 0)
       expect in_order(report.notices) == in_order(@view.notices)
+      expect report.blocks_homeless == @view.unsaved_blocks() - (@view.room() - @free_blocks())
       world.tally.notices += report.notices.size
     }
     else => expect outcome == :done
@@ -275,6 +280,8 @@ fn Machine.follow_sync(edit self, edit world: World, outcome: Outcome, before: B
 
   after = world.slot.bookkeeping()
   own = @view.tree()
+  draft_count = @view.drafts.size
+  all_fit = not @view.is_crowded and own.items.size <= @view.max_records
   var tree = copy world.slot.saved.tree, unconfirmed = List<(Int, Item)>()
   for number in @view.drafts.keys() {
     at = own.path(number)
@@ -296,6 +303,17 @@ fn Machine.follow_sync(edit self, edit world: World, outcome: Outcome, before: B
   }
 
   if tree != world.slot.saved.tree { @save(edit world, tree) }
+
+  // If there's room for everything, it's saved in one step.
+  if all_fit {
+    expect outcome is :done | :refused(:card_failed)
+    expect outcome == :done
+      or (unsaved.size == draft_count
+        and (unconfirmed.is_empty() or unconfirmed.size == draft_count))
+  }
+
+  if outcome == :refused(:full) { expect @view.unsaved_blocks() > @view.room() }
+  if outcome == :refused(:too_many_files) { expect @view.spare_records() == 0 }
   if unconfirmed.is_empty() { return }
 
   expect outcome == :refused(:card_failed)
@@ -338,8 +356,15 @@ fn Machine.has_attempt_on(self, slot: Slot) -> Bool {
   })
 }
 
+fn Machine.free_blocks(self) -> Int { @volume.free_bytes() / block_size }
+
 // Checks all that the volume answers from memory.
 fn Machine.check_view(self) {
+  unpromised = @view.room() - @view.unsaved_blocks()
+  expect max(0, unpromised)
+    <= @free_blocks()
+    <= if @view.is_crowded { @view.room() } else { unpromised }
+
   tree = @view.tree()
   expect listing(@volume) == tree.listing()
   expect @volume.unsaved_files() == @view.unsaved_files()
@@ -406,7 +431,12 @@ fn World.mount(edit self, edit rng: Rng) -> Machine {
     volume: with Card = edit @slot.spy.card {
       cardfs.mount(Options { cache_bytes, max_held_bytes })
     },
-    view: View { max_records: 8 * header.stamps.size, max_held_bytes, seen: @slot.saved },
+    view: View {
+      max_records: 8 * header.stamps.size,
+      max_blocks: header.geometry.data_blocks(),
+      max_held_bytes,
+      seen: @slot.saved,
+    },
     header,
     cached: if has_large_cache { Set() } else { none },
   }

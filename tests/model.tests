@@ -1,12 +1,21 @@
 // What a machine should see and answer, written from SPEC.md and NOTES.md. A file is just a number
 // and its bytes. games.tests compares the real volume with it.
+import ../card { block_size }
 import ../cardfs { Entry, Error, Notice }
 
 // The number of the top folder, which has no item.
 pub const top = 0
 
 // A file or a folder. The edition changes whenever contents are saved, and is 0 until then.
-pub data Item { parent: Int, name: Text, kind: cardfs.Kind, contents: Text = "", edition: Int = 0 }
+pub data Item {
+  parent: Int,
+  name: Text,
+  kind: cardfs.Kind,
+  contents: Text = "",
+  // The indexes of the blocks that aren't gaps.
+  blocks: Set<Int> = Set(),
+  edition: Int = 0,
+}
 
 pub data Tree { items: Map<Int, Item> = Map() }
 
@@ -101,6 +110,7 @@ pub fn Tree.files(self) -> List<(Text, Text)> {
 // A file with unsaved writes. Its item has the edition that it was made from.
 pub data Draft {
   item: Item,
+  unsaved_blocks: Set<Int> = Set(),
   // The edition that a failed sync left on the card, and whether the file has been edited since.
   attempt: Int? = none,
   is_edited: Bool = false,
@@ -109,11 +119,14 @@ pub data Draft {
 // One machine's view of the card.
 pub data View {
   max_records: Int,
+  max_blocks: Int,
   max_held_bytes: Size,
   seen: Saved = Saved {},
   drafts: Map<Int, Draft> = Map(),
   // The file of each handle, unless it's closed.
   handles: List<Int?> = [],
+  // Whether some unsaved blocks may be without homes. The rules don't say which.
+  is_crowded: Bool = false,
   // What has been found since the last wake.
   has_news: Bool = false,
   edited: Set<Int> = Set(),
@@ -130,6 +143,25 @@ pub fn View.tree(self) -> Tree {
 pub fn View.unsaved_files(self) -> List<Text> {
   tree = @tree()
   @drafts.map((number, _) => tree.path(number)).sorted()
+}
+
+// The blocks that are free on the card.
+pub fn View.room(self) -> Int {
+  @max_blocks - @seen.tree.items.map((_, item) => Int(item.blocks.size)).sum()
+}
+
+pub fn View.spare_records(self) -> Int { @max_records - @seen.tree.items.size }
+
+pub fn View.unsaved_blocks(self) -> Int {
+  @drafts.map((_, draft) => Int(draft.unsaved_blocks.size)).sum()
+}
+
+// How many free blocks a write or a resize would take.
+pub fn View.blocks_needed(self, step: Step) -> Int fails Error {
+  var after = copy self
+  if step is :write(handle, at, text) { after.draft(handle).write(at, text) }
+  if step is :resize(handle, size) { after.draft(handle).resize(size) }
+  after.unsaved_blocks() - @unsaved_blocks()
 }
 
 pub fn View.file_of(self, handle: Size) -> Int fails Error {
@@ -185,6 +217,7 @@ pub fn View.catch_up(
     @set_aside(number, draft, before.path(number), counter.next())
   }
 
+  @is_crowded = @unsaved_blocks() > @room()
   splits
 }
 
@@ -210,7 +243,7 @@ fn View.merge(edit self, number: Int) -> Bool {
 
   // The card has this machine's own save, which it took for a failure.
   if draft.is_edited {
-    draft = Draft { item: Item { ..draft.item, edition: theirs.edition } }
+    draft = Draft.whole(Item { ..draft.item, edition: theirs.edition })
   } else {
     @drafts.swap_remove(number)
   }
@@ -241,7 +274,7 @@ fn View.set_aside(edit self, number: Int, draft: Draft, old_path: Str, new_numbe
   )
 
   (parent, name) = @new_place(draft.item)
-  @drafts[new_number] = Draft { item: Item { ..draft.item, parent, name, edition: 0 } }
+  @drafts[new_number] = Draft.whole(Item { ..draft.item, parent, name, edition: 0 })
   for edit file in @handles {
     if file == number { file = new_number }
   }
@@ -352,13 +385,26 @@ fn View.draft(edit self, handle: Size) -> edit Draft fails Error {
   @drafts[number]
 }
 
+// Returns a draft that shares no block with the card.
+fn Draft.whole(item: Item) -> Draft { Draft { item, unsaved_blocks: item.blocks } }
+
 fn Draft.write(edit self, at: Size, text: Str) {
   end = at + text.size
   @resize(max(end, @item.contents.size))
   @item.contents = @item.contents[..at] + text + @item.contents[end..]
+  for index in at / block_size..end.ceil_div(block_size) {
+    @item.blocks.add(index)
+    @unsaved_blocks.add(index)
+  }
 }
 
 fn Draft.resize(edit self, size: Size) {
+  // To grow, a file has to clear the rest of its last block.
+  last = @item.contents.size / block_size
+  if size > @item.contents.size and @item.blocks.has(last) { @unsaved_blocks.add(last) }
+
   @item.contents = @item.contents.first_bytes(size).pad_end(size, '\u{0}')
+  @item.blocks.retain(index => index * block_size < size)
+  @unsaved_blocks.retain(index => index * block_size < size)
   @is_edited = true
 }
