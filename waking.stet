@@ -51,6 +51,13 @@ pub fn Volume.wake(edit self) -> Report fails Error uses Card {
   @catch_up()
   @unreported_edits.clear()
   @news.blocks_homeless = @homeless_blocks()
+
+  // This machine may have made room itself, which doesn't count as a change to the card.
+  if @news.blocks_homeless > 0 {
+    @news.blocks_relocated += @find_homes()
+    @news.blocks_homeless = @homeless_blocks()
+  }
+
   replace(edit @news, Report {})
 }
 

@@ -248,6 +248,7 @@ fn Machine.follow(edit self, edit world: World, step: Step, outcome: Outcome, be
       :woke(report) = outcome else panic("wake was refused")
       expect report.regions_reloaded == replace(edit @regions_changed, 0)
       expect in_order(report.notices) == in_order(@view.notices)
+      expect (report.blocks_homeless > 0) == view.is_crowded
       expect report.blocks_homeless == @view.unsaved_blocks() - (@view.room() - @free_blocks())
       world.tally.notices += report.notices.size
     }

@@ -356,6 +356,7 @@ pub fn View.take_step(edit self, step: Step, edit counter: Counter) -> Tree? fai
       @has_news = false
       @edited.clear()
       @notices.clear()
+      @is_crowded = @unsaved_blocks() > @room()
     }
     :sync => {}
   }

@@ -62,3 +62,14 @@ test "new files wait in memory if the records have run out" {
   mine.sync()
   expect files_on_card() == [("a", "a"), ("b", "b")]
 }
+
+test "wake finds homes for waiting writes once room has been made" {
+  var (mine, theirs) = two_machines()
+  mine.append(mine.create("mine"), blocks_of('m', 50))
+  save(edit theirs, "theirs", blocks_of('t', 10))
+  expect mine.wake().blocks_homeless == 50
+
+  mine.remove("theirs")
+  expect mine.wake() == Report { blocks_relocated: 50 }
+  expect mine.free_bytes() == 6 * block_size
+}
