@@ -35,14 +35,22 @@ fn Volume.homeless_blocks(self) -> Int { @drafts.map((_, draft) => draft.homeles
 // Finds homes for the unsaved pages that have none, and returns how many it found.
 fn Volume.find_homes(edit self) -> Int {
   // A file is saved whole or not at all, so one that can't be mustn't hold on to scarce space.
-  if @homeless_blocks() > @homes.free_blocks(@store.catalog.used) {
+  is_scarce = @homeless_blocks() > @homes.free_blocks(@store.catalog.used)
+  new_files_wait = is_scarce and @spare_records() == 0
+  if is_scarce {
     for _, edit draft in @drafts {
-      if draft.homeless_pages() > 0 { draft.release(edit @homes) }
+      if draft.homeless_pages() > 0 or (new_files_wait and draft.is_new()) {
+        draft.release(edit @homes)
+      }
     }
   }
 
   var found = 0
-  for _, edit draft in @drafts { found += draft.find_homes(edit @homes, @store.catalog.used) }
+  for _, edit draft in @drafts {
+    if new_files_wait and draft.is_new() { continue }
+    found += draft.find_homes(edit @homes, @store.catalog.used)
+  }
+
   found
 }
 

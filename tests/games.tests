@@ -315,6 +315,10 @@ fn Machine.follow_sync(edit self, edit world: World, outcome: Outcome, before: B
 
   if outcome == :refused(:full) { expect @view.unsaved_blocks() > @view.room() }
   if outcome == :refused(:too_many_files) { expect @view.spare_records() == 0 }
+  if outcome is :refused(:full | :too_many_files) {
+    expect not @view.drafts.any((_, draft) => @view.has_room_for(draft))
+  }
+
   if unconfirmed.is_empty() { return }
 
   expect outcome == :refused(:card_failed)

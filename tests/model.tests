@@ -156,6 +156,11 @@ pub fn View.unsaved_blocks(self) -> Int {
   @drafts.map((_, draft) => Int(draft.unsaved_blocks.size)).sum()
 }
 
+// Whether the draft could be saved, if it were the only one.
+pub fn View.has_room_for(self, draft: Draft) -> Bool {
+  draft.unsaved_blocks.size <= @room() and (draft.item.edition != 0 or @spare_records() > 0)
+}
+
 // How many free blocks a write or a resize would take.
 pub fn View.blocks_needed(self, step: Step) -> Int fails Error {
   var after = copy self

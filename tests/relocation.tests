@@ -73,3 +73,17 @@ test "wake finds homes for waiting writes once room has been made" {
   expect mine.wake() == Report { blocks_relocated: 50 }
   expect mine.free_bytes() == 6 * block_size
 }
+
+test "a new file that has no record doesn't hold the space that another file needs" {
+  var (mine, theirs) = two_machines()
+  log = save(edit mine, "log", "")
+  mine.append(log, blocks_of('l', 20))
+  mine.append(mine.create("new"), blocks_of('n', 30))
+  _ = theirs.wake()
+  save(edit theirs, "theirs", blocks_of('t', 10))  // This takes some of the log's homes.
+  for i in 0..30 { theirs.make_folder("{i}") }
+
+  expect mine.sync() fails :full
+  expect mine.unsaved_files() == ["new"]
+  expect files_on_card() == [("log", blocks_of('l', 20)), ("theirs", blocks_of('t', 10))]
+}
