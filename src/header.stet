@@ -81,6 +81,7 @@ fn decode(block: [u8]) -> Header? {
 // Picks the later of the two copies, or the only one that's whole.
 pub fn newest(copies: [u8]) -> Newest fails Error {
   require copies.size == header_copies * block_size
+  claim never panics
 
   var best: Newest? = none
   for side in 0..header_copies {

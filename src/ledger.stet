@@ -58,6 +58,8 @@ pub fn Ledger.encode(self, save: Tag) -> List<u8> {
 
 // Returns none unless the bytes are a ledger that fits this region.
 pub fn decode(bytes: [u8], shape: Geometry, region: Region) -> Ledger? {
+  claim never panics
+
   if bytes.size < ledger_head_size { return none }
   record_count = bytes.load_le32(16)
   if record_count > shape.records_per_region { return none }
