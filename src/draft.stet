@@ -25,6 +25,35 @@ pub type Draft {
   // How many of the base's blocks haven't been cut off.
   kept_blocks: Size,
 }
+  // The version that it last tried to save is the one in its record.
+  claim @lineage.attempt is none or @lineage.attempt == @record.version
+  // If it says that it hasn't been edited since that try, it hasn't.
+  claim every pub method except [begin_save, take_pages] {
+    if @lineage.attempt is not none and not @lineage.is_edited_since_attempt {
+      @lineage == old @lineage and @has_contents_of(old self)
+    }
+  }
+  // It stays the draft of one version of one file, until it's detached.
+  claim every pub method except [detach] {
+    @record.id == old @record.id and @lineage.base == old @lineage.base
+  }
+  // Moving it, saving it, and losing or finding homes never change a byte of it.
+  claim every pub method except [write, resize, take_pages] { @has_contents_of(old self) }
+
+pub spec fn Draft.has_contents_of(self, other: Draft) -> Bool {
+  @record.size == other.record.size and has_same_bytes(@pages, other.pages)
+}
+
+// Whether none of its homes is a block that's in use.
+pub spec fn Draft.avoids(self, used: Bitmap) -> Bool {
+  every _, page in @pages {
+    if page.place is :promised(block) { block < used.size and not used.has(block) }
+  }
+}
+
+spec fn has_same_bytes(pages: Map<Int, Page>, others: Map<Int, Page>) -> Bool {
+  every index: Int { pages.get(index)?.bytes == others.get(index)?.bytes }
+}
 
 pub fn Draft.of_new_file(take record: Record) -> Draft {
   Draft { record, lineage: Lineage { base: none }, pages: Map(), kept_blocks: 0 }
@@ -44,6 +73,8 @@ pub fn Draft.move_to(edit self, parent: Tag, take name: Name) {
 
 // Each try at saving has a version of its own, so that a version always means the same blocks.
 pub fn Draft.begin_save(edit self, version: Tag) {
+  claim @lineage.attempt == version
+
   @record.version = version
   @lineage = Lineage { base: @lineage.base, attempt: version }
 }
@@ -51,6 +82,9 @@ pub fn Draft.begin_save(edit self, version: Tag) {
 // Makes this the draft of the given file, to replace all of `base`. The blocks that it shared with
 // its old base may have been reused, so those pages have to be saved again too.
 pub fn Draft.detach(edit self, id: Tag, base: Tag?) {
+  claim @record.id == id and @lineage == Lineage { base }
+  claim @kept_blocks == 0 and every _, page in @pages { page.place is not :saved(_) }
+
   @record.id = id
   @lineage = Lineage { base }
   @kept_blocks = 0
@@ -81,6 +115,7 @@ pub fn Draft.read(self, at: Size, edit into: [u8]) {
 // Writes all of the bytes, or fails and changes nothing.
 pub fn Draft.write(edit self, at: Size, bytes: [u8], edit homes: Homes, used: Bitmap) fails Error {
   require bytes.size > 0
+  claim if fails { identical(self, old self) and identical(homes, old homes) }
 
   end = at + bytes.size
   var needed = 0
@@ -109,6 +144,8 @@ pub fn Draft.write(edit self, at: Size, bytes: [u8], edit homes: Homes, used: Bi
 
 // Cuts the file off, which needs no space, or adds zeros to it.
 pub fn Draft.resize(edit self, size: Size, edit homes: Homes, used: Bitmap) fails Error {
+  claim if fails { identical(self, old self) and identical(homes, old homes) }
+
   if size > @record.size {
     if @partial_page() is some(last) and @needs_home(last) and homes.free_blocks(used) == 0 {
       fail :full
@@ -182,6 +219,8 @@ pub fn Draft.homeless_pages(self) -> Int { @pages.count((_, page) => page.place 
 
 // Finds homes for all of its homeless pages or none, and returns how many it found.
 pub fn Draft.find_homes(edit self, edit homes: Homes, used: Bitmap) -> Int {
+  claim if (old self).avoids(used) { @avoids(used) }
+
   needed = @homeless_pages()
   if needed > homes.free_blocks(used) { return 0 }
   for _, edit page in @pages {
@@ -197,11 +236,17 @@ fn new_home(edit homes: Homes, used: Bitmap) -> Place {
 
 // Gives back the homes that are now in use on the card.
 pub fn Draft.give_up_taken_homes(edit self, edit homes: Homes, used: Bitmap) {
+  claim @avoids(used)
+
   @release_where(edit homes, block => used.has(block))
 }
 
 // Gives back all of its homes.
-pub fn Draft.release(edit self, edit homes: Homes) { @release_where(edit homes, _ => true) }
+pub fn Draft.release(edit self, edit homes: Homes) {
+  claim every _, page in @pages { page.place is not :promised(_) }
+
+  @release_where(edit homes, _ => true)
+}
 
 fn Draft.release_where(edit self, edit homes: Homes, is_lost: fn(Size) -> Bool) {
   for _, edit page in @pages {
