@@ -26,19 +26,36 @@ fn has_bit(word: u64, bit: Int) -> Bool {
 // Adds or removes `count` consecutive blocks.
 pub fn Bitmap.set(edit self, first: Size, count: Size, is_member: Bool) {
   require first + count <= @size
+  claim @size == old @size
+  claim every block in 0..@size {
+    @has(block) == if first <= block < first + count { is_member } else { (old self).has(block) }
+  }
 
   var at = first
   while at < first + count {
     decreases first + count - at
+    invariant first <= at <= first + count and @size == old @size and @words.size == old @words.size
+    invariant every block in 0..@size {
+      @has(block) == if first <= block < at { is_member } else { (old self).has(block) }
+    }
 
     width = min(64 - at % 64, first + count - at)
-    mask = (u64.max_value() >> (64 - width)) <<% (at % 64)
     before = @words[at / 64]
-    after = if is_member { before | mask } else { before & ~mask }
+    after = with_bits(before, at % 64, width, is_member)
     @words[at / 64] = after
     @count += after.count_ones() - before.count_ones()
     at += width
   }
+}
+
+inline fn with_bits(word: u64, first: Int, width: Int, is_set: Bool) -> u64 {
+  require 0 <= first, 1 <= width, first + width <= 64
+  claim every bit in 0..64 {
+    has_bit(result, bit) == if first <= bit < first + width { is_set } else { has_bit(word, bit) }
+  }
+
+  mask = (u64.max_value() >> (64 - width)) <<% first
+  if is_set { word | mask } else { word & ~mask }
 }
 
 // Returns the first block from `start` on that's in neither bitmap.
@@ -48,7 +65,15 @@ fn first_free(used: Bitmap, promised: Bitmap, start: Size) -> Size? {
     block < used.size and not used.has(block) and not promised.has(block)
   }
 
+  claim if result is none {
+    every block in start..used.size { used.has(block) or promised.has(block) }
+  }
+
   for word in start / 64..used.size.ceil_div(64) {
+    invariant every block in start..min(word * 64, used.size) {
+      used.has(block) or promised.has(block)
+    }
+
     from_bit = if word == start / 64 { start % 64 } else { 0 }
     bit = first_clear_bit(used.words[word], promised.words[word], from_bit) else continue
     block = word * 64 + bit
@@ -63,6 +88,8 @@ fn first_clear_bit(first: u64, second: u64, from_bit: Int) -> Int? {
   claim if result is some(bit) {
     0 <= bit < 64 and not has_bit(first, bit) and not has_bit(second, bit)
   }
+
+  claim every bit in from_bit..(result else 64) { has_bit(first, bit) or has_bit(second, bit) }
 
   clear = ~(first | second) & (u64.max_value() <<% from_bit)
   if clear == 0 { none } else { clear.trailing_zeros() }
@@ -99,6 +126,15 @@ pub fn Homes.reserve(edit self, used: Bitmap) -> Size? {
   // A home is never a block that's in use on the card, or one that's already promised.
   claim if result is some(block) {
     block < used.size and not used.has(block) and not (old @promised).has(block)
+  }
+
+  // It's promised from now on, and one is found whenever there is one.
+  claim every block in 0..used.size {
+    @promised.has(block) == (result == block or (old @promised).has(block))
+  }
+
+  claim if result is none {
+    every block in 0..used.size { used.has(block) or @promised.has(block) }
   }
 
   block = try (first_free(used, @promised, @next) else first_free(used, @promised, 0))
