@@ -36,16 +36,20 @@ pub type Geometry {
   pub readonly ledger_blocks: BlockCount,
   pub readonly data_per_region: BlockCount,
 } where region_blocks == 2 * ledger_blocks + data_per_region
+  // The rest follows from the two numbers that a header stores.
+  claim min_region_blocks <= @region_blocks <= (max_blocks - header_copies) / @regions
+  claim @records_per_region == max(8, @region_blocks / blocks_per_record)
+  claim @ledger_blocks
+    == (
+      ledger_head_size + @records_per_region * max_record_size + @region_blocks * run_size
+    ).ceil_div(block_size)
+  // A ledger has room for all of its records even if every data block is a run of its own, so a
+  // save never fails because a file is scattered or a name is long.
+  claim ledger_head_size + @records_per_region * max_record_size + @data_per_region * run_size
+    <= @ledger_blocks * block_size
 
 // Returns none if the regions would be too small to use, or the card too large to number.
 pub fn Geometry.new(regions: Int, region_blocks: Int) -> Geometry? {
-  // A ledger has room for all of its records even if every data block is a run of its own, so a
-  // save never fails because a file is scattered or a name is long.
-  claim if result is some(made) {
-    ledger_head_size + made.records_per_region * max_record_size + made.data_per_region * run_size
-      <= made.ledger_blocks * block_size
-  }
-
   if not 1 <= regions <= max_regions { return none }
   if not min_region_blocks <= region_blocks <= (max_blocks - header_copies) / regions {
     return none
@@ -90,6 +94,10 @@ pub fn Geometry.data_address(self, block: Int) -> Size {
   require 0 <= block < @data_blocks()
 
   @ledger_address(@region_of(block), 1) + @ledger_blocks + block % @data_per_region
+}
+
+pub proof fn is_made_again(geometry: Geometry) {
+  claim Geometry(geometry.regions, geometry.region_blocks) == geometry
 }
 
 // File data never lands on a header or a ledger.

@@ -28,44 +28,115 @@ pub data Run { file: Tag, index: Blocks, block: Blocks, count: Blocks }
 // The runs are in order of their blocks.
 pub data Ledger { records: List<Record> = [], runs: List<Run> = [] }
 
+// Whether the bytes are this ledger, with each field in its place.
+pub spec fn Ledger.is_spelled_by(self, bytes: [u8]) -> Bool {
+  bytes.size == end_of(@records) + @runs.size * run_size
+    and bytes.size >= ledger_head_size
+    and bytes.load_le32(16) == @records.size
+    and bytes.load_le32(20) == @runs.size
+    and has_records(bytes, @records)
+    and has_runs(bytes, end_of(@records), @runs)
+}
+
+spec fn end_of(records: [Record]) -> Int {
+  ledger_head_size + records.sum(record => record_head_size + record.name.size)
+}
+
+spec fn has_records(bytes: [u8], records: [Record]) -> Bool {
+  every i, record in records { record.is_at(bytes, end_of(records[..i])) }
+}
+
+spec fn has_runs(bytes: [u8], start: Int, runs: [Run]) -> Bool {
+  every i, run in runs { run.is_at(bytes, start + i * run_size) }
+}
+
+spec fn Record.is_at(self, bytes: [u8], at: Int) -> Bool {
+  0 <= at <= bytes.size - record_head_size - @name.size
+    and @id.is_at(bytes, at)
+    and @parent.is_at(bytes, at + 16)
+    and @version.is_at(bytes, at + 32)
+    and bytes.load_le64(at + 48) == @size
+    and bytes[at + 56] == (if @kind == :file { 0 } else { 1 })
+    and bytes[at + 57] == @name.size
+    and bytes[at + record_head_size..at + record_head_size + @name.size] == @name.bytes
+}
+
+spec fn Run.is_at(self, bytes: [u8], at: Int) -> Bool {
+  0 <= at <= bytes.size - run_size
+    and @file.is_at(bytes, at)
+    and bytes.load_le32(at + 16) == @index
+    and bytes.load_le32(at + 20) == @block
+    and bytes.load_le32(at + 24) == @count
+}
+
 // The save's tag makes the checksum differ even if only the contents of the data blocks do.
 pub fn Ledger.encode(self, save: Tag) -> List<u8> {
   require @records.size < max_blocks, @runs.size < max_blocks
+  claim @is_spelled_by(result) and save.is_at(result, 0)
 
   var out = List<u8>()
   tag.put(edit out, save)
   out.put_le32(u32(@records.size))
   out.put_le32(u32(@runs.size))
-  for record in @records {
-    tag.put(edit out, record.id)
-    tag.put(edit out, record.parent)
-    tag.put(edit out, record.version)
-    out.put_le64(u64(record.size))
-    out.push(if record.kind == :file { 0 } else { 1 })
-    out.push(u8(record.name.size))
-    out.extend(record.name)
+  spec head = out
+  for i, record in @records {
+    invariant head.is_prefix_of(out) and out.size == end_of(@records[..i])
+    invariant has_records(out, @records[..i])
+
+    put_record(edit out, record)
   }
 
-  for run in @runs {
-    tag.put(edit out, run.file)
-    out.put_le32(u32(run.index))
-    out.put_le32(u32(run.block))
-    out.put_le32(u32(run.count))
+  spec with_records = out
+  for i, run in @runs {
+    invariant with_records.is_prefix_of(out) and out.size == end_of(@records) + i * run_size
+    invariant has_runs(out, end_of(@records), @runs[..i])
+
+    put_run(edit out, run)
   }
 
   out
 }
 
+fn put_record(edit out: List<u8>, record: Record) {
+  claim (old out).is_prefix_of(out)
+    and out.size == old out.size + record_head_size + record.name.size
+  claim record.is_at(out, old out.size)
+
+  tag.put(edit out, record.id)
+  tag.put(edit out, record.parent)
+  tag.put(edit out, record.version)
+  out.put_le64(u64(record.size))
+  out.push(if record.kind == :file { 0 } else { 1 })
+  out.push(u8(record.name.size))
+  out.extend(record.name)
+}
+
+fn put_run(edit out: List<u8>, run: Run) {
+  claim (old out).is_prefix_of(out) and out.size == old out.size + run_size
+  claim run.is_at(out, old out.size)
+
+  tag.put(edit out, run.file)
+  out.put_le32(u32(run.index))
+  out.put_le32(u32(run.block))
+  out.put_le32(u32(run.count))
+}
+
 // Returns none unless the bytes are a ledger that fits this region.
 pub fn decode(bytes: [u8], shape: Geometry, region: Region) -> Ledger? {
   claim never panics
+  claim if result is some(ledger) { ledger.is_spelled_by(bytes) }
 
   if bytes.size < ledger_head_size { return none }
   record_count = bytes.load_le32(16)
   if record_count > shape.records_per_region { return none }
 
   var records = List<Record>(), rest = bytes[ledger_head_size..]
-  for _ in 0..record_count {
+  for done in 0..record_count {
+    invariant records.size == done
+      and end_of(records) <= bytes.size
+      and rest == bytes[end_of(records)..]
+    invariant has_records(bytes, records)
+
     record = try decode_record(rest, shape)
     rest = try rest.slice(record_head_size + record.name.size, rest.size)
     records.push(record)
@@ -76,6 +147,8 @@ pub fn decode(bytes: [u8], shape: Geometry, region: Region) -> Ledger? {
 }
 
 fn decode_record(bytes: [u8], shape: Geometry) -> Record? {
+  claim if result is some(record) { record.is_at(bytes, 0) }
+
   if bytes.size < record_head_size { return none }
   id = tag.load(bytes, 0)
   size = try Size.of(bytes.load_le64(48))
@@ -92,6 +165,10 @@ fn decode_record(bytes: [u8], shape: Geometry) -> Record? {
 }
 
 fn decode_runs(bytes: [u8], shape: Geometry, region: Region) -> List<Run>? {
+  claim if result is some(found) {
+    found.size == bytes.size / run_size and has_runs(bytes, 0, found)
+  }
+
   var runs = List<Run>(), free_from = region * shape.data_per_region
   for i in 0..bytes.size / run_size {
     at = i * run_size
@@ -109,4 +186,21 @@ fn decode_runs(bytes: [u8], shape: Geometry, region: Region) -> List<Run>? {
   }
 
   runs
+}
+
+// So a ledger that one machine writes never reads as a different one on another.
+pub proof fn spelling_is_unique(first: Ledger, second: Ledger, bytes: [u8]) {
+  require first.is_spelled_by(bytes), second.is_spelled_by(bytes)
+  claim first == second
+
+  records_are_unique(first.records, second.records, bytes)
+}
+
+proof fn records_are_unique(first: [Record], second: [Record], bytes: [u8]) {
+  require first.size == second.size, has_records(bytes, first), has_records(bytes, second)
+  claim first == second
+
+  if first.size > 0 {
+    records_are_unique(first[..first.size - 1], second[..first.size - 1], bytes)
+  }
 }

@@ -34,7 +34,7 @@ pub data Placed { block: Size, bytes: [u8] }
 pub fn format(regions: Int?) fails Error {
   shape = geometry.for_card(device.block_count(), regions) else fail :bad_geometry
   var tags = Tags()
-  device.write_blocks(0, Header.empty(tags.next(), shape).encode().repeat(header_copies))
+  device.write_blocks(0, Header.empty(tags.next(), shape).encode_copies())
   device.flush()
 }
 
@@ -153,13 +153,13 @@ fn Store.publish(edit self, regions: [Region], save: Tag) fails Error {
 
   // The other copy of the header may be torn already, so it goes first. Once it's flushed the save
   // is safe, and the second write is only a backup, so that a bad block can't undo a save.
-  encoded = next.encode()
+  copies = next.encode_copies()
   device.flush()
-  device.write_blocks(1 - @side, encoded)
+  device.write_blocks(1 - @side, copies[..block_size])
   device.flush()
-  device.write_blocks(@side, encoded)
+  device.write_blocks(@side, copies[..block_size])
 
   @current = next
-  @seen = encoded.repeat(header_copies)
+  @seen = copies
   @side = 0
 }

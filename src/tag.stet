@@ -21,6 +21,12 @@ pub fn Tags.next(edit self) -> Tag {
   @last
 }
 
+pub spec fn Tag.is_at(self, bytes: [u8], at: Int) -> Bool {
+  0 <= at <= bytes.size - 16
+    and bytes.load_le64(at) == @mount
+    and bytes.load_le64(at + 8) == @serial
+}
+
 pub fn put(edit out: List<u8>, tag: Tag) {
   out.put_le64(tag.mount)
   out.put_le64(tag.serial)
