@@ -24,6 +24,9 @@ pub type Catalog {
   // Each file's runs, in order of their indexes.
   runs: Map<Tag, List<Run>> = Map(),
 }
+  claim @ledgers.size == @shape.regions and @used.size == @shape.data_blocks()
+  // No block has two owners.
+  claim every region, ledger in @ledgers { ledger.belongs_in(@shape, region) }
 
 // A change to save. `put` has all of the file's runs, in order of their indexes.
 pub type Update = put(Record, List<Run>) | remove(Tag)
@@ -126,6 +129,20 @@ fn Catalog.take_record(self, edit counts: [Int]) -> Region {
 // Puts in new ledgers for some regions. If the card would then make no sense as a whole, it returns
 // none and changes nothing.
 pub fn Catalog.replace(edit self, take fresh: Map<Region, Ledger>) -> Replaced? {
+  claim @shape == old @shape
+  claim if result is none { @ledgers == old @ledgers }
+  claim if result is some(replaced) {
+    every region: Region {
+      if (old fresh).get(region) is some(ledger) {
+        @ledgers.get(region) == ledger
+          and replaced.old_ledgers.get(region) == (old @ledgers).get(region)
+      } else {
+        @ledgers.get(region) == (old @ledgers).get(region) and not replaced.old_ledgers.has(region)
+      }
+    }
+  }
+
+  if not fresh.all((region, ledger) => ledger.fits(@shape, region)) { return none }
   (removed, added) = try @compare(fresh)
   if not @has_room_for(added.entries, removed.entries) { return none }
 
@@ -141,8 +158,31 @@ pub fn Catalog.replace(edit self, take fresh: Map<Region, Ledger>) -> Replaced? 
     return none
   }
 
-  for region, edit ledger in fresh { swap(edit @ledgers[region], edit ledger) }
+  swap_ledgers(edit @ledgers, edit fresh)
   Replaced { old_ledgers: fresh, edited }
+}
+
+fn swap_ledgers(edit ledgers: [Ledger], edit fresh: Map<Region, Ledger>) {
+  claim every region: Region {
+    if (old fresh).get(region) is some(ledger) {
+      ledgers.get(region) == ledger and fresh.get(region) == (old ledgers).get(region)
+    } else {
+      ledgers.get(region) == (old ledgers).get(region) and not fresh.has(region)
+    }
+  }
+
+  for region, edit ledger in fresh {
+    invariant every other: Region {
+      if (old fresh).get(other) is some(given) and not _rest.has(other) {
+        ledgers.get(other) == given and fresh.get(other) == (old ledgers).get(other)
+      } else {
+        ledgers.get(other) == (old ledgers).get(other)
+          and fresh.get(other) == (old fresh).get(other)
+      }
+    }
+
+    swap(edit ledgers[region], edit ledger)
+  }
 }
 
 // Returns what the fresh ledgers remove and what they add, or none if they have an id twice.

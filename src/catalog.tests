@@ -59,6 +59,9 @@ test "ledgers that contradict the rest of the card change nothing" {
     (2, Ledger { runs: [Run { file: id(2), index: 3, block: 12, count: 1 }] }),
     (0, Ledger { records: [file(2, "log", id(1))], runs: [finish] }),
     (0, Ledger { records: [folder(1, "site")] }),
+    (1, Ledger { records: [file(3, "same block")], runs: [start, Run { ..start, file: id(3) }] }),
+    (2, Ledger { records: [file(3, "outside")], runs: [Run { ..start, file: id(3) }] }),
+    (2, Ledger { records: List.filled_by(9, i => file(u64(3 + i), "{i} of too many")) }),
   )
 
   var catalog = sample()

@@ -28,6 +28,48 @@ pub data Run { file: Tag, index: Blocks, block: Blocks, count: Blocks }
 // The runs are in order of their blocks.
 pub data Ledger { records: List<Record> = [], runs: List<Run> = [] }
 
+// Whether the region has room for its records, and its runs are in order, apart, and in the region.
+pub spec fn Ledger.belongs_in(self, shape: Geometry, region: Int) -> Bool {
+  0 <= region < shape.regions
+    and @records.size <= shape.records_per_region
+    and are_between(@runs, region * shape.data_per_region, (region + 1) * shape.data_per_region)
+}
+
+spec fn are_between(runs: [Run], from: Int, to: Int) -> Bool {
+  (every run in runs {
+    run.count > 0 and from <= run.block and run.block + run.count <= to
+  }) and are_apart(runs)
+}
+
+pub spec fn are_apart(runs: [Run]) -> Bool {
+  every j in 0..runs.size {
+    every i in 0..j { runs[i].block + runs[i].count <= runs[j].block }
+  }
+}
+
+pub fn Ledger.fits(self, shape: Geometry, region: Region) -> Bool {
+  claim result == @belongs_in(shape, region)
+
+  if region >= shape.regions or @records.size > shape.records_per_region { return false }
+  var free_from = region * shape.data_per_region
+  for i, run in @runs {
+    invariant region * shape.data_per_region <= free_from <= (region + 1) * shape.data_per_region
+    invariant are_between(@runs[..i], region * shape.data_per_region, free_from)
+    invariant free_from
+      == if i == 0 {
+        region * shape.data_per_region
+      } else {
+        @runs[i - 1].block + @runs[i - 1].count
+      }
+
+    if run.count == 0 or run.block < free_from { return false }
+    free_from = run.block + run.count
+    if free_from > (region + 1) * shape.data_per_region { return false }
+  }
+
+  true
+}
+
 // Whether the bytes are this ledger, with each field in its place.
 pub spec fn Ledger.is_spelled_by(self, bytes: [u8]) -> Bool {
   bytes.size == end_of(@records) + @runs.size * run_size
@@ -143,7 +185,8 @@ pub fn decode(bytes: [u8], shape: Geometry, region: Region) -> Ledger? {
   }
 
   if rest.size != Int(bytes.load_le32(20)) * run_size { return none }
-  Ledger { records, runs: try decode_runs(rest, shape, region) }
+  ledger = Ledger { records, runs: decode_runs(rest) }
+  if ledger.fits(shape, region) { ledger } else { none }
 }
 
 fn decode_record(bytes: [u8], shape: Geometry) -> Record? {
@@ -164,28 +207,18 @@ fn decode_record(bytes: [u8], shape: Geometry) -> Record? {
   Record { id, parent: tag.load(bytes, 16), name, kind, version: tag.load(bytes, 32), size }
 }
 
-fn decode_runs(bytes: [u8], shape: Geometry, region: Region) -> List<Run>? {
-  claim if result is some(found) {
-    found.size == bytes.size / run_size and has_runs(bytes, 0, found)
-  }
+fn decode_runs(bytes: [u8]) -> List<Run> {
+  claim result.size == bytes.size / run_size and has_runs(bytes, 0, result)
 
-  var runs = List<Run>(), free_from = region * shape.data_per_region
-  for i in 0..bytes.size / run_size {
+  List.filled_by(bytes.size / run_size, i => {
     at = i * run_size
-    run = Run {
+    Run {
       file: tag.load(bytes, at),
       index: bytes.load_le32(at + 16),
       block: bytes.load_le32(at + 20),
       count: bytes.load_le32(at + 24),
     }
-
-    if run.count == 0 or run.block < free_from { return none }
-    free_from = run.block + run.count
-    if free_from > (region + 1) * shape.data_per_region { return none }
-    runs.push(run)
-  }
-
-  runs
+  })
 }
 
 // So a ledger that one machine writes never reads as a different one on another.
@@ -203,4 +236,19 @@ proof fn records_are_unique(first: [Record], second: [Record], bytes: [u8]) {
   if first.size > 0 {
     records_are_unique(first[..first.size - 1], second[..first.size - 1], bytes)
   }
+}
+
+// A ledger that belongs in a region is never longer than its place there.
+pub proof fn fits_its_place(ledger: Ledger, bytes: [u8], shape: Geometry, region: Region) {
+  require ledger.belongs_in(shape, region), ledger.is_spelled_by(bytes)
+  claim bytes.size <= shape.ledger_blocks * block_size
+
+  runs_are_few(ledger.runs, region * shape.data_per_region, (region + 1) * shape.data_per_region)
+}
+
+proof fn runs_are_few(runs: [Run], from: Int, to: Int) {
+  require from <= to, are_between(runs, from, to)
+  claim runs.size <= to - from
+
+  if runs.last() is some(last) { runs_are_few(runs[..runs.size - 1], from, last.block) }
 }
