@@ -8,7 +8,7 @@ import ../card { Card, block_size }
 import ./catalog { Catalog, Update }
 import ./device { max_transfer_blocks }
 import ./error { Error }
-import ./geometry { Region, Side, header_copies }
+import ./geometry { Geometry, Region, Side, header_copies }
 import ./header { Header, Stamp }
 import ./ledger { Ledger }
 import ./tag { Tag, Tags }
@@ -17,13 +17,31 @@ pub type Store {
   pub readonly catalog: Catalog,
   current: Header,
   // Both copies of the header, byte for byte as they were last read or written.
-  seen: List<u8> = [],
+  seen: List<u8>,
   // The copy that's known to hold the current header.
   side: Side = 0,
+}
+  // The catalog is the one that `seen` describes. The header there is the current one, and each of
+  // its stamps is of the catalog's ledger.
+  claim header.Newest { header: @current, side: @side }.is_of(@seen)
+  claim @catalog.shape == @current.geometry
+  claim stamps_all(@current, @catalog.ledgers)
+
+spec fn stamps_all(current: Header, ledgers: [Ledger]) -> Bool {
+  ledgers.size == current.stamps.size
+    and every region, stamp in current.stamps { is_stamp_of(stamp, ledgers[region]) }
+}
+
+spec fn is_stamp_of(stamp: Stamp, ledger: Ledger) -> Bool {
+  if stamp.change == 0 { return ledger.records.is_empty() and ledger.runs.is_empty() }
+  any bytes: List<u8> {
+    ledger.is_spelled_by(bytes) and bytes.size == stamp.size and xxh.xxh64(bytes) == stamp.checksum
+  }
 }
 
 // A header that differs from the one that was last seen.
 pub type Sighting { copies: List<u8>, newest: header.Newest }
+  claim @newest.is_of(@copies)
 
 pub data Reloaded { regions: List<Region>, edited: Set<Tag> }
 
@@ -44,7 +62,9 @@ pub fn Store.mount() -> Store fails Error {
   shape = newest.header.geometry
   if shape.region_address(shape.regions) > device.block_count() { fail :damaged }
 
-  var store = Store { catalog: Catalog(shape), current: Header.empty(newest.header.card, shape) }
+  // It starts as if it had last seen the card just after it was formatted.
+  empty = Header.empty(newest.header.card, shape)
+  var store = Store { catalog: Catalog(shape), seen: empty.encode_copies(), current: empty }
   _ = store.reload(Sighting { copies, newest })
   store
 }
@@ -59,6 +79,10 @@ fn read_header() -> List<u8> fails Error {
 pub fn Store.look(self) -> Sighting? fails Error {
   claim Card.read.calls.size == 1
   claim if last read_header returned copies and copies == @seen { succeeds and result is none }
+  claim if succeeds and result is none { last read_header returned copies and copies == @seen }
+  claim if succeeds and result is some(sighting) {
+    @is_same_card(sighting) and last read_header returned copies and copies == sighting.copies
+  }
 
   copies = read_header()
   if copies == @seen { return none }
@@ -68,14 +92,44 @@ pub fn Store.look(self) -> Sighting? fails Error {
   Sighting { copies, newest }
 }
 
+pub spec fn Store.is_same_card(self, sighting: Sighting) -> Bool {
+  sighting.newest.header.card == @current.card
+    and sighting.newest.header.geometry == @current.geometry
+}
+
 // Reads the ledgers whose stamps have changed. If it fails, nothing has changed.
 pub fn Store.reload(edit self, take sighting: Sighting) -> Reloaded fails Error {
+  proved require @is_same_card(sighting)
+  claim if succeeds {
+    @seen == old sighting.copies
+  } else {
+    @seen == old @seen and @catalog.ledgers == old @catalog.ledgers
+  }
+
+  // Only the regions whose stamps differ are read, with at most one read each.
+  claim before Store.read_ledger(_, region, _) {
+    (old sighting).newest.header.stamps.get(region) != (old @current).stamps.get(region)
+  }
+
+  claim Card.read.calls.size
+    <= changed_regions(old @current, (old sighting).newest.header, old @current.stamps.size)
+
   // The header may be from a save whose last flush failed. If it were lost after this machine had
   // built on it, the header before it would lead to blocks that had since been reused.
   device.flush()
 
   var fresh = Map<Region, Ledger>()
   for region, stamp in sighting.newest.header.stamps {
+    invariant Card.read.calls.size <= changed_regions(@current, sighting.newest.header, region)
+    invariant every other: Region {
+      if other < region and sighting.newest.header.stamps[other] != @current.stamps[other] {
+        fresh.get(other) is some(ledger)
+          and is_stamp_of(sighting.newest.header.stamps[other], ledger)
+      } else {
+        not fresh.has(other)
+      }
+    }
+
     if stamp != @current.stamps[region] { fresh[region] = @read_ledger(region, stamp) }
   }
 
@@ -87,7 +141,15 @@ pub fn Store.reload(edit self, take sighting: Sighting) -> Reloaded fails Error 
   Reloaded { regions, edited: replaced.edited }
 }
 
+// Counts the regions before `end` whose stamps differ.
+spec fn changed_regions(first: Header, second: Header, end: Int) -> Int {
+  range_list(0, end).count(region => first.stamps.get(region) != second.stamps.get(region))
+}
+
 fn Store.read_ledger(self, region: Region, stamp: Stamp) -> Ledger fails Error {
+  claim if succeeds { is_stamp_of(stamp, result) }
+  claim Card.read.calls.size <= 1
+
   if stamp.change == 0 { return Ledger {} }
   var blocks = List.filled(Int(stamp.size).round_up(block_size), u8(0))
   device.read_blocks(@current.geometry.ledger_address(region, stamp.side), edit blocks)
@@ -109,10 +171,20 @@ pub fn Store.save(edit self, updates: [Update], data: [Placed], save: Tag) fails
 
   // The catalog takes the new ledgers first, so that one that it refuses never reaches the card.
   replaced = @catalog.replace(@catalog.plan(updates)) else panic("a save keeps the card sound")
-  @publish(replaced.old_ledgers.keys(), save) catch e {
+  (next, copies) = publish(
+    @current,
+    @side,
+    @catalog.ledgers,
+    replaced.old_ledgers.keys(),
+    save,
+  ) catch e {
     if @catalog.replace(replaced.old_ledgers) is none { panic("the old ledgers were sound") }
     fail e
   }
+
+  @current = next
+  @seen = copies
+  @side = 0
 }
 
 fn Store.write_data(self, data: [Placed]) fails Error {
@@ -133,33 +205,74 @@ fn Store.write_data(self, data: [Placed]) fails Error {
   if not transfer.is_empty() { device.write_blocks(first, transfer) }
 }
 
-// Writes the catalog's ledgers for these regions, and then a header that stamps them.
-fn Store.publish(edit self, regions: [Region], save: Tag) fails Error {
-  var next = copy @current
-  next.change = @current.change.checked_add(1) else fail :damaged
-  for region in regions {
-    var bytes = @catalog.ledgers[region].encode(save)
-    side = 1 - @current.stamps[region].side
-    next.stamps[region] = Stamp {
-      change: next.change,
-      checksum: xxh.xxh64(bytes),
-      size: u32(bytes.size),
-      side,
-    }
+// Writes the ledgers of these regions, and then a header that stamps them. Returns that header, and
+// its copies.
+fn publish(
+  current: Header,
+  current_side: Side,
+  ledgers: [Ledger],
+  regions: [Region],
+  save: Tag,
+) -> (Header, List<u8>) fails Error {
+  proved require current.is_in_bounds()
+  proved require every region, ledger in ledgers { ledger.belongs_in(current.geometry, region) }
+  claim if succeeds {
+    header.Newest { header: result.0, side: 0 }.is_of(result.1)
+      and restamps(current, result.0, ledgers, regions)
+  }
 
-    bytes.grow_to(bytes.size.round_up(block_size), 0)
-    device.write_blocks(@current.geometry.ledger_address(region, side), bytes)
+  var next = copy current
+  next.change = current.change.checked_add(1) else fail :damaged
+  for done, region in regions {
+    invariant next.change > 0
+      and next.is_in_bounds()
+      and restamps(current, next, ledgers, regions[..done])
+
+    side = 1 - current.stamps[region].side
+    next.stamps[region] =
+      write_ledger(ledgers[region], current.geometry, region, side, next.change, save)
   }
 
   // The other copy of the header may be torn already, so it goes first. Once it's flushed the save
   // is safe, and the second write is only a backup, so that a bad block can't undo a save.
   copies = next.encode_copies()
   device.flush()
-  device.write_blocks(1 - @side, copies[..block_size])
+  device.write_blocks(1 - current_side, copies[..block_size])
   device.flush()
-  device.write_blocks(@side, copies[..block_size])
+  device.write_blocks(current_side, copies[..block_size])
+  (next, copies)
+}
 
-  @current = next
-  @seen = copies
-  @side = 0
+// Whether `next` stamps the ledgers of these regions, and has the same stamps for the rest.
+spec fn restamps(current: Header, next: Header, ledgers: [Ledger], regions: [Region]) -> Bool {
+  next.card == current.card
+    and next.geometry == current.geometry
+    and every region, stamp in next.stamps {
+      if regions.has(region) {
+        region < ledgers.size and is_stamp_of(stamp, ledgers[region])
+      } else {
+        stamp == current.stamps[region]
+      }
+    }
+}
+
+fn write_ledger(
+  contents: Ledger,
+  shape: Geometry,
+  region: Region,
+  side: Side,
+  change: u64,
+  save: Tag,
+) -> Stamp fails Error {
+  proved require change > 0 and contents.belongs_in(shape, region)
+  claim if succeeds {
+    is_stamp_of(result, contents) and result.size <= shape.ledger_blocks * block_size
+  }
+
+  var bytes = contents.encode(save)
+  proof ledger.fits_its_place(contents, bytes, shape, region)
+  stamp = Stamp { change, checksum: xxh.xxh64(bytes), size: u32(bytes.size), side }
+  bytes.grow_to(bytes.size.round_up(block_size), 0)
+  device.write_blocks(shape.ledger_address(region, side), bytes)
+  stamp
 }
