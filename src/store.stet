@@ -3,6 +3,8 @@
 // A save never overwrites anything that the current header leads to. Data goes in free blocks, and
 // each ledger on its region's spare side. Then one block, the header, makes all of it current.
 
+part proofs/store
+
 import xxh
 import ../card { Card, block_size }
 import ./catalog { Catalog, Update }
@@ -11,6 +13,7 @@ import ./error { Error }
 import ./geometry { Geometry, Region, Side, header_copies }
 import ./header { Header, Stamp }
 import ./ledger { Ledger }
+import ./space { Bitmap }
 import ./tag { Tag, Tags }
 
 pub type Store {
@@ -46,7 +49,7 @@ pub type Sighting { copies: List<u8>, newest: header.Newest }
 pub data Reloaded { regions: List<Region>, edited: Set<Tag> }
 
 // The contents of a data block that's to be written.
-pub data Placed { block: Size, bytes: [u8] }
+pub data Placed { block: Size, bytes: [u8] } where bytes.size == block_size
 
 // Makes the card empty, and gives it a new identity.
 pub fn format(regions: Int?) fails Error {
@@ -166,6 +169,18 @@ pub fn Store.save(edit self, updates: [Update], data: [Placed], save: Tag) fails
   // of.
   claim before Card.write(_, _) { last read_header returned copies and copies == old @seen }
 
+  // No write lands on a data block or a ledger that the card's header leads to.
+  claim before Card.write(address, bytes) {
+    spares(old @current, old @catalog.used, address, address + bytes.size.ceil_div(block_size))
+  }
+
+  // If it succeeds, the header that it remembers is the one that it wrote.
+  claim if succeeds {
+    last Card.write(_, bytes) returned :done
+      and bytes.is_prefix_of(@seen)
+      and bytes.size == block_size
+  }
+
   if read_header() != @seen { fail :changed }
   @write_data(data)
 
@@ -187,11 +202,40 @@ pub fn Store.save(edit self, updates: [Update], data: [Placed], save: Tag) fails
   @side = 0
 }
 
+// Whether the addresses from `from` up to `to` have no used data block and no current ledger.
+spec fn spares(current: Header, used: Bitmap, from: Int, to: Int) -> Bool {
+  spares_ledgers(current, from, to)
+    and every block in 0..min(used.size, current.geometry.data_blocks()) {
+      not (used.has(block) and from <= current.geometry.data_address(block) < to)
+    }
+}
+
+spec fn spares_ledgers(current: Header, from: Int, to: Int) -> Bool {
+  every region, stamp in current.stamps {
+    to <= current.geometry.ledger_address(region, stamp.side)
+      or current.geometry.ledger_address(region, stamp.side) + current.geometry.ledger_blocks
+        <= from
+  }
+}
+
+spec fn spares_all_data(shape: Geometry, from: Int, to: Int) -> Bool {
+  every block in 0..shape.data_blocks() { not from <= shape.data_address(block) < to }
+}
+
 fn Store.write_data(self, data: [Placed]) fails Error {
+  claim before Card.write(address, bytes) {
+    spares(@current, @catalog.used, address, address + bytes.size.ceil_div(block_size))
+  }
+
   var transfer = List<u8>(), first = 0
   for Placed { block, bytes } in data {
+    invariant transfer.size % block_size == 0
+    invariant transfer.is_empty()
+      or spares(@current, @catalog.used, first, first + transfer.size / block_size)
+
     if @catalog.used.has(block) { panic("a home is a block that's free on the card") }
     address = @current.geometry.data_address(block)
+    proof free_block_is_spare(@current, @catalog.used, block)
     gathered = transfer.size / block_size
     if gathered > 0 and (address != first + gathered or gathered == max_transfer_blocks) {
       device.write_blocks(first, transfer)
@@ -221,6 +265,15 @@ fn publish(
       and restamps(current, result.0, ledgers, regions)
   }
 
+  claim if succeeds {
+    last Card.write(_, bytes) returned :done and bytes == result.1[..block_size]
+  }
+
+  claim before Card.write(address, bytes) {
+    spares_ledgers(current, address, address + bytes.size.ceil_div(block_size))
+      and spares_all_data(current.geometry, address, address + bytes.size.ceil_div(block_size))
+  }
+
   var next = copy current
   next.change = current.change.checked_add(1) else fail :damaged
   for done, region in regions {
@@ -228,9 +281,7 @@ fn publish(
       and next.is_in_bounds()
       and restamps(current, next, ledgers, regions[..done])
 
-    side = 1 - current.stamps[region].side
-    next.stamps[region] =
-      write_ledger(ledgers[region], current.geometry, region, side, next.change, save)
+    next.stamps[region] = write_ledger(current, region, ledgers[region], next.change, save)
   }
 
   // The other copy of the header may be torn already, so it goes first. Once it's flushed the save
@@ -256,23 +307,36 @@ spec fn restamps(current: Header, next: Header, ledgers: [Ledger], regions: [Reg
     }
 }
 
-fn write_ledger(
-  contents: Ledger,
-  shape: Geometry,
-  region: Region,
-  side: Side,
-  change: u64,
-  save: Tag,
-) -> Stamp fails Error {
-  proved require change > 0 and contents.belongs_in(shape, region)
-  claim if succeeds {
-    is_stamp_of(result, contents) and result.size <= shape.ledger_blocks * block_size
+// Writes a ledger on its region's spare side, and returns its stamp.
+fn write_ledger(current: Header, region: Region, contents: Ledger, change: u64, save: Tag) -> Stamp
+    fails Error {
+  proved require change > 0 and contents.belongs_in(current.geometry, region)
+  claim before Card.write(address, bytes) {
+    spares_ledgers(current, address, address + bytes.size.ceil_div(block_size))
+      and spares_all_data(current.geometry, address, address + bytes.size.ceil_div(block_size))
   }
 
+  // The stamp is of the bytes that were written, where it says they are, and they name this save.
+  claim if succeeds {
+    last Card.write(address, bytes) returned :done
+      and address == current.geometry.ledger_address(region, result.side)
+      and result.size <= bytes.size
+      and result.checksum == xxh.xxh64(bytes[..result.size])
+      and contents.is_spelled_by(bytes[..result.size])
+      and save.is_at(bytes, 0)
+  }
+
+  claim if succeeds {
+    is_stamp_of(result, contents) and result.size <= current.geometry.ledger_blocks * block_size
+  }
+
+  shape = current.geometry
+  side = 1 - current.stamps[region].side
   var bytes = contents.encode(save)
   proof ledger.fits_its_place(contents, bytes, shape, region)
   stamp = Stamp { change, checksum: xxh.xxh64(bytes), size: u32(bytes.size), side }
   bytes.grow_to(bytes.size.round_up(block_size), 0)
+  proof other_side_is_spare(current, region, bytes.size / block_size)
   device.write_blocks(shape.ledger_address(region, side), bytes)
   stamp
 }
