@@ -2,6 +2,8 @@
 // is no unsaved bookkeeping that could go stale. Replacing a ledger costs time for that ledger
 // alone.
 
+part proofs/catalog
+
 import ../card { block_size }
 import ./geometry { Geometry, Region }
 import ./ledger { Ledger, Record, Run }
@@ -27,6 +29,44 @@ pub type Catalog {
   claim @ledgers.size == @shape.regions and @used.size == @shape.data_blocks()
   // No block has two owners.
   claim every region, ledger in @ledgers { ledger.belongs_in(@shape, region) }
+  // An id only ever leads to its own record and its own blocks.
+  claim every id, entry in @entries { entry.record.id == id }
+  claim is_filed(@runs)
+
+// Whether the indexes of records, runs and used blocks say just what the ledgers do.
+pub spec fn Catalog.is_indexed(self) -> Bool { @indexes(@ledgers) }
+
+spec fn Catalog.indexes(self, ledgers: [Ledger]) -> Bool {
+  @indexes_records(ledgers) and @indexes_runs(ledgers) and @indexes_blocks(ledgers)
+}
+
+spec fn Catalog.indexes_records(self, ledgers: [Ledger]) -> Bool {
+  every entry: Entry {
+    (@entries.get(entry.record.id) == entry) == has_entry(ledgers, entry)
+  }
+}
+
+spec fn Catalog.indexes_runs(self, ledgers: [Ledger]) -> Bool {
+  every run: Run { @has_run(run) == has_run(ledgers, run) }
+}
+
+spec fn Catalog.indexes_blocks(self, ledgers: [Ledger]) -> Bool {
+  every block in 0..@used.size {
+    @used.has(block) == any run: Run { has_run(ledgers, run) and covers(run, block) }
+  }
+}
+
+pub spec fn Catalog.has_run(self, run: Run) -> Bool { lists(@runs, run) }
+
+spec fn has_entry(ledgers: [Ledger], entry: Entry) -> Bool {
+  entry.region < ledgers.size and ledgers[entry.region].records.has(entry.record)
+}
+
+spec fn has_run(ledgers: [Ledger], run: Run) -> Bool {
+  any ledger in ledgers { ledger.runs.has(run) }
+}
+
+spec fn covers(run: Run, block: Int) -> Bool { run.block <= block < run.block + run.count }
 
 // A change to save. `put` has all of the file's runs, in order of their indexes.
 pub type Update = put(Record, List<Run>) | remove(Tag)
@@ -42,6 +82,9 @@ pub data Replaced {
 data Difference { entries: List<Entry> = [], runs: List<Run> = [] }
 
 pub fn Catalog.new(shape: Geometry) -> Catalog {
+  claim result.is_indexed() and result.shape == shape
+  claim every ledger in result.ledgers { ledger == Ledger {} }
+
   Catalog {
     shape,
     ledgers: List.filled(shape.regions, Ledger {}),
@@ -129,6 +172,8 @@ fn Catalog.take_record(self, edit counts: [Int]) -> Region {
 // Puts in new ledgers for some regions. If the card would then make no sense as a whole, it returns
 // none and changes nothing.
 pub fn Catalog.replace(edit self, take fresh: Map<Region, Ledger>) -> Replaced? {
+  proved require @is_indexed()
+  claim @is_indexed()
   claim @shape == old @shape
   claim if result is none { @ledgers == old @ledgers }
   claim if result is some(replaced) {
@@ -151,14 +196,21 @@ pub fn Catalog.replace(edit self, take fresh: Map<Region, Ledger>) -> Replaced? 
     if @record(record.id)?.version != record.version { edited.add(record.id) }
   }
 
+  spec before = self
+  spec after = overlaid(@ledgers, fresh)
+  proof ids_stay_unique(before, fresh, removed, added)
   touched = @apply(removed, added)
+  proof applying_indexes(before, self, before.ledgers, after, removed, added)
+  spec applied = self
   var rooted = Set.of([tag.root])
   if not touched.all(id => @is_sound(id, edit rooted)) {
     _ = @apply(added, removed)
+    proof applying_indexes(applied, self, after, before.ledgers, added, removed)
     return none
   }
 
   swap_ledgers(edit @ledgers, edit fresh)
+  prove @ledgers == after
   Replaced { old_ledgers: fresh, edited }
 }
 
@@ -187,36 +239,134 @@ fn swap_ledgers(edit ledgers: [Ledger], edit fresh: Map<Region, Ledger>) {
 
 // Returns what the fresh ledgers remove and what they add, or none if they have an id twice.
 fn Catalog.compare(self, fresh: Map<Region, Ledger>) -> (Difference, Difference)? {
-  var removed = Difference {}, added = Difference {}, seen = Set<Tag>(), kept = Set<Tag>()
+  proved require @is_indexed()
+  proved require every region, ledger in fresh { ledger.belongs_in(@shape, region) }
+  claim if result is some((gone, come)) {
+    lacks(@ledgers, overlaid(@ledgers, fresh), gone)
+      and lacks(overlaid(@ledgers, fresh), @ledgers, come)
+      and has_ids_once(fresh)
+  }
+
+  spec after = overlaid(@ledgers, fresh)
+  var removed = Difference {}, added = Difference {}, seen = Set<Tag>()
   for region, ledger in fresh {
-    for record in ledger.records {
-      if not seen.add(record.id) { return none }
-      if @entries.get(record.id) is some(entry)
-          and entry.region == region
-          and entry.record == record {
-        kept.add(record.id)
+    invariant every entry: Entry {
+      if _rest.has(entry.region) {
+        not removed.entries.has(entry) and not added.entries.has(entry)
       } else {
-        added.entries.push(Entry { record, region })
+        removed.entries.has(entry) == (has_entry(@ledgers, entry) and not has_entry(after, entry))
+          and added.entries.has(entry)
+            == (has_entry(after, entry) and not has_entry(@ledgers, entry))
+          and (seen.has(entry.record.id) or not is_in(fresh, entry))
       }
     }
 
-    before = @ledgers[region]
-    for record in before.records {
-      if not kept.has(record.id) { removed.entries.push(Entry { record, region }) }
+    invariant every first: Entry {
+      every second: Entry {
+        _rest.has(first.region) or _rest.has(second.region) or are_told_apart(fresh, first, second)
+      }
     }
 
+    invariant every run: Run {
+      removed.runs.has(run)
+          == (is_only_in(@ledgers, after, @shape, run) and not _rest.has(home_of(@shape, run)))
+        and added.runs.has(run)
+          == (is_only_in(after, @ledgers, @shape, run) and not _rest.has(home_of(@shape, run)))
+    }
+
+    if not add_ids(edit seen, ledger.records) { return none }
+    @compare_records(region, ledger.records, edit removed.entries, edit added.entries)
+
+    before = @ledgers[region]
+    proof runs_are_at_home(before, @shape, region)
+    proof runs_are_at_home(ledger, @shape, region)
     removed.runs.append(runs_only_in(before.runs, ledger.runs, run => run.block))
     added.runs.append(runs_only_in(ledger.runs, before.runs, run => run.block))
   }
 
+  proof runs_are_found_at_home(@ledgers, @shape)
+  proof runs_are_found_at_home(after, @shape)
   (removed, added)
 }
 
+// Returns false if one of the ids has been seen before.
+fn add_ids(edit seen: Set<Tag>, records: [Record]) -> Bool {
+  claim if result { are_added(old seen, seen, records) }
+
+  for done, record in records {
+    invariant are_added(old seen, seen, records[..done])
+
+    if not seen.add(record.id) { return false }
+  }
+
+  true
+}
+
+fn Catalog.compare_records(
+  self,
+  region: Region,
+  records: [Record],
+  edit removed: List<Entry>,
+  edit added: List<Entry>,
+) {
+  proved require @is_indexed() and region < @ledgers.size
+  spec before = @ledgers[region].records
+  claim gains(old removed, removed, region, before, records)
+  claim gains(old added, added, region, records, before)
+
+  var kept = Set<Tag>()
+  for done, record in records {
+    invariant gains(old added, added, region, records[..done], before)
+    invariant every earlier in before { kept.has(earlier.id) == records[..done].has(earlier) }
+
+    prove before.has(record) == has_entry(@ledgers, Entry { record, region })
+    prove every earlier in before { has_entry(@ledgers, Entry { record: earlier, region }) }
+    if @entries.get(record.id) is some(entry)
+        and entry.region == region
+        and entry.record == record {
+      kept.add(record.id)
+    } else {
+      added.push(Entry { record, region })
+    }
+  }
+
+  for done, record in @ledgers[region].records {
+    invariant gains(old removed, removed, region, before[..done], records)
+
+    if not kept.has(record.id) { removed.push(Entry { record, region }) }
+  }
+}
+
 // Returns the runs that the others lack. Both lists are in order of the key.
-fn runs_only_in(runs: [Run], others: [Run], key: fn(Run) -> Int) -> List<Run> {
+fn runs_only_in(runs: [Run], others: [Run], key: pure fn(Run) -> Int) -> List<Run> {
+  claim every run in result { runs.has(run) }
+  claim every run in runs { result.has(run) or others.has(run) }
+  claim if rises(runs, key) and rises(others, key) {
+    every run in result { not others.has(run) }
+  }
+
   var only = List<Run>(), at = 0
-  for run in runs {
-    while at < others.size and key(others[at]) < key(run) { at += 1 }
+  for done, run in runs {
+    invariant 0 <= at <= others.size
+    invariant every each in only { runs[..done].has(each) }
+    invariant every each in runs[..done] { only.has(each) or others.has(each) }
+    invariant if rises(runs, key) and rises(others, key) {
+      (every each in only { not others.has(each) }) and every i in 0..at {
+        every j in done..runs.size { key(others[i]) < key(runs[j]) }
+      }
+    }
+
+    while at < others.size and key(others[at]) < key(run) {
+      invariant 0 <= at <= others.size
+      invariant if rises(runs, key) and rises(others, key) {
+        every i in 0..at {
+          every j in done..runs.size { key(others[i]) < key(runs[j]) }
+        }
+      }
+
+      at += 1
+    }
+
     if at == others.size or others[at] != run { only.push(run) }
   }
 
@@ -225,6 +375,12 @@ fn runs_only_in(runs: [Run], others: [Run], key: fn(Run) -> Int) -> List<Run> {
 
 // Whether each added record's id and name will be its own, once the removed ones have gone.
 fn Catalog.has_room_for(self, added: [Entry], removed: [Entry]) -> Bool {
+  claim if result {
+    every entry in added {
+      if @entries.has(entry.record.id) { has_id(removed, entry.record.id) }
+    }
+  }
+
   leaving = Set.of(removed.map(entry => entry.record.id))
   var arriving = Set<(Tag, Str)>()
   for Entry { record, .. } in added {
@@ -238,41 +394,99 @@ fn Catalog.has_room_for(self, added: [Entry], removed: [Entry]) -> Bool {
 
 // Updates the indexes, and returns the ids whose records or runs changed.
 fn Catalog.apply(edit self, removed: Difference, added: Difference) -> Set<Tag> {
+  claim @shape == old @shape and @ledgers == old @ledgers
+  claim is_applied(old self, self, removed, added)
+
+  mark_blocks(edit @used, removed.runs, false)
+  mark_blocks(edit @used, added.runs, true)
+  var touched = exchange_runs(edit @runs, removed.runs, added.runs)
+  exchange_entries(edit @entries, removed.entries, added.entries)
+  for Entry { record, .. } in removed.entries {
+    @names.remove(record)
+    touched.add(record.id)
+  }
+
+  for Entry { record, .. } in added.entries {
+    @names.add(record)
+    touched.add(record.id)
+  }
+
+  touched
+}
+
+fn mark_blocks(edit used: Bitmap, runs: [Run], is_used: Bool) {
+  claim used.size == old used.size
+  claim every block in 0..used.size {
+    used.has(block) == if any_covers(runs, block) { is_used } else { (old used).has(block) }
+  }
+
+  for done, run in runs {
+    invariant used.size == old used.size
+    invariant every block in 0..used.size {
+      used.has(block)
+        == if any_covers(runs[..done], block) { is_used } else { (old used).has(block) }
+    }
+
+    used.set(run.block, run.count, is_used)
+  }
+}
+
+// Returns the files whose runs changed.
+fn exchange_runs(edit runs: Map<Tag, List<Run>>, removed: [Run], added: [Run]) -> Set<Tag> {
+  proved require is_filed(runs)
+  claim is_filed(runs) and are_listed(old runs, runs, removed, added)
+
   var touched = Set<Tag>()
-  for run in removed.runs {
-    @used.set(run.block, run.count, false)
+  for done, run in removed {
+    invariant every earlier in removed[..done] { touched.has(earlier.file) }
+
     touched.add(run.file)
   }
 
-  leaving = Set.of(removed.runs)
-  for file in touched { @runs[file].retain(run => not leaving.has(run)) }
-  for run in added.runs {
-    @used.set(run.block, run.count, true)
-    @runs.get_or_insert(run.file, []).push(run)
+  leaving = Set.of(removed)
+  for file in touched {
+    invariant is_filed(runs)
+    invariant every run: Run {
+      lists(runs, run) == (lists(old runs, run) and (_rest.has(run.file) or not removed.has(run)))
+    }
+
+    runs[file].retain(run => not leaving.has(run))
+  }
+
+  for done, run in added {
+    invariant is_filed(runs) and are_listed(old runs, runs, removed, added[..done])
+
+    runs.get_or_insert(run.file, []).push(run)
     touched.add(run.file)
   }
 
   for file in touched {
-    if @runs[file].is_empty() {
-      @runs.swap_remove(file)
+    invariant is_filed(runs) and are_listed(old runs, runs, removed, added)
+
+    if runs[file].is_empty() {
+      runs.swap_remove(file)
     } else {
-      @runs[file].sort_by(run => run.index)
+      runs[file].sort_by(run => run.index)
     }
   }
 
-  for Entry { record, .. } in removed.entries {
-    @names.remove(record)
-    @entries.swap_remove(record.id)
-    touched.add(record.id)
-  }
-
-  for entry in added.entries {
-    @names.add(entry.record)
-    @entries[entry.record.id] = entry
-    touched.add(entry.record.id)
-  }
-
   touched
+}
+
+fn exchange_entries(edit entries: Map<Tag, Entry>, removed: [Entry], added: [Entry]) {
+  claim are_exchanged(old entries, entries, removed, added)
+
+  for done, entry in removed {
+    invariant are_exchanged(old entries, entries, removed[..done], [])
+
+    entries.swap_remove(entry.record.id)
+  }
+
+  for done, entry in added {
+    invariant are_exchanged(old entries, entries, removed, added[..done])
+
+    entries[entry.record.id] = entry
+  }
 }
 
 // Only a folder has children, only a file has blocks, and everything is under the top folder.

@@ -27,7 +27,7 @@ pub type Store {
   // The catalog is the one that `seen` describes. The header there is the current one, and each of
   // its stamps is of the catalog's ledger.
   claim header.Newest { header: @current, side: @side }.is_of(@seen)
-  claim @catalog.shape == @current.geometry
+  claim @catalog.shape == @current.geometry and @catalog.is_indexed()
   claim stamps_all(@current, @catalog.ledgers)
 
 spec fn stamps_all(current: Header, ledgers: [Ledger]) -> Bool {
