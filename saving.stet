@@ -79,6 +79,8 @@ fn Volume.save_drafts(edit self, ids: [Tag]) fails Error {
 
   var updates = List<Update>(), data = List<Placed>()
   for id in ids {
+    invariant catalog.keep_to_their_files(updates)
+
     draft = @drafts[id]
     updates.push(:put(draft.record, draft.runs(@store.catalog.runs_of(id), @store.catalog.shape)))
     for (index, block) in draft.promises() {

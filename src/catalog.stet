@@ -71,6 +71,26 @@ spec fn covers(run: Run, block: Int) -> Bool { run.block <= block < run.block + 
 // A change to save. `put` has all of the file's runs, in order of their indexes.
 pub type Update = put(Record, List<Run>) | remove(Tag)
 
+pub spec fn Update.id(self) -> Tag {
+  match self {
+    :put(record, _) => record.id
+    :remove(id) => id
+  }
+}
+
+pub spec fn is_named(updates: [Update], id: Tag) -> Bool {
+  any update in updates { update.id() == id }
+}
+
+// Whether each update has only its own file's runs.
+pub spec fn keep_to_their_files(updates: [Update]) -> Bool {
+  every update in updates {
+    if update is :put(record, runs) {
+      every run in runs { run.file == record.id }
+    }
+  }
+}
+
 // What a replacement of ledgers did.
 pub data Replaced {
   old_ledgers: Map<Region, Ledger>,
@@ -125,37 +145,123 @@ pub fn Catalog.runs_between(self, file: Tag, from: Int, to: Int) -> List<Run> {
 // Returns the ledgers that the updates would change, as they would be afterward. The card has to
 // have room for the new records.
 pub fn Catalog.plan(self, updates: [Update]) -> Map<Region, Ledger> {
+  proved require keep_to_their_files(updates)
+
+  // Every other file keeps its record and its blocks, and the new records are all there.
+  claim every region, ledger in result {
+    region < @ledgers.size and is_same_but_for(updates, ledger, @ledgers[region])
+  }
+
+  claim has_new_records(result, updates)
+
   var fresh = Map<Region, Ledger>(), old_records = Set<Tag>(), old_runs = Set<Run>()
   var counts = @ledgers.map(ledger => Int(ledger.records.size))
-  for update in updates {
+  for done, update in updates {
+    invariant is_only_of(updates, fresh) and has_new_records(fresh, updates[..done])
+    invariant every id in old_records { is_named(updates, id) }
+    invariant every run in old_runs { is_named(updates, run.file) }
+
     (id, runs): (Tag, [Run]) = match update {
       :put(record, new_runs) => (record.id, new_runs[..])
       :remove(removed) => (removed, [])
     }
 
+    prove is_named(updates, id)
     home = @entries.get(id)?.region else { @take_record(edit counts) }
     edit ledger = fresh.get_or_insert(home, Ledger {})
     if update is :put(record, _) { ledger.records.push(record) }
     old_records.add(id)
 
     for run in runs_only_in(@runs_of(id), runs, run => run.index) {
+      invariant is_only_of(updates, fresh) and has_new_records(fresh, updates[..done + 1])
+      invariant every earlier in old_runs { is_named(updates, earlier.file) }
+
       _ = fresh.get_or_insert(@shape.region_of(run.block), Ledger {})
       old_runs.add(run)
     }
 
     for run in runs_only_in(runs, @runs_of(id), run => run.index) {
+      invariant is_only_of(updates, fresh) and has_new_records(fresh, updates[..done + 1])
+
       fresh.get_or_insert(@shape.region_of(run.block), Ledger {}).runs.push(run)
     }
   }
 
+  spec additions = fresh
   for region, edit ledger in fresh {
-    ledger.records =
-      @ledgers[region].records.filter(record => not old_records.has(record.id)) + ledger.records
-    ledger.runs = @ledgers[region].runs.filter(run => not old_runs.has(run)) + ledger.runs
-    ledger.runs.sort_by(run => run.block)
+    invariant every other: Region {
+      if additions.get(other) is some(addition) and not _rest.has(other) {
+        other < @ledgers.size
+          and fresh.get(other) is some(whole)
+          and is_same_but_for(updates, whole, @ledgers[other])
+          and every record in addition.records { whole.records.has(record) }
+      } else {
+        fresh.get(other) == additions.get(other)
+      }
+    }
+
+    carry_over(@ledgers[region], old_records, old_runs, edit ledger)
   }
 
   fresh
+}
+
+// Adds what's left of a ledger, without the old records and runs, to one that has the new ones.
+fn carry_over(before: Ledger, old_records: Set<Tag>, old_runs: Set<Run>, edit ledger: Ledger) {
+  claim every record: Record {
+    ledger.records.has(record)
+      == ((old ledger).records.has(record)
+        or (before.records.has(record) and not old_records.has(record.id)))
+  }
+
+  claim every run: Run {
+    ledger.runs.has(run)
+      == ((old ledger).runs.has(run) or (before.runs.has(run) and not old_runs.has(run)))
+  }
+
+  ledger.records = before.records.filter(record => not old_records.has(record.id)) + ledger.records
+  ledger.runs = before.runs.filter(run => not old_runs.has(run)) + ledger.runs
+  ledger.runs.sort_by(run => run.block)
+}
+
+// Applies the updates, or returns none and changes nothing if the card would then make no sense.
+pub fn Catalog.update(edit self, updates: [Update]) -> Replaced? {
+  proved require @is_indexed() and keep_to_their_files(updates)
+  claim @is_indexed() and @shape == old @shape
+  claim if result is some(replaced) { is_undone_by(old @ledgers, @ledgers, replaced.old_ledgers) }
+  claim if result is not none { @is_updated(old self, updates) }
+
+  spec before = self
+  fresh = @plan(updates)
+  spec planned = fresh
+  replaced = try @replace(fresh)
+  proof plan_is_followed(before, self, planned, updates)
+  replaced
+}
+
+// Whether it has the updates' new records, and every other file is just as it was.
+pub spec fn Catalog.is_updated(self, before: Catalog, updates: [Update]) -> Bool {
+  (every update in updates {
+    if update is :put(record, _) { @record(record.id) == record }
+  })
+    and (every id: Tag { is_named(updates, id) or @record(id) == before.record(id) })
+    and every run: Run {
+      is_named(updates, run.file) or @has_run(run) == before.has_run(run)
+    }
+}
+
+pub spec fn Catalog.has_records_of(self, other: Catalog) -> Bool {
+  every id: Tag { @record(id) == other.record(id) }
+}
+
+pub spec fn is_undone_by(
+  before: [Ledger],
+  after: [Ledger],
+  old_ledgers: Map<Region, Ledger>,
+) -> Bool {
+  every region: Region {
+    before.get(region) == (old_ledgers.get(region) else after.get(region))
+  }
 }
 
 // Picks the region for a new record, given how many each has.
@@ -175,7 +281,7 @@ pub fn Catalog.replace(edit self, take fresh: Map<Region, Ledger>) -> Replaced? 
   proved require @is_indexed()
   claim @is_indexed()
   claim @shape == old @shape
-  claim if result is none { @ledgers == old @ledgers }
+  claim if result is none { @ledgers == old @ledgers and @has_records_of(old self) }
   claim if result is some(replaced) {
     every region: Region {
       if (old fresh).get(region) is some(ledger) {
@@ -206,6 +312,7 @@ pub fn Catalog.replace(edit self, take fresh: Map<Region, Ledger>) -> Replaced? 
   if not touched.all(id => @is_sound(id, edit rooted)) {
     _ = @apply(added, removed)
     proof applying_indexes(applied, self, after, before.ledgers, added, removed)
+    proof records_follow_ledgers(self, before)
     return none
   }
 

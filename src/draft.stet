@@ -259,6 +259,8 @@ fn Draft.release_where(edit self, edit homes: Homes, is_lost: fn(Size) -> Bool) 
 
 // Returns the file's runs as they will be once it's saved, given those of its base.
 pub fn Draft.runs(self, base_runs: [Run], shape: Geometry) -> List<Run> {
+  claim every run in result { run.file == @record.id }
+
   promises = @promises()
   var runs = List<Run>(), next = 0
   for run in base_runs {
@@ -281,6 +283,10 @@ pub fn Draft.runs(self, base_runs: [Run], shape: Geometry) -> List<Run> {
 
 // Joins it to the last run, if it carries on from that one in the same region.
 fn Draft.add_run(self, edit runs: List<Run>, index: Int, block: Int, count: Int, shape: Geometry) {
+  claim if every run in old runs { run.file == @record.id } {
+    every run in runs { run.file == @record.id }
+  }
+
   if count <= 0 { return }
   if edit runs.last() is some(last)
       and last.index + last.count == index

@@ -109,6 +109,8 @@ pub fn Store.reload(edit self, take sighting: Sighting) -> Reloaded fails Error 
     @seen == old @seen and @catalog.ledgers == old @catalog.ledgers
   }
 
+  claim if fails { @catalog.has_records_of(old @catalog) }
+
   // Only the regions whose stamps differ are read, with at most one read each.
   claim before Store.read_ledger(_, region, _) {
     (old sighting).newest.header.stamps.get(region) != (old @current).stamps.get(region)
@@ -165,6 +167,12 @@ fn Store.read_ledger(self, region: Region, stamp: Stamp) -> Ledger fails Error {
 // Saves the updates and their data, which is in order of its blocks, all or nothing. If it fails,
 // the catalog is as it was, and the next look shows whether the save reached the card after all.
 pub fn Store.save(edit self, updates: [Update], data: [Placed], save: Tag) fails Error {
+  proved require catalog.keep_to_their_files(updates)
+
+  // A save changes only the files that it's given, and one that fails changes none.
+  claim if succeeds { @catalog.is_updated(old @catalog, updates) }
+  claim if fails { @catalog.has_records_of(old @catalog) }
+
   // Nothing is written until the card's header has been read, and is the one that the catalog is
   // of.
   claim before Card.write(_, _) { last read_header returned copies and copies == old @seen }
@@ -185,7 +193,7 @@ pub fn Store.save(edit self, updates: [Update], data: [Placed], save: Tag) fails
   @write_data(data)
 
   // The catalog takes the new ledgers first, so that one that it refuses never reaches the card.
-  replaced = @catalog.replace(@catalog.plan(updates)) else panic("a save keeps the card sound")
+  replaced = @catalog.update(updates) else panic("a save keeps the card sound")
   (next, copies) = publish(
     @current,
     @side,
@@ -194,6 +202,7 @@ pub fn Store.save(edit self, updates: [Update], data: [Placed], save: Tag) fails
     save,
   ) catch e {
     if @catalog.replace(replaced.old_ledgers) is none { panic("the old ledgers were sound") }
+    proof catalog.records_follow_ledgers(@catalog, old @catalog)
     fail e
   }
 

@@ -233,3 +233,61 @@ proof fn applying_indexes(
     }
   }
 }
+
+spec fn is_same_but_for(updates: [Update], first: Ledger, second: Ledger) -> Bool {
+  (every record: Record {
+    is_named(updates, record.id) or first.records.has(record) == second.records.has(record)
+  })
+    and every run: Run {
+      is_named(updates, run.file) or first.runs.has(run) == second.runs.has(run)
+    }
+}
+
+// Whether the ledgers have nothing of any other file.
+spec fn is_only_of(updates: [Update], fresh: Map<Region, Ledger>) -> Bool {
+  every _, ledger in fresh {
+    (every record in ledger.records { is_named(updates, record.id) })
+      and every run in ledger.runs { is_named(updates, run.file) }
+  }
+}
+
+spec fn has_new_records(fresh: Map<Region, Ledger>, updates: [Update]) -> Bool {
+  every update in updates {
+    if update is :put(record, _) {
+      any region: Region { is_in(fresh, Entry { record, region }) }
+    }
+  }
+}
+
+proof fn plan_is_followed(
+  before: Catalog,
+  after: Catalog,
+  fresh: Map<Region, Ledger>,
+  updates: [Update],
+) {
+  require before.is_indexed(), after.is_indexed(), has_new_records(fresh, updates)
+  require every region: Region {
+    after.ledgers.get(region) == (fresh.get(region) else before.ledgers.get(region))
+  }
+
+  require every region, ledger in fresh {
+    region < before.ledgers.size and is_same_but_for(updates, ledger, before.ledgers[region])
+  }
+
+  claim after.is_updated(before, updates)
+
+  prove every entry: Entry {
+    is_named(updates, entry.record.id)
+      or has_entry(after.ledgers, entry) == has_entry(before.ledgers, entry)
+  }
+
+  prove every run: Run {
+    is_named(updates, run.file) or has_run(after.ledgers, run) == has_run(before.ledgers, run)
+  }
+}
+
+// Catalogs that have the same ledgers have the same records.
+pub proof fn records_follow_ledgers(first: Catalog, second: Catalog) {
+  require first.is_indexed(), second.is_indexed(), first.ledgers == second.ledgers
+  claim first.has_records_of(second)
+}
