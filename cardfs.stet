@@ -5,7 +5,7 @@
 
 pub module
 
-part files, folders, saving, waking
+part files, folders, promises, saving, waking
 
 import ./card { Card, block_size }
 import ./src/cache { Cache }
@@ -18,7 +18,8 @@ import ./src/names { Names }
 import ./src/path
 import ./src/space { Homes }
 import ./src/store { Placed, Store }
-import ./src/tag { Tag, Tags }
+import ./src/tag { Tag }
+import ./src/tags { Tags }
 
 // Apart from formatting, every write goes through the one function that checks the card first.
 claim never uses Card.write except [store.format, Store.save]
@@ -50,6 +51,10 @@ pub unique type Volume {
   news: Report = Report {},
   unreported_edits: Set<Tag> = Set(),
 }
+  claim every id, draft in @drafts { draft.record.id == id }
+  claim every handle, _ in @open_files { @tags.has_made(handle.tag) }
+  // A handle never attaches to a different file.
+  claim every pub method { @keeps_handles_of(old self) }
 
 // Erases the card. Unless `regions` says otherwise, it gets a region for each MiB, up to 192.
 pub fn format(regions: Int? = none) fails Error uses Card, Random { store.format(regions) }

@@ -28,6 +28,12 @@ pub fn Volume.open(edit self, at: Str) -> Handle fails Error {
 }
 
 fn Volume.new_handle(edit self, id: Tag) -> Handle {
+  claim not (old @open_files).has(result) and @open_files.get(result)?.id == id
+  claim @tags.follows(old @tags)
+  claim every other: Handle {
+    other == result or @open_files.get(other) == (old @open_files).get(other)
+  }
+
   handle = Handle { tag: @tags.next() }
   @open_files[handle] = OpenFile { id }
   handle
@@ -39,6 +45,11 @@ pub fn Volume.close(edit self, handle: Handle) fails Error {
 }
 
 fn Volume.file_of(self, handle: Handle) -> Tag fails Error {
+  claim succeeds == (@open_files.get(handle) is some(file) and @find_record(file.id) is not none)
+  claim if succeeds {
+    @open_files.get(handle)?.id == result and @find_record(result)?.id == result
+  }
+
   id = @open_files.get(handle)?.id else fail :closed
   if @find_record(id) is none { fail :gone }
   id
@@ -52,6 +63,8 @@ pub fn Volume.size_of(self, handle: Handle) -> Size fails Error { @record(@file_
 // Returns how many bytes were read, which is fewer than asked for only at the end of the file.
 pub fn Volume.read(edit self, handle: Handle, at: Size, edit into: [u8]) -> Size fails Error
     uses Card {
+  claim before Volume.read_range(volume, id, _, _, _) { volume.open_files.get(handle)?.id == id }
+
   id = @prepare_to_read(handle, at, at + into.size)
   size = min(into.size, max(0, @record(id).size - at))
   is_sequential = replace(edit @open_files[handle].read_up_to, at + size) == at
@@ -60,6 +73,8 @@ pub fn Volume.read(edit self, handle: Handle, at: Size, edit into: [u8]) -> Size
 }
 
 pub fn Volume.read_all(edit self, handle: Handle) -> List<u8> fails Error uses Card {
+  claim before Volume.read_range(volume, id, _, _, _) { volume.open_files.get(handle)?.id == id }
+
   id = @prepare_to_read(handle, 0, @size_of(handle))
   var bytes = List.filled(@record(id).size, u8(0))
   @read_range(id, 0, edit bytes, 0)
@@ -115,6 +130,9 @@ pub fn Volume.resize(edit self, handle: Handle, size: Size) fails Error uses Car
 }
 
 fn Volume.change(edit self, handle: Handle, change: Edit) fails Error {
+  claim @keeps_handles_of(old self)
+  claim before Volume.apply(volume, id, _) { volume.open_files.get(handle)?.id == id }
+
   id = @file_of(handle)
   if @drafts.has(id) { return @apply(id, change) }
 

@@ -20,6 +20,8 @@ pub fn Volume.sync(edit self) fails Error uses Card {
 
   // A save frees the blocks that it replaces, which may make room for the drafts that are left.
   while not @drafts.is_empty() {
+    invariant @keeps_handles_of(old self)
+
     _ = @find_homes()
     ready = @ready_drafts()
     if ready.is_empty() {
@@ -68,6 +70,8 @@ fn Volume.ready_drafts(self) -> List<Tag> {
 
 // Every unsaved page of these drafts has to have a home.
 fn Volume.save_drafts(edit self, ids: [Tag]) fails Error {
+  claim @tags.follows(old @tags) and identical(@open_files, old @open_files)
+
   // Homes were given in the order of the writes. Dealing them out again keeps each file together.
   blocks = ids.flat_map(id => @drafts[id].promises().map(((_, block)) => block)).sorted()
   var dealt = 0

@@ -62,6 +62,8 @@ pub fn Volume.wake(edit self) -> Report fails Error uses Card {
 }
 
 fn Volume.catch_up(edit self) fails Error {
+  claim @keeps_handles_of(old self) and @has_same_handles(old self)
+
   sighting = @store.look() else return
   old_paths = @watched_paths()
   reloaded = @store.reload(sighting)
@@ -77,6 +79,9 @@ fn Volume.catch_up(edit self) fails Error {
 
   var displaced = List<Tag>()
   for id, old_path in old_paths {
+    invariant every each in displaced { (old @drafts).has(each) }
+    invariant every each, _ in @drafts { (old @drafts).has(each) }
+
     if not @drafts.has(id) {
       @notice_changes(id, old_path, reloaded.edited.has(id))
     } else if @merge_draft(id) {
@@ -121,8 +126,20 @@ fn Volume.merge_draft(edit self, id: Tag) -> Bool {
 // Makes each of these drafts a new file, as near its old place as possible, and takes its handles
 // along. What's on the card keeps its name, since other machines may have seen it there.
 fn Volume.set_aside(edit self, ids: [Tag], old_paths: Map<Tag, Text>) {
+  claim @tags.follows(old @tags) and @has_same_handles(old self)
+  claim every handle, was in old @open_files {
+    if @open_files.get(handle) is some(now) and now.id != was.id {
+      ids.has(was.id) and @tags.has_made(now.id) and not (old @tags).has_made(now.id)
+    }
+  }
+
   var new_ids = Map<Tag, Tag>()
   for id in ids {
+    invariant @tags.follows(old @tags)
+    invariant every each, heir in new_ids {
+      ids.has(each) and @tags.has_made(heir) and not (old @tags).has_made(heir)
+    }
+
     var draft = @drafts.swap_remove(id) else panic("only a draft is displaced")
     parent = if @store.catalog.is_folder(draft.record.parent) {
       draft.record.parent
@@ -154,7 +171,19 @@ fn Volume.set_aside(edit self, ids: [Tag], old_paths: Map<Tag, Text>) {
     )
   }
 
-  for _, edit file in @open_files {
+  redirect(edit @open_files, new_ids)
+}
+
+fn redirect(edit open_files: Map<Handle, OpenFile>, new_ids: Map<Tag, Tag>) {
+  claim every handle: Handle {
+    if (old open_files).get(handle) is some(was) {
+      open_files.get(handle)?.id == (new_ids.get(was.id) else was.id)
+    } else {
+      not open_files.has(handle)
+    }
+  }
+
+  for _, edit file in open_files {
     if new_ids.get(file.id) is some(new_id) { file.id = new_id }
   }
 }

@@ -14,7 +14,8 @@ import ./geometry { Geometry, Region, Side, header_copies }
 import ./header { Header, Stamp }
 import ./ledger { Ledger }
 import ./space { Bitmap }
-import ./tag { Tag, Tags }
+import ./tag { Tag }
+import ./tags { Tags }
 
 pub type Store {
   pub readonly catalog: Catalog,

@@ -9,18 +9,6 @@ pub data Tag { mount: u64, serial: u64 }
 // The id of the top folder, which has no record.
 pub const root = Tag { mount: 0, serial: 0 }
 
-pub type Tags { last: Tag }
-
-pub fn Tags.new() -> Tags {
-  Tags { last: Tag { mount: Random.bytes(8).load_le64(0), serial: 0 } }
-}
-
-// The count would take centuries to wrap.
-pub fn Tags.next(edit self) -> Tag {
-  @last.serial = @last.serial +% 1
-  @last
-}
-
 pub spec fn Tag.is_at(self, bytes: [u8], at: Int) -> Bool {
   0 <= at <= bytes.size - 16
     and bytes.load_le64(at) == @mount
