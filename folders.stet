@@ -109,7 +109,13 @@ fn Volume.free_place(self, at: Str) -> (Tag, Text) fails Error {
 fn Volume.new_record(edit self, at: Str, kind: Kind) -> Record fails Error {
   (parent, name) = @free_place(at)
   if @spare_records() <= @new_names.size { fail :too_many_files }
-  Record { id: @tags.next(), parent, name, kind, version: @tags.next() }
+  Record { id: @new_id(), parent, name, kind, version: @tags.next() }
+}
+
+fn Volume.new_id(edit self) -> Tag {
+  id = @tags.next()
+  if @find_record(id) is not none { panic("no other mount has drawn this one's random number") }
+  id
 }
 
 // How many more records the card has room for.

@@ -15,3 +15,69 @@ spec fn Volume.keeps_handles_of(self, before: Volume) -> Bool {
 spec fn Volume.has_same_handles(self, before: Volume) -> Bool {
   every handle: Handle { @open_files.has(handle) == before.open_files.has(handle) }
 }
+
+// Whether each draft was made from the version of its file that the catalog has, or is of a new
+// file if it has none.
+spec fn Volume.is_current(self) -> Bool {
+  every id, draft in @drafts { draft.lineage.base == @version_of(id) }
+}
+
+spec fn Volume.version_of(self, id: Tag) -> Tag? { @store.catalog.record(id)?.version }
+
+// Whether each file that had unsaved writes is either on the card as it was, or still in memory.
+spec fn Volume.keeps_work_of(self, before: Volume) -> Bool {
+  every id, draft in before.drafts {
+    (is_saved_as(draft, @version_of(id)) and @leads_handles(before, id, id))
+      or any heir: Tag { @has_heir(heir, draft) and @leads_handles(before, id, heir) }
+  }
+}
+
+// Whether the version is from the draft's last try at saving, with no edit since.
+spec fn is_saved_as(draft: Draft, version: Tag?) -> Bool {
+  version is not none
+    and version == draft.lineage.attempt
+    and not draft.lineage.is_edited_since_attempt
+}
+
+// Whether this file's draft has every byte of the earlier one, and saving it would replace nobody
+// else's work.
+spec fn Volume.has_heir(self, heir: Tag, was: Draft) -> Bool {
+  @drafts.get(heir) is some(now) and is_heir(now, was, @version_of(heir))
+}
+
+spec fn is_heir(now: Draft, was: Draft, on_card: Tag?) -> Bool {
+  is_same_file = now.record.id == was.record.id
+  now.has_contents_of(was)
+    and now.lineage.base == on_card
+    and ((is_same_file and on_card == was.lineage.base)
+      or (is_same_file and on_card == was.lineage.attempt and now.stands_alone())
+      or (on_card is none and now.stands_alone()))
+}
+
+// Whether the handles that had one file now have the other.
+spec fn Volume.leads_handles(self, before: Volume, from: Tag, to: Tag) -> Bool {
+  every handle, was in before.open_files { was.id != from or @open_files.get(handle)?.id == to }
+}
+
+// Whether the drafts are of the same files and versions, and have the same bytes.
+spec fn are_alike(drafts: Map<Tag, Draft>, before: Map<Tag, Draft>) -> Bool {
+  every id: Tag {
+    if before.get(id) is some(was) {
+      drafts.get(id) is some(now) and is_like(now, was)
+    } else {
+      not drafts.has(id)
+    }
+  }
+}
+
+spec fn is_like(now: Draft, was: Draft) -> Bool {
+  now.has_contents_of(was)
+    and now.record.id == was.record.id
+    and now.lineage.base == was.lineage.base
+    and (now.stands_alone() or not was.stands_alone())
+}
+
+// Whether no unsaved page has a home that's in use on the card.
+spec fn Volume.has_free_homes(self) -> Bool {
+  every _, draft in @drafts { draft.avoids(@store.catalog.used) }
+}

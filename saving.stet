@@ -36,11 +36,17 @@ fn Volume.homeless_blocks(self) -> Int { @drafts.map((_, draft) => draft.homeles
 
 // Finds homes for the unsaved pages that have none, and returns how many it found.
 fn Volume.find_homes(edit self) -> Int {
+  claim are_alike(@drafts, old @drafts)
+  claim if (old self).has_free_homes() { @has_free_homes() }
+
   // A file is saved whole or not at all, so one that can't be mustn't hold on to scarce space.
   is_scarce = @homeless_blocks() > @homes.free_blocks(@store.catalog.used)
   new_files_wait = is_scarce and @spare_records() == 0
   if is_scarce {
     for _, edit draft in @drafts {
+      invariant are_alike(@drafts, old @drafts)
+        and if (old self).has_free_homes() { @has_free_homes() }
+
       if draft.homeless_pages() > 0 or (new_files_wait and draft.is_new()) {
         draft.release(edit @homes)
       }
@@ -49,6 +55,9 @@ fn Volume.find_homes(edit self) -> Int {
 
   var found = 0
   for _, edit draft in @drafts {
+    invariant are_alike(@drafts, old @drafts)
+      and if (old self).has_free_homes() { @has_free_homes() }
+
     if new_files_wait and draft.is_new() { continue }
     found += draft.find_homes(edit @homes, @store.catalog.used)
   }

@@ -48,6 +48,10 @@ pub fn Volume.wake(edit self) -> Report fails Error uses Card {
   claim Card.write never called
   claim if Store.look returned none { Card.read.calls.size == 1 and Card.flush never called }
 
+  // No unsaved write is lost, or set to replace another machine's version.
+  claim if (old self).is_current() { @is_current() and @keeps_work_of(old self) }
+  claim if succeeds and Store.reload called { @has_free_homes() }
+
   @catch_up()
   @unreported_edits.clear()
   @news.blocks_homeless = @homeless_blocks()
@@ -63,6 +67,9 @@ pub fn Volume.wake(edit self) -> Report fails Error uses Card {
 
 fn Volume.catch_up(edit self) fails Error {
   claim @keeps_handles_of(old self) and @has_same_handles(old self)
+  claim if (old self).is_current() { @is_current() and @keeps_work_of(old self) }
+  claim if succeeds and Store.reload called { @has_free_homes() }
+  claim every id, _ in @drafts { (old @drafts).has(id) or @version_of(id) is none }
 
   sighting = @store.look() else return
   old_paths = @watched_paths()
@@ -77,35 +84,86 @@ fn Volume.catch_up(edit self) fails Error {
     }
   }
 
-  var displaced = List<Tag>()
-  for id, old_path in old_paths {
-    invariant every each in displaced { (old @drafts).has(each) }
-    invariant every each, _ in @drafts { (old @drafts).has(each) }
-
-    if not @drafts.has(id) {
-      @notice_changes(id, old_path, reloaded.edited.has(id))
-    } else if @merge_draft(id) {
-      @unreported_edits.swap_remove(id)  // Any edit on the card was this machine's own.
-      @notice_changes(id, old_path, false)
+  displaced = @merge_drafts(old_paths, reloaded.edited)
+  new_ids = @set_all_aside(displaced, old_paths)
+  redirect(edit @open_files, new_ids)
+  @relocate()
+  prove every id, draft in old @drafts {
+    if displaced.has(id) {
+      new_ids.get(id) is some(heir)
+        and @has_heir(heir, draft)
+        and @leads_handles(old self, id, heir)
     } else {
-      displaced.push(id)
+      (is_saved_as(draft, @version_of(id)) or @has_heir(id, draft))
+        and @leads_handles(old self, id, id)
     }
   }
+}
 
-  @set_aside(displaced, old_paths)
-  for _, edit draft in @drafts { draft.give_up_taken_homes(edit @homes, @store.catalog.used) }
+// Finds new homes for the unsaved pages whose space was taken.
+fn Volume.relocate(edit self) {
+  claim are_alike(@drafts, old @drafts) and @has_free_homes()
+
+  for _, edit draft in @drafts {
+    invariant are_alike(@drafts, old @drafts)
+    invariant every id, each in @drafts { _rest.has(id) or each.avoids(@store.catalog.used) }
+
+    draft.give_up_taken_homes(edit @homes, @store.catalog.used)
+  }
+
   @news.blocks_relocated += @find_homes()
 }
 
 // Returns the path of each file that's open or has unsaved writes.
 fn Volume.watched_paths(self) -> Map<Tag, Text> {
+  claim every id, _ in @drafts { result.has(id) }
+
   ids = @drafts.keys() + @open_files.map((_, file) => file.id)
   Map.of(ids.filter(id => @find_record(id) is not none), id => (id, @path_to(id)))
+}
+
+// Notes what became of each watched file, and returns the drafts that need new places.
+fn Volume.merge_drafts(edit self, old_paths: Map<Tag, Text>, edited: Set<Tag>) -> Set<Tag> {
+  proved require every id, _ in @drafts { old_paths.has(id) }
+  claim every id: Tag { @is_merged(id, (old @drafts).get(id), result.has(id)) }
+
+  var displaced = Set<Tag>()
+  for id, old_path in old_paths {
+    invariant every each: Tag {
+      if _rest.has(each) {
+        identical(@drafts.get(each), (old @drafts).get(each)) and not displaced.has(each)
+      } else {
+        @is_merged(each, (old @drafts).get(each), displaced.has(each))
+      }
+    }
+
+    if not @drafts.has(id) {
+      @notice_changes(id, old_path, edited.has(id))
+    } else if @merge_draft(id) {
+      @unreported_edits.swap_remove(id)  // Any edit on the card was this machine's own.
+      @notice_changes(id, old_path, false)
+    } else {
+      displaced.add(id)
+    }
+  }
+
+  displaced
+}
+
+spec fn Volume.is_merged(self, id: Tag, before: read Draft?, is_displaced: Bool) -> Bool {
+  was = before else return not @drafts.has(id) and not is_displaced
+  now = @drafts.get(id) else return is_saved_as(was, @version_of(id)) and not is_displaced
+  if is_displaced { now.has_contents_of(was) } else { is_heir(now, was, @version_of(id)) }
 }
 
 // Fits a draft to the card as it is now. Returns false if it needs a new place, and then it has no
 // name until it's set aside.
 fn Volume.merge_draft(edit self, id: Tag) -> Bool {
+  claim @is_merged(id, (old @drafts).get(id), not result)
+  claim every other: Tag {
+    other == id or identical(@drafts.get(other), (old @drafts).get(other))
+  }
+
   theirs = @store.catalog.record(id)
   verdict = merge.verdict(@drafts[id].lineage, theirs?.version)
   if verdict == :already_saved {
@@ -123,55 +181,105 @@ fn Volume.merge_draft(edit self, id: Tag) -> Bool {
   verdict != :split
 }
 
-// Makes each of these drafts a new file, as near its old place as possible, and takes its handles
-// along. What's on the card keeps its name, since other machines may have seen it there.
-fn Volume.set_aside(edit self, ids: [Tag], old_paths: Map<Tag, Text>) {
-  claim @tags.follows(old @tags) and @has_same_handles(old self)
-  claim every handle, was in old @open_files {
-    if @open_files.get(handle) is some(now) and now.id != was.id {
-      ids.has(was.id) and @tags.has_made(now.id) and not (old @tags).has_made(now.id)
+// Returns the new id of each of these drafts.
+fn Volume.set_all_aside(edit self, ids: Set<Tag>, old_paths: Map<Tag, Text>) -> Map<Tag, Tag> {
+  proved require every id in ids { @drafts.has(id) }
+  claim @tags.follows(old @tags)
+  claim every id: Tag {
+    if ids.has(id) {
+      result.get(id) is some(heir) and @has_new_heir(old self, id, heir)
+    } else {
+      not result.has(id)
     }
+  }
+
+  claim every id, draft in old @drafts { ids.has(id) or identical(@drafts.get(id), draft) }
+  claim every id, draft in @drafts {
+    ((old @drafts).has(id) and not ids.has(id)) or (draft.is_new() and @version_of(id) is none)
   }
 
   var new_ids = Map<Tag, Tag>()
   for id in ids {
     invariant @tags.follows(old @tags)
-    invariant every each, heir in new_ids {
-      ids.has(each) and @tags.has_made(heir) and not (old @tags).has_made(heir)
+    invariant every each: Tag {
+      if _rest.has(each) { @drafts.has(each) }
     }
 
-    var draft = @drafts.swap_remove(id) else panic("only a draft is displaced")
-    parent = if @store.catalog.is_folder(draft.record.parent) {
-      draft.record.parent
-    } else {
-      tag.root
-    }
-
-    rival = if parent == draft.record.parent {
-      @store.catalog.names.get(parent, draft.record.name)
-    } else {
-      none
-    }
-
-    draft.move_to(
-      parent,
-      merge.free_name(draft.record.name, name => @child(parent, name) is not none),
-    )
-
-    new_id = @tags.next()
-    new_ids[id] = new_id
-    draft.detach(new_id, none)
-    @add_draft(draft)
-    @news.notices.push(
-      if rival is some(theirs) {
-        :kept_both(@path_to(theirs), @path_to(new_id))
+    invariant every each: Tag {
+      if ids.has(each) and not _rest.has(each) {
+        new_ids.get(each) is some(heir)
+          and @has_new_heir(old self, each, heir)
+          and not _rest.has(heir)
       } else {
-        :rescued(old_paths[id], @path_to(new_id))
+        not new_ids.has(each)
       }
-    )
+    }
+
+    invariant every each, draft in old @drafts {
+      (ids.has(each) and not _rest.has(each)) or identical(@drafts.get(each), draft)
+    }
+
+    invariant every each, draft in @drafts {
+      ((old @drafts).has(each) and (_rest.has(each) or not ids.has(each)))
+        or (draft.is_new() and @version_of(each) is none)
+    }
+
+    new_ids[id] = @set_aside(id, old_paths[id])
   }
 
-  redirect(edit @open_files, new_ids)
+  new_ids
+}
+
+// Whether an earlier draft is now that of a file whose id has been made since.
+spec fn Volume.has_new_heir(self, before: Volume, id: Tag, heir: Tag) -> Bool {
+  before.drafts.get(id) is some(was)
+    and @drafts.get(heir) is some(now)
+    and now.has_contents_of(was)
+    and now.is_new()
+    and now.stands_alone()
+    and @version_of(heir) is none
+    and @tags.has_made(heir)
+    and not before.tags.has_made(heir)
+}
+
+// Makes a draft a new file, as near its old place as possible, and returns its id. What's on the
+// card keeps its name, since other machines may have seen it there.
+fn Volume.set_aside(edit self, id: Tag, old_path: Str) -> Tag {
+  claim @tags.follows(old @tags) and @has_new_heir(old self, id, result)
+  claim not (old @drafts).has(result) and not @drafts.has(id)
+  claim every other: Tag {
+    other == id or other == result or identical(@drafts.get(other), (old @drafts).get(other))
+  }
+
+  new_id = @new_id()
+  var draft = @drafts.swap_remove(id) else panic("only a draft is displaced")
+  parent = if @store.catalog.is_folder(draft.record.parent) {
+    draft.record.parent
+  } else {
+    tag.root
+  }
+
+  rival = if parent == draft.record.parent {
+    @store.catalog.names.get(parent, draft.record.name)
+  } else {
+    none
+  }
+
+  draft.move_to(
+    parent,
+    merge.free_name(draft.record.name, name => @child(parent, name) is not none),
+  )
+  draft.detach(new_id, none)
+  @add_draft(draft)
+  @news.notices.push(
+    if rival is some(theirs) {
+      :kept_both(@path_to(theirs), @path_to(new_id))
+    } else {
+      :rescued(old_path, @path_to(new_id))
+    }
+  )
+
+  new_id
 }
 
 fn redirect(edit open_files: Map<Handle, OpenFile>, new_ids: Map<Tag, Tag>) {

@@ -39,6 +39,14 @@ pub type Draft {
   }
   // Moving it, saving it, and losing or finding homes never change a byte of it.
   claim every pub method except [write, resize, take_pages] { @has_contents_of(old self) }
+  claim every pub method {
+    if (old self).stands_alone() { @stands_alone() }
+  }
+
+// Whether it relies on none of its base's blocks.
+pub spec fn Draft.stands_alone(self) -> Bool {
+  @kept_blocks == 0 and every _, page in @pages { page.place is not :saved(_) }
+}
 
 pub spec fn Draft.has_contents_of(self, other: Draft) -> Bool {
   @record.size == other.record.size and has_same_bytes(@pages, other.pages)
@@ -83,7 +91,7 @@ pub fn Draft.begin_save(edit self, version: Tag) {
 // its old base may have been reused, so those pages have to be saved again too.
 pub fn Draft.detach(edit self, id: Tag, base: Tag?) {
   claim @record.id == id and @lineage == Lineage { base }
-  claim @kept_blocks == 0 and every _, page in @pages { page.place is not :saved(_) }
+  claim @stands_alone()
 
   @record.id = id
   @lineage = Lineage { base }
