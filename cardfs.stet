@@ -24,6 +24,13 @@ import ./src/tags { Tags }
 // Apart from formatting, every write goes through the one function that checks the card first.
 claim never uses Card.write except [store.format, Store.save]
 
+claim never uses Store.save except [
+  Volume.save_drafts,
+  Volume.make_folder,
+  Volume.rename,
+  Volume.remove,
+]
+
 pub type Error = error.Error
 pub type Kind = ledger.Kind
 
@@ -55,11 +62,27 @@ pub unique type Volume {
   claim every handle, _ in @open_files { @tags.has_made(handle.tag) }
   // A handle never attaches to a different file.
   claim every pub method { @keeps_handles_of(old self) }
+  // Every draft is of the version that's in the catalog. That's so from `mount` on, and whenever
+  // drafts are saved.
+  claim every pub method {
+    if (old self).is_current() { @is_current() }
+  }
+  claim every pub method {
+    before Volume.save_drafts(volume, _) {
+      if (old self).is_current() { volume.is_current() }
+    }
+  }
+  // Only the calls that are meant to can change or drop what's unsaved.
+  claim every pub method except [write, append, resize, remove, sync] {
+    if (old self).is_current() { @keeps_work_of(old self) }
+  }
 
 // Erases the card. Unless `regions` says otherwise, it gets a region for each MiB, up to 192.
 pub fn format(regions: Int? = none) fails Error uses Card, Random { store.format(regions) }
 
 pub fn mount(options: Options = Options {}) -> Volume fails Error uses Card, Random {
+  claim if succeeds { result.is_current() }
+
   mounted = Store.mount()
   shape = mounted.catalog.shape
   Volume {

@@ -83,6 +83,11 @@ pub fn Volume.read_all(edit self, handle: Handle) -> List<u8> fails Error uses C
 
 // The card's blocks may belong to other files by now, so it's checked before any of them is read.
 fn Volume.prepare_to_read(edit self, handle: Handle, from: Int, to: Int) -> Tag fails Error {
+  claim @keeps_handles_of(old self)
+  claim if (old self).is_current() { @is_current() and @keeps_work_of(old self) }
+  claim if succeeds { @open_files.get(handle)?.id == result }
+  claim every each, _ in @drafts { (old @drafts).has(each) or @version_of(each) is none }
+
   id = @file_of(handle)
   if @drafts.has(id) { return id }
   runs = @store.catalog.runs_between(id, from / block_size, to.ceil_div(block_size))
@@ -131,6 +136,11 @@ pub fn Volume.resize(edit self, handle: Handle, size: Size) fails Error uses Car
 
 fn Volume.change(edit self, handle: Handle, change: Edit) fails Error {
   claim @keeps_handles_of(old self)
+  claim if (old self).is_current() { @is_current() }
+  claim before Volume.save_drafts(volume, _) {
+    if (old self).is_current() { volume.is_current() }
+  }
+
   claim before Volume.apply(volume, id, _) { volume.open_files.get(handle)?.id == id }
 
   id = @file_of(handle)
@@ -139,7 +149,7 @@ fn Volume.change(edit self, handle: Handle, change: Edit) fails Error {
   kept_size = if change is :resize(size) { min(size, @record(id).size) } else { @record(id).size }
   is_held = kept_size <= @max_held_bytes
   if is_held { _ = @prepare_to_read(handle, 0, kept_size) } else { @catch_up() }
-  record = copy @record(@file_of(handle))
+  record = copy (@store.catalog.record(id) else fail :gone)
 
   // The caller chose its offset without knowing of the other machine's edit.
   if @unreported_edits.has(id) { fail :changed }
@@ -153,7 +163,9 @@ fn Volume.change(edit self, handle: Handle, change: Edit) fails Error {
     }
   }
 
+  prove not @drafts.has(id) and record.id == id and @version_of(id) == record.version
   @add_draft(Draft.of_saved_file(record, pages))
+  prove if (old self).is_current() { @is_current() }
   {
     @apply(id, change)
     if not is_held { @save_drafts([id]) }
@@ -175,6 +187,8 @@ fn partly_changed_pages(change: Edit, file_size: Size) -> Set<Int> {
 }
 
 fn Volume.apply(edit self, id: Tag, change: Edit) fails Error {
+  claim if (old self).is_current() { @is_current() }
+
   edit draft = @drafts[id]
   match change {
     :write(at, bytes) => draft.write(at, bytes, edit @homes, @store.catalog.used)

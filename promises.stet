@@ -54,9 +54,11 @@ spec fn is_heir(now: Draft, was: Draft, on_card: Tag?) -> Bool {
       or (on_card is none and now.stands_alone()))
 }
 
-// Whether the handles that had one file now have the other.
+// Whether the handles that had one file now have the other, unless they're closed.
 spec fn Volume.leads_handles(self, before: Volume, from: Tag, to: Tag) -> Bool {
-  every handle, was in before.open_files { was.id != from or @open_files.get(handle)?.id == to }
+  every handle, was in before.open_files {
+    if was.id == from and @open_files.get(handle) is some(now) { now.id == to }
+  }
 }
 
 // Whether the drafts are of the same files and versions, and have the same bytes.

@@ -15,12 +15,15 @@ pub fn Volume.unsaved_files(self) -> List<Text> { @drafts.map((id, _) => @path_t
 // Saves every new file and unsaved write, in one step. If another machine has used up the space or
 // the records that they need, it saves the files that still fit, keeps the rest, and fails.
 pub fn Volume.sync(edit self) fails Error uses Card {
+  claim if succeeds { @drafts.is_empty() }
+
   if @drafts.is_empty() { return }
   @catch_up()
 
   // A save frees the blocks that it replaces, which may make room for the drafts that are left.
   while not @drafts.is_empty() {
     invariant @keeps_handles_of(old self)
+    invariant if (old self).is_current() { @is_current() }
 
     _ = @find_homes()
     ready = @ready_drafts()
@@ -80,19 +83,48 @@ fn Volume.ready_drafts(self) -> List<Tag> {
 // Every unsaved page of these drafts has to have a home.
 fn Volume.save_drafts(edit self, ids: [Tag]) fails Error {
   claim @tags.follows(old @tags) and identical(@open_files, old @open_files)
+  claim if (old self).is_current() { @is_current() }
+
+  // A file's contents only ever replace the version that they were made from.
+  claim before Store.save(saver, updates, _, _) {
+    if (old self).is_current() {
+      every update in updates {
+        update is :put(record, _)
+          and (old @drafts).get(record.id) is some(draft)
+          and saver.catalog.record(record.id)?.version == draft.lineage.base
+      }
+    }
+  }
+
+  // A draft is only dropped once the catalog has it.
+  claim if fails { are_alike(@drafts, old @drafts) }
+  claim if succeeds {
+    every id, draft in old @drafts {
+      if ids.has(id) {
+        not @drafts.has(id) and @store.catalog.record(id)?.size == draft.record.size
+      } else {
+        @drafts.get(id) is some(now) and is_like(now, draft)
+      }
+    }
+  }
 
   // Homes were given in the order of the writes. Dealing them out again keeps each file together.
   blocks = ids.flat_map(id => @drafts[id].promises().map(((_, block)) => block)).sorted()
   var dealt = 0
   for id in ids {
+    invariant @tags.follows(old @tags) and are_alike(@drafts, old @drafts)
+
     edit draft = @drafts[id]
     dealt += draft.exchange_homes(blocks[dealt..])
     draft.begin_save(@tags.next())
   }
 
   var updates = List<Update>(), data = List<Placed>()
-  for id in ids {
-    invariant catalog.keep_to_their_files(updates)
+  for done, id in ids {
+    invariant catalog.keep_to_their_files(updates) and updates.size == done
+    invariant every i, update in updates {
+      update is :put(record, _) and @drafts.get(ids[i]) is some(each) and record == each.record
+    }
 
     draft = @drafts[id]
     updates.push(:put(draft.record, draft.runs(@store.catalog.runs_of(id), @store.catalog.shape)))
@@ -102,11 +134,35 @@ fn Volume.save_drafts(edit self, ids: [Tag]) fails Error {
   }
 
   @store.save(updates, data, @tags.next())
-  for id in ids { @cache_saved_draft(id) }
+  prove every each: Tag {
+    if catalog.is_named(updates, each) { ids.has(each) }
+  }
+
+  prove every each: Tag {
+    ids.has(each) or @version_of(each) == (old self).version_of(each)
+  }
+
+  spec saved = @drafts
+  for done, id in ids {
+    invariant every each: Tag {
+      if ids[..done].has(each) {
+        not @drafts.has(each)
+      } else {
+        identical(@drafts.get(each), saved.get(each))
+      }
+    }
+
+    @cache_saved_draft(id)
+  }
 }
 
 // Forgets a draft that has just been saved, and keeps its pages for reading.
 fn Volume.cache_saved_draft(edit self, id: Tag) {
+  claim not @drafts.has(id)
+  claim every other: Tag {
+    other == id or identical(@drafts.get(other), (old @drafts).get(other))
+  }
+
   for (_, page) in take @drafts[id].take_pages().into_list() {
     if page.place is :promised(block) { @homes.release(block) }
     if page.place is :saved(block) | :promised(block) { @cache.put(block, page.bytes) }
@@ -124,6 +180,11 @@ fn Volume.add_draft(edit self, take draft: Draft) {
 
 // Removes a file's draft, if it has one, and gives back its homes and its new name.
 fn Volume.take_draft(edit self, id: Tag) -> Draft? {
+  claim not @drafts.has(id)
+  claim every other: Tag {
+    other == id or identical(@drafts.get(other), (old @drafts).get(other))
+  }
+
   var draft = try @drafts.swap_remove(id)
   draft.release(edit @homes)
   if draft.is_new() { @new_names.remove(draft.record) }

@@ -48,8 +48,9 @@ pub fn Volume.wake(edit self) -> Report fails Error uses Card {
   claim Card.write never called
   claim if Store.look returned none { Card.read.calls.size == 1 and Card.flush never called }
 
-  // No unsaved write is lost, or set to replace another machine's version.
-  claim if (old self).is_current() { @is_current() and @keeps_work_of(old self) }
+  claim @has_same_handles(old self)
+
+  // After a reload, no unsaved page has a home that was taken.
   claim if succeeds and Store.reload called { @has_free_homes() }
 
   @catch_up()
