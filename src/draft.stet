@@ -204,8 +204,17 @@ fn Draft.unsaved_page(edit self, index: Int, edit homes: Homes, used: Bitmap) ->
   @pages[index]
 }
 
+pub spec fn Draft.is_promised(self, index: Int, block: Int) -> Bool {
+  @pages.get(index) is some(page) and page.place is :promised(home) and home == block
+}
+
 // Returns the index and the home of each page that has been promised one, in order of index.
 pub fn Draft.promises(self) -> List<(Int, Size)> {
+  claim every (index, block) in result { @is_promised(index, block) }
+  claim every index, page in @pages {
+    if page.place is :promised(block) { result.has((index, block)) }
+  }
+
   @pages
     .filter_map((index, page) => {
       if page.place is :promised(block) { (index, block) } else { none }
@@ -265,16 +274,50 @@ fn Draft.release_where(edit self, edit homes: Homes, is_lost: fn(Size) -> Bool) 
   }
 }
 
+// Whether the runs put this index of the file in this block.
+pub spec fn places(runs: [Run], index: Int, block: Int) -> Bool {
+  any run in runs {
+    run.index <= index < run.index + run.count and block - run.block == index - run.index
+  }
+}
+
+// Whether each block of the runs is a page's home, or one of the base's that's been kept.
+spec fn Draft.owns(self, runs: [Run], base_runs: [Run]) -> Bool {
+  (every run in runs { run.file == @record.id }) and every index: Int {
+    every block: Int {
+      if places(runs, index, block) {
+        @is_promised(index, block) or (index < @kept_blocks and places(base_runs, index, block))
+      }
+    }
+  }
+}
+
+spec fn places_all(runs: [Run], promises: [(Int, Size)]) -> Bool {
+  every (index, block) in promises { places(runs, index, block) }
+}
+
 // Returns the file's runs as they will be once it's saved, given those of its base.
 pub fn Draft.runs(self, base_runs: [Run], shape: Geometry) -> List<Run> {
-  claim every run in result { run.file == @record.id }
+  claim @owns(result, base_runs)
+  claim every index, page in @pages {
+    if page.place is :promised(block) { places(result, index, block) }
+  }
 
   promises = @promises()
   var runs = List<Run>(), next = 0
   for run in base_runs {
+    invariant 0 <= next <= promises.size
+      and @owns(runs, base_runs)
+      and places_all(runs, promises[..next])
+
     end = min(run.index + run.count, @kept_blocks)
     var from = run.index
     while next < promises.size and promises[next].0 < end {
+      invariant from >= run.index
+      invariant 0 <= next <= promises.size
+        and @owns(runs, base_runs)
+        and places_all(runs, promises[..next])
+
       (index, block) = promises[next]
       @add_run(edit runs, from, run.block + from - run.index, index - from, shape)
       @add_run(edit runs, index, block, 1, shape)
@@ -285,7 +328,12 @@ pub fn Draft.runs(self, base_runs: [Run], shape: Geometry) -> List<Run> {
     @add_run(edit runs, from, run.block + from - run.index, end - from, shape)
   }
 
-  for (index, block) in promises[next..] { @add_run(edit runs, index, block, 1, shape) }
+  for done, (index, block) in promises[next..] {
+    invariant @owns(runs, base_runs) and places_all(runs, promises[..next + done])
+
+    @add_run(edit runs, index, block, 1, shape)
+  }
+
   runs
 }
 
@@ -293,6 +341,13 @@ pub fn Draft.runs(self, base_runs: [Run], shape: Geometry) -> List<Run> {
 fn Draft.add_run(self, edit runs: List<Run>, index: Int, block: Int, count: Int, shape: Geometry) {
   claim if every run in old runs { run.file == @record.id } {
     every run in runs { run.file == @record.id }
+  }
+
+  claim every i: Int {
+    every b: Int {
+      places(runs, i, b)
+        == (places(old runs, i, b) or (index <= i < index + count and b - block == i - index))
+    }
   }
 
   if count <= 0 { return }

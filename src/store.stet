@@ -174,6 +174,10 @@ pub fn Store.save(edit self, updates: [Update], data: [Placed], save: Tag) fails
   claim if succeeds { @catalog.is_updated(old @catalog, updates) }
   claim if fails { @catalog.has_records_of(old @catalog) }
 
+  claim if succeeds {
+    every placed in data { is_written(@current.geometry, placed) }
+  }
+
   // Nothing is written until the card's header has been read, and is the one that the catalog is
   // of.
   claim before Card.write(_, _) { last read_header returned copies and copies == old @seen }
@@ -232,13 +236,42 @@ spec fn spares_all_data(shape: Geometry, from: Int, to: Int) -> Bool {
   every block in 0..shape.data_blocks() { not from <= shape.data_address(block) < to }
 }
 
+spec fn is_within(bytes: [u8], first: Int, address: Int, block: [u8]) -> Bool {
+  first <= address
+    and (address - first + 1) * block_size <= bytes.size
+    and bytes[(address - first) * block_size..(address - first + 1) * block_size] == block
+}
+
+// Whether a write has put these bytes in this data block.
+spec fn is_written(shape: Geometry, placed: Placed) -> Bool {
+  placed.block < shape.data_blocks()
+    and any Card.write(first, bytes) returned answer {
+      answer == :done and is_within(bytes, first, shape.data_address(placed.block), placed.bytes)
+    }
+}
+
 fn Store.write_data(self, data: [Placed]) fails Error {
+  claim if succeeds {
+    every placed in data { is_written(@current.geometry, placed) }
+  }
+
   claim before Card.write(address, bytes) {
     spares(@current, @catalog.used, address, address + bytes.size.ceil_div(block_size))
   }
 
   var transfer = List<u8>(), first = 0
-  for Placed { block, bytes } in data {
+  for done, Placed { block, bytes } in data {
+    invariant every placed in data[..done] {
+      is_written(@current.geometry, placed)
+        or (placed.block < @current.geometry.data_blocks()
+          and is_within(
+            transfer,
+            first,
+            @current.geometry.data_address(placed.block),
+            placed.bytes,
+          ))
+    }
+
     invariant transfer.size % block_size == 0
     invariant transfer.is_empty()
       or spares(@current, @catalog.used, first, first + transfer.size / block_size)
