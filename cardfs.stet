@@ -10,9 +10,9 @@ part files, folders, promises, saving, waking
 import ./card { Card, block_size }
 import ./src/cache { Cache }
 import ./src/catalog { Update }
-import ./src/draft { Draft, Page }
+import ./src/draft { Draft, Page, places }
 import ./src/error
-import ./src/ledger { Record }
+import ./src/ledger { Record, Run }
 import ./src/merge
 import ./src/names { Names }
 import ./src/path

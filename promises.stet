@@ -76,10 +76,25 @@ spec fn is_like(now: Draft, was: Draft) -> Bool {
   now.has_contents_of(was)
     and now.record.id == was.record.id
     and now.lineage.base == was.lineage.base
-    and (now.stands_alone() or not was.stands_alone())
+    and now.relies_on_no_more_than(was)
 }
 
 // Whether no unsaved page has a home that's in use on the card.
 spec fn Volume.has_free_homes(self) -> Bool {
   every _, draft in @drafts { draft.avoids(@store.catalog.used) }
+}
+
+// Whether a save of these updates and this data puts each of the draft's unsaved pages in its file.
+spec fn saves_pages(updates: [Update], data: [Placed], draft: Draft) -> Bool {
+  any update in updates {
+    update is :put(record, runs) and record.id == draft.record.id and has_pages(runs, data, draft)
+  }
+}
+
+spec fn has_pages(runs: [Run], data: [Placed], draft: Draft) -> Bool {
+  every index, page in draft.pages {
+    page.place is :saved(_) or any placed in data {
+      placed.bytes == page.bytes and places(runs, index, placed.block)
+    }
+  }
 }

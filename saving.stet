@@ -80,7 +80,6 @@ fn Volume.ready_drafts(self) -> List<Tag> {
   ready
 }
 
-// Every unsaved page of these drafts has to have a home.
 fn Volume.save_drafts(edit self, ids: [Tag]) fails Error {
   claim @tags.follows(old @tags) and identical(@open_files, old @open_files)
   claim if (old self).is_current() { @is_current() }
@@ -93,6 +92,12 @@ fn Volume.save_drafts(edit self, ids: [Tag]) fails Error {
           and (old @drafts).get(record.id) is some(draft)
           and saver.catalog.record(record.id)?.version == draft.lineage.base
       }
+    }
+  }
+
+  claim before Store.save(_, updates, data, _) {
+    every id in ids {
+      (old @drafts).get(id) is some(draft) and saves_pages(updates, data, draft)
     }
   }
 
@@ -126,11 +131,19 @@ fn Volume.save_drafts(edit self, ids: [Tag]) fails Error {
       update is :put(record, _) and @drafts.get(ids[i]) is some(each) and record == each.record
     }
 
+    invariant every i, update in updates {
+      update is :put(_, runs) and @drafts.get(ids[i]) is some(each) and has_pages(runs, data, each)
+    }
+
     draft = @drafts[id]
     updates.push(:put(draft.record, draft.runs(@store.catalog.runs_of(id), @store.catalog.shape)))
-    for (index, block) in draft.promises() {
-      data.push(Placed { block, bytes: draft.pages[index].bytes })
-    }
+    add_pages(edit data, draft)
+  }
+
+  prove every i, id in ids {
+    (old @drafts).get(id) is some(draft)
+      and updates[i] is :put(_, runs)
+      and has_pages(runs, data, draft)
   }
 
   @store.save(updates, data, @tags.next())
@@ -153,6 +166,32 @@ fn Volume.save_drafts(edit self, ids: [Tag]) fails Error {
     }
 
     @cache_saved_draft(id)
+  }
+}
+
+fn add_pages(edit data: List<Placed>, draft: Draft) {
+  from draft
+
+  claim (old data).is_prefix_of(data)
+  claim every _, page in draft.pages {
+    page.place is :saved(_)
+      or (page.place is :promised(block)
+        and any placed in data { placed.block == block and placed.bytes == page.bytes })
+  }
+
+  if draft.homeless_pages() > 0 {
+    panic("a draft is only saved once all of its pages have homes")
+  }
+
+  promises = draft.promises()
+  for done, (index, block) in promises {
+    invariant (old data).is_prefix_of(data) and data.size == old data.size + done
+    invariant every i in 0..done {
+      data[old data.size + i].block == promises[i].1
+        and data[old data.size + i].bytes == draft.pages[promises[i].0].bytes
+    }
+
+    data.push(Placed { block, bytes: draft.pages[index].bytes })
   }
 }
 

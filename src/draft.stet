@@ -39,9 +39,14 @@ pub type Draft {
   }
   // Moving it, saving it, and losing or finding homes never change a byte of it.
   claim every pub method except [write, resize, take_pages] { @has_contents_of(old self) }
-  claim every pub method {
-    if (old self).stands_alone() { @stands_alone() }
+  // Nothing that's unsaved ever comes to count as saved.
+  claim every pub method { @relies_on_no_more_than(old self) }
+
+pub spec fn Draft.relies_on_no_more_than(self, before: Draft) -> Bool {
+  @kept_blocks <= before.kept_blocks and every index, page in @pages {
+    if page.place is :saved(_) { before.pages.get(index)?.place == page.place }
   }
+}
 
 // Whether it relies on none of its base's blocks.
 pub spec fn Draft.stands_alone(self) -> Bool {
