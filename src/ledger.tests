@@ -52,3 +52,12 @@ test "the largest record is as large as the geometry allows for" {
   expect Ledger { records: [record] }.encode(save).size
     == ledger_head_size + geometry.max_record_size
 }
+
+test "a record of an unknown kind, or one too many, is refused" {
+  var bytes = sample().encode(save)
+  bytes[ledger_head_size + 56] = 2
+  expect decode(bytes, small_card(), 1) is none
+
+  crowded = Ledger { records: List.filled(9, sample().records[0]) }
+  expect decode(crowded.encode(save), small_card(), 1) is none
+}

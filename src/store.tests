@@ -130,3 +130,40 @@ test "a card that has been formatted again is another card" {
   expect store.look() fails :wrong_card
   expect format(5) fails :bad_geometry
 }
+
+test "a ledger that's whole, but isn't the one that was stamped, is damaged" {
+  var mine = formatted(), theirs = Store.mount()
+  save_log(edit theirs, 5, 0)
+  save_log(edit theirs, 6, 1)
+  var older = List.filled(block_size, u8(0))
+  device.read_blocks(mine.catalog.shape.ledger_address(0, 1), edit older)
+  device.write_blocks(mine.catalog.shape.ledger_address(0, 0), older)
+
+  expect mine.reload(mine.look() else panic("the card has changed")) fails :damaged
+  expect mine.catalog.record(id(1)) is none
+}
+
+test "a ledger with the right checksum is still damaged if it makes no sense" {
+  var store = formatted()
+  run = Run { file: id(1), index: 0, block: each(0, 6), count: 1 }  // It has no file, or is astray.
+  var ledgers = copy store.catalog.ledgers
+  ledgers[0].runs.push(run)
+  _ = publish(store.current, store.side, ledgers, [0], id(9))
+
+  expect store.reload(store.look() else panic("the card has changed")) fails :damaged
+  expect store.catalog.used.count == 0
+}
+
+test "a header that gives this card another layout is damaged" {
+  store = formatted()
+  shape = Geometry(2, 16) else panic("it's large enough")
+  device.write_blocks(0, Header.empty(store.current.card, shape).encode_copies())
+  expect store.look() fails :damaged
+}
+
+test "formatting outlasts a loss of power" {
+  store = formatted()
+  format(4)
+  Card.lose_power(each(0..6))
+  expect store.look() fails :wrong_card
+}

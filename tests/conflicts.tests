@@ -175,3 +175,32 @@ test "the cache is dropped where two copies of the card differ only in a block's
     expect text_of(edit mine, log) == "dryicy"
   }
 }
+
+test "both versions survive if the file was closed before the loan" {
+  var (mine, theirs) = two_machines()
+  log = save(edit mine, "log", "dry")
+  mine.append(log, ", mine")
+  mine.close(log)
+  _ = theirs.wake()
+  theirs.append(theirs.open("log"), ", theirs")
+  theirs.sync()
+
+  expect mine.wake().notices == [:kept_both("log", "log (conflict 1)")]
+  mine.sync()
+  expect files_on_card() == [("log", "dry, theirs"), ("log (conflict 1)", "dry, mine")]
+}
+
+test "bytes that were cut off after a failed sync don't come back from that sync" {
+  var (mine, _) = two_machines()
+  log = save(edit mine, "log", "")
+  mine.resize(log, 2 * block_size)
+  mine.sync()
+  mine.write(log, block_size, "secret")
+  Card.fail_after(7)
+  expect mine.sync() fails :card_failed
+  Card.stop_failing()
+
+  for size in [block_size, 2 * block_size] { mine.resize(log, size) }
+  mine.sync()
+  expect files_on_card() == [("log", "\u{0}".repeat(2 * block_size))]
+}

@@ -84,3 +84,16 @@ test "a handle follows a rename, and fails once its file is removed or it's clos
   mine.close(log)
   expect mine.close(log) fails :closed
 }
+
+test "reading a file in order brings in what follows" {
+  var (mine, theirs) = two_machines(), buffer = [u8(0); block_size]
+  save(edit theirs, "map", blocks_of('m', 14))
+  _ = mine.wake()
+  map = mine.open("map")
+  Card.take_traffic()
+  for i in 0..14 {
+    expect mine.read(map, i * block_size, edit buffer) == block_size
+  }
+
+  expect Card.take_traffic().reads == 2  // The header, and the whole file.
+}

@@ -1,5 +1,5 @@
 import ../card { Card }
-import ../cardfs { Report }
+import ../cardfs { Notice, Report }
 import ../simulated { SimulatedCard, Traffic }
 import ./helpers { blocks_of, files_on_card, save, text_of, two_machines }
 
@@ -133,4 +133,21 @@ test "another card is refused, and the unsaved writes wait for the right one" {
 
   mine.sync()
   expect files_on_card() == [("log", "dry")]
+}
+
+test "each notice says which path is which" {
+  notices: List<Notice> = [
+    :moved("a", "b"),
+    :updated("a"),
+    :removed("a"),
+    :kept_both("a", "b"),
+    :rescued("a", "b"),
+  ]
+  expect notices.map(notice => "{notice}") == [
+    "a was moved to b",
+    "a has new contents",
+    "a was removed",
+    "a is the other machine's, and this one's is now b",
+    "a was removed, and its unsaved version is now b",
+  ]
 }
