@@ -170,6 +170,8 @@ fn Volume.change(edit self, handle: Handle, change: Edit) fails Error {
     @apply(id, change)
     if not is_held { @save_drafts([id]) }
   } catch e {
+    // Dropping one draft leaves the others current.
+    prove if (old self).is_current() { @is_current() }
     _ = @take_draft(id)
     fail e
   }

@@ -43,13 +43,23 @@ pub fn Volume.rename(edit self, from: Str, to: Str) fails Error uses Card {
 // Removes an empty folder, or a file along with its unsaved writes. Its handles then fail as gone.
 pub fn Volume.remove(edit self, at: Str) fails Error uses Card {
   id = @find_to_change(at)
+  spec caught_up = self
   if @store.catalog.names.has_children(id) or @new_names.has_children(id) { fail :not_empty }
   if @store.catalog.record(id) is not none { @store.save([:remove(id)], [], @tags.next()) }
+
+  // The other drafts' files are as they were.
+  prove every other: Tag {
+    other == id or @version_of(other) == caught_up.version_of(other)
+  }
+
   _ = @take_draft(id)
 }
 
 // If the card has changed unannounced, the path may not mean what the caller thinks it does.
 fn Volume.find_to_change(edit self, at: Str) -> Tag fails Error {
+  claim @keeps_handles_of(old self)
+  claim if (old self).is_current() { @is_current() and @keeps_work_of(old self) }
+
   names = path.split(at)
   if names.is_empty() { fail :bad_path }
   @catch_up()

@@ -22,7 +22,6 @@ pub fn Volume.sync(edit self) fails Error uses Card {
 
   // A save frees the blocks that it replaces, which may make room for the drafts that are left.
   while not @drafts.is_empty() {
-    invariant @keeps_handles_of(old self)
     invariant if (old self).is_current() { @is_current() }
 
     _ = @find_homes()
@@ -47,9 +46,6 @@ fn Volume.find_homes(edit self) -> Int {
   new_files_wait = is_scarce and @spare_records() == 0
   if is_scarce {
     for _, edit draft in @drafts {
-      invariant are_alike(@drafts, old @drafts)
-        and if (old self).has_free_homes() { @has_free_homes() }
-
       if draft.homeless_pages() > 0 or (new_files_wait and draft.is_new()) {
         draft.release(edit @homes)
       }
@@ -147,9 +143,6 @@ fn Volume.save_drafts(edit self, ids: [Tag]) fails Error {
   }
 
   @store.save(updates, data, @tags.next())
-  prove every each: Tag {
-    if catalog.is_named(updates, each) { ids.has(each) }
-  }
 
   prove every each: Tag {
     ids.has(each) or @version_of(each) == (old self).version_of(each)

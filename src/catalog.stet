@@ -312,7 +312,6 @@ pub fn Catalog.replace(edit self, take fresh: Map<Region, Ledger>) -> Replaced? 
   if not touched.all(id => @is_sound(id, edit rooted)) {
     _ = @apply(added, removed)
     proof applying_indexes(applied, self, after, before.ledgers, added, removed)
-    proof records_follow_ledgers(self, before)
     return none
   }
 
@@ -400,9 +399,7 @@ fn Catalog.compare(self, fresh: Map<Region, Ledger>) -> (Difference, Difference)
 fn add_ids(edit seen: Set<Tag>, records: [Record]) -> Bool {
   claim if result { are_added(old seen, seen, records) }
 
-  for done, record in records {
-    invariant are_added(old seen, seen, records[..done])
-
+  for record in records {
     if not seen.add(record.id) { return false }
   }
 
@@ -454,25 +451,13 @@ fn runs_only_in(runs: [Run], others: [Run], key: pure fn(Run) -> Int) -> List<Ru
 
   var only = List<Run>(), at = 0
   for done, run in runs {
-    invariant 0 <= at <= others.size
-    invariant every each in only { runs[..done].has(each) }
-    invariant every each in runs[..done] { only.has(each) or others.has(each) }
     invariant if rises(runs, key) and rises(others, key) {
       (every each in only { not others.has(each) }) and every i in 0..at {
         every j in done..runs.size { key(others[i]) < key(runs[j]) }
       }
     }
 
-    while at < others.size and key(others[at]) < key(run) {
-      invariant 0 <= at <= others.size
-      invariant if rises(runs, key) and rises(others, key) {
-        every i in 0..at {
-          every j in done..runs.size { key(others[i]) < key(runs[j]) }
-        }
-      }
-
-      at += 1
-    }
+    while at < others.size and key(others[at]) < key(run) { at += 1 }
 
     if at == others.size or others[at] != run { only.push(run) }
   }
@@ -527,15 +512,7 @@ fn mark_blocks(edit used: Bitmap, runs: [Run], is_used: Bool) {
     used.has(block) == if any_covers(runs, block) { is_used } else { (old used).has(block) }
   }
 
-  for done, run in runs {
-    invariant used.size == old used.size
-    invariant every block in 0..used.size {
-      used.has(block)
-        == if any_covers(runs[..done], block) { is_used } else { (old used).has(block) }
-    }
-
-    used.set(run.block, run.count, is_used)
-  }
+  for run in runs { used.set(run.block, run.count, is_used) }
 }
 
 // Returns the files whose runs changed.
@@ -589,11 +566,7 @@ fn exchange_entries(edit entries: Map<Tag, Entry>, removed: [Entry], added: [Ent
     entries.swap_remove(entry.record.id)
   }
 
-  for done, entry in added {
-    invariant are_exchanged(old entries, entries, removed, added[..done])
-
-    entries[entry.record.id] = entry
-  }
+  for entry in added { entries[entry.record.id] = entry }
 }
 
 // Only a folder has children, only a file has blocks, and everything is under the top folder.

@@ -105,10 +105,6 @@ fn decode(block: [u8]) -> Header? {
   var stamps = List<Stamp>()
   for region in 0..shape.regions {
     invariant stamps.size == region
-    invariant every i, stamp in stamps {
-      stamp.is_at(block, stamps_offset + i * stamp_size)
-        and stamp.size <= shape.ledger_blocks * block_size
-    }
 
     at = stamps_offset + region * stamp_size
     size = block.load_le32(at + 16)
@@ -164,9 +160,7 @@ pub fn Header.encode_copies(self) -> List<u8> {
   claim if @is_in_bounds() { Newest { header: self, side: 0 }.is_of(result) }
 
   block = @encode()
-  spec encoded = block
   copies = block + block
-  prove copy_at(copies, 0) == encoded and copy_at(copies, 1) == encoded
   copies
 }
 

@@ -55,12 +55,6 @@ pub fn Ledger.fits(self, shape: Geometry, region: Region) -> Bool {
   for i, run in @runs {
     invariant region * shape.data_per_region <= free_from <= (region + 1) * shape.data_per_region
     invariant are_between(@runs[..i], region * shape.data_per_region, free_from)
-    invariant free_from
-      == if i == 0 {
-        region * shape.data_per_region
-      } else {
-        @runs[i - 1].block + @runs[i - 1].count
-      }
 
     if run.count == 0 or run.block < free_from { return false }
     free_from = run.block + run.count

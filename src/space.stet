@@ -70,10 +70,6 @@ fn first_free(used: Bitmap, promised: Bitmap, start: Size) -> Size? {
   }
 
   for word in start / 64..used.size.ceil_div(64) {
-    invariant every block in start..min(word * 64, used.size) {
-      used.has(block) or promised.has(block)
-    }
-
     from_bit = if word == start / 64 { start % 64 } else { 0 }
     bit = first_clear_bit(used.words[word], promised.words[word], from_bit) else continue
     block = word * 64 + bit

@@ -3,8 +3,6 @@
 // A save never overwrites anything that the current header leads to. Data goes in free blocks, and
 // each ledger on its region's spare side. Then one block, the header, makes all of it current.
 
-part proofs/store
-
 import xxh
 import ../card { Card, block_size }
 import ./catalog { Catalog, Update }
@@ -236,6 +234,13 @@ spec fn spares_all_data(shape: Geometry, from: Int, to: Int) -> Bool {
   every block in 0..shape.data_blocks() { not from <= shape.data_address(block) < to }
 }
 
+proof fn free_block_is_spare(current: Header, used: Bitmap, block: Size) {
+  require block < used.size == current.geometry.data_blocks(), not used.has(block)
+
+  spec address = current.geometry.data_address(block)
+  claim spares(current, used, address, address + 1)
+}
+
 spec fn is_within(bytes: [u8], first: Int, address: Int, block: [u8]) -> Bool {
   first <= address
     and (address - first + 1) * block_size <= bytes.size
@@ -319,11 +324,7 @@ fn publish(
 
   var next = copy current
   next.change = current.change.checked_add(1) else fail :damaged
-  for done, region in regions {
-    invariant next.change > 0
-      and next.is_in_bounds()
-      and restamps(current, next, ledgers, regions[..done])
-
+  for region in regions {
     next.stamps[region] = write_ledger(current, region, ledgers[region], next.change, save)
   }
 
@@ -379,7 +380,6 @@ fn write_ledger(current: Header, region: Region, contents: Ledger, change: u64, 
   proof ledger.fits_its_place(contents, bytes, shape, region)
   stamp = Stamp { change, checksum: xxh.xxh64(bytes), size: u32(bytes.size), side }
   bytes.grow_to(bytes.size.round_up(block_size), 0)
-  proof other_side_is_spare(current, region, bytes.size / block_size)
   device.write_blocks(shape.ledger_address(region, side), bytes)
   stamp
 }

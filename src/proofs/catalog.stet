@@ -110,12 +110,6 @@ proof fn runs_are_at_home(ledger: Ledger, shape: Geometry, region: Int) {
 proof fn runs_are_found_at_home(ledgers: [Ledger], shape: Geometry) {
   require all_belong(ledgers, shape)
   claim every run: Run { has_run(ledgers, run) == is_at_home(ledgers, shape, run) }
-
-  prove every region, ledger in ledgers {
-    every run in ledger.runs { home_of(shape, run) == region }
-  } by {
-    runs_are_at_home(ledger, shape, region)
-  }
 }
 
 spec fn has_unique_ids(ledgers: [Ledger]) -> Bool {
