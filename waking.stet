@@ -48,6 +48,10 @@ pub fn Volume.wake(edit self) -> Report fails Error uses Card {
   claim Card.write never called
   claim if Store.look returned none { Card.read.calls.size == 1 and Card.flush never called }
 
+  // It reads nothing but the header and the changed ledgers, once.
+  claim never uses Card.read except [Store.look, Store.reload]
+  claim Store.look.calls.size == 1 and Store.reload.calls.size <= 1
+
   claim @has_same_handles(old self)
 
   // After a reload, no unsaved page has a home that was taken.
