@@ -50,8 +50,11 @@ spec fn is_heir(now: Draft, was: Draft, on_card: Tag?) -> Bool {
   now.has_contents_of(was)
     and now.lineage.base == on_card
     and ((is_same_file and on_card == was.lineage.base)
-      or (is_same_file and on_card == was.lineage.attempt and now.stands_alone())
-      or (on_card is none and now.stands_alone()))
+      or (is_same_file
+        and on_card is not none
+        and on_card == was.lineage.attempt
+        and now.stands_alone())
+      or (not is_same_file and on_card is none and now.stands_alone()))
 }
 
 // Whether the handles that had one file now have the other, unless they're closed.

@@ -240,6 +240,7 @@ spec fn Volume.has_new_heir(self, before: Volume, id: Tag, heir: Tag) -> Bool {
   before.drafts.get(id) is some(was)
     and @drafts.get(heir) is some(now)
     and now.has_contents_of(was)
+    and heir != id
     and now.is_new()
     and now.stands_alone()
     and @version_of(heir) is none

@@ -111,6 +111,7 @@ pub fn Store.reload(edit self, take sighting: Sighting) -> Reloaded fails Error 
   claim if fails { @catalog.has_records_of(old @catalog) }
 
   // Only the regions whose stamps differ are read, with at most one read each.
+  claim never uses Card.read except [Store.read_ledger]
   claim before Store.read_ledger(_, region, _) {
     (old sighting).newest.header.stamps.get(region) != (old @current).stamps.get(region)
   }
@@ -153,6 +154,9 @@ spec fn changed_regions(first: Header, second: Header, end: Int) -> Int {
 fn Store.read_ledger(self, region: Region, stamp: Stamp) -> Ledger fails Error {
   claim if succeeds { is_stamp_of(stamp, result) }
   claim Card.read.calls.size <= 1
+  claim before Card.read(address, _) {
+    address == @current.geometry.ledger_address(region, stamp.side)
+  }
 
   if stamp.change == 0 { return Ledger {} }
   var blocks = List.filled(Int(stamp.size).round_up(block_size), u8(0))
