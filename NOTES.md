@@ -6,7 +6,8 @@
 - **What if the other machine removed a file that has unsaved writes here?** The spec only covers
   two edits. The unsaved version comes back as a new file, since losing it would be worse.
 - **What if the unsaved blocks no longer fit?** They stay in memory, and saving fails as full until
-  room is made. Files that do fit are still saved.
+  room is made. The next `wake` or `sync` then finds them homes. Files that do fit are still
+  saved.
 
 ## Rules that must always hold
 1. My laptop never writes over what my colleague saved, even if nobody told it that the card was out.
@@ -22,6 +23,9 @@
   in the same folder, with the first free N, and this machine's handles follow it.
 - Any two edits of one file conflict, even if they touch different bytes or give the same contents.
   A move on one machine and an edit on the other don't.
+- If two of this machine's files want the same new name, either may get it.
+- A sync that failed but reached the card isn't a conflict. Only a file's last try is remembered, so
+  an earlier one that turns up on a copy of the card counts as another machine's edit.
 - If the folder of an unsaved file has been removed, the file goes to the top folder.
 - A handle whose file was removed with no unsaved writes fails as gone. Removing a file on this
   machine discards its unsaved writes too.

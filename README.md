@@ -78,27 +78,65 @@ are from one run of an optimized build, and a real card would add its own.
 
 ## How sure it is
 
-**Proved**
-- Apart from `format`, nothing is written to the card unless the same save has just read the header
-  and found it byte for byte as this machine last saw it. `wake` never writes.
-- If `wake` reads the header and finds it as it was, that's its only read.
-- The rule for merging lets unsaved writes replace only the version that they were made from, or
-  this machine's own save. It calls them saved only if the card has the version that was last tried,
-  with no edit since. Keeping track of those versions, and acting on the rule, are only tested.
-- A new home is never a block that the bitmaps show as used or promised. Keeping the bitmaps right,
-  and finding a home whenever there is one, are only tested.
-- Data blocks never overlap each other, a header or a ledger.
-- Decoding a header or a ledger doesn't panic, whatever its bytes.
+The proofs are about one machine: what it holds in memory, and what it reads from the card and writes
+to it. They say what can't go wrong in a call that returns or fails. That a fair call succeeds, and
+that the parts add up across several machines, are only tested.
 
-**Checked on every call**
-- A save writes data only to blocks that are free, and bookkeeping only if it describes a sound tree.
-- Bookkeeping that's read has to match its checksum and describe a sound tree, or it's `:damaged`.
+**Proved: stale bookkeeping isn't written over another machine's work**
+- Apart from `format`, nothing is written unless the same save has just read the header and found it
+  byte for byte as this machine last saw it. `wake` never writes.
+- The bookkeeping in memory is always the one that this header describes: each ledger matches its
+  stamp, and the indexes of records, runs and used blocks match the ledgers.
+- A save never writes on a block that those ledgers give to a file, or on one of those ledgers. It
+  leaves the record and the runs of every file that it isn't saving as they were.
+- A header that's written reads back as itself. A ledger never reads back as a different one.
+- *Where it stops:* the index of names, what `rename`, `remove` and `make_folder` ask a save to do,
+  and the order of flushes that makes a save outlast a loss of power are only tested.
 
-**Only tested,** by examples and by three machines that take random turns against a model, with cuts
-in power: that both versions survive, that handles stay with their files, that unsaved writes are
-relocated whole, that the cache is right, and that a pulled card has each file whole. That only
-changed regions are read is tested by examples.
+**Proved: both versions survive**
+- Catching up with the card loses no unsaved write. A file that has some either goes on with every
+  byte, or is dropped because the card has the version that this machine last tried to save, and it
+  hasn't been edited since.
+- It goes on as the same file only if the card has the version that it was made from, or this
+  machine's own failed save. Otherwise it becomes a new file, which relies on none of the old blocks.
+- Saved contents only ever replace the version that they were made from.
+- After a reload, no unsaved page has a home that's in use on the card. A save writes every unsaved
+  page, and is given runs that put it at its place in the file. A failed save drops none of them.
+- *Where it stops:* loading a file for its first write, what `write` and `resize` do to its bytes,
+  the copy's name, and that the ledgers get just the runs that a save is given are only tested. So is
+  that `sync`, `remove` and the writes drop no other unsaved work.
+
+**Proved: a handle stays with its file**
+- No call changes which file id an open handle has, unless the file had unsaved writes. Then it may
+  get an id that this machine made in that call, along with the file's unsaved bytes.
+- A mount never makes the same id twice. An id leads only to its own record and runs, and reads and
+  writes use the handle's id.
+- *Where it stops:* finding a file by its path, working out its path, and the bytes that a read
+  returns, with the cache behind it, are only tested.
+
+**Also proved**
+- If `wake` finds the header as it was, that's its only read. Otherwise it reads only the ledgers
+  whose stamps differ, with no more reads than there are of those. That a save stamps just the
+  regions that it changes is only tested.
+- A new home is never a block that's used or promised, and one is found whenever there is one. The
+  counts of free blocks, and giving promises back, are only tested.
+- Data blocks never overlap each other, a header or a ledger, and a ledger always fits its place.
+- Decoding a header or a ledger doesn't panic, whatever its bytes. Nothing says that of the rest.
+
+**Checked on every call,** so a slip here would end in a panic or `:damaged`, and not on the card
+- A save writes data only to free blocks, and only if every unsaved page has one. It writes
+  bookkeeping only if that describes a sound tree in which no block has two owners. The proofs about
+  used blocks and unsaved pages rest on these checks.
+- A new file's id isn't one that's in use.
+- Bookkeeping that's read has to match its checksum and be sound in the same way.
+
+**Tested** by examples, and by three machines that take random turns against a model. The card fails
+in any call, loses power, is copied and is changed for its copy, and nobody has to wake. The games
+check what each call returns, whether a refusal is due, where a conflict's copy goes, every notice,
+the free space, the cache, which ledgers are read, and what the card holds after each save or loss
+of power. tests/games.tests lists the few open choices that the model takes from the real run.
 
 **Assumed:** two mounts never draw the same 64-bit random number, and a changed ledger never has the
-same 64-bit checksum. A card isn't taken out, changed and put back within a single call. File
-contents have no checksums, and the bookkeeping's are against accidents and not forgery.
+same 64-bit checksum. A card keeps what was flushed, and isn't taken out, changed and put back within
+a single call. File contents have no checksums, and the bookkeeping's are against accidents and not
+forgery.

@@ -2,9 +2,9 @@
 // model.tests. The card may fail in any call, and lose power then or later. It may be copied, and
 // changed for its copy, and a machine may be restarted.
 //
-// The model takes three things from the real run: whether the cache spared a trip to the card,
-// which files a sync that failed had saved, and which unsaved blocks have homes when there's no
-// room for all.
+// The model takes these from the real run: whether a small cache spared a trip to the card, which
+// of two files got a name that both wanted, whether a save that failed reached the card, and when
+// there's no room for everything, which files were saved and how many blocks have homes.
 import random { Rng }
 import ../card { Card, block_size }
 import ../cardfs { Entry, Error, Handle, Notice, Options, Report, Volume }
