@@ -200,6 +200,8 @@ fn Volume.apply(edit self, id: Tag, change: Edit) fails Error {
 
 fn Volume.take_pages(edit self, id: Tag, from: Int, to: Int, edit pages: Map<Int, Page>)
     fails Error {
+  claim identical(self, Volume { ..old self, cache: @cache })
+
   for run in @store.catalog.runs_between(id, from, to) {
     for i, bytes in take @cache.take_blocks(run) {
       pages[run.index + i] = Page { bytes, place: :saved(run.block + i) }

@@ -1,4 +1,4 @@
-// The terms of the volume's claims.
+// The terms of the volume's claims, and a lemma about them.
 
 part of cardfs
 
@@ -98,6 +98,19 @@ spec fn has_pages(runs: [Run], data: [Placed], draft: Draft) -> Bool {
   every index, page in draft.pages {
     page.place is :saved(_) or any placed in data {
       placed.bytes == page.bytes and places(runs, index, placed.block)
+    }
+  }
+}
+
+proof fn work_outlasts_rehoming(before: Volume, merged: Volume, after: Volume) {
+  require are_alike(after.drafts, merged.drafts)
+  require identical(after.store, merged.store), identical(after.open_files, merged.open_files)
+  claim if merged.is_current() { after.is_current() }
+  claim if merged.keeps_work_of(before) { after.keeps_work_of(before) }
+
+  prove every _, draft in before.drafts {
+    every heir: Tag {
+      if merged.has_heir(heir, draft) { after.has_heir(heir, draft) }
     }
   }
 }

@@ -212,6 +212,7 @@ fn Volume.add_draft(edit self, take draft: Draft) {
 
 // Removes a file's draft, if it has one, and gives back its homes and its new name.
 fn Volume.take_draft(edit self, id: Tag) -> Draft? {
+  claim if (old self).is_current() { @is_current() }
   claim not @drafts.has(id)
   claim every other: Tag {
     other == id or identical(@drafts.get(other), (old @drafts).get(other))

@@ -63,7 +63,9 @@ pub fn Volume.wake(edit self) -> Report fails Error uses Card {
 
   // This machine may have made room itself, which doesn't count as a change to the card.
   if @news.blocks_homeless > 0 {
+    spec caught_up = self
     @news.blocks_relocated += @find_homes()
+    proof work_outlasts_rehoming(old self, caught_up, self)
     @news.blocks_homeless = @homeless_blocks()
   }
 
@@ -92,7 +94,8 @@ fn Volume.catch_up(edit self) fails Error {
   displaced = @merge_drafts(old_paths, reloaded.edited)
   new_ids = @set_all_aside(displaced, old_paths)
   redirect(edit @open_files, new_ids)
-  @relocate()
+
+  // Each draft has found its place, and relocating its pages doesn't change that.
   prove every id, draft in old @drafts {
     if displaced.has(id) {
       new_ids.get(id) is some(heir)
@@ -103,6 +106,11 @@ fn Volume.catch_up(edit self) fails Error {
         and @leads_handles(old self, id, id)
     }
   }
+
+  prove @is_current() and @keeps_work_of(old self)
+  spec merged = self
+  @relocate()
+  proof work_outlasts_rehoming(old self, merged, self)
 }
 
 // Finds new homes for the unsaved pages whose space was taken.
