@@ -123,6 +123,15 @@ test "a damaged header doesn't undo a save, and a damaged ledger is reported" {
   expect Store.mount() fails :damaged
 }
 
+test "a damaged header doesn't undo a save if the card was pulled straight after it" {
+  var store = formatted()
+  save_log(edit store, 5, 0)
+  save_log(edit store, 6, 1)
+  Card.lose_power(each(0..12))
+  flip_a_bit(each(0, 1))
+  expect log_on_card() == 6
+}
+
 test "a card that has been formatted again is another card" {
   expect Store.mount() fails :not_formatted
   store = formatted()
