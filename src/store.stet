@@ -52,6 +52,8 @@ pub data Placed { block: Size, bytes: [u8] } where bytes.size == block_size
 
 // Makes the card empty, and gives it a new identity.
 pub fn format(regions: Int?) fails Error {
+  claim if succeeds { is_flushed() }
+
   shape = geometry.for_card(device.block_count(), regions) else fail :bad_geometry
   var tags = Tags()
   device.write_blocks(0, Header.empty(tags.next(), shape).encode_copies())
@@ -189,6 +191,14 @@ pub fn Store.save(edit self, updates: [Update], data: [Placed], save: Tag) fails
     spares(old @current, old @catalog.used, address, address + bytes.size.ceil_div(block_size))
   }
 
+  // Pulling the card can't leave a header without what it leads to, or tear both copies. Once the
+  // save has succeeded, it can't lose anything.
+  claim before Card.write(address, _) {
+    if address < header_copies { is_flushed() }
+  }
+
+  claim if succeeds { is_flushed() }
+
   // If it succeeds, the header that it remembers is the one that it wrote.
   claim if succeeds {
     last Card.write(_, bytes) returned :done
@@ -216,6 +226,11 @@ pub fn Store.save(edit self, updates: [Update], data: [Placed], save: Tag) fails
   @current = next
   @seen = copies
   @side = 0
+}
+
+// Whether every write so far would outlast a loss of power.
+spec fn is_flushed() -> Bool {
+  after Card.write(_, _) returned _ { Card.flush returned :done }
 }
 
 // Whether the addresses from `from` up to `to` have no used data block and no current ledger.
@@ -320,6 +335,8 @@ fn publish(
   claim if succeeds {
     last Card.write(_, bytes) returned :done and bytes == result.1[..block_size]
   }
+
+  claim if succeeds { is_flushed() }
 
   claim before Card.write(address, bytes) {
     spares_ledgers(current, address, address + bytes.size.ceil_div(block_size))
