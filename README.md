@@ -89,9 +89,11 @@ that the parts add up across several machines, are only tested.
   stamp, and the indexes of records, runs and used blocks match the ledgers.
 - A save never writes on a block that those ledgers give to a file, or on one of those ledgers. It
   leaves the record and the runs of every file that it isn't saving as they were.
+- A save writes a header only once all that it wrote before is flushed, and succeeds only once
+  everything is.
 - A header that's written reads back as itself. A ledger never reads back as a different one.
 - *Where it stops:* the index of names, what `rename`, `remove` and `make_folder` ask a save to do,
-  and the order of flushes that makes a save outlast a loss of power are only tested.
+  and that a save that's cut short leaves a whole header, old or new, are only tested.
 
 **Proved: both versions survive**
 - Catching up with the card loses no unsaved write. A file that has some either goes on with every

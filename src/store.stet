@@ -356,6 +356,7 @@ fn publish(
   device.write_blocks(1 - current_side, copies[..block_size])
   device.flush()
   device.write_blocks(current_side, copies[..block_size])
+  device.flush()
   (next, copies)
 }
 

@@ -68,7 +68,7 @@ test "a save that's cut off at any call leaves the old file or the new one" {
   save_log(edit store, 5, 0)
   ledgers = store.catalog.ledgers
 
-  Card.fail_after(each(0..8))
+  Card.fail_after(each(0..9))
   expect save_log(edit store, 6, 20) fails :card_failed
   expect store.catalog.ledgers == ledgers
 
@@ -84,7 +84,7 @@ test "a second cut doesn't tear the only header that the first one left" {
   flip_a_bit(each(0, 1))
   store = Store.mount()
 
-  Card.fail_after(each(0..8))
+  Card.fail_after(each(0..9))
   expect save_log(edit store, 6, 20) fails :card_failed
   Card.lose_power(each(0..24))
   Card.stop_failing()

@@ -85,7 +85,7 @@ test "a sync that failed but reached the card isn't mistaken for another machine
   var (mine, _) = two_machines()
   log = if each(true, false) { save(edit mine, "log", "") } else { mine.create("log") }
   mine.append(log, "dry")
-  Card.fail_after(each(0..8))  // This sync makes eight calls.
+  Card.fail_after(each(0..9))  // This sync makes nine calls.
   expect mine.sync() fails :card_failed
   Card.stop_failing()
 

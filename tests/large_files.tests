@@ -37,7 +37,7 @@ test "a large file that's cut down to a small one is held like any other" {
 test "a write that the card fails is all there or not at all, and wake says which" {
   var mine = machine_with_film()
   film = mine.open("film")
-  Card.fail_after(each(0..10))  // This write makes ten calls.
+  Card.fail_after(each(0..11))  // This write makes eleven calls.
   expect mine.append(film, "!") fails :card_failed
   Card.lose_power(each(0..3))
   Card.stop_failing()
