@@ -97,3 +97,13 @@ test "reading a file in order brings in what follows" {
 
   expect Card.take_traffic().reads == 2  // The header, and the whole file.
 }
+
+test "a machine with no cache doesn't read ahead" {
+  var (_, theirs) = two_machines(), buffer = [u8(0); block_size]
+  save(edit theirs, "map", blocks_of('m', 14))
+  var mine = cardfs.mount(cardfs.Options { cache_bytes: 0 })
+  map = mine.open("map")
+  Card.take_traffic()
+  expect mine.read(map, 0, edit buffer) == block_size
+  expect Card.take_traffic().blocks_read == 3  // The header's two, and the one that was asked for.
+}
