@@ -2,9 +2,6 @@
 
 part of cardfs
 
-// When a file is being read from start to end, a trip to the card brings in this much more.
-const read_ahead_blocks = 32
-
 // Stands for one file for as long as it's open, whatever happens to the file's name or record.
 pub type Handle { tag: Tag }
 
@@ -68,7 +65,7 @@ pub fn Volume.read(edit self, handle: Handle, at: Size, edit into: [u8]) -> Size
   id = @prepare_to_read(handle, at, at + into.size)
   size = min(into.size, max(0, @record(id).size - at))
   is_sequential = replace(edit @open_files[handle].read_up_to, at + size) == at
-  @read_range(id, at, edit into[..size], if is_sequential { read_ahead_blocks } else { 0 })
+  @read_range(id, at, edit into[..size], if is_sequential { @cache.read_ahead() } else { 0 })
   size
 }
 

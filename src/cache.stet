@@ -8,6 +8,8 @@ import ./error { Error }
 import ./geometry { Geometry }
 import ./ledger { Run }
 
+const max_read_ahead_blocks = 32
+
 pub type Cache { shape: Geometry, blocks: Lru<Int, List<u8>> }
 
 pub fn Cache.new(shape: Geometry, max_bytes: Size) -> Cache {
@@ -16,6 +18,10 @@ pub fn Cache.new(shape: Geometry, max_bytes: Size) -> Cache {
     blocks: Lru.new(max_entries: max(1, max_bytes / block_size), max_weight: max_bytes),
   }
 }
+
+// How many more blocks a trip to the card brings in, when a file is being read from start to end.
+// They have to fit beside the block that's being read, or they'd be dropped before they're used.
+pub fn Cache.read_ahead(self) -> Size { min(max_read_ahead_blocks, @blocks.max_entries - 1) }
 
 pub fn Cache.put(edit self, block: Int, take bytes: List<u8>) {
   _ = @blocks.put(block, bytes, weight: block_size)
