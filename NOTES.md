@@ -1,6 +1,10 @@
 # Notes
 
 ## Open questions about the spec
+- **Can the real slot tell that the card has been out?** If the laptop is closed in the middle of a
+  call, rules 1, 3 and 6 hold only if it can, so card.stet requires that. The library can't find out
+  for itself, since the loan may come between any check and the next write. The alternative is for
+  the program to keep the machine awake during each call.
 - **What is the program's unsaved work?** Here it is new files and file contents. Making a folder,
   renaming and removing are saved before the call returns, so a merge never undoes one.
 - **What if the other machine removed a file that has unsaved writes here?** The spec only covers
@@ -31,6 +35,7 @@
   machine discards its unsaved writes too.
 - Another card, or this one formatted again, is refused as the wrong card. Unsaved files can still be
   read, and are saved when the right card is back.
+- `format` may fail once as `:card_failed` on a card that has just been put in.
 - A block-for-block copy of a card counts as the same card, and its differences as another machine's edits.
 - `rename` never replaces anything, and `remove` only takes a folder that's empty.
 - Names are 1 to 255 bytes of UTF-8, compared exactly. They can't be `.` or `..`, or contain `/` or NUL.

@@ -38,7 +38,12 @@ fn main() {
 ```
 
 It prints `log.txt is the other machine's, and this one's is now log (conflict 1).txt`.
-demo/main.stet is a longer story. For another kind of card, provide the port in card.stet.
+demo/main.stet is a longer story.
+
+For another kind of card, provide the port in card.stet. **It has to report that the card may have
+been out,** in the way that file says. Otherwise a laptop that's closed in the middle of a save
+finishes it after the loan, which can destroy the other machine's files or the whole card. If your
+slot can't tell, keep the machine awake during each call.
 
 | Calls | What they do |
 |-|-|
@@ -83,8 +88,9 @@ to it. They say what can't go wrong in a call that returns or fails. That a fair
 that the parts add up across several machines, are only tested.
 
 **Proved: stale bookkeeping isn't written over another machine's work**
-- Apart from `format`, nothing is written unless the same save has just read the header and found it
-  byte for byte as this machine last saw it. `wake` never writes.
+- Apart from `format`, nothing is written unless the same save began by reading the header and found
+  it byte for byte as this machine last saw it, and the card has answered each of its calls since.
+  `wake` never writes.
 - The bookkeeping in memory is always the one that this header describes: each ledger matches its
   stamp, and the indexes of records, runs and used blocks match the ledgers.
 - A save never writes on a block that those ledgers give to a file, or on one of those ledgers. It
@@ -139,6 +145,6 @@ the free space, the cache, which ledgers are read, and what the card holds after
 of power. tests/games.tests lists the few open choices that the model takes from the real run.
 
 **Assumed:** two mounts never draw the same 64-bit random number, and a changed ledger never has the
-same 64-bit checksum. A card keeps what was flushed, and isn't taken out, changed and put back within
-a single call. File contents have no checksums, and the bookkeeping's are against accidents and not
-forgery.
+same 64-bit checksum. A card keeps what was flushed, and the slot reports one that's taken out in
+the middle of a call. File contents have no checksums, and the bookkeeping's are against accidents
+and not forgery.

@@ -6,6 +6,11 @@ pub const block_size = 4096
 
 // Whatever is in the slot. A card that isn't there, or is pulled during a call, answers :failed.
 //
+// The machine may go to sleep between any two calls, such as in the middle of a save, and only the
+// slot can tell. So if the card may have been out or without power since the last call, the next
+// one has to answer :failed too, unless it's a read from block 0. Otherwise the save would go on
+// over another machine's work.
+//
 // A read or a write covers a whole number of consecutive blocks. Until a flush succeeds, a loss of
 // power may keep, drop or tear each block that was written, in any order.
 pub port Card {

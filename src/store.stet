@@ -186,6 +186,9 @@ pub fn Store.save(edit self, updates: [Update], data: [Placed], save: Tag) fails
   // of.
   claim before Card.write(_, _) { last read_header returned copies and copies == old @seen }
 
+  // A call that fails may mean that the card has been out, so nothing is written after one.
+  claim before Card.write(_, _) { has_card_answered() }
+
   // No write lands on a data block or a ledger that the card's header leads to.
   claim before Card.write(address, bytes) {
     spares(old @current, old @catalog.used, address, address + bytes.size.ceil_div(block_size))
@@ -226,6 +229,13 @@ pub fn Store.save(edit self, updates: [Update], data: [Placed], save: Tag) fails
   @current = next
   @seen = copies
   @side = 0
+}
+
+// Whether the card has done all that it's been asked to so far.
+spec fn has_card_answered() -> Bool {
+  (every Card.read(_, _) returned answer { answer == :done })
+    and (every Card.write(_, _) returned answer { answer == :done })
+    and every Card.flush() returned answer { answer == :done }
 }
 
 // Whether every write so far would outlast a loss of power.
