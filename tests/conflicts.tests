@@ -204,3 +204,41 @@ test "bytes that were cut off after a failed sync don't come back from that sync
   mine.sync()
   expect files_on_card() == [("log", "\u{0}".repeat(2 * block_size))]
 }
+
+// A name that's saved but can't be read back would keep every machine from mounting the card.
+test "both versions survive whatever the file's name is" (ending: Text, padding: u8) {
+  var (mine, theirs) = two_machines()
+  name = "é".repeat(padding / 2) + ending
+  log = mine.create(name) catch :bad_path | :not_found { return }
+  mine.append(log, "mine")
+  their_log = save(edit theirs, name, "theirs")
+
+  mine.sync()
+  both: List<(Text, Text)> = [(theirs.path_of(their_log), "theirs"), (mine.path_of(log), "mine")]
+  expect files_on_card() == both.sorted()
+}
+
+test "an earlier failed sync that turns up on a copy of the card is kept as a second version" {
+  var card = SimulatedCard(66)
+  var (mine, _) = with Card = edit card { two_machines() }
+  log = with Card = edit card { save(edit mine, "log", "dry") }
+  var twin = copy card
+
+  with Card = edit twin {
+    mine.append(log, "!")
+    Card.fail_after(7)  // This try reaches the copy.
+    expect mine.sync() fails :card_failed
+    Card.stop_failing()
+  }
+
+  with Card = edit card {
+    mine.append(log, "?")
+    Card.fail_after(5)
+    expect mine.sync() fails :card_failed
+  }
+
+  with Card = edit twin {
+    mine.sync()
+    expect files_on_card() == [("log", "dry!"), ("log (conflict 1)", "dry!?")]
+  }
+}
