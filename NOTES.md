@@ -11,7 +11,11 @@
   two edits. The unsaved version comes back as a new file, since losing it would be worse.
 - **What if the unsaved blocks no longer fit?** They stay in memory, and saving fails as full until
   room is made. The next `wake` or `sync` then finds them homes. Files that do fit are still
-  saved.
+  saved, in no promised order, so one may take the room that another needed to be overwritten.
+- **How much damage should a card survive?** Only one bad header block is made up for. A flipped bit
+  in a file is returned as data, and one in a ledger makes the whole card `:damaged`, with no repair.
+  Bookkeeping that's forged with the right checksums can make `sync` panic, as when an edited file
+  turns into a folder. The alternative is checksums on data and a way to salvage, in a new format.
 
 ## Rules that must always hold
 1. My laptop never writes over what my colleague saved, even if nobody told it that the card was out.
@@ -30,6 +34,8 @@
 - If two of this machine's files want the same new name, either may get it.
 - A sync that failed but reached the card isn't a conflict. Only a file's last try is remembered, so
   an earlier one that turns up on a copy of the card counts as another machine's edit.
+- A save that was cut between its two headers has only one until the next save, so a bad block there
+  undoes it.
 - If the folder of an unsaved file has been removed, the file goes to the top folder.
 - A handle whose file was removed with no unsaved writes fails as gone. Removing a file on this
   machine discards its unsaved writes too.

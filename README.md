@@ -52,16 +52,17 @@ slot can't tell, keep the machine awake during each call.
 | `create`, `open`, `close`, `path_of`, `size_of` | Work with handles. Closing doesn't save. |
 | `read`, `read_all`, `write`, `append`, `resize` | Work with contents. Changes stay in memory until `sync`. |
 | `sync` | Saves the new files and unsaved writes. Call it before you drop a volume. |
-| `make_folder`, `rename`, `remove` | Change the tree, and save that before they return. |
+| `make_folder`, `rename`, `remove` | Change the tree, and save that before they return. A new file still waits for `sync`. |
 | `list`, `unsaved_files`, `free_bytes`, `capacity` | Answer from memory. |
 
-- **Unsaved files are held whole in memory,** because the other machine may reuse any of their blocks.
-  A saved file over `Options.max_held_bytes` (16 MiB) isn't loaded. Each write to it is saved at
-  once instead, so write to those in large pieces.
+- **Unsaved files are held whole in memory,** however large they grow, because the other machine may
+  reuse any of their blocks. A saved file over `Options.max_held_bytes` (16 MiB) isn't loaded. Each
+  write to it is saved at once instead, so write to those in large pieces.
 - **Forgetting to wake loses nothing,** since every call that goes to the card reads its header first.
   But if the card has changed, `rename`, `remove` and a write to a file with new contents fail as
   `:changed`, until `wake` has reported it.
-- **After `:card_failed`,** the change may or may not be on the card. Call `wake`, and try again.
+- **After `:card_failed`,** the change may or may not be on the card. Call `wake`, and look before you
+  try again: a second `append` to a large file could add its bytes twice. `sync` is safe to repeat.
 - **Overwriting needs free space,** since old blocks stay until the new ones are saved.
 
 Failures are listed in src/error.stet, and NOTES.md has the finer rules. The format is described at
@@ -89,7 +90,7 @@ that the parts add up across several machines, are only tested.
 
 **Proved: stale bookkeeping isn't written over another machine's work**
 - Apart from `format`, nothing is written unless the same save began by reading the header and found
-  it byte for byte as this machine last saw it, and the card has answered each of its calls since.
+  it byte for byte as this machine last saw it, and no call to the card has failed since.
   `wake` never writes.
 - The bookkeeping in memory is always the one that this header describes: each ledger matches its
   stamp, and the indexes of records, runs and used blocks match the ledgers.
@@ -97,7 +98,8 @@ that the parts add up across several machines, are only tested.
   leaves the record and the runs of every file that it isn't saving as they were.
 - A save writes a header only once all that it wrote before is flushed, and succeeds only once
   everything is.
-- A header that's written reads back as itself. A ledger never reads back as a different one.
+- A header that's written reads back as itself. A ledger never reads back as a different one, though
+  that it reads back at all is only tested.
 - *Where it stops:* the index of names, what `rename`, `remove` and `make_folder` ask a save to do,
   and that a save that's cut short leaves a whole header, old or new, are only tested.
 
@@ -116,7 +118,7 @@ that the parts add up across several machines, are only tested.
 
 **Proved: a handle stays with its file**
 - No call changes which file id an open handle has, unless the file had unsaved writes. Then it may
-  get an id that this machine made in that call, along with the file's unsaved bytes.
+  get an id that this machine made in that call. Catching up gives that id the file's unsaved bytes.
 - A mount never makes the same id twice. An id leads only to its own record and runs, and reads and
   writes use the handle's id.
 - *Where it stops:* finding a file by its path, working out its path, and the bytes that a read
@@ -142,7 +144,8 @@ that the parts add up across several machines, are only tested.
 in any call, loses power, is copied and is changed for its copy, and nobody has to wake. The games
 check what each call returns, whether a refusal is due, where a conflict's copy goes, every notice,
 the free space, the cache, which ledgers are read, and what the card holds after each save or loss
-of power. tests/games.tests lists the few open choices that the model takes from the real run.
+of power. tests/games.tests lists the few open choices that the model takes from the real run. A
+loan in the middle of a call is tested by examples alone.
 
 **Assumed:** two mounts never draw the same 64-bit random number, and a changed ledger never has the
 same 64-bit checksum. A card keeps what was flushed, and the slot reports one that's taken out in
