@@ -1,21 +1,7 @@
 # Notes
 
 ## Open questions about the spec
-- **Can the real slot tell that the card has been out?** If the laptop is closed in the middle of a
-  call, rules 1, 3 and 6 hold only if it can, so card.stet requires that. The library can't find out
-  for itself, since the loan may come between any check and the next write. The alternative is for
-  the program to keep the machine awake during each call.
-- **What is the program's unsaved work?** Here it is new files and file contents. Making a folder,
-  renaming and removing are saved before the call returns, so a merge never undoes one.
-- **What if the other machine removed a file that has unsaved writes here?** The spec only covers
-  two edits. The unsaved version comes back as a new file, since losing it would be worse.
-- **What if the unsaved blocks no longer fit?** They stay in memory, and saving fails as full until
-  room is made. The next `wake` or `sync` then finds them homes. Files that do fit are still
-  saved, in no promised order, so one may take the room that another needed to be overwritten.
-- **How much damage should a card survive?** Only one bad header block is made up for. A flipped bit
-  in a file is returned as data, and one in a ledger makes the whole card `:damaged`, with no repair.
-  Bookkeeping that's forged with the right checksums can make `sync` panic, as when an edited file
-  turns into a folder. The alternative is checksums on data and a way to salvage, in a new format.
+None.
 
 ## Rules that must always hold
 1. My laptop never writes over what my colleague saved, even if nobody told it that the card was out.
@@ -25,8 +11,26 @@
 4. My unsaved writes survive the loan, even if their space on the card was taken.
 5. An untouched card is ready after one read, and a changed one costs only the regions that changed.
 6. A card that is pulled in the middle of a save has each file as it was before or after, never a mix.
+7. Nothing that's on a card makes any call panic.
+8. Salvaging never writes to the card.
+9. Where only bookkeeping is damaged, salvaging gives me a file's bytes as they were last saved, or
+   refuses. It never gives older bytes, another file's, or zeros for lost ones.
 
 ## Other rules
+- The slot must report a loan, as card.stet says, or else the program keeps the machine awake during
+  each call. Rules 1, 3, 6 and 9 rest on that.
+- Unsaved work is new files and file contents. Making a folder, renaming and removing are saved
+  before the call returns, so a merge never undoes one.
+- If the other machine removed a file that has unsaved writes here, it comes back as a new file.
+- A folder that has a file's record isn't that file, whatever its version. The file counts as
+  removed, and the folder as something new.
+- Unsaved blocks that no longer fit stay in memory, and saving fails as full until room is made. The
+  next `wake` or `sync` then finds them homes. Files that do fit are still saved, in no promised
+  order, so one may take the room that another needed to be overwritten.
+- File contents have no checksums, so a flipped bit in a file is returned as data. Forgery needn't
+  be detected.
+- `mount` and `wake` make up for one bad header block, and refuse any other damage to the
+  bookkeeping. `salvage` reads what's left.
 - In a conflict, the version on the card keeps the name. This machine's becomes `name (conflict N).ext`
   in the same folder, with the first free N, and this machine's handles follow it.
 - Any two edits of one file conflict, even if they touch different bytes or give the same contents.
