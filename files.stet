@@ -42,7 +42,9 @@ pub fn Volume.close(edit self, handle: Handle) fails Error {
 }
 
 fn Volume.file_of(self, handle: Handle) -> Tag fails Error {
-  claim succeeds == (@open_files.get(handle) is some(file) and @find_record(file.id) is not none)
+  claim succeeds
+    == (@open_files.get(handle) is some(file)
+      and (@drafts.has(file.id) or @version_of(file.id) is not none))
   claim if succeeds {
     @open_files.get(handle)?.id == result and @find_record(result)?.id == result
   }

@@ -17,12 +17,17 @@ spec fn Volume.has_same_handles(self, before: Volume) -> Bool {
 }
 
 // Whether each draft was made from the version of its file that the catalog has, or is of a new
-// file if it has none.
+// file if it has none. None has the id of a folder, which saving it would replace.
 spec fn Volume.is_current(self) -> Bool {
-  every id, draft in @drafts { draft.lineage.base == @version_of(id) }
+  every id, draft in @drafts { draft.lineage.base == @version_of(id) and not @has_folder(id) }
 }
 
-spec fn Volume.version_of(self, id: Tag) -> Tag? { @store.catalog.record(id)?.version }
+// A folder is no version of any file.
+spec fn Volume.version_of(self, id: Tag) -> Tag? {
+  if @has_folder(id) { none } else { @store.catalog.record(id)?.version }
+}
+
+spec fn Volume.has_folder(self, id: Tag) -> Bool { @store.catalog.record(id)?.kind == :folder }
 
 // Whether each file that had unsaved writes is either on the card as it was, or still in memory.
 spec fn Volume.keeps_work_of(self, before: Volume) -> Bool {

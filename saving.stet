@@ -87,6 +87,7 @@ fn Volume.save_drafts(edit self, ids: [Tag]) fails Error {
         update is :put(record, _)
           and (old @drafts).get(record.id) is some(draft)
           and saver.catalog.record(record.id)?.version == draft.lineage.base
+          and saver.catalog.record(record.id)?.kind != :folder
       }
     }
   }

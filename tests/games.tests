@@ -1,6 +1,7 @@
 // Three machines take random turns with one card, mostly without waking, and are compared with
 // model.tests. The card may fail in any call, and lose power then or later. It may be copied, and
-// changed for its copy, and a machine may be restarted.
+// changed for its copy, a file's record may be forged into a folder, and a machine may be
+// restarted.
 //
 // The model takes these from the real run: whether a small cache spared a trip to the card, which
 // of two files got a name that both wanted, whether a save that failed reached the card, and when
@@ -13,6 +14,7 @@ import ../src/catalog { Catalog }
 import ../src/header { Header }
 import ../src/store { Store }
 import ../src/tag { Tag }
+import ./forgery { as_folder, forge_records, record_at }
 import ./helpers { files_on_card }
 import ./model { Counter, Item, Saved, Step, Tree, View }
 import ./spy { Call, Spy }
@@ -45,6 +47,7 @@ data Tally {
   failed_saves: Int = 0,
   undone_saves: Int = 0,
   swaps: Int = 0,
+  forgeries: Int = 0,
   refusals: Set<Error> = Set(),
 }
 
@@ -353,6 +356,19 @@ fn World.swap_cards(edit self, seed: Int) {
   @tally.swaps += 1
 }
 
+fn World.forge_a_folder(edit self, edit rng: Rng) {
+  files = @slot.saved.tree.items.filter((_, item) => item.kind == :file).keys()
+  number = rng.choice(files) else return
+  with Card = edit @slot.spy.card {
+    forge_records([as_folder(record_at(@slot.saved.tree.path(number)))])
+  }
+
+  @slot.saved.tree.turn_into_folder(number)
+  @slot.saved.save = @counter.next()
+  @slot.earlier = none
+  @tally.forgeries += 1
+}
+
 // A draft only remembers its last try at saving. If an earlier one turns up on another copy of the
 // card, the rules don't say whose it is, so the games don't cut a second try then.
 fn Machine.has_attempt_on(self, slot: Slot) -> Bool {
@@ -464,6 +480,7 @@ fn play(seed: Int, step_count: Size, take tally: Tally = Tally {}) -> Tally {
       0 => machine = world.mount(edit rng)
       1..=4 if has_copy => world.copy_card()
       5..=10 if has_copy => world.swap_cards(rng.below(1000))
+      11 => world.forge_a_folder(edit rng)
       else => {}
     }
 
@@ -501,6 +518,7 @@ test "long games meet every kind of refusal, and have many saves and conflicts" 
   for seed in 0..20 { tally = play(seed, 1000, tally) }
   expect tally.saves > 200 and tally.splits > 30 and tally.notices > 100
   expect tally.failed_saves > 30 and tally.undone_saves > 5 and tally.swaps > 100
+  expect tally.forgeries > 100
   expect Error.all.filter(error => not tally.refusals.has(error))
     == [:not_formatted, :damaged, :wrong_card, :bad_geometry, :too_large, :bad_path]
 }

@@ -107,6 +107,13 @@ pub fn Tree.files(self) -> List<(Text, Text)> {
   files.map((number, file) => (@path(number), file.contents)).sorted()
 }
 
+// The file is removed, and a new folder takes its place. That's numbered by the record that it has,
+// since two copies of a card may both get it.
+pub fn Tree.turn_into_folder(edit self, number: Int) {
+  file = @items.swap_remove(number) else panic("the file is in the tree")
+  @items[-number] = Item { parent: file.parent, name: file.name, kind: :folder }
+}
+
 // A file with unsaved writes. Its item has the edition that it was made from.
 pub data Draft {
   item: Item,
@@ -239,6 +246,7 @@ fn View.merge(edit self, number: Int) -> Bool {
   edit draft = @drafts[number]
   theirs = @seen.tree.items.get(number)
     else return draft.item.edition == 0
+      and not @seen.tree.items.has(-number)
       and @seen.tree.is_folder(draft.item.parent)
       and @seen.tree.child(draft.item.parent, draft.item.name) is none
 
