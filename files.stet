@@ -50,9 +50,11 @@ fn Volume.file_of(self, handle: Handle) -> Tag fails Error {
   }
 
   id = @open_files.get(handle)?.id else fail :closed
-  if @find_record(id) is none { fail :gone }
+  if not @has_file(id) { fail :gone }
   id
 }
+
+fn Volume.has_file(self, id: Tag) -> Bool { @drafts.has(id) or @store.catalog.file(id) is not none }
 
 // Returns where the file is now.
 pub fn Volume.path_of(self, handle: Handle) -> Text fails Error { @path_to(@file_of(handle)) }
@@ -85,7 +87,7 @@ fn Volume.prepare_to_read(edit self, handle: Handle, from: Int, to: Int) -> Tag 
   claim @keeps_handles_of(old self)
   claim if (old self).is_current() { @is_current() and @keeps_work_of(old self) }
   claim if succeeds { @open_files.get(handle)?.id == result }
-  claim every each, _ in @drafts { (old @drafts).has(each) or @version_of(each) is none }
+  claim every each, _ in @drafts { (old @drafts).has(each) or not @has_record(each) }
 
   id = @file_of(handle)
   if @drafts.has(id) { return id }
@@ -148,7 +150,7 @@ fn Volume.change(edit self, handle: Handle, change: Edit) fails Error {
   kept_size = if change is :resize(size) { min(size, @record(id).size) } else { @record(id).size }
   is_held = kept_size <= @max_held_bytes
   if is_held { _ = @prepare_to_read(handle, 0, kept_size) } else { @catch_up() }
-  record = copy (@store.catalog.record(id) else fail :gone)
+  record = copy (@store.catalog.file(id) else fail :gone)
 
   // The caller chose its offset without knowing of the other machine's edit.
   if @unreported_edits.has(id) { fail :changed }

@@ -49,7 +49,7 @@ pub fn Volume.remove(edit self, at: Str) fails Error uses Card {
 
   // The other drafts' files are as they were.
   prove every other: Tag {
-    other == id or @version_of(other) == caught_up.version_of(other)
+    other == id or @store.catalog.record(other) == caught_up.store.catalog.record(other)
   }
 
   _ = @take_draft(id)
@@ -77,9 +77,15 @@ fn Volume.record(self, id: Tag) -> read Record {
 }
 
 fn Volume.path_to(self, id: Tag) -> Text {
-  var names = List<Str>(), at = id
+  record = @record(id)
+  @path_in(record.parent, record.name)
+}
+
+// The folders come from the catalog alone, since a draft that's being set aside may have one's id.
+fn Volume.path_in(self, folder: Tag, name: Str) -> Text {
+  var names: List<Str> = [name], at = folder
   while at != tag.root {
-    record = @record(at)
+    record = @store.catalog.record(at) else panic("every folder is on the card")
     names.push(record.name)
     at = record.parent
   }

@@ -19,13 +19,17 @@ spec fn Volume.has_same_handles(self, before: Volume) -> Bool {
 // Whether each draft was made from the version of its file that the catalog has, or is of a new
 // file if it has none. None has the id of a folder, which saving it would replace.
 spec fn Volume.is_current(self) -> Bool {
-  every id, draft in @drafts { draft.lineage.base == @version_of(id) and not @has_folder(id) }
+  every id, draft in @drafts {
+    draft.lineage.base == @version_of(id) and not @has_folder(id)
+  }
 }
 
 // A folder is no version of any file.
 spec fn Volume.version_of(self, id: Tag) -> Tag? {
   if @has_folder(id) { none } else { @store.catalog.record(id)?.version }
 }
+
+spec fn Volume.has_record(self, id: Tag) -> Bool { @store.catalog.record(id) is not none }
 
 spec fn Volume.has_folder(self, id: Tag) -> Bool { @store.catalog.record(id)?.kind == :folder }
 
@@ -47,7 +51,7 @@ spec fn is_saved_as(draft: Draft, version: Tag?) -> Bool {
 // Whether this file's draft has every byte of the earlier one, and saving it would replace nobody
 // else's work.
 spec fn Volume.has_heir(self, heir: Tag, was: Draft) -> Bool {
-  @drafts.get(heir) is some(now) and is_heir(now, was, @version_of(heir))
+  @drafts.get(heir) is some(now) and is_heir(now, was, @version_of(heir)) and not @has_folder(heir)
 }
 
 spec fn is_heir(now: Draft, was: Draft, on_card: Tag?) -> Bool {

@@ -146,7 +146,7 @@ fn Volume.save_drafts(edit self, ids: [Tag]) fails Error {
   @store.save(updates, data, @tags.next())
 
   prove every each: Tag {
-    ids.has(each) or @version_of(each) == (old self).version_of(each)
+    ids.has(each) or @store.catalog.record(each) == (old self).store.catalog.record(each)
   }
 
   spec saved = @drafts

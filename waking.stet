@@ -76,7 +76,7 @@ fn Volume.catch_up(edit self) fails Error {
   claim @keeps_handles_of(old self) and @has_same_handles(old self)
   claim if (old self).is_current() { @is_current() and @keeps_work_of(old self) }
   claim if succeeds and Store.reload called { @has_free_homes() }
-  claim every id, _ in @drafts { (old @drafts).has(id) or @version_of(id) is none }
+  claim every id, _ in @drafts { (old @drafts).has(id) or not @has_record(id) }
 
   sighting = @store.look() else return
   old_paths = @watched_paths()
@@ -132,7 +132,7 @@ fn Volume.watched_paths(self) -> Map<Tag, Text> {
   claim every id, _ in @drafts { result.has(id) }
 
   ids = @drafts.keys() + @open_files.map((_, file) => file.id)
-  Map.of(ids.filter(id => @find_record(id) is not none), id => (id, @path_to(id)))
+  Map.of(ids.filter(id => @has_file(id)), id => (id, @path_to(id)))
 }
 
 // Notes what became of each watched file, and returns the drafts that need new places.
@@ -166,7 +166,7 @@ fn Volume.merge_drafts(edit self, old_paths: Map<Tag, Text>, edited: Set<Tag>) -
 spec fn Volume.is_merged(self, id: Tag, before: read Draft?, is_displaced: Bool) -> Bool {
   was = before else return not @drafts.has(id) and not is_displaced
   now = @drafts.get(id) else return is_saved_as(was, @version_of(id)) and not is_displaced
-  if is_displaced { now.has_contents_of(was) } else { is_heir(now, was, @version_of(id)) }
+  if is_displaced { now.has_contents_of(was) } else { @has_heir(id, was) }
 }
 
 // Fits a draft to the card as it is now. Returns false if it needs a new place, and then it has no
@@ -177,7 +177,7 @@ fn Volume.merge_draft(edit self, id: Tag) -> Bool {
     other == id or identical(@drafts.get(other), (old @drafts).get(other))
   }
 
-  theirs = @store.catalog.record(id)
+  theirs = @store.catalog.file(id)
   verdict = merge.verdict(@drafts[id].lineage, theirs?.version)
   if verdict == :already_saved {
     _ = @take_draft(id)
@@ -208,7 +208,7 @@ fn Volume.set_all_aside(edit self, ids: Set<Tag>, old_paths: Map<Tag, Text>) -> 
 
   claim every id, draft in old @drafts { ids.has(id) or identical(@drafts.get(id), draft) }
   claim every id, draft in @drafts {
-    ((old @drafts).has(id) and not ids.has(id)) or (draft.is_new() and @version_of(id) is none)
+    ((old @drafts).has(id) and not ids.has(id)) or (draft.is_new() and not @has_record(id))
   }
 
   var new_ids = Map<Tag, Tag>()
@@ -234,7 +234,7 @@ fn Volume.set_all_aside(edit self, ids: Set<Tag>, old_paths: Map<Tag, Text>) -> 
 
     invariant every each, draft in @drafts {
       ((old @drafts).has(each) and (_rest.has(each) or not ids.has(each)))
-        or (draft.is_new() and @version_of(each) is none)
+        or (draft.is_new() and not @has_record(each))
     }
 
     new_ids[id] = @set_aside(id, old_paths[id])
@@ -251,7 +251,7 @@ spec fn Volume.has_new_heir(self, before: Volume, id: Tag, heir: Tag) -> Bool {
     and heir != id
     and now.is_new()
     and now.stands_alone()
-    and @version_of(heir) is none
+    and not @has_record(heir)
     and @tags.has_made(heir)
     and not before.tags.has_made(heir)
 }
@@ -273,21 +273,14 @@ fn Volume.set_aside(edit self, id: Tag, old_path: Str) -> Tag {
     tag.root
   }
 
-  rival = if parent == draft.record.parent {
-    @store.catalog.names.get(parent, draft.record.name)
-  } else {
-    none
-  }
-
-  draft.move_to(
-    parent,
-    merge.free_name(draft.record.name, name => @child(parent, name) is not none),
-  )
+  wanted = draft.record.name
+  has_rival = parent == draft.record.parent and @store.catalog.names.get(parent, wanted) is not none
+  draft.move_to(parent, merge.free_name(wanted, name => @child(parent, name) is not none))
   draft.detach(new_id, none)
   @add_draft(draft)
   @news.notices.push(
-    if rival is some(theirs) {
-      :kept_both(@path_to(theirs), @path_to(new_id))
+    if has_rival {
+      :kept_both(@path_in(parent, wanted), @path_to(new_id))
     } else {
       :rescued(old_path, @path_to(new_id))
     }
@@ -311,7 +304,7 @@ fn redirect(edit open_files: Map<Handle, OpenFile>, new_ids: Map<Tag, Tag>) {
 }
 
 fn Volume.notice_changes(edit self, id: Tag, old_path: Str, is_edited: Bool) {
-  if @find_record(id) is none { return @news.notices.push(:removed(old_path)) }
+  if not @has_file(id) { return @news.notices.push(:removed(old_path)) }
   new_path = @path_to(id)
   if new_path != old_path { @news.notices.push(:moved(old_path, new_path)) }
   if is_edited { @news.notices.push(:updated(new_path)) }

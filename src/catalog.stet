@@ -114,11 +114,19 @@ pub fn Catalog.new(shape: Geometry) -> Catalog {
 
 pub fn Catalog.record(self, id: Tag) -> read Record? { (try @entries.get(id)).record }
 
+// Returns none for a folder, even one that has the id that a file had.
+pub fn Catalog.file(self, id: Tag) -> read Record? {
+  record = try @record(id)
+  if record.kind == :file { record } else { none }
+}
+
 pub fn Catalog.is_folder(self, id: Tag) -> Bool { id == tag.root or @record(id)?.kind == :folder }
 
-// Whether a new record's folder is there, and has nothing of that name.
+// Whether a new record's id is unused, and its folder is there and has nothing of that name.
 pub fn Catalog.is_free(self, record: Record) -> Bool {
-  @is_folder(record.parent) and @names.get(record.parent, record.name) is none
+  @record(record.id) is none
+    and @is_folder(record.parent)
+    and @names.get(record.parent, record.name) is none
 }
 
 pub fn Catalog.runs_of(self, file: Tag) -> [Run] { @runs.get(file) else return [] }
@@ -299,7 +307,9 @@ pub fn Catalog.replace(edit self, take fresh: Map<Region, Ledger>) -> Replaced? 
 
   var edited = Set<Tag>()
   for Entry { record, .. } in added.entries {
-    if @record(record.id)?.version != record.version { edited.add(record.id) }
+    if record.kind == :file and @file(record.id)?.version != record.version {
+      edited.add(record.id)
+    }
   }
 
   spec before = self

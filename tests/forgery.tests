@@ -6,7 +6,8 @@ import ../src/geometry { Region, header_copies }
 import ../src/header { Header, Stamp }
 import ../src/ledger { Ledger, Record }
 import ../src/store { Store }
-import ../src/tag { Tag }
+import ../src/tag
+import ../src/tags { Tags }
 
 pub fn header_on_card() -> Header {
   var copies = List.filled(header_copies * block_size, u8(0))
@@ -19,20 +20,28 @@ pub fn ledgers_on_card() -> List<Ledger> { Store.mount().catalog.ledgers }
 pub fn record_at(at: Str) -> Record {
   catalog = Store.mount().catalog
   var id = tag.root
-  for name in at.split('/') { id = catalog.names.get(id, name) else panic("it's on the card") }
+  for name in at.split('/') {
+    id = catalog.names.get(id, name) else panic("it's on the card")
+  }
+
   catalog.record(id) else panic("a name leads to a record")
 }
 
 // Stamps each ledger that differs, as another machine's save would.
 pub fn forge(ledgers: [Ledger]) {
-  var next = header_on_card()
+  var next = header_on_card(), tags = Tags()
   next.change += 1
   for region, before in ledgers_on_card() {
     if ledgers[region] == before { continue }
-    var bytes = ledgers[region].encode(Tag { mount: 7, serial: next.change })
+    var bytes = ledgers[region].encode(tags.next())
     side = 1 - next.stamps[region].side
-    next.stamps[region] =
-      Stamp { change: next.change, checksum: xxh.xxh64(bytes), size: u32(bytes.size), side }
+    next.stamps[region] = Stamp {
+      change: next.change,
+      checksum: xxh.xxh64(bytes),
+      size: u32(bytes.size),
+      side,
+    }
+
     bytes.grow_to(bytes.size.round_up(block_size), 0)
     device.write_blocks(next.geometry.ledger_address(region, side), bytes)
   }
