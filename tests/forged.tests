@@ -3,7 +3,7 @@
 import ../card { Card }
 import ../cardfs
 import ../simulated { SimulatedCard }
-import ../src/ledger { Record }
+import ../src/ledger { Ledger, Record }
 import ../src/tag { Tag }
 import ./forgery { as_folder, forge, forge_records, ledgers_on_card, record_at }
 import ./helpers { files_on_card, names_in, save, text_of, two_machines }
@@ -102,4 +102,24 @@ test "a folder that becomes a file is read from the card, and not from an old ca
   _ = mine.wake()
   file = mine.open("site")
   expect text_of(edit mine, file) == "wet"
+}
+
+test "a card that has the next ids of this machine doesn't stop it from making files" {
+  var (mine, _) = two_machines()
+  log = save(edit mine, "log", "dry")
+  mine.append(log, "!")
+
+  // The log is removed, so waking needs a new id too.
+  saved = record_at("log")
+  var ledgers = List.filled(4, Ledger {})
+  ledgers[0].records = List.filled_by(20, i => {
+    Record { ..saved, id: Tag { ..saved.id, serial: saved.id.serial + 1 + u64(i) }, name: "{i}" }
+  })
+
+  forge(ledgers)
+  expect mine.wake().notices == [:rescued("log", "log")]
+  mine.make_folder("site")
+  save(edit mine, "site/note", "hello")
+  files = files_on_card()
+  expect files.size == 22 and files[20..] == [("log", "dry!"), ("site/note", "hello")]
 }
