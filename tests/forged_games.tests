@@ -14,12 +14,15 @@ fn one_of<T: Copy>(edit rng: Rng, choices: [T]) -> T { choices[rng.below(choices
 
 fn random_size(edit rng: Rng) -> Size { rng.below(3) * block_size + rng.below(2) }
 
-// Returns the top folder's id, or a tag that the card has.
+// Returns the top folder's id, a tag that the card has, or one that its maker would make later.
 fn random_tag(edit rng: Rng, ledgers: [Ledger]) -> Tag {
   records = ledgers.flat_map(ledger => ledger.records)
   if records.is_empty() or rng.chance(0.1) { return tag.root }
   record = one_of(edit rng, records)
-  if rng.chance(0.8) { record.id } else { record.version }
+  known = if rng.chance(0.8) { record.id } else { record.version }
+  if rng.chance(0.6) { return known }
+  latest = records.map(each => each.version.serial).max() else panic("there's a record")
+  Tag { ..known, serial: latest + u64(rng.below(12)) }
 }
 
 // Changes one thing about a record or a run. Most changes leave a card that still makes sense.
