@@ -128,9 +128,18 @@ fn Volume.new_record(edit self, at: Str, kind: Kind) -> Record fails Error {
   Record { id: @new_id(), parent, name, kind, version: @tags.next() }
 }
 
+// A forged card may have ids that this mount has yet to make.
 fn Volume.new_id(edit self) -> Tag {
-  id = @tags.next()
-  if @find_record(id) is not none { panic("no other mount has drawn this one's random number") }
+  claim @tags.follows(old @tags) and @tags.has_made(result) and not (old @tags).has_made(result)
+  claim not @drafts.has(result) and not @has_record(result)
+
+  var id = @tags.next()
+  while @find_record(id) is not none {
+    invariant @tags.follows(old @tags) and @tags.has_made(id) and not (old @tags).has_made(id)
+
+    id = @tags.next()
+  }
+
   id
 }
 
