@@ -123,3 +123,17 @@ test "a card that has the next ids of this machine doesn't stop it from making f
   files = files_on_card()
   expect files.size == 22 and files[20..] == [("log", "dry!"), ("site/note", "hello")]
 }
+
+test "a handle on a removed file doesn't get a new one that's given its forged id" {
+  var (mine, _) = two_machines()
+  save(edit mine, "log", "")
+  var ledgers = ledgers_on_card()
+  ledgers[0].records[0].id.serial += u64(each(1..12))
+  forge(ledgers)
+  _ = mine.wake()
+  log = mine.open("log")
+  mine.remove("log")
+
+  for number in 0..4 { _ = mine.create("{number}") }
+  expect mine.path_of(log) fails :gone
+}
