@@ -132,6 +132,7 @@ fn Volume.new_record(edit self, at: Str, kind: Kind) -> Record fails Error {
 fn Volume.new_id(edit self) -> Tag {
   claim @tags.follows(old @tags) and @tags.has_made(result) and not (old @tags).has_made(result)
   claim not @drafts.has(result) and not @has_record(result)
+  claim every _, file in @open_files { file.id != result }
 
   var id = @tags.next()
   while @find_record(id) is not none {
