@@ -54,12 +54,15 @@ pub unique type Volume {
   drafts: Map<Tag, Draft> = Map(),
   new_names: Names = Names(),
   open_files: Map<Handle, OpenFile> = Map(),
+  // The ids that files had when they were opened, though this mount had yet to make them.
+  forged_ids: Set<Tag> = Set(),
   // What has been found since `wake` last returned.
   news: Report = Report {},
   unreported_edits: Set<Tag> = Set(),
 }
   claim every id, draft in @drafts { draft.record.id == id }
   claim every handle, _ in @open_files { @tags.has_made(handle.tag) }
+  claim every _, file in @open_files { not @tags.will_make(file.id) or @forged_ids.has(file.id) }
   // A handle never attaches to a different file.
   claim every pub method { @keeps_handles_of(old self) }
   // Every draft is of the version that's in the catalog. That's so from `mount` on, and whenever

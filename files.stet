@@ -31,6 +31,7 @@ fn Volume.new_handle(edit self, id: Tag) -> Handle {
     other == result or @open_files.get(other) == (old @open_files).get(other)
   }
 
+  if @tags.will_make(id) { @forged_ids.add(id) }
   handle = Handle { tag: @tags.next() }
   @open_files[handle] = OpenFile { id }
   handle

@@ -128,14 +128,14 @@ fn Volume.new_record(edit self, at: Str, kind: Kind) -> Record fails Error {
   Record { id: @new_id(), parent, name, kind, version: @tags.next() }
 }
 
-// A forged card may have ids that this mount has yet to make.
+// A forged card may have ids that this mount has yet to make, and a handle keeps one after that.
 fn Volume.new_id(edit self) -> Tag {
   claim @tags.follows(old @tags) and @tags.has_made(result) and not (old @tags).has_made(result)
   claim not @drafts.has(result) and not @has_record(result)
   claim every _, file in @open_files { file.id != result }
 
   var id = @tags.next()
-  while @find_record(id) is not none {
+  while @find_record(id) is not none or @forged_ids.has(id) {
     invariant @tags.follows(old @tags) and @tags.has_made(id) and not (old @tags).has_made(id)
 
     id = @tags.next()

@@ -93,6 +93,7 @@ fn Volume.catch_up(edit self) fails Error {
 
   displaced = @merge_drafts(old_paths, reloaded.edited)
   new_ids = @set_all_aside(displaced, old_paths)
+  prove every _, heir in new_ids { @tags.has_made(heir) }
   redirect(edit @open_files, new_ids)
 
   // Each draft has found its place, and relocating its pages doesn't change that.
@@ -296,6 +297,10 @@ fn redirect(edit open_files: Map<Handle, OpenFile>, new_ids: Map<Tag, Tag>) {
     } else {
       not open_files.has(handle)
     }
+  }
+
+  claim every handle, file in open_files {
+    (old open_files).get(handle)?.id == file.id or any _, new_id in new_ids { new_id == file.id }
   }
 
   for _, edit file in open_files {

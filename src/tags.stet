@@ -14,6 +14,10 @@ pub spec fn Tags.has_made(self, tag: Tag) -> Bool {
   tag.mount == @last.mount and tag.serial <= @last.serial
 }
 
+pub fn Tags.will_make(self, tag: Tag) -> Bool {
+  tag.mount == @last.mount and tag.serial > @last.serial
+}
+
 // Whether it's the same mount's, and has gone on from the other.
 pub spec fn Tags.follows(self, earlier: Tags) -> Bool { @has_made(earlier.last) }
 
