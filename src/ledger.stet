@@ -28,6 +28,16 @@ pub data Run { file: Tag, index: Blocks, block: Blocks, count: Blocks }
 // The runs are in order of their blocks.
 pub data Ledger { records: List<Record> = [], runs: List<Run> = [] }
 
+// Whether a card of this shape may have the record.
+pub fn Record.is_allowed(self, shape: Geometry) -> Bool {
+  @id != tag.root and path.is_name(@name) and @size <= shape.data_blocks() * block_size
+}
+
+// Whether it may be saved as this region's ledger.
+pub spec fn Ledger.is_allowed(self, shape: Geometry, region: Region) -> Bool {
+  @belongs_in(shape, region) and every record in @records { record.is_allowed(shape) }
+}
+
 // Whether the region has room for its records, and its runs are in order, apart, and in the region.
 pub spec fn Ledger.belongs_in(self, shape: Geometry, region: Int) -> Bool {
   0 <= region < shape.regions
@@ -160,7 +170,13 @@ fn put_run(edit out: List<u8>, run: Run) {
 // Returns none unless the bytes are a ledger that fits this region.
 pub fn decode(bytes: [u8], shape: Geometry, region: Region) -> Ledger? {
   claim never panics
-  claim if result is some(ledger) { ledger.is_spelled_by(bytes) }
+  claim if result is some(ledger) {
+    ledger.is_spelled_by(bytes) and ledger.is_allowed(shape, region)
+  }
+
+  claim every ledger: Ledger {
+    if ledger.is_spelled_by(bytes) and ledger.is_allowed(shape, region) { result == ledger }
+  }
 
   if bytes.size < ledger_head_size { return none }
   record_count = bytes.load_le32(16)
@@ -171,7 +187,14 @@ pub fn decode(bytes: [u8], shape: Geometry, region: Region) -> Ledger? {
     invariant records.size == done
       and end_of(records) <= bytes.size
       and rest == bytes[end_of(records)..]
-    invariant has_records(bytes, records)
+    invariant has_records(bytes, records) and every record in records { record.is_allowed(shape) }
+    invariant every ledger: Ledger {
+      if ledger.is_spelled_by(bytes) { records == ledger.records[..done] }
+    }
+
+    prove every ledger: Ledger {
+      if ledger.is_spelled_by(bytes) { ledger.records[done].is_at(rest, 0) }
+    }
 
     record = try decode_record(rest, shape)
     rest = try rest.slice(record_head_size + record.name.size, rest.size)
@@ -180,11 +203,21 @@ pub fn decode(bytes: [u8], shape: Geometry, region: Region) -> Ledger? {
 
   if rest.size != Int(bytes.load_le32(20)) * run_size { return none }
   ledger = Ledger { records, runs: decode_runs(rest) }
+  prove ledger.is_spelled_by(bytes)
+  prove every other: Ledger {
+    if other.is_spelled_by(bytes) { other == ledger }
+  } by {
+    spelling_is_unique(other, ledger, bytes)
+  }
+
   if ledger.fits(shape, region) { ledger } else { none }
 }
 
 fn decode_record(bytes: [u8], shape: Geometry) -> Record? {
-  claim if result is some(record) { record.is_at(bytes, 0) }
+  claim if result is some(record) { record.is_at(bytes, 0) and record.is_allowed(shape) }
+  claim every record: Record {
+    if record.is_at(bytes, 0) and record.is_allowed(shape) { result == record }
+  }
 
   if bytes.size < record_head_size { return none }
   id = tag.load(bytes, 0)

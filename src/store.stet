@@ -387,6 +387,7 @@ spec fn restamps(current: Header, next: Header, ledgers: [Ledger], regions: [Reg
 fn write_ledger(current: Header, region: Region, contents: Ledger, change: u64, save: Tag) -> Stamp
     fails Error {
   proved require change > 0 and contents.belongs_in(current.geometry, region)
+  require contents.records.all(record => record.is_allowed(current.geometry))
   claim before Card.write(address, bytes) {
     spares_ledgers(current, address, address + bytes.size.ceil_div(block_size))
       and spares_all_data(current.geometry, address, address + bytes.size.ceil_div(block_size))
@@ -400,6 +401,13 @@ fn write_ledger(current: Header, region: Region, contents: Ledger, change: u64, 
       and result.checksum == xxh.xxh64(bytes[..result.size])
       and contents.is_spelled_by(bytes[..result.size])
       and save.is_at(bytes, 0)
+  }
+
+  // Every saved ledger reads back.
+  claim if succeeds {
+    last Card.write(_, bytes) returned :done
+      and result.size <= bytes.size
+      and ledger.decode(bytes[..result.size], current.geometry, region) == contents
   }
 
   claim if succeeds {
