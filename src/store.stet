@@ -418,7 +418,8 @@ fn write_ledger(current: Header, region: Region, contents: Ledger, change: u64, 
   side = 1 - current.stamps[region].side
   var bytes = contents.encode(save)
   proof ledger.fits_its_place(contents, bytes, shape, region)
-  stamp = Stamp { change, checksum: xxh.xxh64(bytes), size: u32(bytes.size), side }
+  size = u32.of(bytes.size) else fail :too_many_files  // Only a huge region has room for more.
+  stamp = Stamp { change, checksum: xxh.xxh64(bytes), size, side }
   bytes.grow_to(bytes.size.round_up(block_size), 0)
   device.write_blocks(shape.ledger_address(region, side), bytes)
   stamp
