@@ -5,7 +5,7 @@
 
 pub module
 
-part files, folders, promises, saving, waking
+part files, folders, promises, salvaging, saving, waking
 
 import ./card { Card, block_size }
 import ./src/cache { Cache }
@@ -16,6 +16,7 @@ import ./src/ledger { Record, Run }
 import ./src/merge
 import ./src/names { Names }
 import ./src/path
+import ./src/remains { Remains }
 import ./src/space { Homes }
 import ./src/store { Placed, Store }
 import ./src/tag { Tag }

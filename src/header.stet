@@ -92,7 +92,8 @@ pub fn Header.encode(self) -> List<u8> {
   out
 }
 
-fn decode(block: [u8]) -> Header? {
+// Returns none unless the block is one whole copy of a header.
+pub fn decode(block: [u8]) -> Header? {
   require block.size == block_size
   claim if result is some(header) { header.is_spelled_by(block) and header.is_in_bounds() }
   claim every header: Header {

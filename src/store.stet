@@ -34,7 +34,7 @@ spec fn stamps_all(current: Header, ledgers: [Ledger]) -> Bool {
     and every region, stamp in current.stamps { is_stamp_of(stamp, ledgers[region]) }
 }
 
-spec fn is_stamp_of(stamp: Stamp, ledger: Ledger) -> Bool {
+pub spec fn is_stamp_of(stamp: Stamp, ledger: Ledger) -> Bool {
   if stamp.change == 0 { return ledger.records.is_empty() and ledger.runs.is_empty() }
   any bytes: List<u8> {
     ledger.is_spelled_by(bytes) and bytes.size == stamp.size and xxh.xxh64(bytes) == stamp.checksum
@@ -73,7 +73,7 @@ pub fn Store.mount() -> Store fails Error {
   store
 }
 
-fn read_header() -> List<u8> fails Error {
+pub fn read_header() -> List<u8> fails Error {
   var copies = List.filled(header_copies * block_size, u8(0))
   device.read_blocks(0, edit copies)
   copies
@@ -113,8 +113,8 @@ pub fn Store.reload(edit self, take sighting: Sighting) -> Reloaded fails Error 
   claim if fails { @catalog.has_records_of(old @catalog) }
 
   // Only the regions whose stamps differ are read, with at most one read each.
-  claim never uses Card.read except [Store.read_ledger]
-  claim before Store.read_ledger(_, region, _) {
+  claim never uses Card.read except [read_ledger]
+  claim before read_ledger(_, region, _) {
     (old sighting).newest.header.stamps.get(region) != (old @current).stamps.get(region)
   }
 
@@ -137,7 +137,9 @@ pub fn Store.reload(edit self, take sighting: Sighting) -> Reloaded fails Error 
       }
     }
 
-    if stamp != @current.stamps[region] { fresh[region] = @read_ledger(region, stamp) }
+    if stamp != @current.stamps[region] {
+      fresh[region] = read_ledger(@current.geometry, region, stamp)
+    }
   }
 
   regions = fresh.keys()
@@ -153,20 +155,18 @@ spec fn changed_regions(first: Header, second: Header, end: Int) -> Int {
   range_list(0, end).count(region => first.stamps.get(region) != second.stamps.get(region))
 }
 
-fn Store.read_ledger(self, region: Region, stamp: Stamp) -> Ledger fails Error {
+pub fn read_ledger(shape: Geometry, region: Region, stamp: Stamp) -> Ledger fails Error {
   claim if succeeds { is_stamp_of(stamp, result) }
   claim Card.read.calls.size <= 1
-  claim before Card.read(address, _) {
-    address == @current.geometry.ledger_address(region, stamp.side)
-  }
+  claim before Card.read(address, _) { address == shape.ledger_address(region, stamp.side) }
 
   if stamp.change == 0 { return Ledger {} }
   var blocks = List.filled(Int(stamp.size).round_up(block_size), u8(0))
-  device.read_blocks(@current.geometry.ledger_address(region, stamp.side), edit blocks)
+  device.read_blocks(shape.ledger_address(region, stamp.side), edit blocks)
 
   bytes = blocks[..stamp.size]
   if xxh.xxh64(bytes) != stamp.checksum { fail :damaged }
-  ledger.decode(bytes, @current.geometry, region) else fail :damaged
+  ledger.decode(bytes, shape, region) else fail :damaged
 }
 
 // Saves the updates and their data, which is in order of its blocks, all or nothing. If it fails,

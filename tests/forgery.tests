@@ -2,18 +2,13 @@
 import xxh
 import ../card { block_size }
 import ../src/device
-import ../src/geometry { Region, header_copies }
 import ../src/header { Header, Stamp }
 import ../src/ledger { Ledger, Record }
 import ../src/store { Store }
 import ../src/tag
 import ../src/tags { Tags }
 
-pub fn header_on_card() -> Header {
-  var copies = List.filled(header_copies * block_size, u8(0))
-  device.read_blocks(0, edit copies)
-  header.newest(copies).header
-}
+pub fn header_on_card() -> Header { header.newest(store.read_header()).header }
 
 pub fn ledgers_on_card() -> List<Ledger> { Store.mount().catalog.ledgers }
 

@@ -1,0 +1,49 @@
+// Getting the files off a card that may be damaged.
+
+part of cardfs
+
+// A card as it was when it was salvaged, for reading only.
+pub type Salvage { remains: Remains }
+
+pub data SalvagedEntry {
+  name: Text,
+  kind: Kind,
+  size: Size,
+  // It's false for a file that has a part which may have been lost.
+  is_wholly_readable: Bool,
+}
+
+// Opens a card for reading, whether or not it's damaged. It needs one good header, and fails as
+// damaged if the good ledgers contradict each other.
+pub fn salvage() -> Salvage fails Error uses Card {
+  claim Card.write never called and Card.flush never called
+
+  Salvage { remains: Remains.read() }
+}
+
+// How many regions have a ledger that's bad or can't be read. Each takes the records and the blocks
+// that it kept.
+pub fn Salvage.lost_regions(self) -> Size { @remains.lost.size }
+
+// Returns what's in a folder, in order of name. What was in a folder whose record is lost is in one
+// named `lost N`, in the top folder.
+pub fn Salvage.list(self, folder: Str) -> List<SalvagedEntry> fails Error {
+  id = @find(folder)
+  if not @remains.catalog.is_folder(id) { fail :not_a_folder }
+  entries = @remains.children(id).map(record => {
+    is_wholly_readable = record.kind == :folder or @remains.has_bytes(record.id, 0, record.size)
+    SalvagedEntry { name: record.name, kind: record.kind, size: record.size, is_wholly_readable }
+  })
+
+  entries.sorted_by(entry => entry.name[..])
+}
+
+fn Salvage.find(self, at: Str) -> Tag fails Error {
+  var id = tag.root
+  for name in path.split(at) {
+    if not @remains.catalog.is_folder(id) { fail :not_a_folder }
+    id = @remains.catalog.names.get(id, name) else fail :not_found
+  }
+
+  id
+}

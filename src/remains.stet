@@ -1,0 +1,153 @@
+// What's left of a card's bookkeeping, when some of its regions may be lost.
+
+import ../card { block_size }
+import ./catalog { Catalog }
+import ./device
+import ./error { Error }
+import ./geometry { Geometry, Region, header_copies }
+import ./header { Header }
+import ./ledger { Ledger, Record, Run }
+import ./path
+import ./store
+import ./tag { Tag }
+
+// One failure doesn't show that a block is bad, since that's also how the slot reports a loan.
+const tries = 2
+
+pub type Remains {
+  pub readonly header: Header,
+  pub readonly lost: List<Region>,
+  // It has the good ledgers. A lost region's has only stand-ins for the records that those need.
+  pub readonly catalog: Catalog,
+}
+
+pub fn Remains.read() -> Remains fails Error {
+  current = read_header()
+  shape = current.geometry
+  if shape.region_address(shape.regions) > device.block_count() { fail :damaged }
+
+  var ledgers = Map<Region, Ledger>(), lost = List<Region>()
+  for region in 0..shape.regions {
+    if read_ledger(current, region) is some(ledger) {
+      ledgers[region] = ledger
+    } else {
+      lost.push(region)
+    }
+  }
+
+  // Any record that's missing was in a lost region, so those have room for the stand-ins.
+  for i, records in stand_ins(ledgers, shape).chunks(shape.records_per_region) {
+    region = lost.get(i) else fail :damaged
+    ledgers[region] = Ledger { records }
+  }
+
+  var catalog = Catalog(shape)
+  if catalog.replace(ledgers) is none { fail :damaged }
+  Remains { header: current, lost, catalog }
+}
+
+// Returns the header that counts, even if the card will only read one of its copies. The last read
+// is always one that succeeded, so any loan after it has still to be reported.
+fn read_header() -> Header fails Error {
+  for _ in 0..tries {
+    copies = store.read_header() catch _ { continue }
+    return header.newest(copies).header
+  }
+
+  var block = List.filled(block_size, u8(0))
+  for side in 0..header_copies {
+    device.read_blocks(side, edit block) catch _ { continue }
+    if header.decode(block) is some(found) { return found }
+  }
+
+  fail :card_failed
+}
+
+// Fails unless the card still has this header. One of its copies may have gone bad since.
+pub fn check_unchanged(seen: Header) fails Error {
+  now = read_header() catch e {
+    fail match e {
+      :not_formatted => Error.wrong_card
+      :damaged => Error.changed
+      else => e
+    }
+  }
+
+  if now.card != seen.card { fail :wrong_card }
+  if now != seen { fail :changed }
+}
+
+// Returns none if the region is lost.
+fn read_ledger(current: Header, region: Region) -> Ledger? fails Error {
+  for _ in 0..tries {
+    return store.read_ledger(current.geometry, region, current.stamps[region]) catch _ {
+      check_unchanged(current)
+      continue
+    }
+  }
+
+  none
+}
+
+// Returns a record for each id that the ledgers use but don't have, so that the catalog can check
+// them as it does a whole card's. A folder's is `lost N`. A file's has a name that no path can
+// have.
+fn stand_ins(ledgers: Map<Region, Ledger>, shape: Geometry) -> List<Record> {
+  var known = Set.of([tag.root]), top_names = Set<Text>()
+  for _, ledger in ledgers {
+    for record in ledger.records {
+      known.add(record.id)
+      if record.parent == tag.root { top_names.add(record.name) }
+    }
+  }
+
+  var records = List<Record>(), number = 0
+  for _, ledger in ledgers {
+    for Record { parent: id, .. } in ledger.records {
+      if not known.add(id) { continue }
+      number += 1
+      while top_names.has("lost {number}") { number += 1 }
+      records.push(Record {
+        id,
+        parent: tag.root,
+        name: "lost {number}",
+        kind: :folder,
+        version: id,
+      })
+    }
+  }
+
+  size = shape.data_blocks() * block_size
+  for _, ledger in ledgers {
+    for Run { file: id, .. } in ledger.runs {
+      if not known.add(id) { continue }
+      name = "/{records.size}"
+      records.push(Record { id, parent: tag.root, name, kind: :file, version: id, size })
+    }
+  }
+
+  records
+}
+
+// Returns what's in a folder, without the stand-ins for files.
+pub fn Remains.children(self, folder: Tag) -> List<Record> {
+  records = @catalog.names.children(folder).map(id => {
+    copy (@catalog.record(id) else panic("a name leads to a record"))
+  })
+
+  records.filter(record => path.is_name(record.name))
+}
+
+// Whether the file's bytes from `from` up to `to` are known. If a region is lost, a part that no
+// run covers may not be a gap.
+pub fn Remains.has_bytes(self, file: Tag, from: Size, to: Size) -> Bool {
+  if @lost.is_empty() or from >= to { return true }
+
+  var next = from / block_size
+  for run in @catalog.runs_between(file, from / block_size, to.ceil_div(block_size)) {
+    if run.index > next { return false }
+    next = run.index + run.count
+  }
+
+  next * block_size >= to
+}
