@@ -100,18 +100,8 @@ fn Volume.prepare_to_read(edit self, handle: Handle, from: Int, to: Int) -> Tag 
 fn Volume.read_range(edit self, id: Tag, at: Size, edit into: [u8], ahead: Size) fails Error {
   if @drafts.get(id) is some(draft) { return draft.read(at, edit into) }
 
-  end = at + into.size
-  var done = 0
-  for run in @store.catalog.runs_between(id, at / block_size, end.ceil_div(block_size) + ahead) {
-    from = max(run.index * block_size, at)
-    to = min((run.index + run.count) * block_size, end)
-    if from >= to { break }
-    into[done..from - at].fill(0)
-    @cache.read(run, from - run.index * block_size, edit into[from - at..to - at])
-    done = to - at
-  }
-
-  into[done..].fill(0)
+  end_block = (at + into.size).ceil_div(block_size) + ahead
+  @cache.read_runs(@store.catalog.runs_between(id, at / block_size, end_block), at, edit into)
 }
 
 // Writes all of the bytes or none. A gap between the end of the file and `at` reads as zeros.

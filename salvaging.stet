@@ -38,6 +38,38 @@ pub fn Salvage.list(self, folder: Str) -> List<SalvagedEntry> fails Error {
   entries.sorted_by(entry => entry.name[..])
 }
 
+// Returns how many bytes were read, which is fewer than asked for only at the end of the file. It
+// fails as damaged if they touch a block that may have been lost.
+pub fn Salvage.read(self, file: Str, at: Size, edit into: [u8]) -> Size fails Error uses Card {
+  claim Card.write never called and Card.flush never called
+
+  record = @find_file(file)
+  size = min(into.size, max(0, record.size - at))
+  runs = @remains.runs_to_read(record.id, at, at + size)
+  @read_runs(runs, at, edit into[..size])
+  size
+}
+
+pub fn Salvage.read_all(self, file: Str) -> List<u8> fails Error uses Card {
+  claim Card.write never called and Card.flush never called
+
+  record = @find_file(file)
+  runs = @remains.runs_to_read(record.id, 0, record.size)
+  var bytes = List.filled(record.size, u8(0))
+  @read_runs(runs, 0, edit bytes)
+  bytes
+}
+
+// Nothing is cached or read ahead, so a bad block only fails the reads that need it.
+fn Salvage.read_runs(self, runs: [Run], at: Size, edit into: [u8]) fails Error {
+  var empty = Cache(@remains.catalog.shape, 0)
+  empty.read_runs(runs, at, edit into)
+}
+
+fn Salvage.find_file(self, at: Str) -> read Record fails Error {
+  @remains.catalog.file(@find(at)) else fail :not_a_file
+}
+
 fn Salvage.find(self, at: Str) -> Tag fails Error {
   var id = tag.root
   for name in path.split(at) {

@@ -48,6 +48,21 @@ pub fn Cache.forget(edit self, run: Run) {
   }
 }
 
+// Fills `into` with a file's bytes from `at` on, given its runs from there. Gaps are zeros.
+pub fn Cache.read_runs(edit self, runs: [Run], at: Size, edit into: [u8]) fails Error {
+  var done = 0
+  for run in runs {
+    from = max(run.index * block_size, at)
+    to = min((run.index + run.count) * block_size, at + into.size)
+    if from >= to { break }
+    into[done..from - at].fill(0)
+    @read(run, from - run.index * block_size, edit into[from - at..to - at])
+    done = to - at
+  }
+
+  into[done..].fill(0)
+}
+
 // Fills `into` from the run, starting `offset` bytes in. A trip to the card also brings in what
 // follows, as far as the run goes.
 pub fn Cache.read(edit self, run: Run, offset: Size, edit into: [u8]) fails Error {

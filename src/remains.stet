@@ -15,7 +15,7 @@ import ./tag { Tag }
 const tries = 2
 
 pub type Remains {
-  pub readonly header: Header,
+  header: Header,
   pub readonly lost: List<Region>,
   // It has the good ledgers. A lost region's has only stand-ins for the records that those need.
   pub readonly catalog: Catalog,
@@ -64,7 +64,7 @@ fn read_header() -> Header fails Error {
 }
 
 // Fails unless the card still has this header. One of its copies may have gone bad since.
-pub fn check_unchanged(seen: Header) fails Error {
+fn check_unchanged(seen: Header) fails Error {
   now = read_header() catch e {
     fail match e {
       :not_formatted => Error.wrong_card
@@ -150,4 +150,12 @@ pub fn Remains.has_bytes(self, file: Tag, from: Size, to: Size) -> Bool {
   }
 
   next * block_size >= to
+}
+
+// Returns the runs that hold those bytes. The card's blocks may belong to other files by now, so
+// it's checked first.
+pub fn Remains.runs_to_read(self, file: Tag, from: Size, to: Size) -> List<Run> fails Error {
+  check_unchanged(@header)
+  if not @has_bytes(file, from, to) { fail :damaged }
+  @catalog.runs_between(file, from / block_size, to.ceil_div(block_size))
 }

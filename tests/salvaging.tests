@@ -5,7 +5,7 @@ import ../src/ledger { Ledger, Record, Run }
 import ../src/tag { Tag }
 import ./damage { WornCard, flip_a_bit, ledger_address }
 import ./forgery { forge, ledgers_on_card, record_at }
-import ./helpers { save }
+import ./helpers { blocks_of, save }
 
 with Card = SimulatedCard(1026)
 
@@ -62,8 +62,14 @@ test "a ledger that's bad or can't be read takes only its own records" {
     salvage = cardfs.salvage()
     kept = numbers(0, 31) + numbers(63, 100)
     expect salvage.lost_regions() == 1 and salvage.list("notes") == notes(kept, true)
-    expect salvage.list("notes/n31") fails :not_found
+    for number in kept {
+      expect salvage.read_all("notes/n{number}") == "note {number}".bytes
+    }
+
+    expect salvage.read_all("notes/n31") fails :not_found
+    expect salvage.read_all(each("", "notes")) fails :not_a_file
     expect salvage.list("notes/n30") fails :not_a_folder
+    expect salvage.list("notes/n30/x") fails :not_a_folder
     expect names_in(salvage, "") == ["notes"]
   }
 }
@@ -76,6 +82,81 @@ test "what was in a lost folder is in `lost 1`" {
   expect salvage.list("/")
     == [SalvagedEntry { name: "lost 1", kind: :folder, size: 0, is_wholly_readable: true }]
   expect salvage.list("lost 1") == notes(numbers(31, 100), false)
+  for number in 31..100 { expect salvage.read_all("lost 1/n{number}") fails :damaged }
+}
+
+test "a gap reads as zeros only if no region is lost" {
+  make_notes()
+  var volume = cardfs.mount()
+  sparse = volume.create("sparse")
+  volume.append(sparse, blocks_of('s', 1))
+  volume.resize(sparse, 8192)
+  volume.sync()
+
+  whole = cardfs.salvage()
+  entry = SalvagedEntry { name: "sparse", kind: :file, size: 8192, is_wholly_readable: true }
+  expect whole.lost_regions() == 0 and whole.list("")[1] == entry
+  expect whole.read_all("sparse").utf8_lossy() == blocks_of('s', 1) + blocks_of('\u{0}', 1)
+
+  flip_a_bit(ledger_address(1))
+  salvage = cardfs.salvage()
+  expect salvage.list("")[1] == SalvagedEntry { ..entry, is_wholly_readable: false }
+  var bytes = List.filled(4097, u8('?'))
+  expect salvage.read("sparse", 0, edit bytes[..4096]) == 4096
+  expect bytes.utf8_lossy() == blocks_of('s', 1) + "?"
+  expect salvage.read("sparse", 0, edit bytes) fails :damaged
+
+  // A read of no bytes touches no block.
+  expect salvage.read("sparse", 5000, edit bytes[..0]) == 0
+  expect salvage.read("sparse", each(8192, 9000), edit bytes) == 0
+}
+
+test "a read fails once the card has changed, though it was read before" {
+  make_notes()
+  salvage = cardfs.salvage()
+  expect salvage.read_all("notes/n5") == "note 5".bytes
+
+  var theirs = cardfs.mount(), bytes = [u8(0); 4]
+  theirs.remove("notes/n5")
+  save(edit theirs, "otters", "2")
+  expect salvage.read_all("notes/n5") fails :changed
+  expect salvage.read("notes/n6", 0, edit bytes) fails :changed
+  expect salvage.list("notes") == notes(numbers(0, 100), true)
+}
+
+test "a read fails on another card, and works again on the right one" {
+  make_notes()
+  salvage = cardfs.salvage()
+  with Card = SimulatedCard(1026) {
+    expect salvage.read_all("notes/n5") fails :wrong_card
+    make_notes()
+    expect salvage.read_all("notes/n5") fails :wrong_card
+  }
+
+  expect salvage.read_all("notes/n5") == "note 5".bytes
+}
+
+test "reads go on if one header goes bad after salvaging, but not if both do" {
+  make_notes()
+  salvage = cardfs.salvage()
+  (first, second) = each((0, 1), (1, 0))
+  flip_a_bit(first)
+  expect salvage.read_all("notes/n5") == "note 5".bytes
+  flip_a_bit(second)
+  expect salvage.read_all("notes/n5") fails :changed
+}
+
+test "a data block that can't be read fails only the reads that need it" {
+  var (worn, _) = worn_notes(0)
+  with Card = edit worn.card {
+    worn.bad_blocks.push(forgery.header_on_card().geometry.data_address(5))
+  }
+
+  with Card = edit worn {
+    salvage = cardfs.salvage()
+    expect salvage.read_all("notes/n5") fails :card_failed
+    expect salvage.read_all("notes/n4") == "note 4".bytes
+  }
 }
 
 test "each lost folder gets a number whose name isn't taken" {
@@ -105,6 +186,7 @@ test "one header that's good and can be read is enough" {
 
   salvage = with Card = edit worn { cardfs.salvage() }
   expect salvage.lost_regions() == 0 and salvage.list("notes") == notes(numbers(0, 100), true)
+  with Card = edit worn { expect salvage.read_all("notes/n5") == "note 5".bytes }
 
   with Card = edit worn.card { flip_a_bit(second) }
   with Card = edit worn {

@@ -99,3 +99,27 @@ test "a loan in the middle of a read doesn't give it another file's bytes" {
     expect mine.wake().notices == [:removed("map")]
   }
 }
+
+test "a loan in the middle of salvaging doesn't pass for a lost region" {
+  calls = each(0..3)  // This makes three calls, of which the last reads a ledger.
+  loan = Loan { seed: 0, is_edited: each(true, false) }
+  var (slot, _) = slot_and_machine(calls, loan)
+  with Card = edit slot {
+    if calls == 1 {
+      expect cardfs.salvage() fails :card_failed
+    } else if calls == 2 and loan.is_edited {
+      expect cardfs.salvage() fails :changed
+    } else {
+      expect cardfs.salvage().lost_regions() == 0
+    }
+  }
+}
+
+test "a loan in the middle of a salvaged read doesn't give it another file's bytes" {
+  var (slot, _) = slot_and_machine(1, Loan { seed: 0, is_edited: true })
+  salvage = with Card = edit slot.card { cardfs.salvage() }
+  with Card = edit slot {
+    expect salvage.read_all("map") fails :card_failed
+    expect salvage.read_all("map") fails :changed
+  }
+}
