@@ -2,10 +2,11 @@
 // a forgery. But no call may panic, lose an unsaved write, or leave a card that won't mount.
 import random { Rng }
 import ../card { Card, block_size }
-import ../cardfs { Error, Handle, Options, Volume }
+import ../cardfs { Error, Handle, Options, Salvage, Volume }
 import ../simulated { SimulatedCard }
 import ../src/ledger { Ledger, Record, Run }
 import ../src/tag { Tag }
+import ./damage { flip_a_bit, ledger_address }
 import ./forgery { forge, ledgers_on_card }
 
 const paths: List<Text> = ["a", "b", "c", "a/a", "a/b", "b/a", "a/a/a"]
@@ -90,6 +91,34 @@ fn can_mount() -> Bool {
   true
 }
 
+fn read_salvaged(salvage: Salvage, folder: Str) {
+  for entry in salvage.list(folder) {
+    at = "{folder}/{entry.name}"
+    if entry.kind == :folder {
+      read_salvaged(salvage, at)
+    } else if entry.is_wholly_readable {
+      expect salvage.read_all(at).size == entry.size
+    } else {
+      expect salvage.read_all(at) fails :damaged
+    }
+  }
+}
+
+// Salvaging takes just the cards that mount, and more if a lost region may explain what's missing.
+fn check_salvaging(edit rng: Rng, is_sound: Bool) {
+  has_loss = rng.chance(0.5)
+  if has_loss { flip_a_bit(ledger_address(rng.below(2))) }
+  salvage = cardfs.salvage() catch :damaged {
+    expect not is_sound
+    return
+  }
+
+  // A forged ledger that can't be decoded is lost too.
+  if not has_loss { expect is_sound == (salvage.lost_regions() == 0) }
+  expect is_sound or salvage.lost_regions() > 0
+  read_salvaged(salvage, "")
+}
+
 fn play(seed: Int) {
   var rng = random.new(seed), card = SimulatedCard(34)
   var machine = with Card = edit card {
@@ -107,6 +136,7 @@ fn play(seed: Int) {
       can_mount()
     }
 
+    with Card = copy forged { check_salvaging(edit rng, is_sound) }
     with Card = edit forged {
       if not is_sound {
         expect machine.volume.wake() fails :damaged
