@@ -1,5 +1,5 @@
 import ../card { Card, block_size }
-import ../cardfs { Salvage, SalvagedEntry }
+import ../cardfs { Salvage, SalvagedEntry, Volume }
 import ../simulated { SimulatedCard }
 import ../src/ledger { Ledger, Record, Run }
 import ../src/tag { Tag }
@@ -252,5 +252,48 @@ test "good ledgers that contradict each other can't be salvaged" {
     expect cardfs.salvage().lost_regions() == 1
   } else {
     expect cardfs.salvage() fails :damaged
+  }
+}
+
+// Returns a card whose log is "wet" by header 1 and "dry" by header 0, and the machine that left it
+// so.
+fn cut_a_sync_between_its_headers() -> (SimulatedCard, Volume) {
+  var card = SimulatedCard(1026)
+  mine = with Card = edit card {
+    cardfs.format(4)
+    var volume = cardfs.mount()
+    log = save(edit volume, "log", "dry")
+    volume.write(log, 0, "wet")
+    Card.fail_after(6)
+    expect volume.sync() fails :card_failed
+    Card.stop_failing()
+    volume
+  }
+
+  (card, mine)
+}
+
+test "a bad header doesn't bring back older bytes once a sync has been repeated" {
+  var (card, mine) = cut_a_sync_between_its_headers()
+  with Card = edit card {
+    if each(true, false) { _ = mine.wake() }
+    mine.sync()
+
+    flip_a_bit(each(0, 1))
+    expect cardfs.salvage().read_all("log").utf8_lossy() == "wet"
+  }
+}
+
+test "a bad header doesn't lead to a block that a later save has reused" {
+  var (card, _) = cut_a_sync_between_its_headers()
+  with Card = edit card {
+    var theirs = cardfs.mount()
+    theirs.append(theirs.create("note"), "hello")  // This gets the block that had "dry".
+    Card.fail_after(each(2..7))
+    expect theirs.sync() fails :card_failed
+    Card.stop_failing()
+
+    flip_a_bit(1)
+    expect cardfs.salvage().read_all("log").utf8_lossy() == "wet"
   }
 }
