@@ -1,11 +1,14 @@
-// A card is given a random history and then random damage. What's salvaged is compared with what
-// the rules say, given the ledgers and the files that it had before.
+// A card is given a random history, in which any save may be cut, and after each step a copy of it
+// is damaged at random. What's salvaged is compared with what the rules say, given the ledgers and
+// the files that it had before.
 import random { Rng }
 import ../card { Card, block_size }
 import ../cardfs { Error, Salvage, SalvagedEntry, Volume }
 import ../simulated { SimulatedCard }
 import ../src/device
+import ../src/header
 import ../src/ledger { Ledger, Record }
+import ../src/store
 import ../src/tag { Tag }
 import ./damage { WornCard, flip_a_bit, ledger_address }
 import ./forgery { header_on_card, ledgers_on_card, record_at }
@@ -152,36 +155,61 @@ fn bring_back_older_ledger(region: Int) {
   device.write_blocks(ledger_address(region), older)
 }
 
-test "salvaging gives just what's in the good ledgers, with the bytes that were saved" (seed: Int) {
-  set_time_limit(120s)
-  var rng = random.new(seed), versions = Versions()
-  var worn = WornCard { card: SimulatedCard(42) }  // Each region has 8 records and 6 blocks.
-  left = with Card = edit worn.card {
-    cardfs.format(5)
-    for step in 0..rng.below(60) {
-      var volume = cardfs.mount()
-      save_a_change(edit rng, step, edit volume) catch :full | :exists {}
-      note_new_versions(edit versions)
+// If the last call succeeded, losing a header loses nothing. Otherwise it may undo a save that
+// failed.
+fn damage_and_salvage(edit rng: Rng, card: SimulatedCard, versions: Versions, is_synced: Bool) {
+  var worn = WornCard { card }, left = Left { versions }
+  with Card = edit worn.card {
+    before = ledgers_on_card()
+    if store.read_header().chunks(block_size).all(block => header.decode(block) is not none) {
+      if rng.chance(0.7) { flip_a_bit(rng.below(2)) }
+      if is_synced { expect ledgers_on_card() == before }
     }
 
-    if rng.chance(0.3) { flip_a_bit(rng.below(2)) }
-    var kept = Left { versions }
     for region, ledger in ledgers_on_card() {
-      if header_on_card().stamps[region].change == 0 or rng.chance(0.75) {
-        kept.good.push(ledger)
+      if header_on_card().stamps[region].change == 0 or rng.chance(0.8) {
+        left.good.push(ledger)
         continue
       }
 
-      kept.lost_regions += 1
+      left.lost_regions += 1
       match rng.below(3) {
         0 => flip_a_bit(ledger_address(region))
         1 => worn.bad_blocks.push(ledger_address(region))
         else => bring_back_older_ledger(region)
       }
     }
-
-    kept
   }
 
   with Card = edit worn { left.check(edit rng, cardfs.salvage()) }
+}
+
+test "salvaging gives just what's in the good ledgers, with the bytes that were saved" (seed: Int) {
+  set_time_limit(120s)
+  var rng = random.new(seed), versions = Versions()
+  var card = SimulatedCard(42)  // Each region has 8 records and 6 blocks.
+  with Card = edit card { cardfs.format(5) }
+  for step in 0..60 {
+    var is_synced = true
+    with Card = edit card {
+      var volume = cardfs.mount()
+      if rng.chance(0.5) { Card.fail_after(2 + rng.below(9)) }
+      save_a_change(edit rng, step, edit volume) catch :full | :exists | :too_many_files
+          | :card_failed {
+        is_synced = false
+      }
+
+      Card.stop_failing()
+      if rng.chance(0.3) { Card.lose_power(rng.below(1000)) }
+      if not is_synced and rng.chance(0.2) {
+        _ = volume.wake()
+        is_synced = true
+        volume.sync() catch :full { is_synced = false }
+      }
+
+      note_new_versions(edit versions)
+    }
+
+    damage_and_salvage(edit rng, card, versions, is_synced)
+  }
 }
