@@ -38,8 +38,9 @@ None.
 - If two of this machine's files want the same new name, either may get it.
 - A sync that failed but reached the card isn't a conflict. Only a file's last try is remembered, so
   an earlier one that turns up on a copy of the card counts as another machine's edit.
-- A save that was cut between its two headers has only one until the next save, so a bad block there
-  undoes it.
+- A save that failed between its two headers has only one, so a bad block there undoes it, whole.
+  The next save, or the next `sync` by a machine that has seen it, writes the other. That is the
+  only time that a `sync` with nothing unsaved goes to the card.
 - If the folder of an unsaved file has been removed, the file goes to the top folder.
 - A handle whose file was removed with no unsaved writes fails as gone. Removing a file on this
   machine discards its unsaved writes too.

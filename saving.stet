@@ -15,14 +15,18 @@ pub fn Volume.unsaved_files(self) -> List<Text> { @drafts.map((id, _) => @path_t
 // Saves every new file and unsaved write, in one step. If another machine has used up the space or
 // the records that they need, it saves the files that still fit, keeps the rest, and fails.
 pub fn Volume.sync(edit self) fails Error uses Card {
-  claim if succeeds { @drafts.is_empty() }
+  claim if succeeds { @drafts.is_empty() and not @store.has_older_header() }
 
-  if @drafts.is_empty() { return }
+  if @drafts.is_empty() and not @store.has_older_header() { return }
   @catch_up()
+
+  // A save that failed may have reached only one header, and a bad block there would undo it.
+  if @drafts.is_empty() and @store.has_older_header() { @save_drafts([]) }
 
   // A save frees the blocks that it replaces, which may make room for the drafts that are left.
   while not @drafts.is_empty() {
     invariant if (old self).is_current() { @is_current() }
+    invariant if @drafts.is_empty() { not @store.has_older_header() }
 
     _ = @find_homes()
     ready = @ready_drafts()
@@ -79,6 +83,7 @@ fn Volume.ready_drafts(self) -> List<Tag> {
 fn Volume.save_drafts(edit self, ids: [Tag]) fails Error {
   claim @tags.follows(old @tags) and identical(@open_files, old @open_files)
   claim if (old self).is_current() { @is_current() }
+  claim if succeeds { not @store.has_older_header() }
 
   // A file's contents only ever replace the version that they were made from.
   claim before Store.save(saver, updates, _, _) {

@@ -169,6 +169,14 @@ pub fn read_ledger(shape: Geometry, region: Region, stamp: Stamp) -> Ledger fail
   ledger.decode(bytes, shape, region) else fail :damaged
 }
 
+// Whether one copy of the header is whole but out of date, as a save that's cut short may leave it.
+// That's the one that would count if the other went bad.
+pub fn Store.has_older_header(self) -> Bool {
+  @header_copy(0) != @header_copy(1) and header.decode(@header_copy(1 - @side)) is not none
+}
+
+fn Store.header_copy(self, side: Side) -> [u8] { @seen[side * block_size..][..block_size] }
+
 // Saves the updates and their data, which is in order of its blocks, all or nothing. If it fails,
 // the catalog is as it was, and the next look shows whether the save reached the card after all.
 pub fn Store.save(edit self, updates: [Update], data: [Placed], save: Tag) fails Error {
@@ -202,6 +210,15 @@ pub fn Store.save(edit self, updates: [Update], data: [Placed], save: Tag) fails
 
   claim if succeeds { is_flushed() }
 
+  // An older header may lead to blocks and ledgers that are free now, so it's replaced first.
+  claim before Card.write(address, _) {
+    if address >= header_copies and (old self).has_older_header() {
+      Store.replace_older_header returned _
+    }
+  }
+
+  claim if succeeds { not @has_older_header() }
+
   // If it succeeds, the header that it remembers is the one that it wrote.
   claim if succeeds {
     last Card.write(_, bytes) returned :done
@@ -210,6 +227,7 @@ pub fn Store.save(edit self, updates: [Update], data: [Placed], save: Tag) fails
   }
 
   if read_header() != @seen { fail :changed }
+  if @has_older_header() { @replace_older_header() }
   @write_data(data)
 
   // The catalog takes the new ledgers first, so that one that it refuses never reaches the card.
@@ -229,6 +247,18 @@ pub fn Store.save(edit self, updates: [Update], data: [Placed], save: Tag) fails
   @current = next
   @seen = copies
   @side = 0
+}
+
+fn Store.replace_older_header(self) fails Error {
+  claim if succeeds {
+    is_flushed()
+      and last Card.write(address, bytes) returned :done
+      and address == 1 - @side
+      and bytes == @header_copy(@side)
+  }
+
+  device.write_blocks(1 - @side, @header_copy(@side))
+  device.flush()
 }
 
 // Whether the card has done all that it's been asked to so far.
@@ -345,6 +375,8 @@ fn publish(
   claim if succeeds {
     last Card.write(_, bytes) returned :done and bytes == result.1[..block_size]
   }
+
+  claim if succeeds { result.1[..block_size] == result.1[block_size..] }
 
   claim if succeeds { is_flushed() }
 

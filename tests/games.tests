@@ -142,8 +142,10 @@ fn Machine.take_turn(edit self, edit world: World, step: Step, cut: Size?) {
   if @view.is_idle(step) {
     expect outcome == :done
   } else if not is_cut or not ends_in_catching_up(calls, before.header) {
-    if not calls.is_empty() { @catch_up(edit world, before.header) }
-    if step is :sync {
+    if not calls.is_empty() { @catch_up(edit world, before) }
+    if step is :sync and @view.drafts.is_empty() {
+      @follow_empty_sync(edit world, outcome, calls)
+    } else if step is :sync {
       @follow_sync(edit world, outcome, before)
     } else {
       @follow(edit world, step, outcome, before)
@@ -195,9 +197,10 @@ fn Machine.is_cached(self, handle: Size) -> Bool {
   @cached is some(editions) and editions.has(item.edition)
 }
 
-fn Machine.catch_up(edit self, edit world: World, header: Header) {
-  @regions_changed += @changed_regions(header).size
-  @header = header
+fn Machine.catch_up(edit self, edit world: World, card: Bookkeeping) {
+  @regions_changed += @changed_regions(card.header).size
+  @header = card.header
+  @view.has_older_header = card.has_older_header
   world.slot.earlier = none
   if edit @cached is some(editions) {
     trees = [@view.seen.tree, world.slot.saved.tree]
@@ -267,6 +270,7 @@ fn in_order(notices: [Notice]) -> List<Text> { notices.map(notice => "{notice}")
 fn Machine.save(edit self, edit world: World, tree: Tree) {
   world.slot.saved = Saved { tree, save: world.counter.next() }
   @view.seen = world.slot.saved
+  @view.has_older_header = false
   @header = world.slot.spy.header()
 }
 
@@ -274,6 +278,19 @@ fn Machine.save(edit self, edit world: World, tree: Tree) {
 fn World.fail_to_save(edit self, tree: Tree) {
   @slot.earlier = replace(edit @slot.saved, Saved { tree, save: @counter.next() })
   @tally.failed_saves += 1
+}
+
+// With no file to save, a sync only writes if it has an older header to replace.
+fn Machine.follow_empty_sync(edit self, edit world: World, outcome: Outcome, calls: [Call]) {
+  if not @view.has_older_header {
+    expect outcome == :done and not calls.any(call => call is :write(_))
+  } else if outcome == :done {
+    expect not world.slot.spy.has_older_header()
+    @view.has_older_header = false
+  } else {
+    expect outcome == :refused(:card_failed)
+    world.slot.earlier = world.slot.saved
+  }
 }
 
 // A sync may take several saves, and only the last can have failed.
@@ -412,7 +429,7 @@ fn listing(volume: Volume) -> List<(Text, Entry)> {
   found.sorted_by(((at, _)) => at[..])
 }
 
-data Bookkeeping { header: Header, catalog: Catalog }
+data Bookkeeping { header: Header, has_older_header: Bool, catalog: Catalog }
 
 fn Bookkeeping.version_at(self, at: Str) -> Tag? {
   var id = tag.root
@@ -423,7 +440,7 @@ fn Bookkeeping.version_at(self, at: Str) -> Tag? {
 // Mounting flushes the card, so this looks at a copy.
 fn Slot.bookkeeping(edit self) -> Bookkeeping {
   catalog = with Card = copy @spy.card { Store.mount().catalog }
-  Bookkeeping { header: @spy.header(), catalog }
+  Bookkeeping { header: @spy.header(), has_older_header: @spy.has_older_header(), catalog }
 }
 
 // Checks the card, as a machine that has never seen it finds it.
@@ -457,6 +474,7 @@ fn World.mount(edit self, edit rng: Rng) -> Machine {
       max_blocks: header.geometry.data_blocks(),
       max_held_bytes,
       seen: @slot.saved,
+      has_older_header: @slot.spy.has_older_header(),
     },
     header,
     cached: if has_large_cache { Set() } else { none },

@@ -134,6 +134,8 @@ pub data View {
   handles: List<Int?> = [],
   // Whether some unsaved blocks may be without homes. The rules don't say which.
   is_crowded: Bool = false,
+  // Whether it last saw the card with a save that had been cut between its two headers.
+  has_older_header: Bool = false,
   // What has been found since the last wake.
   has_news: Bool = false,
   edited: Set<Int> = Set(),
@@ -297,7 +299,7 @@ fn View.set_aside(edit self, number: Int, draft: Draft, old_path: Str, new_numbe
 pub fn View.is_idle(self, step: Step) -> Bool {
   match step {
     :resize(handle, size) => (@item_of(handle) catch _ { return false }).contents.size == size
-    :sync => @drafts.is_empty()
+    :sync => @drafts.is_empty() and not @has_older_header
     else => false
   }
 }

@@ -32,10 +32,18 @@ pub Spy is Card {
 }
 
 // Returns the header that counts. This call isn't noted.
-pub fn Spy.header(edit self) -> Header {
+pub fn Spy.header(edit self) -> Header { newest(@copies()) }
+
+// Whether the card has two whole headers that differ. This call isn't noted either.
+pub fn Spy.has_older_header(edit self) -> Bool {
+  headers = @copies().chunks(block_size).filter_map(block => header.decode(block))
+  headers.size == 2 and headers[0] != headers[1]
+}
+
+fn Spy.copies(edit self) -> List<u8> {
   var copies = List.filled(header_copies * block_size, u8(0))
   with Card = edit @card { expect Card.read(0, edit copies) == :done }
-  newest(copies)
+  copies
 }
 
 fn newest(copies: [u8]) -> Header {
