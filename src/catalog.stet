@@ -58,6 +58,17 @@ spec fn Catalog.indexes_blocks(self, ledgers: [Ledger]) -> Bool {
 
 pub spec fn Catalog.has_run(self, run: Run) -> Bool { lists(@runs, run) }
 
+// Whether one of the file's runs puts each of the part's blocks where the part does.
+pub spec fn Catalog.gives(self, file: Tag, part: Run) -> Bool {
+  any run: Run {
+    @has_run(run)
+      and run.file == file
+      and run.index <= part.index
+      and part.index + part.count <= run.index + run.count
+      and part.block - run.block == part.index - run.index
+  }
+}
+
 spec fn has_entry(ledgers: [Ledger], entry: Entry) -> Bool {
   entry.region < ledgers.size and ledgers[entry.region].records.has(entry.record)
 }
@@ -138,6 +149,8 @@ pub fn Catalog.quiet_region(self) -> Region {
 
 // Returns the parts of a file's runs that hold its blocks from index `from` up to `to`.
 pub fn Catalog.runs_between(self, file: Tag, from: Int, to: Int) -> List<Run> {
+  claim every part in result { @gives(file, part) }
+
   runs = @runs_of(file)
   var parts = List<Run>()
   for run in runs[runs.partition_point(each => each.index + each.count <= from)..] {
