@@ -1,6 +1,6 @@
-// Runs a loan on a 32 GiB card with 100,000 notes and a 512 MiB film, checks the results, and
-// prints how long each part took.
-import cardfs { Volume }
+// Runs a loan on a 32 GiB card with 100,000 notes and a 512 MiB film, and then salvages it.
+// It checks the results, and prints how long each part took.
+import cardfs { Salvage, Volume }
 import random
 import cardfs/card { Card, block_size }
 import cardfs/simulated { SimulatedCard, Traffic }
@@ -24,6 +24,7 @@ table Job        | title: Str {
   sync_each_note | "edit and sync 1,000 notes in turn"
   wake           | "wake"
   sync           | "sync"
+  salvage        | "salvage and read every file"
 }
 
 // Does the job with the card in the slot, and prints its time and its traffic.
@@ -46,6 +47,7 @@ fn timed(
       :sync_each_note => append_to_notes(edit volume, 1000, ", Ben", true)
       :wake => _ = volume.wake()
       :sync => volume.sync()
+      :salvage => with Card = WornCard {} { read_salvaged_files(cardfs.salvage()) }
     }
   }
 
@@ -107,6 +109,43 @@ fn append_to_notes(edit volume: Volume, count: Size, text: Str, sync_each: Bool)
   }
 }
 
+// It won't read either of region 0's ledgers, which begin in the 1,000 blocks after the headers.
+type WornCard {}
+
+WornCard is Card {
+  forward block_count, flush
+
+  fn write(self, _first_block: Size, _bytes: [u8]) -> Card.write { panic("salvaging never writes") }
+
+  fn read(self, first_block: Size, edit into: [u8]) -> Card.read {
+    if 2 <= first_block < 1002 { :failed } else { Card.read(first_block, edit into) }
+  }
+}
+
+// Region 0 is lost, with its blocks and some of the folders.
+fn read_salvaged_files(salvage: Salvage) {
+  var waiting: List<Text> = [""], piece = List.filled(piece_size, u8(0)), readable = 0
+  while waiting.pop() is some(folder) {
+    for entry in salvage.list(folder) {
+      path = "{folder}/{entry.name}"
+      if entry.kind == :folder {
+        waiting.push(path)
+      } else if entry.name == "film" {
+        for number in 0..film_pieces {
+          _ = salvage.read(path, number * piece_size, edit piece) catch :damaged { continue }
+          check(piece == film_piece(number), "what's left of the film is right")
+        }
+      } else if entry.is_wholly_readable {
+        title = entry.name.trim_suffix(".txt").trim_suffix(" (conflict 1)")
+        check(salvage.read_all(path).utf8_lossy().cut(',').0 == title, "each note is its own")
+        readable += 1
+      }
+    }
+  }
+
+  check(salvage.lost_regions() == 1 and readable > notes * 98 / 100, "most notes are salvaged")
+}
+
 fn text_at(edit volume: Volume, path: Str) -> Text {
   volume.read_all(volume.open(path)).utf8_lossy()
 }
@@ -147,4 +186,6 @@ fn main() {
       check(text_at(edit cleo, copy_path) == "note {number}, Ana", "Ana's versions survive")
     }
   }
+
+  timed(:salvage, edit ana, edit card)
 }
