@@ -1,7 +1,9 @@
 # Notes
 
 ## Open questions about the spec
-None.
+- **May `read_all` run out of memory?** Rule 7 says that nothing on a card makes a call panic, but a
+  file can be larger than memory, even if it's all gaps, and running out is a panic. Here that's left
+  to the caller, who can see the size and read in pieces. The alternative is a limit in `Options`.
 
 ## Rules that must always hold
 1. My laptop never writes over what my colleague saved, even if nobody told it that the card was out.
@@ -31,6 +33,14 @@ None.
   be detected.
 - `mount` and `wake` make up for one bad header block, and refuse any other damage to the
   bookkeeping. `salvage` reads what's left.
+- `salvage` makes up for a header block that can't be read, too. It tries a ledger twice before it
+  counts the region as lost, and fails as a read would if the card has changed meanwhile. A header
+  that describes more blocks than the card has is damaged, as it is for `mount`.
+- Good ledgers contradict each other if they break a rule of a sound card, within one ledger or
+  across several, or if they need more missing records than the lost regions had room for.
+- For a salvaged read, a blank card is another card, and one whose headers have both gone bad has
+  changed. A read of no bytes touches no block. A data block that the card won't read fails the read
+  as `:card_failed`, and the listing doesn't foresee that. A folder is always marked as readable.
 - In a conflict, the version on the card keeps the name. This machine's becomes `name (conflict N).ext`
   in the same folder, with the first free N, and this machine's handles follow it.
 - Any two edits of one file conflict, even if they touch different bytes or give the same contents.
@@ -38,9 +48,9 @@ None.
 - If two of this machine's files want the same new name, either may get it.
 - A sync that failed but reached the card isn't a conflict. Only a file's last try is remembered, so
   an earlier one that turns up on a copy of the card counts as another machine's edit.
-- A save that failed between its two headers has only one, so a bad block there undoes it, whole.
-  The next save, or the next `sync` by a machine that has seen it, writes the other. That is the
-  only time that a `sync` with nothing unsaved goes to the card.
+- A save that failed between its two headers has only one, so a bad block there undoes it, whole,
+  for `mount` and `salvage` alike. The next save, or the next `sync` by a machine that has seen it,
+  writes the other. That is the only time that a `sync` with nothing unsaved goes to the card.
 - If the folder of an unsaved file has been removed, the file goes to the top folder.
 - A handle whose file was removed with no unsaved writes fails as gone. Removing a file on this
   machine discards its unsaved writes too.

@@ -63,10 +63,52 @@ slot can't tell, keep the machine awake during each call.
   `:changed`, until `wake` has reported it.
 - **After `:card_failed`,** the change may or may not be on the card. Call `wake`, and look before you
   try again: a second `append` to a large file could add its bytes twice. `sync` is safe to repeat.
+- **`read_all` takes as much memory as the file is long,** gaps included, and a program that runs out
+  of memory panics. Check the size first, or `read` in pieces.
 - **Overwriting needs free space,** since old blocks stay until the new ones are saved.
 
 Failures are listed in src/error.stet, and NOTES.md has the finer rules. The format is described at
 the top of src/geometry.stet, src/header.stet and src/ledger.stet.
+
+## Salvaging a damaged card
+
+If `mount` or `wake` fails as `:damaged`, `salvage` opens the card for reading only, so that you can
+copy your files off and then `format` it. It works on a sound card too. Here `keep` is your own
+function, which stores a piece of a file somewhere else.
+
+```stet
+fn copy_files_off() {
+  salvage = cardfs.salvage()
+  Console.print("Regions lost: {salvage.lost_regions()}")
+
+  var folders: List<Text> = [""], piece = List.filled(1 << 20, u8(0))
+  while folders.pop() is some(folder) {
+    for entry in salvage.list(folder) {
+      path = "{folder}/{entry.name}"
+      if entry.kind == :folder {
+        folders.push(path)
+      } else if entry.is_wholly_readable {
+        for at in 0..=entry.size by piece.size {
+          size = salvage.read(path, at, edit piece)
+          keep(path, at, piece[..size])
+        }
+      } else {
+        Console.print("Some of {path} is lost.")
+      }
+    }
+  }
+}
+```
+
+- **A lost region takes the records and the blocks that it kept.** A region is lost if its current
+  ledger is bad or can't be read. A file whose record was there isn't listed at all. One whose blocks
+  were there is listed, but a read that touches them fails as `:damaged`. Its other parts can still
+  be read. A file's record and its blocks are often in different regions.
+- **Gaps can't be read once any region is lost,** since they look just like lost blocks.
+- **What was in a folder whose record is lost** is in a top-level folder `lost 1`, `lost 2` and so on.
+- **It needs one good header,** and fails as `:damaged` if the good ledgers contradict each other.
+- **A salvage is of the card as it was.** If that has changed, `read` and `read_all` fail as
+  `:changed`, or as `:wrong_card` for another card. Call `salvage` again.
 
 ## Speed
 
@@ -81,6 +123,7 @@ are from one run of an optimized build, and a real card would add its own.
 | Make and sync 100,000 notes | 0.3 s | 892 writes |
 | Edit and sync one note | 0.17 ms | 6 writes, 45 blocks |
 | Read the film | 0.1 s | 1,024 reads |
+| Salvage, and read every file | 0.5 s | 2 reads for each note |
 
 ## How sure it is
 
@@ -98,10 +141,12 @@ that the parts add up across several machines, are only tested.
   leaves the record and the runs of every file that it isn't saving as they were.
 - A save writes a header only once all that it wrote before is flushed, and succeeds only once
   everything is.
-- A header that's written reads back as itself. A ledger never reads back as a different one, though
-  that it reads back at all is only tested.
+- If one header is whole but out of date, a save replaces it before it writes anything else, and a
+  `sync` that succeeds leaves none on the card as this machine last saw it.
+- A header or a ledger that's written reads back as itself.
 - *Where it stops:* the index of names, what `rename`, `remove` and `make_folder` ask a save to do,
-  and that a save that's cut short leaves a whole header, old or new, are only tested.
+  that a save that's cut short leaves a whole header, old or new, and that a fresh mount accepts the
+  saved ledgers together are only tested.
 
 **Proved: both versions survive**
 - Catching up with the card loses no unsaved write. A file that has some either goes on with every
@@ -109,7 +154,8 @@ that the parts add up across several machines, are only tested.
   hasn't been edited since.
 - It goes on as the same file only if the card has the version that it was made from, or this
   machine's own failed save. Otherwise it becomes a new file, which relies on none of the old blocks.
-- Saved contents only ever replace the version that they were made from.
+- Saved contents only ever replace the version that they were made from. A folder never counts as a
+  version of a file, and they never replace one.
 - After a reload, no unsaved page has a home that's in use on the card. A save writes every unsaved
   page, and is given runs that put it at its place in the file. A failed save drops none of them.
 - *Where it stops:* loading a file for its first write, what `write` and `resize` do to its bytes,
@@ -119,10 +165,22 @@ that the parts add up across several machines, are only tested.
 **Proved: a handle stays with its file**
 - No call changes which file id an open handle has, unless the file had unsaved writes. Then it may
   get an id that this machine made in that call. Catching up gives that id the file's unsaved bytes.
-- A mount never makes the same id twice. An id leads only to its own record and runs, and reads and
-  writes use the handle's id.
+- A mount never makes the same id twice, and a new file's id is on no record, unsaved file or handle
+  that it has. An id leads only to its own record and runs, and reads and writes use the handle's id.
+- A handle with no unsaved writes is refused if its record is gone, or is a folder's.
 - *Where it stops:* finding a file by its path, working out its path, and the bytes that a read
   returns, with the cache behind it, are only tested.
+
+**Proved: salvaging**
+- `salvage` and its reads never write to the card, or flush it.
+- A region either has the ledger that the header stamps, or is counted as lost and gives no block to
+  any file. It's only counted as lost if the same header could be read afterward.
+- The blocks that are picked for a read are ones that those ledgers give to that part of that file,
+  and are only handed over once the card's header has been read and is the same. If a region is lost,
+  they cover every byte that's asked for.
+- *Where it stops:* finding a file by its path, copying the bytes out of those blocks, the listings
+  with their `lost N` folders, and refusing contradictions are only tested. So is that a good region
+  or a readable part is never refused.
 
 **Also proved**
 - If `wake` finds the header as it was, that's its only read. Otherwise it reads only the ledgers
@@ -131,21 +189,28 @@ that the parts add up across several machines, are only tested.
 - A new home is never a block that's used or promised, and one is found whenever there is one. The
   counts of free blocks, and giving promises back, are only tested.
 - Data blocks never overlap each other, a header or a ledger, and a ledger always fits its place.
-- Decoding a header or a ledger doesn't panic, whatever its bytes. Nothing says that of the rest.
+- Decoding a header or a ledger doesn't panic, whatever its bytes. That nothing else on a card
+  makes a call panic is only tested.
 
 **Checked on every call,** so a slip here would end in a panic or `:damaged`, and not on the card
 - A save writes data only to free blocks, and only if every unsaved page has one. It writes
   bookkeeping only if that describes a sound tree in which no block has two owners. The proofs about
   used blocks and unsaved pages rest on these checks.
-- A new file's id isn't one that's in use.
+- Each record that's written has a name, an id and a size that a card may have. The proof that a
+  ledger reads back rests on this check.
 - Bookkeeping that's read has to match its checksum and be sound in the same way.
 
 **Tested** by examples, and by three machines that take random turns against a model. The card fails
-in any call, loses power, is copied and is changed for its copy, and nobody has to wake. The games
-check what each call returns, whether a refusal is due, where a conflict's copy goes, every notice,
-the free space, the cache, which ledgers are read, and what the card holds after each save or loss
-of power. tests/games.tests lists the few open choices that the model takes from the real run. A
-loan in the middle of a call is tested by examples alone.
+in any call, loses power, is copied, is changed for its copy and has files forged into folders, and
+nobody has to wake. The games check what each call returns, whether a refusal is due, where a
+conflict's copy goes, every notice, the free space, the cache, which ledgers are read, and what the
+card holds after each save or loss of power. tests/games.tests lists the few open choices that the
+model takes from the real run. A loan in the middle of a call is tested by examples alone.
+
+Two more games use bad cards. One forges records and runs between calls, and checks that nothing
+panics, that waking loses no unsaved write, and that no save leaves a card that won't mount. The
+other cuts saves, damages headers and ledgers, and checks each listing and read of the salvage
+against the rules and the bytes that were saved.
 
 **Assumed:** two mounts never draw the same 64-bit random number, and a changed ledger never has the
 same 64-bit checksum. A card keeps what was flushed, and the slot reports one that's taken out in
