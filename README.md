@@ -72,9 +72,9 @@ the top of src/geometry.stet, src/header.stet and src/ledger.stet.
 
 ## Salvaging a damaged card
 
-If `mount` or `wake` fails as `:damaged`, `salvage` opens the card for reading only, so that you can
-copy your files off and then `format` it. It works on a sound card too. Here `keep` is your own
-function, which stores a piece of a file somewhere else.
+`mount` and `wake` refuse a card that has a bad ledger. `salvage` opens it for reading only, so that
+you can copy your files off and then `format` it. It works on a sound card too. Here `keep` is your
+own function, which stores a piece of a file somewhere else.
 
 ```stet
 fn copy_files_off() {
@@ -141,9 +141,9 @@ that the parts add up across several machines, are only tested.
   leaves the record and the runs of every file that it isn't saving as they were.
 - A save writes a header only once all that it wrote before is flushed, and succeeds only once
   everything is.
-- If one header is whole but out of date, a save replaces it before it writes anything else, and a
-  `sync` that succeeds leaves none on the card as this machine last saw it.
-- A header or a ledger that's written reads back as itself.
+- If one header is whole but out of date, a save replaces it before it writes any data or ledger.
+  After a `sync` that succeeds, the headers that this machine last saw include no such one.
+- A header or a ledger that's written always decodes, and as itself.
 - *Where it stops:* the index of names, what `rename`, `remove` and `make_folder` ask a save to do,
   that a save that's cut short leaves a whole header, old or new, and that a fresh mount accepts the
   saved ledgers together are only tested.
@@ -167,7 +167,7 @@ that the parts add up across several machines, are only tested.
   get an id that this machine made in that call. Catching up gives that id the file's unsaved bytes.
 - A mount never makes the same id twice, and a new file's id is on no record, unsaved file or handle
   that it has. An id leads only to its own record and runs, and reads and writes use the handle's id.
-- A handle with no unsaved writes is refused if its record is gone, or is a folder's.
+- Looking a handle up fails if it has no unsaved writes and its record is gone, or is a folder's.
 - *Where it stops:* finding a file by its path, working out its path, and the bytes that a read
   returns, with the cache behind it, are only tested.
 
