@@ -135,11 +135,7 @@ fn Volume.new_id(edit self) -> Tag {
   claim every _, file in @open_files { file.id != result }
 
   var id = @tags.next()
-  while @find_record(id) is not none or @forged_ids.has(id) {
-    invariant @tags.follows(old @tags) and @tags.has_made(id) and not (old @tags).has_made(id)
-
-    id = @tags.next()
-  }
+  while @find_record(id) is not none or @forged_ids.has(id) { id = @tags.next() }
 
   id
 }

@@ -187,7 +187,6 @@ pub fn decode(bytes: [u8], shape: Geometry, region: Region) -> Ledger? {
     invariant records.size == done
       and end_of(records) <= bytes.size
       and rest == bytes[end_of(records)..]
-    invariant has_records(bytes, records) and every record in records { record.is_allowed(shape) }
     invariant every ledger: Ledger {
       if ledger.is_spelled_by(bytes) { records == ledger.records[..done] }
     }
