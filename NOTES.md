@@ -1,9 +1,9 @@
 # Notes
 
 ## Open questions about the spec
-- **May `read_all` run out of memory?** Rule 7 says that nothing on a card makes a call panic, but a
-  file can be larger than memory, even if it's all gaps, and running out is a panic. Here that's left
-  to the caller, who can see the size and read in pieces. The alternative is a limit in `Options`.
+- **May `replace` use room that was promised to my other unsaved files?** It only matters once a loan
+  has left too little for them all. The ticket says that only the source's blocks need room, so here
+  it may, and the other files wait in memory. The alternative is to fail as `:full`.
 
 ## Rules that must always hold
 1. My laptop never writes over what my colleague saved, even if nobody told it that the card was out.
@@ -13,16 +13,21 @@
 4. My unsaved writes survive the loan, even if their space on the card was taken.
 5. An untouched card is ready after one read, and a changed one costs only the regions that changed.
 6. A card that is pulled in the middle of a save has each file as it was before or after, never a mix.
-7. Nothing that's on a card makes any call panic.
+7. Nothing that's on a card makes any call panic. If I raise the limit of `read_all`, the memory for
+   that is my own concern.
 8. Salvaging never writes to the card.
 9. Where only bookkeeping is damaged, salvaging gives me a file's bytes as they were last saved, or
    refuses. It never gives older bytes, another file's, or zeros for lost ones.
+10. Replacing never destroys what another machine saved, unless I opened that file after my laptop
+    learned of it.
+11. A card that is pulled during a replace has both files as they were, or the finished result.
+12. Replacing loses no unsaved write but the target's.
 
 ## Other rules
 - The slot must report a loan, as card.stet says, or else the program keeps the machine awake during
-  each call. Rules 1, 3, 6 and 9 rest on that.
-- Unsaved work is new files and file contents. Making a folder, renaming and removing are saved
-  before the call returns, so a merge never undoes one.
+  each call. Rules 1, 3, 6, 9, 10 and 11 rest on that.
+- Unsaved work is new files and file contents. Making a folder, renaming, removing and replacing are
+  saved before the call returns, so a merge never undoes one.
 - If the other machine removed a file that has unsaved writes here, it comes back as a new file.
 - A folder that has a file's record isn't that file, whatever its version. The file counts as
   removed, and the folder as something new.
@@ -48,6 +53,22 @@
 - If two of this machine's files want the same new name, either may get it.
 - A sync that failed but reached the card isn't a conflict. Only a file's last try is remembered, so
   an earlier one that turns up on a copy of the card counts as another machine's edit.
+- A replace that failed but reached the card isn't a conflict either. `wake` finds it done, and
+  reports the target as updated and the source as removed. If I've written to the target since, my
+  version becomes a conflict's copy, and if to the source, that comes back as a new file. If another
+  machine has edited or removed the target since, the unsaved writes of both files are kept in the
+  same way.
+- `replace` refuses in this order: `:changed`; `:closed` or `:gone`, target first; `:same_file`;
+  `:outdated`; `:full`; `:too_many_files`. A refusal changes neither file. It needs room on the card
+  only for the source's unsaved blocks, and a free record only if both files are new.
+- Another machine sees a replace as an edit of the target and a removal of the source.
+- A handle is outdated from when any call learns that another machine has edited its file, even if
+  it later follows a conflict's copy. A move doesn't outdate it, nor does a conflict whose copy it
+  follows, or a change of my own, including one that failed but reached the card.
+- `conflicts` pairs two files in one folder if a conflict on the first's name could give the
+  second's, for any N from 1 that fits an Int. A shortened name pairs with each other file that it fits.
+- A volume's `read_all` compares the limit with the size that it would have read, after any check of
+  the card. A salvage's fails as `:too_large` before it goes to the card or looks for lost blocks.
 - A save that failed between its two headers has only one, so a bad block there undoes it, whole,
   for `mount` and `salvage` alike. The next save, or the next `sync` by a machine that has seen it,
   writes the other. That is the only time that a `sync` with nothing unsaved goes to the card.
