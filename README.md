@@ -63,8 +63,9 @@ slot can't tell, keep the machine awake during each call.
   `:changed`, until `wake` has reported it.
 - **After `:card_failed`,** the change may or may not be on the card. Call `wake`, and look before you
   try again: a second `append` to a large file could add its bytes twice. `sync` is safe to repeat.
-- **`read_all` takes as much memory as the file is long,** gaps included, and a program that runs out
-  of memory panics. Check the size first, or `read` in pieces.
+- **`read_all` fails as `:too_large` over 1 GiB,** on a volume or a salvage, since it takes as much
+  memory as the file is long, gaps included. `read` a larger file in pieces. You can pass another
+  limit, as in `read_all(file, limit: 4 << 30)`, but a program that runs out of memory panics.
 - **Overwriting needs free space,** since old blocks stay until the new ones are saved.
 
 Failures are listed in src/error.stet, and NOTES.md has the finer rules. The format is described at

@@ -35,6 +35,9 @@ claim never uses Store.save except [
 pub type Error = error.Error
 pub type Kind = ledger.Kind
 
+// The largest file that `read_all` returns, unless it's given another limit.
+pub const default_read_limit = 1 << 30
+
 pub data Options {
   // The most memory for blocks that are only being read.
   cache_bytes: Size = 64 << 20,

@@ -74,10 +74,15 @@ pub fn Volume.read(edit self, handle: Handle, at: Size, edit into: [u8]) -> Size
   size
 }
 
-pub fn Volume.read_all(edit self, handle: Handle) -> List<u8> fails Error uses Card {
+// Fails as too large if the file has more than `limit` bytes, which may be more than `size_of`
+// said.
+pub fn Volume.read_all(edit self, handle: Handle, limit: Size = default_read_limit) -> List<u8>
+    fails Error uses Card {
   claim before Volume.read_range(volume, id, _, _, _) { volume.open_files.get(handle)?.id == id }
+  claim if succeeds { result.size <= limit }
 
   id = @prepare_to_read(handle, 0, @size_of(handle))
+  if @record(id).size > limit { fail :too_large }
   var bytes = List.filled(@record(id).size, u8(0))
   @read_range(id, 0, edit bytes, 0)
   bytes

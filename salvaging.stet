@@ -50,10 +50,14 @@ pub fn Salvage.read(self, file: Str, at: Size, edit into: [u8]) -> Size fails Er
   size
 }
 
-pub fn Salvage.read_all(self, file: Str) -> List<u8> fails Error uses Card {
+// Fails as too large if the file has more than `limit` bytes.
+pub fn Salvage.read_all(self, file: Str, limit: Size = default_read_limit) -> List<u8> fails Error
+    uses Card {
   claim Card.write never called and Card.flush never called
+  claim if succeeds { result.size <= limit }
 
   record = @find_file(file)
+  if record.size > limit { fail :too_large }
   runs = @remains.runs_to_read(record.id, 0, record.size)
   var bytes = List.filled(record.size, u8(0))
   @read_runs(runs, 0, edit bytes)
