@@ -53,7 +53,7 @@ slot can't tell, keep the machine awake during each call.
 | `read`, `read_all`, `write`, `append`, `resize` | Work with contents. Changes stay in memory until `sync`. |
 | `sync` | Saves the new files and unsaved writes. Call it before you drop a volume. |
 | `make_folder`, `rename`, `remove` | Change the tree, and save that before they return. A new file still waits for `sync`. |
-| `list`, `unsaved_files`, `free_bytes`, `capacity` | Answer from memory. |
+| `list`, `conflicts`, `unsaved_files`, `free_bytes`, `capacity` | Answer from memory. |
 
 - **Unsaved files are held whole in memory,** however large they grow, because the other machine may
   reuse any of their blocks. A saved file over `Options.max_held_bytes` (16 MiB) isn't loaded. Each

@@ -6,14 +6,32 @@ pub data Entry { name: Text, kind: Kind, size: Size }
 
 // Returns what's in a folder, in order of name. The top folder's path is "" or "/".
 pub fn Volume.list(self, folder: Str) -> List<Entry> fails Error {
-  id = @find_folder(path.split(folder))
-  children = @store.catalog.names.children(id) + @new_names.children(id)
-  entries = children.map(child => {
+  entries = @children(@find_folder(path.split(folder))).map(child => {
     record = @record(child)
     Entry { name: record.name, kind: record.kind, size: record.size }
   })
 
   entries.sorted_by(entry => entry.name[..])
+}
+
+// Returns the paths of each original and its copy, in order of the copy's and then the original's.
+// It goes by name alone: they're two files in one folder, saved or not, and a conflict on the first
+// could give the second's name.
+pub fn Volume.conflicts(self) -> List<(Text, Text)> uses nothing {
+  var pairs = List<(Text, Text)>(), folders: List<Tag> = [tag.root]
+  while folders.pop() is some(folder) {
+    var names = List<Str>()
+    for id in @children(folder) {
+      record = @record(id)
+      if record.kind == :folder { folders.push(id) } else { names.push(record.name) }
+    }
+
+    for (original, other) in merge.conflict_pairs(names) {
+      pairs.push((@path_in(folder, original), @path_in(folder, other)))
+    }
+  }
+
+  pairs.sorted_by(((original, other)) => (other[..], original[..]))
 }
 
 pub fn Volume.make_folder(edit self, at: Str) fails Error uses Card {
@@ -91,6 +109,10 @@ fn Volume.path_in(self, folder: Tag, name: Str) -> Text {
   }
 
   names.reversed().join("/")
+}
+
+fn Volume.children(self, folder: Tag) -> List<Tag> {
+  @store.catalog.names.children(folder) + @new_names.children(folder)
 }
 
 fn Volume.child(self, folder: Tag, name: Str) -> Tag? {

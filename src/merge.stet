@@ -1,4 +1,4 @@
-// Decides what becomes of a draft once the card has changed.
+// Decides what becomes of a draft once the card has changed, and what a conflict's copy is named.
 
 import ./geometry { max_name_size }
 import ./path { Name }
@@ -54,15 +54,60 @@ pub fn free_name(name: Name, is_taken: fn(Str) -> Bool) -> Name {
   candidate
 }
 
-// Keeps the extension, so that the same program opens the copy, and shortens the rest to fit.
 fn conflict_name(name: Str, number: Int) -> Name {
   mark = " (conflict {number})"
-  room = max_name_size - mark.size
+  Frame { before, after, .. } = frame_for(name, mark.size)
+  "{before}{mark}{after}"
+}
+
+// A copy's name, without its mark. Marks of one size all get the same frame from a name.
+data Frame { before: Str, mark_size: Int, after: Str }
+
+// Keeps the extension, so that the same program opens the copy, and shortens the rest to fit.
+fn frame_for(name: Str, mark_size: Int) -> Frame {
+  room = max_name_size - mark_size
   if name.cut_last('.') is (stem, some(extension))
       and not stem.is_empty()
       and extension.size < room {
-    "{stem.first_bytes(room - extension.size - 1)}{mark}.{extension}"
+    Frame {
+      before: stem.first_bytes(room - extension.size - 1),
+      mark_size,
+      after: name[stem.size..],
+    }
   } else {
-    "{name.first_bytes(room)}{mark}"
+    Frame { before: name.first_bytes(room), mark_size, after: "" }
   }
+}
+
+// Returns what's around a mark that ends at this offset of the name, if one does.
+fn frame_at(name: Str, end: Size) -> Frame? {
+  (before, rest) = (try name[..end].strip_suffix(")")).cut_last_text(" (conflict ")
+  digits = try rest
+  if digits.starts_with("0") or digits.bytes.parse_digits(10) is none { return none }
+  Frame { before, mark_size: end - before.size, after: name[end..] }
+}
+
+// Returns each two of the names where a conflict on the first could give the second, in no order.
+pub fn conflict_pairs(names: [Str]) -> List<(Str, Str)> {
+  var copies = Map<Frame, List<Str>>(), mark_sizes = Set<Int>()
+  for name in names {
+    // A mark comes last, or just before the extension.
+    for end in [name.size, name.cut_last('.').0.size] {
+      frame = frame_at(name, end) else continue
+      copies.get_or_insert(frame, []).push(name)
+      mark_sizes.add(frame.mark_size)
+    }
+  }
+
+  var pairs = Set<(Str, Str)>()
+  for mark_size in mark_sizes {
+    for name in names {
+      for other in copies.get(frame_for(name, mark_size)) else continue {
+        // A name of the greatest length may be shortened into itself.
+        if other != name { pairs.add((name, other)) }
+      }
+    }
+  }
+
+  pairs.keys()
 }

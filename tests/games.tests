@@ -406,6 +406,7 @@ fn Machine.check_view(self) {
   tree = @view.tree()
   expect listing(@volume) == tree.listing()
   expect @volume.unsaved_files() == @view.unsaved_files()
+  expect @volume.conflicts() == tree.conflicts()
   for i, handle in @handles {
     number = @view.file_of(i) catch error {
       expect @volume.path_of(handle) fails error

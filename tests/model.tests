@@ -81,16 +81,39 @@ fn Tree.free_place(self, at: Str) -> (Int, Text) fails Error {
   (parent, name)
 }
 
-fn Tree.free_name(self, folder: Int, wanted: Str) -> Text {
-  (stem, extension) = wanted.cut_last('.')
+fn copy_name(name: Str, number: Int) -> Text {
+  (stem, extension) = name.cut_last('.')
   ending = extension.map(text => ".{text}") else ""
+  "{stem} (conflict {number}){ending}"
+}
+
+fn Tree.free_name(self, folder: Int, wanted: Str) -> Text {
   var name = copy wanted, number = 0
   while @child(folder, name) is not none {
     number += 1
-    name = "{stem} (conflict {number}){ending}"
+    name = copy_name(wanted, number)
   }
 
   name
+}
+
+// No game makes a copy with a number over 20.
+pub fn Tree.conflicts(self) -> List<(Text, Text)> {
+  files = @items.filter((_, item) => item.kind == :file)
+  var pairs = List<(Text, Text)>()
+  for second, other in files {
+    if not other.name.contains("conflict") { continue }
+    for first, original in files {
+      if original.parent != other.parent { continue }
+      for number in 1..=20 {
+        if copy_name(original.name, number) == other.name {
+          pairs.push((@path(first), @path(second)))
+        }
+      }
+    }
+  }
+
+  pairs.sorted_by(((original, other)) => (other[..], original[..]))
 }
 
 // Returns the path of everything in the tree, with its entry, in order.
