@@ -5,7 +5,7 @@
 
 pub module
 
-part files, folders, promises, salvaging, saving, waking
+part files, folders, promises, replacing, salvaging, saving, waking
 
 import ./card { Card, block_size }
 import ./src/cache { Cache }
@@ -27,6 +27,7 @@ claim never uses Card.write except [store.format, Store.save]
 
 claim never uses Store.save except [
   Volume.save_drafts,
+  Volume.save_replacement,
   Volume.make_folder,
   Volume.rename,
   Volume.remove,
@@ -80,7 +81,7 @@ pub unique type Volume {
     }
   }
   // Only the calls that are meant to can change or drop what's unsaved.
-  claim every pub method except [write, append, resize, remove, sync] {
+  claim every pub method except [write, append, resize, remove, replace, sync] {
     if (old self).is_current() { @keeps_work_of(old self) }
   }
 

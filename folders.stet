@@ -73,16 +73,20 @@ pub fn Volume.remove(edit self, at: Str) fails Error uses Card {
   _ = @take_draft(id)
 }
 
-// If the card has changed unannounced, the path may not mean what the caller thinks it does.
 fn Volume.find_to_change(edit self, at: Str) -> Tag fails Error {
   claim @keeps_handles_of(old self)
   claim if (old self).is_current() { @is_current() and @keeps_work_of(old self) }
 
   names = path.split(at)
   if names.is_empty() { fail :bad_path }
+  @catch_up_to_change()
+  @find(names)
+}
+
+// If the card has changed unannounced, a path or a file may not be what the caller thinks it is.
+fn Volume.catch_up_to_change(edit self) fails Error {
   @catch_up()
   if @news.regions_reloaded > 0 { fail :changed }
-  @find(names)
 }
 
 // Returns the record as this machine sees it, with its unsaved changes.

@@ -116,7 +116,7 @@ fn Volume.save_drafts(edit self, ids: [Tag]) fails Error {
   }
 
   // Homes were given in the order of the writes. Dealing them out again keeps each file together.
-  blocks = ids.flat_map(id => @drafts[id].promises().map(((_, block)) => block)).sorted()
+  blocks = ids.flat_map(id => @drafts[id].homes()).sorted()
   var dealt = 0
   for id in ids {
     invariant @tags.follows(old @tags) and are_alike(@drafts, old @drafts)

@@ -164,7 +164,7 @@ pub fn Catalog.runs_between(self, file: Tag, from: Int, to: Int) -> List<Run> {
 }
 
 // Returns the ledgers that the updates would change, as they would be afterward. The card has to
-// have room for the new records.
+// have room for each new record, once the updates before it are made.
 pub fn Catalog.plan(self, updates: [Update]) -> Map<Region, Ledger> {
   proved require keep_to_their_files(updates)
 
@@ -190,7 +190,7 @@ pub fn Catalog.plan(self, updates: [Update]) -> Map<Region, Ledger> {
     prove is_named(updates, id)
     home = @entries.get(id)?.region else { @take_record(edit counts) }
     edit ledger = fresh.get_or_insert(home, Ledger {})
-    if update is :put(record, _) { ledger.records.push(record) }
+    if update is :put(record, _) { ledger.records.push(record) } else { counts[home] -= 1 }
     old_records.add(id)
 
     for run in runs_only_in(@runs_of(id), runs, run => run.index) {

@@ -227,6 +227,8 @@ pub fn Draft.promises(self) -> List<(Int, Size)> {
     .sorted()
 }
 
+pub fn Draft.homes(self) -> List<Size> { @promises().map(((_, block)) => block) }
+
 // Gives its promised pages the first of these homes instead, in order, and returns how many it
 // took.
 pub fn Draft.exchange_homes(edit self, blocks: [Size]) -> Size {

@@ -19,6 +19,7 @@ pub table Error  | message: Str {
   changed        | "the card has changed, and wake has yet to report how"
   gone           | "the open file has been removed"
   closed         | "the handle is closed, or belongs to another volume"
+  same_file      | "a file can't be replaced with itself"
 }
 
 Error is Shown {
