@@ -7,7 +7,12 @@ pub type Handle { tag: Tag }
 
 Handle is Equal
 
-data OpenFile { id: Tag, read_up_to: Size = 0 }
+data OpenFile {
+  id: Tag,
+  read_up_to: Size = 0,
+  // Whether this machine has learned, since it was opened, that another has edited its file.
+  is_outdated: Bool = false,
+}
 
 type Edit = write(Size, [u8]) | resize(Size)
 
@@ -169,7 +174,7 @@ fn Volume.change(edit self, handle: Handle, change: Edit) fails Error {
   } catch e {
     // Dropping one draft leaves the others current.
     prove if (old self).is_current() { @is_current() }
-    _ = @take_draft(id)
+    if @take_draft(id)?.lineage.attempt is some(version) { @failed_versions[id] = version }
     fail e
   }
 }

@@ -5,11 +5,14 @@ part of cardfs
 // Gives the target the source's contents, unsaved writes included, and removes the source. That's
 // saved before it returns, all or nothing. The target stays the same file, and its own unsaved
 // writes are discarded. Other files' stay unsaved.
+//
+// It fails as outdated if another machine has edited either file since its handle was opened.
 pub fn Volume.replace(edit self, target: Handle, source: Handle) fails Error uses Card {
   @catch_up_to_change()
   target_id = @file_of(target)
   source_id = @file_of(source)
   if target_id == source_id { fail :same_file }
+  if @open_files[target].is_outdated or @open_files[source].is_outdated { fail :outdated }
   @make_room_to_replace(target_id, source_id)
   @save_replacement(target_id, source_id)
 }

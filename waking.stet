@@ -83,6 +83,7 @@ fn Volume.catch_up(edit self) fails Error {
   reloaded = @store.reload(sighting)
   @news.regions_reloaded += reloaded.regions.size
   @unreported_edits.add_all(reloaded.edited)
+  @outdate_handles(reloaded.edited)
 
   // A cached block is still right if its region is unchanged, or else if its file is.
   for region in reloaded.regions {
@@ -112,6 +113,16 @@ fn Volume.catch_up(edit self) fails Error {
   spec merged = self
   @relocate()
   proof work_outlasts_rehoming(old self, merged, self)
+}
+
+// A draft's handles are left alone. If the edit isn't its own, they follow it to a new file.
+fn Volume.outdate_handles(edit self, edited: Set<Tag>) {
+  for _, edit file in @open_files {
+    if not edited.has(file.id) or @drafts.has(file.id) { continue }
+    if @store.catalog.file(file.id)?.version != @failed_versions.get(file.id) {
+      file.is_outdated = true
+    }
+  }
 }
 
 // Finds new homes for the unsaved pages whose space was taken.

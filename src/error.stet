@@ -20,6 +20,7 @@ pub table Error  | message: Str {
   gone           | "the open file has been removed"
   closed         | "the handle is closed, or belongs to another volume"
   same_file      | "a file can't be replaced with itself"
+  outdated       | "another machine has edited the file since this handle was opened"
 }
 
 Error is Shown {

@@ -538,6 +538,14 @@ test "long games meet every kind of refusal, and have many saves and conflicts" 
   expect tally.saves > 200 and tally.splits > 30 and tally.notices > 100
   expect tally.failed_saves > 30 and tally.undone_saves > 5 and tally.swaps > 100
   expect tally.forgeries > 100
-  expect Error.all.filter(error => not tally.refusals.has(error))
-    == [:not_formatted, :damaged, :wrong_card, :bad_geometry, :too_large, :bad_path, :same_file]
+  expect Error.all.filter(error => not tally.refusals.has(error)) == [
+    :not_formatted,
+    :damaged,
+    :wrong_card,
+    :bad_geometry,
+    :too_large,
+    :bad_path,
+    :same_file,
+    :outdated,
+  ]
 }
