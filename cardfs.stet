@@ -13,7 +13,7 @@ import ./src/catalog { Update }
 import ./src/draft { Draft, Page, places }
 import ./src/error
 import ./src/ledger { Record, Run }
-import ./src/merge
+import ./src/merge { Replacement }
 import ./src/names { Names }
 import ./src/path
 import ./src/remains { Remains }

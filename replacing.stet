@@ -6,7 +6,9 @@ part of cardfs
 // saved before it returns, all or nothing. The target stays the same file, and its own unsaved
 // writes are discarded. Other files' stay unsaved.
 //
-// It fails as outdated if another machine has edited either file since its handle was opened.
+// It fails as outdated if another machine has edited either file since its handle was opened. If
+// the card fails, the next `wake` reports the target as updated and the source as removed if the
+// replace reached it after all.
 pub fn Volume.replace(edit self, target: Handle, source: Handle) fails Error uses Card {
   @catch_up_to_change()
   target_id = @file_of(target)
@@ -41,7 +43,8 @@ fn Volume.make_room_to_replace(edit self, target: Tag, source: Tag) fails Error 
 }
 
 fn Volume.save_replacement(edit self, target: Tag, source: Tag) fails Error {
-  record = Record { ..@record(target), version: @tags.next(), size: @record(source).size }
+  version = @tags.next()
+  record = Record { ..@record(target), version, size: @record(source).size }
   if edit @drafts.get(source) is some(draft) { _ = draft.exchange_homes(draft.homes().sorted()) }
 
   // The source's blocks stay where they are, and only their owner changes.
@@ -55,8 +58,25 @@ fn Volume.save_replacement(edit self, target: Tag, source: Tag) fails Error {
   var updates = List<Update>()
   if @store.catalog.record(source) is not none { updates.push(:remove(source)) }
   updates.push(:put(record, runs.map(run => Run { ..run, file: target })))
-  @store.save(updates, data, @tags.next())
+  @store.save(updates, data, @tags.next()) catch e {
+    @note_failed_replace(Replacement { target, version }, source)
+    fail e
+  }
 
   if @drafts.has(source) { @cache_saved_draft(source) }
   _ = @take_draft(target)
+}
+
+// It may have reached the card, where it mustn't be taken for another machine's work.
+fn Volume.note_failed_replace(edit self, replacement: Replacement, source: Tag) {
+  @failed_versions[replacement.target] = replacement.version
+  if edit @drafts.get(replacement.target) is some(draft) { draft.note_failed_replace(replacement) }
+  if edit @drafts.get(source) is some(draft) { draft.note_failed_replace(replacement) }
+}
+
+// Whether the card has the result of a failed replace, whose target or source was just this draft.
+fn Volume.is_replaced(self, draft: Draft) -> Bool {
+  Replacement { target, version } = draft.lineage.replacement else return false
+  @store.catalog.file(target)?.version == version
+    and (draft.record.id == target or @store.catalog.file(draft.record.id) is none)
 }

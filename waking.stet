@@ -16,9 +16,10 @@ pub data Report {
 pub type Notice =
   // It, or a folder above it, was moved from the first path to the second.
   | moved(Text, Text)
-  // It had no unsaved writes, and now has the other machine's contents.
+  // It has no unsaved writes, and now has the other machine's contents, or those from a write or a
+  // replace that failed here but reached the card.
   | updated(Text)
-  // It had no unsaved writes, and was removed. Its handles fail as gone.
+  // It was removed, and has no unsaved writes to rescue. Its handles fail as gone.
   | removed(Text)
   // Both machines changed it, or both used its name. The other machine's version is at the first
   // path. This machine's, which its handles follow, is now at the second.
@@ -162,6 +163,7 @@ fn Volume.merge_drafts(edit self, old_paths: Map<Tag, Text>, edited: Set<Tag>) -
       }
     }
 
+    if @drafts.get(id) is some(draft) and @is_replaced(draft) { _ = @take_draft(id) }
     if not @drafts.has(id) {
       @notice_changes(id, old_path, edited.has(id))
     } else if @merge_draft(id) {

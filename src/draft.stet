@@ -7,7 +7,7 @@ import ../card { block_size }
 import ./error { Error }
 import ./geometry { Geometry }
 import ./ledger { Record, Run }
-import ./merge { Lineage }
+import ./merge { Lineage, Replacement }
 import ./path { Name }
 import ./space { Bitmap, Homes }
 import ./tag { Tag }
@@ -92,6 +92,10 @@ pub fn Draft.begin_save(edit self, version: Tag) {
   @lineage = Lineage { base: @lineage.base, attempt: version }
 }
 
+pub fn Draft.note_failed_replace(edit self, replacement: Replacement) {
+  @lineage.replacement = replacement
+}
+
 // Makes this the draft of the given file, to replace all of `base`. The blocks that it shared with
 // its old base may have been reused, so those pages have to be saved again too.
 pub fn Draft.detach(edit self, id: Tag, base: Tag?) {
@@ -152,7 +156,7 @@ pub fn Draft.write(edit self, at: Size, bytes: [u8], edit homes: Homes, used: Bi
   }
 
   @record.size = max(@record.size, end)
-  @lineage.is_edited_since_attempt = true
+  @note_edit()
 }
 
 // Cuts the file off, which needs no space, or adds zeros to it.
@@ -176,7 +180,12 @@ pub fn Draft.resize(edit self, size: Size, edit homes: Homes, used: Bitmap) fail
   }
 
   @record.size = size
+  @note_edit()
+}
+
+fn Draft.note_edit(edit self) {
   @lineage.is_edited_since_attempt = true
+  @lineage.replacement = none
 }
 
 // The index of the page that the file ends in the middle of, unless that's a hole.

@@ -11,7 +11,13 @@ pub data Lineage {
   // The version that it last tried to save. That save failed, but may have reached the card.
   attempt: Tag? = none,
   is_edited_since_attempt: Bool = false,
+  // The last replace that failed with it as the target or the source, unless it's been edited
+  // since.
+  replacement: Replacement? = none,
 }
+
+// A replace, and the version that it gives its target.
+pub data Replacement { target: Tag, version: Tag }
 
 pub type Verdict =
   // Nobody else has changed the file, so the draft stands.
