@@ -61,8 +61,8 @@ pub unique type Volume {
   open_files: Map<Handle, OpenFile> = Map(),
   // The ids that files had when they were opened, though this mount had yet to make them.
   forged_ids: Set<Tag> = Set(),
-  // The version of each file that this machine last failed to save, where no draft remembers it.
-  failed_versions: Map<Tag, Tag> = Map(),
+  // The versions that writes and replaces failed to save, and which may be on the card even so.
+  failed_versions: Set<Tag> = Set(),
   // What has been found since `wake` last returned.
   news: Report = Report {},
   unreported_edits: Set<Tag> = Set(),

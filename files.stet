@@ -174,7 +174,7 @@ fn Volume.change(edit self, handle: Handle, change: Edit) fails Error {
   } catch e {
     // Dropping one draft leaves the others current.
     prove if (old self).is_current() { @is_current() }
-    if @take_draft(id)?.lineage.attempt is some(version) { @failed_versions[id] = version }
+    if @take_draft(id)?.lineage.attempt is some(version) { @failed_versions.add(version) }
     fail e
   }
 }

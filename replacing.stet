@@ -69,7 +69,7 @@ fn Volume.save_replacement(edit self, target: Tag, source: Tag) fails Error {
 
 // It may have reached the card, where it mustn't be taken for another machine's work.
 fn Volume.note_failed_replace(edit self, replacement: Replacement, source: Tag) {
-  @failed_versions[replacement.target] = replacement.version
+  @failed_versions.add(replacement.version)
   if edit @drafts.get(replacement.target) is some(draft) { draft.note_failed_replace(replacement) }
   if edit @drafts.get(source) is some(draft) { draft.note_failed_replace(replacement) }
 }

@@ -120,9 +120,8 @@ fn Volume.catch_up(edit self) fails Error {
 fn Volume.outdate_handles(edit self, edited: Set<Tag>) {
   for _, edit file in @open_files {
     if not edited.has(file.id) or @drafts.has(file.id) { continue }
-    if @store.catalog.file(file.id)?.version != @failed_versions.get(file.id) {
-      file.is_outdated = true
-    }
+    record = @store.catalog.file(file.id) else panic("an edited file is on the card")
+    if not @failed_versions.has(record.version) { file.is_outdated = true }
   }
 }
 

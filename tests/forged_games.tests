@@ -61,7 +61,7 @@ fn Machine.make_a_call(edit self, edit rng: Rng) fails Error {
   at = one_of(edit rng, paths)
   if @handles.is_empty() { return @handles.push(@volume.create(at)) }
   handle = one_of(edit rng, @handles.last_items(5))
-  match rng.below(14) {
+  match rng.below(16) {
     0..=1 => @handles.push(@volume.create(at))
     2..=3 => @handles.push(@volume.open(at))
     4..=6 => @volume.write(handle, random_size(edit rng), "written")
@@ -70,6 +70,7 @@ fn Machine.make_a_call(edit self, edit rng: Rng) fails Error {
     9 => @volume.make_folder(at)
     10 => @volume.rename(at, one_of(edit rng, paths))
     11 => @volume.remove(at)
+    12..=13 => @volume.replace(handle, one_of(edit rng, @handles.last_items(5)))
     else => @volume.sync()
   }
 }

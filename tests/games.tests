@@ -43,6 +43,8 @@ type Slot {
 data Tally {
   saves: Int = 0,
   splits: Int = 0,
+  replaces: Int = 0,
+  failed_replaces: Int = 0,
   notices: Int = 0,
   failed_saves: Int = 0,
   undone_saves: Int = 0,
@@ -66,12 +68,27 @@ fn random_path(edit rng: Rng, view: View) -> Text {
 
 fn random_size(edit rng: Rng) -> Size { rng.below(4) * block_size + [0, 0, 1, 4095][rng.below(4)] }
 
+fn recent_handle(edit rng: Rng, view: View) -> Size {
+  view.handles.size - 1 - rng.below(min(view.handles.size, 4))
+}
+
+// It's most likely one whose file is there.
+fn live_handle(edit rng: Rng, view: View) -> Size {
+  for _ in 0..8 {
+    handle = rng.below(view.handles.size)
+    _ = view.file_of(handle) catch _ { continue }
+    return handle
+  }
+
+  recent_handle(edit rng, view)
+}
+
 fn random_step(edit rng: Rng, view: View) -> Step {
   at = random_path(edit rng, view)
   if view.handles.is_empty() { return :create(at) }
-  handle = view.handles.size - 1 - rng.below(min(view.handles.size, 4))
+  handle = recent_handle(edit rng, view)
   letter = Char(u8(97 + rng.below(26)))
-  match rng.below(32) {
+  match rng.below(35) {
     0..=1 => :create(at)
     2..=5 => :open(at)
     6..=12 =>
@@ -84,6 +101,7 @@ fn random_step(edit rng: Rng, view: View) -> Step {
     22..=23 => :remove(at)
     24..=26 => :wake
     27..=29 => :sync
+    30..=32 => :replace(live_handle(edit rng, view), live_handle(edit rng, view))
     else => {
       // The model finds an unsaved file through a handle, so those stay open.
       older = rng.below(view.handles.size)
@@ -117,6 +135,7 @@ fn Machine.perform(edit self, step: Step) -> Outcome fails Error {
     :make_folder(at) => @volume.make_folder(at)
     :rename(from, to) => @volume.rename(from, to)
     :remove(at) => @volume.remove(at)
+    :replace(target, source) => @volume.replace(@handles[target], @handles[source])
     :wake => return :woke(@volume.wake())
     :sync => @volume.sync()
   }
@@ -204,9 +223,7 @@ fn Machine.catch_up(edit self, edit world: World, card: Bookkeeping) {
   world.slot.earlier = none
   if edit @cached is some(editions) {
     trees = [@view.seen.tree, world.slot.saved.tree]
-    editions.retain(
-      edition => trees.all(tree => tree.items.any((_, item) => item.edition == edition))
-    )
+    editions.retain(edition => trees.all(tree => tree.has_edition(edition)))
   }
 
   world.tally.splits += @view.catch_up(
@@ -234,7 +251,11 @@ fn Machine.follow(edit self, edit world: World, step: Step, outcome: Outcome, be
   }
 
   if outcome == :refused(:card_failed) {
-    if world.slot.spy.header() != before.header { world.fail_to_save(tree else panic("it saved")) }
+    if world.slot.spy.header() == before.header { return }
+    saved = tree else panic("it saved")
+    @view.note_failed_save(step, saved)
+    world.fail_to_save(saved)
+    if step is :replace(_, _) { world.tally.failed_replaces += 1 }
     return
   }
 
@@ -248,6 +269,16 @@ fn Machine.follow(edit self, edit world: World, step: Step, outcome: Outcome, be
       expect outcome == :got(item.contents)
       if edit @cached is some(editions) and not view.drafts.has(view.file_of(handle)) {
         editions.add(item.edition)
+      }
+    }
+    :replace(target, source) => {
+      expect outcome == :done
+      world.tally.replaces += 1
+
+      // What was in memory for the source now serves the target.
+      is_in_memory = @view.drafts.has(@view.file_of(source)) or @is_cached(source)
+      if is_in_memory and edit @cached is some(editions) and tree is some(saved) {
+        editions.add(saved.items[@view.file_of(target)].edition)
       }
     }
     :wake => {
@@ -390,7 +421,8 @@ fn World.forge_a_folder(edit self, edit rng: Rng) {
 // card, the rules don't say whose it is, so the games don't cut a second try then.
 fn Machine.has_attempt_on(self, slot: Slot) -> Bool {
   @view.drafts.any((number, draft) => {
-    draft.attempt is not none and slot.saved.tree.items.get(number)?.edition == draft.attempt
+    (draft.attempt is not none and slot.saved.tree.items.get(number)?.edition == draft.attempt)
+      or (draft.replaced_by is some(edition) and slot.saved.tree.has_edition(edition))
   })
 }
 
@@ -504,7 +536,10 @@ fn play(seed: Int, step_count: Size, take tally: Tally = Tally {}) -> Tally {
     }
 
     step = random_step(edit rng, machine.view)
-    is_cut = if step is :sync {
+
+    // Most replaces would be refused as changed, if nobody woke first.
+    if step is :replace(_, _) and rng.chance(0.7) { machine.take_turn(edit world, :wake, none) }
+    is_cut = if step is :sync | :replace(_, _) {
       rng.chance(0.5) and not machine.has_attempt_on(world.shelf)
     } else {
       rng.chance(0.15)
@@ -538,14 +573,7 @@ test "long games meet every kind of refusal, and have many saves and conflicts" 
   expect tally.saves > 200 and tally.splits > 30 and tally.notices > 100
   expect tally.failed_saves > 30 and tally.undone_saves > 5 and tally.swaps > 100
   expect tally.forgeries > 100
-  expect Error.all.filter(error => not tally.refusals.has(error)) == [
-    :not_formatted,
-    :damaged,
-    :wrong_card,
-    :bad_geometry,
-    :too_large,
-    :bad_path,
-    :same_file,
-    :outdated,
-  ]
+  expect tally.replaces > 50 and tally.failed_replaces > 15
+  expect Error.all.filter(error => not tally.refusals.has(error))
+    == [:not_formatted, :damaged, :wrong_card, :bad_geometry, :too_large, :bad_path]
 }

@@ -42,6 +42,7 @@ pub type Step =
   | make_folder(Text)
   | rename(Text, Text)
   | remove(Text)
+  | replace(Size, Size)
   | wake
   | sync
 
@@ -53,6 +54,10 @@ pub fn Tree.path(self, number: Int) -> Text {
 fn Tree.child(self, folder: Int, name: Str) -> Int? {
   @items.keys()
     .first_where(number => @items[number].parent == folder and @items[number].name == name)
+}
+
+pub fn Tree.has_edition(self, edition: Int) -> Bool {
+  @items.any((_, item) => item.edition == edition)
 }
 
 fn Tree.is_folder(self, number: Int) -> Bool {
@@ -144,6 +149,8 @@ pub data Draft {
   // The edition that a failed sync left on the card, and whether the file has been edited since.
   attempt: Int? = none,
   is_edited: Bool = false,
+  // The edition that a failed replace of it or from it left on the card, until it's edited again.
+  replaced_by: Int? = none,
 }
 
 // One machine's view of the card.
@@ -155,6 +162,9 @@ pub data View {
   drafts: Map<Int, Draft> = Map(),
   // The file of each handle, unless it's closed.
   handles: List<Int?> = [],
+  outdated: Set<Size> = Set(),
+  // The editions that its failed writes and replaces left on the card.
+  failed_editions: Set<Int> = Set(),
   // Whether some unsaved blocks may be without homes. The rules don't say which.
   is_crowded: Bool = false,
   // Whether it last saw the card with a save that had been cut between its two headers.
@@ -231,6 +241,13 @@ pub fn View.catch_up(
   @edited.extend(edited.keys())
   @seen = card
   @has_news = true
+  edited_elsewhere = edited.filter((number, item) => {
+    not @failed_editions.has(item.edition) and @drafts.get(number)?.attempt != item.edition
+  })
+
+  @drafts.retain(
+    (_, draft) => not (draft.replaced_by is some(edition) and card.tree.has_edition(edition))
+  )
 
   var displaced = List<(Int, Draft)>()
   for number, _ in before.items {
@@ -252,6 +269,10 @@ pub fn View.catch_up(
 
     (number, draft) = displaced.remove(next else panic("a draft isn't where the rules put it"))
     @set_aside(number, draft, before.path(number), counter.next())
+  }
+
+  for handle, file in @handles {
+    if file is some(number) and edited_elsewhere.has(number) { @outdated.add(handle) }
   }
 
   @is_crowded = @unsaved_blocks() > @room()
@@ -336,7 +357,7 @@ pub fn View.goes_to_card(self, step: Step) -> Bool? {
       number = @file_of(handle) catch _ { return false }
       if @drafts.has(number) { false } else if @saves_at_once(step) { true } else { none }
     }
-    :make_folder(_) | :rename(_, _) | :remove(_) | :wake | :sync => true
+    :make_folder(_) | :rename(_, _) | :remove(_) | :replace(_, _) | :wake | :sync => true
   }
 }
 
@@ -390,6 +411,14 @@ pub fn View.take_step(edit self, step: Step, edit counter: Counter) -> Tree? fai
       @drafts.swap_remove(number)
       card.items.swap_remove(number)
     }
+    :replace(target, source) => {
+      @check_replace(target, source)
+      (kept, removed) = (@file_of(target), @file_of(source))
+      Item { parent, name, .. } = tree.items[kept]
+      card.items[kept] = Item { ..tree.items[removed], parent, name, edition: counter.next() }
+      card.items.swap_remove(removed)
+      for number in [kept, removed] { @drafts.swap_remove(number) }
+    }
     :wake => {
       @has_news = false
       @edited.clear()
@@ -405,6 +434,30 @@ pub fn View.take_step(edit self, step: Step, edit counter: Counter) -> Tree? fai
   }
 
   if card == @seen.tree { none } else { card }
+}
+
+fn View.check_replace(self, target: Size, source: Size) fails Error {
+  if @has_news { fail :changed }
+  if @file_of(target) == @file_of(source) { fail :same_file }
+  if @outdated.has(target) or @outdated.has(source) { fail :outdated }
+  if @drafts.get(@file_of(source)) is some(draft) and draft.unsaved_blocks.size > @room() {
+    fail :full
+  }
+
+  if @item_of(target).edition == 0 and @item_of(source).edition == 0 and @spare_records() == 0 {
+    fail :too_many_files
+  }
+}
+
+// The step failed, but left this tree on the card.
+pub fn View.note_failed_save(edit self, step: Step, tree: Tree) fails Error {
+  :write(handle, _, _) | :resize(handle, _) | :replace(handle, _) = step else return
+  edition = tree.items[@file_of(handle)].edition
+  @failed_editions.add(edition)
+  :replace(target, source) = step else return
+  for number in [@file_of(target), @file_of(source)] {
+    if edit @drafts.get(number) is some(draft) { draft.replaced_by = edition }
+  }
 }
 
 fn View.new_item(self, at: Str, kind: cardfs.Kind) -> Item fails Error {
@@ -446,4 +499,5 @@ fn Draft.resize(edit self, size: Size) {
   @item.blocks.retain(index => index * block_size < size)
   @unsaved_blocks.retain(index => index * block_size < size)
   @is_edited = true
+  @replaced_by = none
 }

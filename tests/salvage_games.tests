@@ -36,12 +36,18 @@ fn save_a_change(edit rng: Rng, step: Int, edit volume: Volume) fails Error {
   }
 
   letter = "{Char(u8(32 + step))}"
-  match rng.below(10) {
+  match rng.below(11) {
     0..=1 => volume.make_folder(if rng.chance(0.3) { "lost {1 + rng.below(3)}" } else { place })
     2..=4 => volume.append(volume.create(place), letter.repeat(random_size(edit rng) / 2))
     5..=6 => volume.write(volume.open(file), random_size(edit rng), letter.repeat(5000))
     7 => volume.resize(volume.open(file), random_size(edit rng))
     8 => volume.rename(file, place)
+    9 => {
+      source = rng.choice(paths_under(volume, "", :file).filter(at => at != file))
+        else return volume.sync()
+      if rng.chance(0.5) { volume.append(volume.open(source), letter) }
+      volume.replace(volume.open(file), volume.open(source))
+    }
     else => volume.remove(file)
   }
 

@@ -86,6 +86,27 @@ test "a loan in the middle of a sync loses nobody's work" {
   }
 }
 
+test "a loan in the middle of a replace loses nobody's work" {
+  calls = each(0..9)  // This replace makes nine calls.
+  loan = Loan { seed: each(0..6), is_edited: each(true, false) }
+  var (slot, mine) = slot_and_machine(calls, loan)
+  (log, tmp) = (mine.open("log"), mine.create("tmp"))
+  with Card = edit slot.card { mine.append(tmp, "wet") }
+
+  with Card = edit slot {
+    if calls <= 1 and not loan.is_edited {
+      mine.replace(log, tmp)
+    } else {
+      expect mine.replace(log, tmp) fails :changed | :card_failed
+    }
+
+    _ = mine.wake()
+    if mine.unsaved_files() == ["tmp"] { mine.replace(log, tmp) }
+    other = if loan.is_edited { ("otters", blocks_of('o', 20)) } else { ("map", blocks_of('m', 3)) }
+    expect files_on_card() == [("log", "wet"), other] and mine.unsaved_files().is_empty()
+  }
+}
+
 test "a loan in the middle of a read doesn't give it another file's bytes" {
   var (slot, mine) = slot_and_machine(1, Loan { seed: 0, is_edited: true })
   map = mine.open("map")
