@@ -1,5 +1,5 @@
-// Runs a loan on a 32 GiB card with 100,000 notes and a 512 MiB film, and then salvages it.
-// It checks the results, and prints how long each part took.
+// Runs a loan on a 32 GiB card with 100,000 notes and a 512 MiB film, salvages it, and settles
+// its conflicts. It checks the results, and prints how long each part took.
 import cardfs { Salvage, Volume }
 import random
 import cardfs/card { Card, block_size }
@@ -25,6 +25,10 @@ table Job        | title: Str {
   wake           | "wake"
   sync           | "sync"
   salvage        | "salvage and read every file"
+  find_conflicts | "find 1,000 conflicts"
+  keep_copies    | "find and settle 1,000 conflicts"
+  replace_film   | "replace a note with the film"
+  read_whole     | "read 1 GiB whole"
 }
 
 // Does the job with the card in the slot, and prints its time and its traffic.
@@ -48,6 +52,10 @@ fn timed(
       :wake => _ = volume.wake()
       :sync => volume.sync()
       :salvage => with Card = WornCard {} { read_salvaged_files(cardfs.salvage()) }
+      :find_conflicts => check(volume.conflicts().size == 1000, "each conflict is found")
+      :keep_copies => keep_copies(edit volume)
+      :replace_film => volume.replace(volume.open(note_path(0)), volume.open("film"))
+      :read_whole => read_largest_whole_file(edit volume)
     }
   }
 
@@ -107,6 +115,24 @@ fn append_to_notes(edit volume: Volume, count: Size, text: Str, sync_each: Bool)
     volume.append(volume.open(note_path(number)), text)
     if sync_each { volume.sync() }
   }
+}
+
+fn keep_copies(edit volume: Volume) {
+  for (original, other) in volume.conflicts() {
+    volume.replace(volume.open(original), volume.open(other))
+  }
+}
+
+// The first note has the film by now.
+fn read_largest_whole_file(edit volume: Volume) {
+  film = volume.open(note_path(0))
+  volume.resize(film, 1 << 30)
+  bytes = volume.read_all(film)
+  for number in 0..film_pieces {
+    check(bytes[number * piece_size..][..piece_size] == film_piece(number), "the film is whole")
+  }
+
+  check(bytes.size == 1 << 30, "a file at the limit is read")
 }
 
 // It won't read either of region 0's ledgers, which begin in the 1,000 blocks after the headers.
@@ -188,4 +214,19 @@ fn main() {
   }
 
   timed(:salvage, edit ana, edit card)
+  for job in [Job.find_conflicts, :keep_copies] { timed(job, edit ana, edit card) }
+  moved = timed(:replace_film, edit ana, edit card)
+  check(moved.blocks_written < 200, "replacing writes ledgers, and none of the film")
+  timed(:read_whole, edit ana, edit card)
+
+  with Card = edit card {
+    var cleo = cardfs.mount()
+    check(cleo.conflicts().is_empty(), "no conflict is left")
+    for number in 1..1000 {
+      check(
+        text_at(edit cleo, note_path(number)) == "note {number}, Ana",
+        "Ana's versions are kept",
+      )
+    }
+  }
 }
