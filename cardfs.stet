@@ -25,6 +25,9 @@ import ./src/tags { Tags }
 // Apart from formatting, every write goes through the one function that checks the card first.
 claim never uses Card.write except [store.format, Store.save]
 
+// Every edit that's made elsewhere comes in through the one function that outdates handles.
+claim never uses Store.reload except [Store.mount, Volume.catch_up]
+
 claim never uses Store.save except [
   Volume.save_drafts,
   Volume.save_replacement,

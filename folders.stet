@@ -85,6 +85,9 @@ fn Volume.find_to_change(edit self, at: Str) -> Tag fails Error {
 
 // If the card has changed unannounced, a path or a file may not be what the caller thinks it is.
 fn Volume.catch_up_to_change(edit self) fails Error {
+  claim @keeps_handles_of(old self)
+  claim if (old self).is_current() { @is_current() and @keeps_work_of(old self) }
+
   @catch_up()
   if @news.regions_reloaded > 0 { fail :changed }
 }

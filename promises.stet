@@ -3,17 +3,39 @@
 part of cardfs
 
 // Whether each handle that's still open has the file that it had. If that file had unsaved writes,
-// the handle may instead have a file that this machine has made since.
+// the handle may instead have a file that this machine has made since. One that was outdated still
+// is.
 spec fn Volume.keeps_handles_of(self, before: Volume) -> Bool {
   @tags.follows(before.tags) and every handle, was in before.open_files {
-    if @open_files.get(handle) is some(now) and now.id != was.id {
-      before.drafts.has(was.id) and @tags.has_made(now.id) and not before.tags.has_made(now.id)
+    if @open_files.get(handle) is some(now) {
+      (now.is_outdated or not was.is_outdated)
+        and if now.id != was.id {
+          before.drafts.has(was.id) and @tags.has_made(now.id) and not before.tags.has_made(now.id)
+        }
     }
   }
 }
 
 spec fn Volume.has_same_handles(self, before: Volume) -> Bool {
   every handle: Handle { @open_files.has(handle) == before.open_files.has(handle) }
+}
+
+// Whether the file has a version that the earlier volume hadn't seen, and hadn't tried to save.
+spec fn Volume.is_edited_elsewhere(self, before: Volume, id: Tag) -> Bool {
+  @version_of(id) is some(version)
+    and version != before.version_of(id)
+    and not before.failed_versions.has(version)
+    and if before.drafts.get(id) is some(draft) {
+      version != draft.lineage.attempt and version != draft.lineage.replacement?.version
+    }
+}
+
+// Whether the handles that have become outdated are just those whose files were edited elsewhere.
+spec fn Volume.has_outdated_handles_of(self, before: Volume) -> Bool {
+  every handle, now in @open_files {
+    before.open_files.get(handle) is some(was)
+      and now.is_outdated == (was.is_outdated or @is_edited_elsewhere(before, now.id))
+  }
 }
 
 // Whether each draft was made from the version of its file that the catalog has, or is of a new
@@ -33,12 +55,21 @@ spec fn Volume.has_record(self, id: Tag) -> Bool { @store.catalog.record(id) is 
 
 spec fn Volume.has_folder(self, id: Tag) -> Bool { @store.catalog.record(id)?.kind == :folder }
 
-// Whether each file that had unsaved writes is either on the card as it was, or still in memory.
+// Whether each file that had unsaved writes is still in memory, unless the card is done with it.
 spec fn Volume.keeps_work_of(self, before: Volume) -> Bool {
   every id, draft in before.drafts {
-    (is_saved_as(draft, @version_of(id)) and @leads_handles(before, id, id))
+    (@is_done_with(id, draft) and @leads_handles(before, id, id))
       or any heir: Tag { @has_heir(heir, draft) and @leads_handles(before, id, heir) }
   }
+}
+
+// Whether the card has the draft's last try at saving, or the result of a replace that it was the
+// target or the source of, with no edit since.
+spec fn Volume.is_done_with(self, id: Tag, draft: Draft) -> Bool {
+  is_saved_as(draft, @version_of(id))
+    or (draft.lineage.replacement is some(replacement)
+      and @version_of(replacement.target) == replacement.version
+      and (id == replacement.target or @version_of(id) is none))
 }
 
 // Whether the version is from the draft's last try at saving, with no edit since.
@@ -113,7 +144,8 @@ spec fn has_pages(runs: [Run], data: [Placed], draft: Draft) -> Bool {
 
 proof fn work_outlasts_rehoming(before: Volume, merged: Volume, after: Volume) {
   require are_alike(after.drafts, merged.drafts)
-  require identical(after.store, merged.store), identical(after.open_files, merged.open_files)
+  require after.store.catalog.has_records_of(merged.store.catalog)
+  require identical(after.open_files, merged.open_files)
   claim if merged.is_current() { after.is_current() }
   claim if merged.keeps_work_of(before) { after.keeps_work_of(before) }
 

@@ -78,6 +78,7 @@ fn Volume.catch_up(edit self) fails Error {
   claim if (old self).is_current() { @is_current() and @keeps_work_of(old self) }
   claim if succeeds and Store.reload called { @has_free_homes() }
   claim every id, _ in @drafts { (old @drafts).has(id) or not @has_record(id) }
+  claim if (old self).is_current() { @has_outdated_handles_of(old self) }
 
   sighting = @store.look() else return
   old_paths = @watched_paths()
@@ -105,8 +106,7 @@ fn Volume.catch_up(edit self) fails Error {
         and @has_heir(heir, draft)
         and @leads_handles(old self, id, heir)
     } else {
-      (is_saved_as(draft, @version_of(id)) or @has_heir(id, draft))
-        and @leads_handles(old self, id, id)
+      (@is_done_with(id, draft) or @has_heir(id, draft)) and @leads_handles(old self, id, id)
     }
   }
 
@@ -116,13 +116,40 @@ fn Volume.catch_up(edit self) fails Error {
   proof work_outlasts_rehoming(old self, merged, self)
 }
 
-// A draft's handles are left alone. If the edit isn't its own, they follow it to a new file.
 fn Volume.outdate_handles(edit self, edited: Set<Tag>) {
-  for _, edit file in @open_files {
-    if not edited.has(file.id) or @drafts.has(file.id) { continue }
-    record = @store.catalog.file(file.id) else panic("an edited file is on the card")
-    if not @failed_versions.has(record.version) { file.is_outdated = true }
+  claim every handle: Handle {
+    if (old @open_files).get(handle) is some(was) {
+      @open_files.get(handle) is some(now)
+        and now.id == was.id
+        and now.is_outdated == (was.is_outdated or @is_outdating(was.id, edited))
+    } else {
+      not @open_files.has(handle)
+    }
   }
+
+  handles = @open_files.keys().filter(handle => @is_outdating(@open_files[handle].id, edited))
+  mark_outdated(edit @open_files, handles)
+}
+
+// A draft's handles are left alone. If the edit isn't its own, they follow it to a new file.
+fn Volume.is_outdating(self, id: Tag, edited: Set<Tag>) -> Bool {
+  edited.has(id)
+    and not @drafts.has(id)
+    and @store.catalog.file(id) is some(record)
+    and not @failed_versions.has(record.version)
+}
+
+fn mark_outdated(edit open_files: Map<Handle, OpenFile>, handles: [Handle]) {
+  claim every handle: Handle {
+    if (old open_files).get(handle) is some(was) {
+      open_files.get(handle)
+        == OpenFile { ..was, is_outdated: was.is_outdated or handles.has(handle) }
+    } else {
+      not open_files.has(handle)
+    }
+  }
+
+  for handle in handles { open_files[handle].is_outdated = true }
 }
 
 // Finds new homes for the unsaved pages whose space was taken.
@@ -178,7 +205,7 @@ fn Volume.merge_drafts(edit self, old_paths: Map<Tag, Text>, edited: Set<Tag>) -
 
 spec fn Volume.is_merged(self, id: Tag, before: read Draft?, is_displaced: Bool) -> Bool {
   was = before else return not @drafts.has(id) and not is_displaced
-  now = @drafts.get(id) else return is_saved_as(was, @version_of(id)) and not is_displaced
+  now = @drafts.get(id) else return @is_done_with(id, was) and not is_displaced
   if is_displaced { now.has_contents_of(was) } else { @has_heir(id, was) }
 }
 
@@ -305,7 +332,7 @@ fn Volume.set_aside(edit self, id: Tag, old_path: Str) -> Tag {
 fn redirect(edit open_files: Map<Handle, OpenFile>, new_ids: Map<Tag, Tag>) {
   claim every handle: Handle {
     if (old open_files).get(handle) is some(was) {
-      open_files.get(handle)?.id == (new_ids.get(was.id) else was.id)
+      open_files.get(handle) == OpenFile { ..was, id: new_ids.get(was.id) else was.id }
     } else {
       not open_files.has(handle)
     }

@@ -271,6 +271,13 @@ pub spec fn Catalog.is_updated(self, before: Catalog, updates: [Update]) -> Bool
     }
 }
 
+// Whether the ids are just those of the files that are new, or have another version.
+pub spec fn Catalog.are_edited_since(self, before: Catalog, ids: Set<Tag>) -> Bool {
+  every id: Tag {
+    ids.has(id) == (@file(id) is some(record) and before.file(id)?.version != record.version)
+  }
+}
+
 pub spec fn Catalog.has_records_of(self, other: Catalog) -> Bool {
   every id: Tag { @record(id) == other.record(id) }
 }
@@ -314,12 +321,16 @@ pub fn Catalog.replace(edit self, take fresh: Map<Region, Ledger>) -> Replaced? 
     }
   }
 
+  claim if result is some(replaced) { @are_edited_since(old self, replaced.edited) }
+
   if not fresh.all((region, ledger) => ledger.fits(@shape, region)) { return none }
   (removed, added) = try @compare(fresh)
   if not @has_room_for(added.entries, removed.entries) { return none }
 
   var edited = Set<Tag>()
-  for Entry { record, .. } in added.entries {
+  for done, Entry { record, .. } in added.entries {
+    invariant are_edits(self, added.entries[..done], edited)
+
     if record.kind == :file and @file(record.id)?.version != record.version {
       edited.add(record.id)
     }
@@ -338,6 +349,7 @@ pub fn Catalog.replace(edit self, take fresh: Map<Region, Ledger>) -> Replaced? 
     return none
   }
 
+  proof edits_are_added(before, self, after, added, edited)
   swap_ledgers(edit @ledgers, edit fresh)
   prove @ledgers == after
   Replaced { old_ledgers: fresh, edited }

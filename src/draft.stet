@@ -28,9 +28,15 @@ pub type Draft {
   // The version that it last tried to save is the one in its record.
   claim @lineage.attempt is none or @lineage.attempt == @record.version
   // If it says that it hasn't been edited since that try, it hasn't.
-  claim every pub method except [begin_save, take_pages] {
+  claim every pub method except [begin_save, note_failed_replace, take_pages] {
     if @lineage.attempt is not none and not @lineage.is_edited_since_attempt {
       @lineage == old @lineage and @has_contents_of(old self)
+    }
+  }
+  // The same goes for a replace that it remembers.
+  claim every pub method except [note_failed_replace, take_pages] {
+    if @lineage.replacement is not none {
+      @lineage.replacement == old @lineage.replacement and @has_contents_of(old self)
     }
   }
   // It stays the draft of one version of one file, until it's detached.
@@ -93,6 +99,8 @@ pub fn Draft.begin_save(edit self, version: Tag) {
 }
 
 pub fn Draft.note_failed_replace(edit self, replacement: Replacement) {
+  claim @lineage == Lineage { ..old @lineage, replacement }
+
   @lineage.replacement = replacement
 }
 

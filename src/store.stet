@@ -111,6 +111,7 @@ pub fn Store.reload(edit self, take sighting: Sighting) -> Reloaded fails Error 
   }
 
   claim if fails { @catalog.has_records_of(old @catalog) }
+  claim if succeeds { @catalog.are_edited_since(old @catalog, result.edited) }
 
   // Only the regions whose stamps differ are read, with at most one read each.
   claim never uses Card.read except [read_ledger]

@@ -285,3 +285,32 @@ pub proof fn records_follow_ledgers(first: Catalog, second: Catalog) {
   require first.is_indexed(), second.is_indexed(), first.ledgers == second.ledgers
   claim first.has_records_of(second)
 }
+
+// Whether the ids are those of the entries that are files, of versions that the catalog lacks.
+spec fn are_edits(catalog: Catalog, entries: [Entry], ids: Set<Tag>) -> Bool {
+  every id: Tag {
+    ids.has(id) == any entry in entries {
+      entry.record.id == id
+        and entry.record.kind == :file
+        and catalog.file(id)?.version != entry.record.version
+    }
+  }
+}
+
+proof fn edits_are_added(
+  before: Catalog,
+  after: Catalog,
+  ledgers: [Ledger],
+  added: Difference,
+  edited: Set<Tag>,
+) {
+  require before.is_indexed(), after.indexes_records(ledgers), lacks(ledgers, before.ledgers, added)
+  require are_edits(before, added.entries, edited)
+  claim after.are_edited_since(before, edited)
+
+  prove every id, entry in after.entries {
+    added.entries.has(entry) or before.entries.get(id) == entry
+  }
+
+  prove every entry in added.entries { after.entries.get(entry.record.id) == entry }
+}
