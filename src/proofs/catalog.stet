@@ -307,10 +307,4 @@ proof fn edits_are_added(
   require before.is_indexed(), after.indexes_records(ledgers), lacks(ledgers, before.ledgers, added)
   require are_edits(before, added.entries, edited)
   claim after.are_edited_since(before, edited)
-
-  prove every id, entry in after.entries {
-    added.entries.has(entry) or before.entries.get(id) == entry
-  }
-
-  prove every entry in added.entries { after.entries.get(entry.record.id) == entry }
 }
