@@ -46,8 +46,8 @@
 - For a salvaged read, a blank card is another card, and one whose headers have both gone bad has
   changed. A read of no bytes touches no block. A data block that the card won't read fails the read
   as `:card_failed`, and the listing doesn't foresee that. A folder is always marked as readable.
-- In a conflict, the version on the card keeps the name. This machine's becomes `name (conflict N).ext`
-  in the same folder, with the first free N, and this machine's handles follow it.
+- In a conflict, the version on the card keeps the name. This machine's becomes `name (conflict
+  N).ext` in the same folder, with the first free N, and this machine's handles follow it.
 - Any two edits of one file conflict, even if they touch different bytes or give the same contents.
   A move on one machine and an edit on the other don't.
 - If two of this machine's files want the same new name, either may get it.
@@ -57,7 +57,7 @@
   reports the target as updated and the source as removed. If I've written to the target since, my
   version becomes a conflict's copy, and if to the source, that comes back as a new file. If another
   machine has edited or removed the target since, the unsaved writes of both files are kept in the
-  same way.
+  same way. Only the last failed replace of each unsaved file is remembered, until its next sync.
 - `replace` refuses in this order: `:changed`; `:closed` or `:gone`, target first; `:same_file`;
   `:outdated`; `:full`; `:too_many_files`. A refusal changes neither file. It needs room on the card
   only for the source's unsaved blocks, and a free record only if both files are new.
@@ -66,7 +66,8 @@
   it later follows a conflict's copy. A move doesn't outdate it, nor does a conflict whose copy it
   follows, or a change of my own, including one that failed but reached the card.
 - `conflicts` pairs two files in one folder if a conflict on the first's name could give the
-  second's, for any N from 1 that fits an Int. A shortened name pairs with each other file that it fits.
+  second's, for any N from 1 that fits an Int. A shortened name pairs with each other file that it
+  fits.
 - A volume's `read_all` compares the limit with the size that it would have read, after any check of
   the card. A salvage's fails as `:too_large` before it goes to the card or looks for lost blocks.
 - A save that failed between its two headers has only one, so a bad block there undoes it, whole,
@@ -78,8 +79,10 @@
 - Another card, or this one formatted again, is refused as the wrong card. Unsaved files can still be
   read, and are saved when the right card is back.
 - `format` may fail once as `:card_failed` on a card that has just been put in.
-- A block-for-block copy of a card counts as the same card, and its differences as another machine's edits.
+- A block-for-block copy of a card counts as the same card, and its differences as another machine's
+  edits.
 - `rename` never replaces anything, and `remove` only takes a folder that's empty.
-- Names are 1 to 255 bytes of UTF-8, compared exactly. They can't be `.` or `..`, or contain `/` or NUL.
+- Names are 1 to 255 bytes of UTF-8, compared exactly. They can't be `.` or `..`, or contain `/` or
+  NUL.
 - A card has 10 to 2^32 blocks, and a record for every 8 of them, or at least 8 for each region. Each
   file or folder takes one record. A file can't be larger than the card, even if it's mostly gaps.

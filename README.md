@@ -53,16 +53,18 @@ slot can't tell, keep the machine awake during each call.
 | `read`, `read_all`, `write`, `append`, `resize` | Work with contents. Changes stay in memory until `sync`. |
 | `sync` | Saves the new files and unsaved writes. Call it before you drop a volume. |
 | `make_folder`, `rename`, `remove` | Change the tree, and save that before they return. A new file still waits for `sync`. |
+| `replace` | Gives one open file the contents of another, removes that one, and saves both changes in one step. |
 | `list`, `conflicts`, `unsaved_files`, `free_bytes`, `capacity` | Answer from memory. |
 
 - **Unsaved files are held whole in memory,** however large they grow, because the other machine may
   reuse any of their blocks. A saved file over `Options.max_held_bytes` (16 MiB) isn't loaded. Each
   write to it is saved at once instead, so write to those in large pieces.
-- **Forgetting to wake loses nothing,** since every call that goes to the card reads its header first.
-  But if the card has changed, `rename`, `remove` and a write to a file with new contents fail as
-  `:changed`, until `wake` has reported it.
-- **After `:card_failed`,** the change may or may not be on the card. Call `wake`, and look before you
-  try again: a second `append` to a large file could add its bytes twice. `sync` is safe to repeat.
+- **Forgetting to wake loses nothing,** since every call that goes to the card reads its header
+  first. But if the card has changed, `rename`, `remove`, `replace` and a write to a file with new
+  contents fail as `:changed`, until `wake` has reported it.
+- **After `:card_failed`,** the change may or may not be on the card. Call `wake`, and look before
+  you try again: a second `append` to a large file could add its bytes twice. `sync` is safe to
+  repeat.
 - **`read_all` fails as `:too_large` over 1 GiB,** on a volume or a salvage, since it takes as much
   memory as the file is long, gaps included. `read` a larger file in pieces. You can pass another
   limit, as in `read_all(file, limit: 4 << 30)`, but a program that runs out of memory panics.
@@ -70,6 +72,64 @@ slot can't tell, keep the machine awake during each call.
 
 Failures are listed in src/error.stet, and NOTES.md has the finer rules. The format is described at
 the top of src/geometry.stet, src/header.stet and src/ledger.stet.
+
+## Saving a new version
+
+`replace(target, source)` gives the target the source's contents, unsaved writes included, and
+removes the source. A card that's pulled meanwhile has both files as they were, or the result. The
+target stays the same file, so its handles read the new contents, and its own unsaved writes are
+discarded. No saved block is copied, and your other unsaved files stay unsaved.
+
+This is an editor's safe save. **Pass the handle that you read the file through.** It becomes
+outdated when your machine learns that another has edited the file, and `replace` then refuses it.
+Opening the file again gives one that isn't, so only do that once you've decided to overwrite them.
+
+```stet
+fn save_safely(edit volume: Volume, file: Handle, text: Str) {
+  for notice in volume.wake().notices { Console.print("{notice}") }
+  temporary = volume.create("{volume.path_of(file)}.tmp")
+  volume.write(temporary, 0, text)
+  volume.replace(file, temporary) catch :outdated {
+    volume.sync()
+    Console.print("Someone else has edited it, so your version is {volume.path_of(temporary)}.")
+  }
+
+  volume.close(temporary)
+}
+```
+
+After `:card_failed`, call `wake`. If the replace reached the card, the source's handles fail as
+`:gone`. Otherwise both files are as they were, and you can try again.
+
+## Settling a conflict
+
+`conflicts` returns pairs of paths, an original and its copy, such as `log.txt` and
+`log (conflict 1).txt`. The original has the other machine's version, and the copy has that of the
+machine that found the conflict.
+
+**Pairs go by name alone.** So any machine sees them, and renaming or removing either file ends one.
+A file that you name like a copy makes a pair too, and a copy whose long name was shortened pairs
+with each file that it fits. Look at both before you choose. Here `ask` is your own function.
+
+```stet
+type Choice = mine | theirs | both(Text)
+
+// Settling one pair may end others, so this takes the first that's left.
+fn settle_next_conflict(edit volume: Volume) {
+  (their_path, my_path) = volume.conflicts().first() else return
+  (theirs, mine) = (volume.open(their_path), volume.open(my_path))
+  match ask(volume.read_all(theirs), volume.read_all(mine)) {
+    :mine => volume.replace(theirs, mine)
+    :theirs => volume.remove(my_path)
+    :both(new_path) => volume.rename(my_path, new_path)
+  }
+
+  for file in [theirs, mine] { volume.close(file) }
+  volume.sync()  // A copy that was only renamed may still be unsaved.
+}
+```
+
+To merge the two, write the result to your copy, and keep that.
 
 ## Salvaging a damaged card
 
@@ -106,7 +166,8 @@ fn copy_files_off() {
   were there is listed, but a read that touches them fails as `:damaged`. Its other parts can still
   be read. A file's record and its blocks are often in different regions.
 - **Gaps can't be read once any region is lost,** since they look just like lost blocks.
-- **What was in a folder whose record is lost** is in a top-level folder `lost 1`, `lost 2` and so on.
+- **What was in a folder whose record is lost** is in a top-level folder `lost 1`, `lost 2` and so
+  on.
 - **It needs one good header,** and fails as `:damaged` if the good ledgers contradict each other.
 - **A salvage is of the card as it was.** If that has changed, `read` and `read_all` fail as
   `:changed`, or as `:wrong_card` for another card. Call `salvage` again.
@@ -125,6 +186,8 @@ are from one run of an optimized build, and a real card would add its own.
 | Edit and sync one note | 0.17 ms | 6 writes, 45 blocks |
 | Read the film | 0.1 s | 1,024 reads |
 | Salvage, and read every file | 0.5 s | 2 reads for each note |
+| Find 1,000 conflicts | 12 ms | none |
+| Replace a note with the film | 1.2 ms | 9 writes, 98 blocks |
 
 ## How sure it is
 
@@ -151,12 +214,12 @@ that the parts add up across several machines, are only tested.
 
 **Proved: both versions survive**
 - Catching up with the card loses no unsaved write. A file that has some either goes on with every
-  byte, or is dropped because the card has the version that this machine last tried to save, and it
-  hasn't been edited since.
+  byte, or is dropped because it hasn't been edited since a save that failed, and the card has that
+  save's version. That's its own last try, or a replace that it was the target or the source of.
 - It goes on as the same file only if the card has the version that it was made from, or this
   machine's own failed save. Otherwise it becomes a new file, which relies on none of the old blocks.
-- Saved contents only ever replace the version that they were made from. A folder never counts as a
-  version of a file, and they never replace one.
+- Apart from `replace`, saved contents only ever replace the version that they were made from. A
+  folder never counts as a version of a file, and they never replace one.
 - After a reload, no unsaved page has a home that's in use on the card. A save writes every unsaved
   page, and is given runs that put it at its place in the file. A failed save drops none of them.
 - *Where it stops:* loading a file for its first write, what `write` and `resize` do to its bytes,
@@ -171,6 +234,18 @@ that the parts add up across several machines, are only tested.
 - Looking a handle up fails if it has no unsaved writes and its record is gone, or is a folder's.
 - *Where it stops:* finding a file by its path, working out its path, and the bytes that a read
   returns, with the cache behind it, are only tested.
+
+**Proved: replacing**
+- Catching up outdates just the handles whose file now has another version, other than one that this
+  machine remembers failing to save. No call makes an outdated handle good again.
+- `replace` only saves if neither handle is outdated, and then it's one save. That's given the
+  source's removal, and runs that put each of the source's unsaved pages at its place in the target.
+- That save changes no other file's record or unsaved writes. If it succeeds, the target has its own
+  name and folder and the source's size, and neither file has unsaved writes.
+- Before that save, and if `replace` fails, no unsaved write is dropped but as catching up allows.
+- *Where it stops:* that the target gets the source's saved blocks, that the source's record leaves
+  the card, the order of the refusals, when there's room, and which failed saves are remembered are
+  only tested. So is all of `conflicts`.
 
 **Proved: salvaging**
 - `salvage` and its reads never write to the card, or flush it.
@@ -190,6 +265,8 @@ that the parts add up across several machines, are only tested.
 - A new home is never a block that's used or promised, and one is found whenever there is one. The
   counts of free blocks, and giving promises back, are only tested.
 - Data blocks never overlap each other, a header or a ledger, and a ledger always fits its place.
+- `read_all` never returns more bytes than its limit. That it refuses before it takes the memory is
+  only tested.
 - Decoding a header or a ledger doesn't panic, whatever its bytes. That nothing else on a card
   makes a call panic is only tested.
 
@@ -204,9 +281,10 @@ that the parts add up across several machines, are only tested.
 **Tested** by examples, and by three machines that take random turns against a model. The card fails
 in any call, loses power, is copied, is changed for its copy and has files forged into folders, and
 nobody has to wake. The games check what each call returns, whether a refusal is due, where a
-conflict's copy goes, every notice, the free space, the cache, which ledgers are read, and what the
-card holds after each save or loss of power. tests/games.tests lists the few open choices that the
-model takes from the real run. A loan in the middle of a call is tested by examples alone.
+conflict's copy goes, which files pair, every notice, the free space, the cache, which ledgers are
+read, and what the card holds after each save or loss of power. tests/games.tests lists the few open
+choices that the model takes from the real run. A loan in the middle of a call is tested by examples
+alone.
 
 Two more games use bad cards. One forges records and runs between calls, and checks that nothing
 panics, that waking loses no unsaved write, and that no save leaves a card that won't mount. The
