@@ -1,6 +1,9 @@
 # Notes
 
 ## Open questions about the spec
+- **Is a limit on `conflicts` right?** The ticket gives none, but names that all shorten alike pair
+  with each other, so a card with 10,000 of them would take about 60 GB and break rule 7. Here it
+  fails as `:too_large` once the paths come to 1 GiB, or to a limit that's passed in.
 - **May `replace` use room that was promised to my other unsaved files?** It only matters once a loan
   has left too little for them all. The ticket says that only the source's blocks need room, so here
   it may, and the other files wait in memory. The alternative is to fail as `:full`.
@@ -13,8 +16,8 @@
 4. My unsaved writes survive the loan, even if their space on the card was taken.
 5. An untouched card is ready after one read, and a changed one costs only the regions that changed.
 6. A card that is pulled in the middle of a save has each file as it was before or after, never a mix.
-7. Nothing that's on a card makes any call panic. If I raise the limit of `read_all`, the memory for
-   that is my own concern.
+7. Nothing that's on a card makes any call panic. If I raise a call's limit, the memory for that is
+   my own concern.
 8. Salvaging never writes to the card.
 9. Where only bookkeeping is damaged, salvaging gives me a file's bytes as they were last saved, or
    refuses. It never gives older bytes, another file's, or zeros for lost ones.

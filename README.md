@@ -109,7 +109,8 @@ machine that found the conflict.
 
 **Pairs go by name alone.** So any machine sees them, and renaming or removing either file ends one.
 A file that you name like a copy makes a pair too, and a copy whose long name was shortened pairs
-with each file that it fits. Look at both before you choose. Here `ask` is your own function.
+with each file that it fits. If that comes to over 1 GiB of paths, or a `limit` that you pass, it
+fails as `:too_large`. Look at both files before you choose. Here `ask` is your own function.
 
 ```stet
 type Choice = mine | theirs | both(Text)

@@ -39,7 +39,7 @@ claim never uses Store.save except [
 pub type Error = error.Error
 pub type Kind = ledger.Kind
 
-// The largest file that `read_all` returns, unless it's given another limit.
+// The most bytes that `read_all` or `conflicts` returns, unless it's given another limit.
 pub const default_read_limit = 1 << 30
 
 pub data Options {

@@ -17,8 +17,12 @@ pub fn Volume.list(self, folder: Str) -> List<Entry> fails Error {
 // Returns the paths of each original and its copy, in order of the copy's and then the original's.
 // It goes by name alone: they're two files in one folder, saved or not, and a conflict on the first
 // could give the second's name.
-pub fn Volume.conflicts(self) -> List<(Text, Text)> uses nothing {
-  var pairs = List<(Text, Text)>(), folders: List<Tag> = [tag.root]
+//
+// A few thousand long names can make more pairs than memory holds, so it fails as too large if the
+// paths come to more than `limit` bytes.
+pub fn Volume.conflicts(self, limit: Size = default_read_limit) -> List<(Text, Text)> fails Error
+    uses nothing {
+  var pairs = List<(Text, Text)>(), size = 0, folders: List<Tag> = [tag.root]
   while folders.pop() is some(folder) {
     var names = List<Str>()
     for id in @children(folder) {
@@ -26,12 +30,17 @@ pub fn Volume.conflicts(self) -> List<(Text, Text)> uses nothing {
       if record.kind == :folder { folders.push(id) } else { names.push(record.name) }
     }
 
-    for (original, other) in merge.conflict_pairs(names) {
-      pairs.push((@path_in(folder, original), @path_in(folder, other)))
-    }
+    merge.visit_conflicts(names, (original, other) => {
+      pair = (@path_in(folder, original), @path_in(folder, other))
+      size += pair.0.size + pair.1.size
+      if size > limit { fail :too_large }
+      pairs.push(pair)
+    })
   }
 
-  pairs.sorted_by(((original, other)) => (other[..], original[..]))
+  pairs.sort_by(((original, other)) => (other[..], original[..]))
+  pairs.dedup()
+  pairs
 }
 
 pub fn Volume.make_folder(edit self, at: Str) fails Error uses Card {

@@ -8,7 +8,7 @@ pub table Error  | message: Str {
   bad_geometry   | "the card is too small or too large for that many regions"
   full           | "the card is full"
   too_many_files | "the card has no record left for another file or folder"
-  too_large      | "the file would be larger than the card, or is over the limit of read_all"
+  too_large      | "a file can't be larger than the card, or an answer than the call's limit"
   bad_path       | "a path is names of 1 to 255 bytes joined by /, and none can be . or .."
   not_found      | "there's no such file or folder"
   exists         | "that name is taken"

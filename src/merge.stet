@@ -1,5 +1,6 @@
 // Decides what becomes of a draft once the card has changed, and what a conflict's copy is named.
 
+import ./error { Error }
 import ./geometry { max_name_size }
 import ./path { Name }
 import ./tag { Tag }
@@ -93,27 +94,25 @@ fn frame_at(name: Str, end: Size) -> Frame? {
   Frame { before, mark_size: end - before.size, after: name[end..] }
 }
 
-// Returns each two of the names where a conflict on the first could give the second, in no order.
-pub fn conflict_pairs(names: [Str]) -> List<(Str, Str)> {
-  var copies = Map<Frame, List<Str>>(), mark_sizes = Set<Int>()
+// Visits each two of the names where a conflict on the first could give the second, in no order,
+// and perhaps twice. They aren't collected, since long names may nearly all pair with each other.
+pub fn visit_conflicts(names: [Str], visit: fn(Str, Str) fails Error) fails Error {
+  var copies = Map<Frame, Set<Str>>(), mark_sizes = Set<Int>()
   for name in names {
     // A mark comes last, or just before the extension.
     for end in [name.size, name.cut_last('.').0.size] {
       frame = frame_at(name, end) else continue
-      copies.get_or_insert(frame, []).push(name)
+      copies.get_or_insert(frame, Set()).add(name)
       mark_sizes.add(frame.mark_size)
     }
   }
 
-  var pairs = Set<(Str, Str)>()
   for mark_size in mark_sizes {
     for name in names {
       for other in copies.get(frame_for(name, mark_size)) else continue {
         // A name of the greatest length may be shortened into itself.
-        if other != name { pairs.add((name, other)) }
+        if other != name { visit(name, other) }
       }
     }
   }
-
-  pairs.keys()
 }

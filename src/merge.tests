@@ -58,6 +58,7 @@ test "the pairs are just those that a conflict could give" (choices: List<List<u
   }
 
   listed = names.keys()
-  pairs = conflict_pairs(listed.map(name => name[..]))
-  expect pairs.map(((name, other)) => ("{name}", "{other}")).sorted() == wanted.sorted()
+  var pairs = Set<(Text, Text)>()
+  visit_conflicts(listed.map(name => name[..]), (name, other) => { pairs.add((name, other)) })
+  expect pairs.keys().sorted() == wanted.sorted()
 }

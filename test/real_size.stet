@@ -172,6 +172,13 @@ fn read_salvaged_files(salvage: Salvage) {
   check(salvage.lost_regions() == 1 and readable > notes * 98 / 100, "most notes are salvaged")
 }
 
+// Each of these names pairs with all the others, which would take about 60 GB.
+fn check_too_many_pairs(edit volume: Volume) {
+  for number in 10_000..20_000 { _ = volume.create("x".repeat(238) + " (conflict {number})") }
+  _ = volume.conflicts() catch :too_large { return }
+  panic("expected that the pairs are refused")
+}
+
 fn text_at(edit volume: Volume, path: Str) -> Text {
   volume.read_all(volume.open(path)).utf8_lossy()
 }
@@ -229,4 +236,6 @@ fn main() {
       )
     }
   }
+
+  check_too_many_pairs(edit ana)
 }

@@ -75,3 +75,10 @@ test "a number that no conflict could give makes no pair" {
   number = each("", "+1", "-1", "1 ", "1_0", "one", "9".repeat(19), "9".repeat(242))
   expect machine_with_files(["a", "a (conflict {number})"]).conflicts().is_empty()
 }
+
+test "pairs whose paths come to more than the limit are refused" {
+  names = List.filled_by(10, i => "x".repeat(241) + " (conflict {10 + i})")
+  ana = machine_with_files(names)
+  expect ana.conflicts(limit: 90 * 510).size == 90
+  expect ana.conflicts(limit: 90 * 510 - 1) fails :too_large
+}
