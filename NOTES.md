@@ -1,12 +1,14 @@
 # Notes
 
 ## Open questions about the spec
-- **Is a limit on `conflicts` right?** The ticket gives none, but names that all shorten alike pair
-  with each other, so a card with 10,000 of them would take about 60 GB and break rule 7. Here it
-  fails as `:too_large` once the paths come to 1 GiB, or to a limit that's passed in.
-- **May `replace` use room that was promised to my other unsaved files?** It only matters once a loan
-  has left too little for them all. The ticket says that only the source's blocks need room, so here
-  it may, and the other files wait in memory. The alternative is to fail as `:full`.
+- **Should `discard` take back a sync or a replace that failed but reached the card?** It can't tell
+  without the card, and the old blocks may have been reused since. Here those writes count as saved,
+  so they're back once the machine catches up. The alternative is to refuse until a `wake` succeeds,
+  but then it wouldn't work while my colleague has the card.
+- **Should `discard` fail as `:changed`, as `remove` does, if a call has found changes that `wake`
+  has yet to report?** A path that I remember may lead to another file by then. The ticket lists no
+  such refusal, and it would last as long as the card is away. So here the path means what it does
+  for `open` and `unsaved_files` at that moment.
 
 ## Rules that must always hold
 1. My laptop never writes over what my colleague saved, even if nobody told it that the card was out.
@@ -25,6 +27,8 @@
     learned of it.
 11. A card that is pulled during a replace has both files as they were, or the finished result.
 12. Replacing loses no unsaved write but the target's.
+13. Discarding never reads or writes the card.
+14. Once a discard has succeeded, no later sync saves the writes that it threw away.
 
 ## Other rules
 - The slot must report a loan, as card.stet says, or else the program keeps the machine awake during
@@ -61,9 +65,14 @@
   version becomes a conflict's copy, and if to the source, that comes back as a new file. If another
   machine has edited or removed the target since, the unsaved writes of both files are kept in the
   same way. Only the last failed replace of each unsaved file is remembered, until its next sync.
+- A discarded file whose failed sync had reached the card has that sync's contents once the machine
+  catches up, and its handles aren't outdated. If I've written to it since, my version replaces them,
+  with no conflict. If it was new, it comes back with no notice, and its handles work again. A new
+  file that I've given its name meanwhile becomes a conflict's copy.
 - `replace` refuses in this order: `:changed`; `:closed` or `:gone`, target first; `:same_file`;
   `:outdated`; `:full`; `:too_many_files`. A refusal changes neither file. It needs room on the card
-  only for the source's unsaved blocks, and a free record only if both files are new.
+  only for the source's unsaved blocks, and a free record only if both files are new. It may take
+  room that was promised to my other unsaved files, which then wait in memory.
 - Another machine sees a replace as an edit of the target and a removal of the source.
 - A handle is outdated from when any call learns that another machine has edited its file, even if
   it later follows a conflict's copy. A move doesn't outdate it, nor does a conflict whose copy it
