@@ -52,6 +52,7 @@ slot can't tell, keep the machine awake during each call.
 | `create`, `open`, `close`, `path_of`, `size_of` | Work with handles. Closing doesn't save. |
 | `read`, `read_all`, `write`, `append`, `resize` | Work with contents. Changes stay in memory until `sync`. |
 | `sync` | Saves the new files and unsaved writes. Call it before you drop a volume. |
+| `discard` | Throws away the unsaved writes of the file at a path, without going to the card. **It can't be undone.** |
 | `make_folder`, `rename`, `remove` | Change the tree, and save that before they return. A new file still waits for `sync`. |
 | `replace` | Gives one open file the contents of another, removes that one, and saves both changes in one step. |
 | `list`, `conflicts`, `unsaved_files`, `free_bytes`, `capacity` | Answer from memory. |
@@ -72,6 +73,20 @@ slot can't tell, keep the machine awake during each call.
 
 Failures are listed in src/error.stet, and NOTES.md has the finer rules. The format is described at
 the top of src/geometry.stet, src/header.stet and src/ledger.stet.
+
+## Throwing away unsaved writes
+
+`discard(path)` is an editor's "Don't save". It can't be undone. The file needn't be open, your other
+files keep their unsaved writes, and it works while someone else has the card.
+
+- **A file that's on the card** goes back to its saved contents and size, and its handles stay open.
+  Reading those contents may need the card. What was saved at once stays, such as a rename or a write
+  to a file that's too large to hold. If nothing is unsaved, nothing happens.
+- **A file that has never been saved** is removed, and its handles fail as `:gone`. So is a conflict's
+  copy or a rescued file before its first sync.
+- **Pass a path that you've just got** from `unsaved_files` or `path_of`, as in
+  `volume.discard(volume.path_of(file))`. Any call that goes to the card may find that your file has
+  moved or become a conflict's copy, and `discard` doesn't wait for `wake` to report that.
 
 ## Saving a new version
 

@@ -86,7 +86,7 @@ pub unique type Volume {
     }
   }
   // Only the calls that are meant to can change or drop what's unsaved.
-  claim every pub method except [write, append, resize, remove, replace, sync] {
+  claim every pub method except [write, append, resize, discard, remove, replace, sync] {
     if (old self).is_current() { @keeps_work_of(old self) }
   }
 

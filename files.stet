@@ -23,11 +23,7 @@ pub fn Volume.create(edit self, at: Str) -> Handle fails Error {
   @new_handle(record.id)
 }
 
-pub fn Volume.open(edit self, at: Str) -> Handle fails Error {
-  id = @find(path.split(at))
-  if @store.catalog.is_folder(id) { fail :not_a_file }
-  @new_handle(id)
-}
+pub fn Volume.open(edit self, at: Str) -> Handle fails Error { @new_handle(@find_file(at)) }
 
 fn Volume.new_handle(edit self, id: Tag) -> Handle {
   claim not (old @open_files).has(result) and @open_files.get(result)?.id == id
@@ -134,6 +130,13 @@ pub fn Volume.resize(edit self, handle: Handle, size: Size) fails Error uses Car
   if size == @size_of(handle) { return }
   if size > @capacity() { fail :too_large }
   @change(handle, :resize(size))
+}
+
+// Throws away a file's unsaved writes, for good, and makes no call to the card. A file that's on
+// the card goes back to its saved contents. One that isn't is removed, and its handles fail as
+// gone.
+pub fn Volume.discard(edit self, at: Str) fails Error uses nothing {
+  _ = @take_draft(@find_file(at))
 }
 
 fn Volume.change(edit self, handle: Handle, change: Edit) fails Error {

@@ -145,6 +145,12 @@ fn Volume.find(self, names: [Str]) -> Tag fails Error {
   id
 }
 
+fn Volume.find_file(self, at: Str) -> Tag fails Error {
+  id = @find(path.split(at))
+  if @store.catalog.is_folder(id) { fail :not_a_file }
+  id
+}
+
 fn Volume.find_folder(self, names: [Str]) -> Tag fails Error {
   id = @find(names)
   if not @store.catalog.is_folder(id) { fail :not_a_folder }
