@@ -87,6 +87,8 @@ files keep their unsaved writes, and it works while someone else has the card.
 - **Pass a path that you've just got** from `unsaved_files` or `path_of`, as in
   `volume.discard(volume.path_of(file))`. Any call that goes to the card may find that your file has
   moved or become a conflict's copy, and `discard` doesn't wait for `wake` to report that.
+- **It can't take back a `sync` or a `replace` that failed but reached the card.** After
+  `:card_failed`, call `wake` to see what's saved.
 
 ## Saving a new version
 

@@ -64,8 +64,11 @@ pub unique type Volume {
   open_files: Map<Handle, OpenFile> = Map(),
   // The ids that files had when they were opened, though this mount had yet to make them.
   forged_ids: Set<Tag> = Set(),
-  // The versions that writes and replaces failed to save, and which may be on the card even so.
+  // The versions that writes, replaces and discarded drafts failed to save, and which may be on the
+  // card even so.
   failed_versions: Set<Tag> = Set(),
+  // A discarded draft's last try at saving, by file, until that file's next draft takes it over.
+  discarded_attempts: Map<Tag, Tag> = Map(),
   // What has been found since `wake` last returned.
   news: Report = Report {},
   unreported_edits: Set<Tag> = Set(),

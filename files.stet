@@ -133,10 +133,17 @@ pub fn Volume.resize(edit self, handle: Handle, size: Size) fails Error uses Car
 }
 
 // Throws away a file's unsaved writes, for good, and makes no call to the card. A file that's on
-// the card goes back to its saved contents. One that isn't is removed, and its handles fail as
-// gone.
+// the card goes back to its saved contents. Any other is removed, and its handles fail as gone.
+//
+// It can't take back a sync or a replace that failed but reached the card, which `wake` then finds.
 pub fn Volume.discard(edit self, at: Str) fails Error uses nothing {
-  _ = @take_draft(@find_file(at))
+  id = @find_file(at)
+
+  // A sync that failed may have reached the card, where it mustn't pass for another machine's work.
+  if @take_draft(id)?.lineage.attempt is some(version) {
+    @failed_versions.add(version)
+    @discarded_attempts[id] = version
+  }
 }
 
 fn Volume.change(edit self, handle: Handle, change: Edit) fails Error {
@@ -169,7 +176,7 @@ fn Volume.change(edit self, handle: Handle, change: Edit) fails Error {
   }
 
   prove not @drafts.has(id) and record.id == id and @version_of(id) == record.version
-  @add_draft(Draft.of_saved_file(record, pages))
+  @add_draft(Draft.of_saved_file(record, pages, @discarded_attempts.get(id)))
   prove if (old self).is_current() { @is_current() }
   {
     @apply(id, change)
@@ -180,6 +187,8 @@ fn Volume.change(edit self, handle: Handle, change: Edit) fails Error {
     if @take_draft(id)?.lineage.attempt is some(version) { @failed_versions.add(version) }
     fail e
   }
+
+  @discarded_attempts.swap_remove(id)
 }
 
 // Returns the pages of which a change may keep some bytes and replace others.

@@ -78,8 +78,14 @@ pub fn Draft.of_new_file(take record: Record) -> Draft {
   Draft { record, lineage: Lineage { base: none }, pages: Map(), kept_blocks: 0 }
 }
 
-pub fn Draft.of_saved_file(take record: Record, take pages: Map<Int, Page>) -> Draft {
-  lineage = Lineage { base: record.version }
+// `attempt` is a version that an earlier draft failed to save, and that this one may replace.
+pub fn Draft.of_saved_file(
+  take record: Record,
+  take pages: Map<Int, Page>,
+  attempt: Tag? = none,
+) -> Draft {
+  lineage = Lineage { base: record.version, attempt, is_edited_since_attempt: attempt is not none }
+  if attempt is some(version) { record.version = version }
   Draft { lineage, kept_blocks: record.size.ceil_div(block_size), record, pages }
 }
 

@@ -2,8 +2,7 @@
 import ../card { Card }
 import ../cardfs { Handle, Volume }
 import ../simulated { SimulatedCard }
-import ../src/geometry { header_copies }
-import ./helpers { files_on_card, save, text_of, two_machines }
+import ./helpers { FailsAtHeader, files_on_card, save, text_of, two_machines }
 
 with Card = SimulatedCard(1026)
 
@@ -15,18 +14,6 @@ fn machine_with_edits() -> (Volume, Handle, Handle) {
   ana.append(t, "x")
   ana.append(s, "y")
   (ana, t, s)
-}
-
-// A header that's written reaches the card, but the write fails.
-type FailsAtHeader {}
-
-FailsAtHeader is Card {
-  forward block_count, read, flush
-
-  fn write(self, first_block: Size, bytes: [u8]) -> Card.write {
-    answer = Card.write(first_block, bytes)
-    if first_block < header_copies { :failed } else { answer }
-  }
 }
 
 fn fail_once_saved(edit volume: Volume, target: Handle, source: Handle) {

@@ -1,5 +1,6 @@
-import ../card { block_size }
+import ../card { Card, block_size }
 import ../cardfs { Handle, Volume }
+import ../src/geometry { header_copies }
 
 // Formats the card, and mounts it on two machines.
 pub fn two_machines(regions: Int = 4) -> (Volume, Volume) {
@@ -39,4 +40,16 @@ pub fn files_on_card() -> List<(Text, Text)> {
   }
 
   files.sorted()
+}
+
+// A header that's written reaches the card, but the write fails.
+pub data FailsAtHeader {}
+
+pub FailsAtHeader is Card {
+  forward block_count, read, flush
+
+  fn write(self, first_block: Size, bytes: [u8]) -> Card.write {
+    answer = Card.write(first_block, bytes)
+    if first_block < header_copies { :failed } else { answer }
+  }
 }
