@@ -61,7 +61,7 @@ fn Machine.make_a_call(edit self, edit rng: Rng) fails Error {
   at = one_of(edit rng, paths)
   if @handles.is_empty() { return @handles.push(@volume.create(at)) }
   handle = one_of(edit rng, @handles.last_items(5))
-  match rng.below(16) {
+  match rng.below(17) {
     0..=1 => @handles.push(@volume.create(at))
     2..=3 => @handles.push(@volume.open(at))
     4..=6 => @volume.write(handle, random_size(edit rng), "written")
@@ -71,6 +71,7 @@ fn Machine.make_a_call(edit self, edit rng: Rng) fails Error {
     10 => @volume.rename(at, one_of(edit rng, paths))
     11 => @volume.remove(at)
     12..=13 => @volume.replace(handle, one_of(edit rng, @handles.last_items(5)))
+    14 => @volume.discard(at)
     else => @volume.sync()
   }
 }

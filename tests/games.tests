@@ -45,6 +45,8 @@ data Tally {
   splits: Int = 0,
   replaces: Int = 0,
   failed_replaces: Int = 0,
+  discards: Int = 0,
+  discarded_attempts: Int = 0,
   notices: Int = 0,
   failed_saves: Int = 0,
   undone_saves: Int = 0,
@@ -88,7 +90,7 @@ fn random_step(edit rng: Rng, view: View) -> Step {
   if view.handles.is_empty() { return :create(at) }
   handle = recent_handle(edit rng, view)
   letter = Char(u8(97 + rng.below(26)))
-  match rng.below(35) {
+  match rng.below(37) {
     0..=1 => :create(at)
     2..=5 => :open(at)
     6..=12 =>
@@ -102,6 +104,8 @@ fn random_step(edit rng: Rng, view: View) -> Step {
     24..=26 => :wake
     27..=29 => :sync
     30..=32 => :replace(live_handle(edit rng, view), live_handle(edit rng, view))
+    33 => :discard(at)
+    34 => :discard(rng.choice(view.unsaved_files()) else at)
     else => {
       // The model finds an unsaved file through a handle, so those stay open.
       older = rng.below(view.handles.size)
@@ -132,6 +136,7 @@ fn Machine.perform(edit self, step: Step) -> Outcome fails Error {
       return :got(bytes[..count].utf8_lossy())
     }
     :read_all(i) => return :got(@volume.read_all(@handles[i]).utf8_lossy())
+    :discard(at) => @volume.discard(at)
     :make_folder(at) => @volume.make_folder(at)
     :rename(from, to) => @volume.rename(from, to)
     :remove(at) => @volume.remove(at)
@@ -280,6 +285,11 @@ fn Machine.follow(edit self, edit world: World, step: Step, outcome: Outcome, be
       if is_in_memory and edit @cached is some(editions) and tree is some(saved) {
         editions.add(saved.items[@view.file_of(target)].edition)
       }
+    }
+    :discard(_) => {
+      expect outcome == :done
+      world.tally.discards += @view.drafts.size - view.drafts.size
+      world.tally.discarded_attempts += view.failed_editions.size - @view.failed_editions.size
     }
     :wake => {
       :woke(report) = outcome else panic("wake was refused")
@@ -547,6 +557,11 @@ fn play(seed: Int, step_count: Size, take tally: Tally = Tally {}) -> Tally {
 
     machine.take_turn(edit world, step, if is_cut { random_cut(edit rng) } else { none })
     if rng.chance(if is_cut { 0.4 } else { 0.05 }) { world.lose_power(rng.below(1000)) }
+
+    // Few files would be discarded before their failed save is found, if it were left to chance.
+    if is_cut and rng.chance(0.15) and rng.choice(machine.view.unsaved_files()) is some(at) {
+      machine.take_turn(edit world, :discard(at), none)
+    }
   }
 
   // No promise of a block outlives its draft.
@@ -569,11 +584,12 @@ test "machines that share a card agree with the model" (seed: Int) {
 test "long games meet every kind of refusal, and have many saves and conflicts" {
   set_time_limit(120s)
   var tally = Tally {}
-  for seed in 0..20 { tally = play(seed, 1000, tally) }
+  for seed in 0..30 { tally = play(seed, 1000, tally) }
   expect tally.saves > 200 and tally.splits > 30 and tally.notices > 100
   expect tally.failed_saves > 30 and tally.undone_saves > 5 and tally.swaps > 100
   expect tally.forgeries > 100
   expect tally.replaces > 50 and tally.failed_replaces > 15
+  expect tally.discards > 200 and tally.discarded_attempts > 10
   expect Error.all.filter(error => not tally.refusals.has(error))
     == [:not_formatted, :damaged, :wrong_card, :bad_geometry, :too_large, :bad_path]
 }

@@ -39,6 +39,7 @@ pub type Step =
   | resize(Size, Size)
   | read(Size, Size, Size)
   | read_all(Size)
+  | discard(Text)
   | make_folder(Text)
   | rename(Text, Text)
   | remove(Text)
@@ -163,8 +164,11 @@ pub data View {
   // The file of each handle, unless it's closed.
   handles: List<Int?> = [],
   outdated: Set<Size> = Set(),
-  // The editions that its failed writes and replaces left on the card.
+  // The editions that its failed writes and replaces left on the card, and its failed syncs of
+  // files that it then discarded.
   failed_editions: Set<Int> = Set(),
+  // The last of those syncs' editions for each file, until it's written to again.
+  discarded_attempts: Map<Int, Int> = Map(),
   // Whether some unsaved blocks may be without homes. The rules don't say which.
   is_crowded: Bool = false,
   // Whether it last saw the card with a save that had been cut between its two headers.
@@ -298,7 +302,8 @@ fn View.merge(edit self, number: Int) -> Bool {
 
   draft.item.parent = theirs.parent
   draft.item.name = theirs.name
-  if theirs.edition != draft.attempt { return theirs.edition == draft.item.edition }
+  if theirs.edition == draft.item.edition { return true }
+  if theirs.edition != draft.attempt { return false }
 
   // The card has this machine's own save, which it took for a failure.
   if draft.is_edited {
@@ -352,7 +357,7 @@ pub fn View.is_idle(self, step: Step) -> Bool {
 pub fn View.goes_to_card(self, step: Step) -> Bool? {
   if @is_idle(step) { return false }
   match step {
-    :create(_) | :open(_) | :close(_) => false
+    :create(_) | :open(_) | :close(_) | :discard(_) => false
     :write(handle, _, _) | :resize(handle, _) | :read(handle, _, _) | :read_all(handle) => {
       number = @file_of(handle) catch _ { return false }
       if @drafts.has(number) { false } else if @saves_at_once(step) { true } else { none }
@@ -392,6 +397,14 @@ pub fn View.take_step(edit self, step: Step, edit counter: Counter) -> Tree? fai
     :write(handle, at, text) => @draft(handle).write(at, text)
     :resize(handle, size) => @draft(handle).resize(size)
     :read(handle, _, _) | :read_all(handle) => _ = @file_of(handle)
+    :discard(at) => {
+      number = tree.find(at)
+      if tree.is_folder(number) { fail :not_a_file }
+      if @drafts.swap_remove(number)?.attempt is some(edition) {
+        @failed_editions.add(edition)
+        @discarded_attempts[number] = edition
+      }
+    }
     :make_folder(at) => card.items[counter.next()] = @new_item(at, :folder)
     :rename(from, to) => {
       if @has_news { fail :changed }
@@ -471,7 +484,8 @@ fn View.draft(edit self, handle: Size) -> edit Draft fails Error {
   number = @file_of(handle)
   if not @drafts.has(number) {
     if @edited.has(number) { fail :changed }
-    @drafts[number] = Draft { item: @seen.tree.items[number] }
+    attempt = @discarded_attempts.swap_remove(number)
+    @drafts[number] = Draft { item: @seen.tree.items[number], attempt }
   }
 
   @drafts[number]
