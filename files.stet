@@ -137,6 +137,11 @@ pub fn Volume.resize(edit self, handle: Handle, size: Size) fails Error uses Car
 //
 // It can't take back a sync or a replace that failed but reached the card, which `wake` then finds.
 pub fn Volume.discard(edit self, at: Str) fails Error uses nothing {
+  // It succeeds just when `open` would, and then nothing of that file's is left for a sync to save.
+  claim succeeds == (Volume.find_file(old self, at) returned _)
+  claim if fails { identical(self, old self) }
+  claim every Volume.find_file(_, _) returned id { @has_discarded(old self, id) }
+
   id = @find_file(at)
 
   // A sync that failed may have reached the card, where it mustn't pass for another machine's work.

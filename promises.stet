@@ -97,6 +97,18 @@ spec fn is_heir(now: Draft, was: Draft, on_card: Tag?) -> Bool {
       or (not is_same_file and on_card is none and now.stands_alone()))
 }
 
+// Whether this file has lost its unsaved writes, and no other has. What's saved and what's open are
+// as they were, and so is everything else if it had none.
+spec fn Volume.has_discarded(self, before: Volume, id: Tag) -> Bool {
+  not @drafts.has(id)
+    and (every other: Tag {
+      other == id or identical(@drafts.get(other), before.drafts.get(other))
+    })
+    and identical(@store, before.store)
+    and identical(@open_files, before.open_files)
+    and (before.drafts.has(id) or identical(self, before))
+}
+
 // Whether the handles that had one file now have the other, unless they're closed.
 spec fn Volume.leads_handles(self, before: Volume, from: Tag, to: Tag) -> Bool {
   every handle, was in before.open_files {

@@ -17,6 +17,15 @@ pub fn Volume.unsaved_files(self) -> List<Text> { @drafts.map((id, _) => @path_t
 pub fn Volume.sync(edit self) fails Error uses Card {
   claim if succeeds { @drafts.is_empty() and not @store.has_older_header() }
 
+  // It never saves over a file that had no unsaved writes, such as one that was discarded.
+  claim before Store.save(saver, updates, _, _) {
+    if (old self).is_current() {
+      every update in updates {
+        (old @drafts).has(update.id()) or saver.catalog.record(update.id()) is none
+      }
+    }
+  }
+
   if @drafts.is_empty() and not @store.has_older_header() { return }
   @catch_up()
 
@@ -27,6 +36,9 @@ pub fn Volume.sync(edit self) fails Error uses Card {
   while not @drafts.is_empty() {
     invariant if (old self).is_current() { @is_current() }
     invariant if @drafts.is_empty() { not @store.has_older_header() }
+    invariant if (old self).is_current() {
+      every id, draft in @drafts { (old @drafts).has(id) or draft.is_new() }
+    }
 
     _ = @find_homes()
     ready = @ready_drafts()
@@ -103,7 +115,8 @@ fn Volume.save_drafts(edit self, ids: [Tag]) fails Error {
     }
   }
 
-  // A draft is only dropped once the catalog has it.
+  // It makes no draft, and only drops one once the catalog has it.
+  claim every id, _ in @drafts { (old @drafts).has(id) }
   claim if fails { are_alike(@drafts, old @drafts) }
   claim if succeeds {
     every id, draft in old @drafts {
