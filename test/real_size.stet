@@ -27,6 +27,7 @@ table Job        | title: Str {
   salvage        | "salvage and read every file"
   find_conflicts | "find 1,000 conflicts"
   keep_copies    | "find and settle 1,000 conflicts"
+  discard_all    | "discard 100,000 notes and 512 MiB"
   replace_film   | "replace a note with the film"
   read_whole     | "read 1 GiB whole"
 }
@@ -54,6 +55,7 @@ fn timed(
       :salvage => with Card = WornCard {} { read_salvaged_files(cardfs.salvage()) }
       :find_conflicts => check(volume.conflicts().size == 1000, "each conflict is found")
       :keep_copies => keep_copies(edit volume)
+      :discard_all => for path in volume.unsaved_files() { volume.discard(path) }
       :replace_film => volume.replace(volume.open(note_path(0)), volume.open("film"))
       :read_whole => read_largest_whole_file(edit volume)
     }
@@ -121,6 +123,20 @@ fn keep_copies(edit volume: Volume) {
   for (original, other) in volume.conflicts() {
     volume.replace(volume.open(original), volume.open(other))
   }
+}
+
+// Every note gets an unsaved write, and a new file gets as much as the film has.
+fn check_discarding(edit volume: Volume, edit card: SimulatedCard) {
+  free_bytes = volume.free_bytes()
+  with Card = edit card {
+    append_to_notes(edit volume, notes, ", a mess", false)
+    take_two = volume.create("take two")
+    for piece in 0..film_pieces { volume.append(take_two, film_piece(piece)) }
+  }
+
+  check(timed(:discard_all, edit volume, edit card) == Traffic {}, "discarding needs no card")
+  check(volume.unsaved_files().is_empty(), "nothing is left to save")
+  check(volume.free_bytes() == free_bytes, "the promised room is free again")
 }
 
 // The first note has the film by now.
@@ -222,6 +238,7 @@ fn main() {
 
   timed(:salvage, edit ana, edit card)
   for job in [Job.find_conflicts, :keep_copies] { timed(job, edit ana, edit card) }
+  check_discarding(edit ana, edit card)
   moved = timed(:replace_film, edit ana, edit card)
   check(moved.blocks_written < 200, "replacing writes ledgers, and none of the film")
   timed(:read_whole, edit ana, edit card)
