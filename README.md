@@ -62,7 +62,8 @@ slot can't tell, keep the machine awake during each call.
   write to it is saved at once instead, so write to those in large pieces.
 - **Forgetting to wake loses nothing,** since every call that goes to the card reads its header
   first. But if the card has changed, `rename`, `remove`, `replace` and a write to a file with new
-  contents fail as `:changed`, until `wake` has reported it.
+  contents fail as `:changed`, until `wake` has reported it. `discard` doesn't, so see below for
+  which path to give it.
 - **After `:card_failed`,** the change may or may not be on the card. Call `wake`, and look before
   you try again: a second `append` to a large file could add its bytes twice. `sync` is safe to
   repeat.
@@ -193,7 +194,7 @@ fn copy_files_off() {
 ## Speed
 
 test/real_size.stet uses a simulated 32 GiB card with 100,000 notes and a 512 MiB film. The times
-are from one run of an optimized build, and a real card would add its own.
+are from an optimized build, and a real card would add its own.
 
 | Job | Time | Card traffic |
 |-|-|-|
@@ -206,6 +207,7 @@ are from one run of an optimized build, and a real card would add its own.
 | Salvage, and read every file | 0.5 s | 2 reads for each note |
 | Find 1,000 conflicts | 12 ms | none |
 | Replace a note with the film | 1.2 ms | 9 writes, 98 blocks |
+| Discard 100,000 notes and 512 MiB | 0.17 s | none |
 
 ## How sure it is
 
@@ -264,6 +266,16 @@ that the parts add up across several machines, are only tested.
 - *Where it stops:* that the target gets the source's saved blocks, that the source's record leaves
   the card, the order of the refusals, when there's room, and which failed saves are remembered are
   only tested. So is all of `conflicts`.
+
+**Proved: discarding**
+- `discard` makes no call to the card. It succeeds whenever the path leads to a file, and changes
+  nothing if it fails, or if that file has nothing unsaved.
+- It leaves that file with no unsaved writes. Other files keep all of theirs, what the machine knows
+  to be saved is as it was, and no handle is closed or given another file.
+- A `sync` never saves over a file that had no unsaved writes when it began.
+- *Where it stops:* finding the file by its path, giving back its room and its name, that no sync
+  saves the discarded bytes as a new file or with a later write, and what's remembered of a sync that
+  had failed are only tested.
 
 **Proved: salvaging**
 - `salvage` and its reads never write to the card, or flush it.
