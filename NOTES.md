@@ -64,7 +64,8 @@
   reports the target as updated and the source as removed. If I've written to the target since, my
   version becomes a conflict's copy, and if to the source, that comes back as a new file. If another
   machine has edited or removed the target since, the unsaved writes of both files are kept in the
-  same way. Only the last failed replace of each unsaved file is remembered, until its next sync.
+  same way, and so are the source's if it has saved that again. Only the last failed replace of each
+  unsaved file is remembered, until its next sync.
 - A discarded file whose failed sync had reached the card has that sync's contents once the machine
   catches up, and its handles aren't outdated. If I've written to it since, my version replaces them,
   with no conflict. If it was new, it comes back with no notice, and its handles work again. A new

@@ -117,6 +117,22 @@ test "nothing is lost if another machine has edited the target since" {
   expect files_on_card() == [("s", "Sy"), ("t", "12"), ("t (conflict 1)", "Tx")]
 }
 
+test "nor if another machine has saved the source again" {
+  var (ana, ben) = two_machines()
+  _ = ben.create("s")
+  with Card = FailsAtHeader {} { expect ben.sync() fails :card_failed }
+  _ = ana.wake()
+  ana.sync()  // This writes the other header, or else the replace would fail there.
+  (t, s) = (ana.create("t"), ana.open("s"))
+  ana.append(s, "y")
+  fail_once_saved(edit ana, t, s)
+  ben.sync()  // He never learned that s was saved, so it's still a new file to him.
+
+  expect ana.wake().notices == [:updated("t"), :kept_both("s", "s (conflict 1)")]
+  ana.sync()
+  expect files_on_card() == [("s", ""), ("s (conflict 1)", "y"), ("t", "y")]
+}
+
 test "one that didn't reach the card isn't mistaken for a later one that did" {
   var (ana, t, s) = machine_with_edits()
   Card.fail_after(3)

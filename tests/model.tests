@@ -249,9 +249,12 @@ pub fn View.catch_up(
     not @failed_editions.has(item.edition) and @drafts.get(number)?.attempt != item.edition
   })
 
-  @drafts.retain(
-    (_, draft) => not (draft.replaced_by is some(edition) and card.tree.has_edition(edition))
-  )
+  // A failed replace is found done, but a source that's back on the card keeps its unsaved writes.
+  @drafts.retain((number, draft) => {
+    edition = draft.replaced_by else return true
+    is_back = card.tree.items.get(number) is some(item) and item.edition != edition
+    is_back or not card.tree.has_edition(edition)
+  })
 
   var displaced = List<(Int, Draft)>()
   for number, _ in before.items {
