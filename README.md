@@ -212,88 +212,95 @@ are from an optimized build, and a real card would add its own.
 ## How sure it is
 
 The proofs are about one machine: what it holds in memory, and what it reads from the card and writes
-to it. They say what can't go wrong in a call that returns or fails. That a fair call succeeds, and
-that the parts add up across several machines, are only tested.
+to it. They say what can't go wrong in a call, whether it returns or fails.
+
+A *ledger* is one region's bookkeeping. It says which file owns each block there, and holds *records*,
+which give a file's id, name, size and *version*. The *header*, which is kept twice, has a stamp for
+each ledger. A machine *catches up* when `wake` or another call finds that the header has changed. A
+*save* is any call's change to the card, apart from `format`.
+
+**All of the rules below rely on these, which are only tested**
+- A call that should succeed does, and the rules add up across several machines.
+- Each save of new contents gives the file a new version, which is how other machines see the edit.
+- A machine catches up with each change that it finds, and `wake` reports it.
+- The failed saves that a machine remembers as its own are the right ones.
+- A path leads to the right file, and a file has the right path.
+- A file has the right bytes. That covers loading it, what `write` and `resize` change and mark as
+  unsaved, keeping its other blocks when it's saved, and what a read returns, from the cache or not.
 
 **Proved: stale bookkeeping isn't written over another machine's work**
-- Apart from `format`, nothing is written unless the same save began by reading the header and found
-  it byte for byte as this machine last saw it, and no call to the card has failed since.
-  `wake` never writes.
-- The bookkeeping in memory is always the one that this header describes: each ledger matches its
-  stamp, and the indexes of records, runs and used blocks match the ledgers.
-- A save never writes on a block that those ledgers give to a file, or on one of those ledgers. It
-  leaves the record and the runs of every file that it isn't saving as they were.
+- A save reads the header first. It only writes if that's byte for byte as this machine last saw it,
+  and stops once a call to the card fails. Nothing else writes but `format`.
+- The ledgers in memory are always the ones that this header stamps. What the machine takes to be the
+  records, the blocks' owners and the used blocks is what they say.
+- A save never writes on one of those ledgers, or on a block that they give to a file. Each file that
+  it isn't saving keeps its record and its blocks.
 - A save writes a header only once all that it wrote before is flushed, and succeeds only once
   everything is.
-- If one header is whole but out of date, a save replaces it before it writes any data or ledger.
-  After a `sync` that succeeds, the headers that this machine last saw include no such one.
-- A header or a ledger that's written always decodes, and as itself.
-- *Where it stops:* the index of names, what `rename`, `remove` and `make_folder` ask a save to do,
-  that a save that's cut short leaves a whole header, old or new, and that a fresh mount accepts the
-  saved ledgers together are only tested.
+- If one header is whole but out of date, a save replaces it before it writes any data or ledger. A
+  `sync` that succeeds leaves no such header that this machine has seen.
+- A header or a ledger that's written reads back as the same one.
+- *Only tested:* that `rename`, `remove` and `make_folder` save the right change, that a save that's
+  cut short leaves a whole header, old or new, and that a fresh mount accepts the saved card.
 
 **Proved: both versions survive**
-- Catching up with the card loses no unsaved write. A file that has some either goes on with every
-  byte, or is dropped because it hasn't been edited since a save that failed, and the card has that
-  save's version. That's its own last try, or a replace that it was the target or the source of.
-- It goes on as the same file only if the card has the version that it was made from, or this
-  machine's own failed save. Otherwise it becomes a new file, which relies on none of the old blocks.
-- Apart from `replace`, saved contents only ever replace the version that they were made from. A
-  folder never counts as a version of a file, and they never replace one.
-- After a reload, no unsaved page has a home that's in use on the card. A save writes every unsaved
-  page, and is given runs that put it at its place in the file. A failed save drops none of them.
-- *Where it stops:* loading a file for its first write, what `write` and `resize` do to its bytes,
-  the copy's name, and that the ledgers get just the runs that a save is given are only tested. So is
-  that `sync`, `remove` and the writes drop no other unsaved work.
+- Catching up keeps every unsaved write, with one exception. If a failed `sync` or `replace` of a
+  file turns out to have reached the card, and you haven't edited the file since, that counts as done.
+- Your unsaved version stays the same file only if the card still has the version that it was made
+  from, or your own failed save. Otherwise it becomes a new file, which needs none of the old blocks.
+- A `sync` or a write only saves over the version that your contents were made from, and never over
+  a folder.
+- After catching up, no unsaved block is headed for a place that's in use on the card.
+- Saving a file writes each of its unsaved blocks, and asks for each to go at its place in the file.
+  If that save fails, it drops none of them.
+- *Only tested:* the copy's name, that the ledgers then give the file just the blocks that were asked
+  for, and that `sync`, `remove` and the writes drop no other unsaved work.
 
 **Proved: a handle stays with its file**
-- No call changes which file id an open handle has, unless the file had unsaved writes. Then it may
-  get an id that this machine made in that call. Catching up gives that id the file's unsaved bytes.
-- A mount never makes the same id twice, and a new file's id is on no record, unsaved file or handle
-  that it has. An id leads only to its own record and runs, and reads and writes use the handle's id.
-- Looking a handle up fails if it has no unsaved writes and its record is gone, or is a folder's.
-- *Where it stops:* finding a file by its path, working out its path, and the bytes that a read
-  returns, with the cache behind it, are only tested.
+- An open handle keeps its file's id, and reads and writes go by that. An id leads only to its own
+  record and blocks.
+- The one exception is a file with unsaved writes, whose handles may get an id that has just been
+  made, as in a conflict. Catching up gives that id the file's unsaved bytes.
+- A mount never makes the same id twice, or gives a new file one that it knows to be in use.
+- A handle is refused if its file has no unsaved writes, and its record is gone or is now a folder's.
 
 **Proved: replacing**
-- Catching up outdates just the handles whose file now has another version, other than one that this
-  machine remembers failing to save. No call makes an outdated handle good again.
-- `replace` only saves if neither handle is outdated, and then it's one save. That's given the
-  source's removal, and runs that put each of the source's unsaved pages at its place in the target.
+- Catching up outdates a handle just when its file has another version, unless that's one that this
+  machine remembers failing to save. An outdated handle stays outdated.
+- `replace` only saves if neither handle is outdated. It's one save, which asks for the source to be
+  removed, and for each of the source's unsaved blocks to go at its place in the target.
 - That save changes no other file's record or unsaved writes. If it succeeds, the target has its own
   name and folder and the source's size, and neither file has unsaved writes.
-- Before that save, and if `replace` fails, no unsaved write is dropped but as catching up allows.
-- *Where it stops:* that the target gets the source's saved blocks, that the source's record leaves
-  the card, the order of the refusals, when there's room, and which failed saves are remembered are
-  only tested. So is all of `conflicts`.
+- Until that save has succeeded, `replace` keeps every unsaved write that catching up does.
+- *Only tested:* that the target gets the source's saved blocks, that the source leaves the card, the
+  order of the refusals, when there's room, and all of `conflicts`.
 
 **Proved: discarding**
 - `discard` makes no call to the card. It succeeds whenever the path leads to a file, and changes
   nothing if it fails, or if that file has nothing unsaved.
-- It leaves that file with no unsaved writes. Other files keep all of theirs, what the machine knows
-  to be saved is as it was, and no handle is closed or given another file.
+- It leaves that file with no unsaved writes. Other files keep all of theirs, the saved bookkeeping
+  is as it was, and no handle is closed or given another file.
 - A `sync` never saves over a file that had no unsaved writes when it began.
-- *Where it stops:* finding the file by its path, giving back its room and its name, that no sync
-  saves the discarded bytes as a new file or with a later write, and what's remembered of a sync that
-  had failed are only tested.
+- *Only tested:* that the file then reads as it was saved, that its room and a new file's name are
+  free again, and that no sync saves the discarded bytes as a new file or with a later write.
 
 **Proved: salvaging**
 - `salvage` and its reads never write to the card, or flush it.
-- A region either has the ledger that the header stamps, or is counted as lost and gives no block to
-  any file. It's only counted as lost if the same header could be read afterward.
-- The blocks that are picked for a read are ones that those ledgers give to that part of that file,
-  and are only handed over once the card's header has been read and is the same. If a region is lost,
-  they cover every byte that's asked for.
-- *Where it stops:* finding a file by its path, copying the bytes out of those blocks, the listings
-  with their `lost N` folders, and refusing contradictions are only tested. So is that a good region
-  or a readable part is never refused.
+- Each region either has the ledger that the header stamps, or is counted as lost and gives no block
+  to any file. It's only counted as lost if the card still has that header afterward.
+- The step that finds a read's blocks fails unless the card still has that header. It only picks
+  blocks that the ledgers give to that file, each at its own place. If a region is lost, it fails
+  unless it has a block for every byte that's asked for.
+- *Only tested:* that salvaging goes by the newer header, and that each read takes that step and
+  returns those blocks' bytes. So are the listings with their `lost N` folders, refusing ledgers that
+  contradict each other, and that a good region or a readable part is never refused or read as zeros.
 
 **Also proved**
 - If `wake` finds the header as it was, that's its only read. Otherwise it reads only the ledgers
   whose stamps differ, with no more reads than there are of those. That a save stamps just the
   regions that it changes is only tested.
-- A new home is never a block that's used or promised, and one is found whenever there is one. The
-  counts of free blocks, and giving promises back, are only tested.
+- The search for a free block never picks one that's used or promised to another write, and finds one
+  whenever there is one. Counting free blocks, and giving promised ones back, are only tested.
 - Data blocks never overlap each other, a header or a ledger, and a ledger always fits its place.
 - `read_all` never returns more bytes than its limit. That it refuses before it takes the memory is
   only tested.
@@ -301,9 +308,9 @@ that the parts add up across several machines, are only tested.
   makes a call panic is only tested.
 
 **Checked on every call,** so a slip here would end in a panic or `:damaged`, and not on the card
-- A save writes data only to free blocks, and only if every unsaved page has one. It writes
+- A save writes data only to free blocks, and only if every unsaved block has one. It writes
   bookkeeping only if that describes a sound tree in which no block has two owners. The proofs about
-  used blocks and unsaved pages rest on these checks.
+  used and unsaved blocks rest on these checks.
 - Each record that's written has a name, an id and a size that a card may have. The proof that a
   ledger reads back rests on this check.
 - Bookkeeping that's read has to match its checksum and be sound in the same way.
