@@ -1,0 +1,63 @@
+// Discarding by a path that I remember from before a loan, when I forgot to wake.
+import ../card { Card }
+import ../cardfs { Volume }
+import ../simulated { SimulatedCard }
+import ./helpers { files_on_card, save, two_machines }
+import ./spy { Spy }
+
+with Card = SimulatedCard(1026)
+
+// Returns a machine with unsaved writes to a and b, which another has renamed to old and a.
+fn machine_that_missed_renames() -> Volume {
+  var (ana, ben) = two_machines()
+  (a, b) = (save(edit ana, "a", "A"), save(edit ana, "b", "B"))
+  ana.append(a, " mess")
+  ana.append(b, " keep")
+  _ = ben.wake()
+  ben.rename("a", "old")
+  ben.rename("b", "a")
+  ana
+}
+
+test "once a call has found the renames, any discard is refused until wake reports them" {
+  var ana = machine_that_missed_renames()
+  ana.make_folder("d")
+
+  var spy = Spy { card: SimulatedCard(0) }
+  with Card = edit spy {
+    expect ana.discard(each("a", "nothing", "d", "..")) fails :changed
+  }
+
+  expect spy.calls.is_empty() and ana.unsaved_files() == ["a", "old"]
+
+  _ = ana.wake()
+  ana.discard("old")
+  ana.sync()
+  expect files_on_card() == [("a", "B keep"), ("old", "A")]
+}
+
+test "until a call has found them, the path means what I remember" {
+  var ana = machine_that_missed_renames()
+  Card.fail_after(0)
+  ana.discard("a")
+  Card.stop_failing()
+
+  _ = ana.wake()
+  ana.sync()
+  expect files_on_card() == [("a", "B keep"), ("old", "A")]
+}
+
+test "a discard doesn't succeed and leave my writes in a conflict's copy" {
+  var (ana, ben) = two_machines()
+  ana.append(save(edit ana, "a", "A"), " mess")
+  _ = ben.wake()
+  ben.append(ben.open("a"), "1")
+  ben.sync()
+
+  ana.make_folder("d")
+  expect ana.discard("a") fails :changed
+  _ = ana.wake()
+  ana.discard("a (conflict 1)")
+  ana.sync()
+  expect files_on_card() == [("a", "A1")]
+}
