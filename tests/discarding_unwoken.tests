@@ -1,6 +1,6 @@
 // Discarding by a path that I remember from before a loan, when I forgot to wake.
 import ../card { Card }
-import ../cardfs { Volume }
+import ../cardfs { Error, Volume }
 import ../simulated { SimulatedCard }
 import ./helpers { files_on_card, save, two_machines }
 import ./spy { Spy }
@@ -60,4 +60,56 @@ test "a discard doesn't succeed and leave my writes in a conflict's copy" {
   ana.discard("a (conflict 1)")
   ana.sync()
   expect files_on_card() == [("a", "A1")]
+}
+
+type Name = a | b | c | d
+
+// Ben's changes, and the calls of Ana's that may find them but leave her paths alone.
+type Event =
+  | rename(Name, Name)
+  | append(Name)
+  | remove(Name)
+  | create(Name)
+  | make_folder
+  | read_unloaded
+  | refused_replace
+
+fn Event.happen(self, edit ana: Volume, edit ben: Volume) fails Error {
+  _ = ben.wake()
+  match self {
+    :rename(from, to) => ben.rename(from.name, to.name)
+    :append(file) => ben.append(ben.open(file.name), "1")
+    :remove(file) => ben.remove(file.name)
+    :create(file) => _ = ben.create(file.name)
+    :make_folder => ana.make_folder("folder")
+    :read_unloaded => _ = ana.read_all(ana.open("unloaded"))
+    :refused_replace => ana.replace(ana.open("unloaded"), ana.open("unloaded"))
+  }
+
+  ben.sync()
+}
+
+test "whatever I missed, a discard drops the writes of the file that I knew, or of none" (
+  events: List<Event>,
+  discarded: Name,
+) {
+  var (_, ben) = two_machines()
+  for name in ["a", "b", "c", "unloaded"] { save(edit ben, name, "saved") }
+  var ana = cardfs.mount()
+  files = Name.all.map(file => if file == :d { ana.create("d") } else { ana.open(file.name) })
+  for file in files { ana.append(file, " unsaved") }
+
+  // Many of them are refused, such as a rename to a name that's taken.
+  for event in events {
+    event.happen(edit ana, edit ben) catch _ {}
+  }
+
+  var dropped: List<Name> = [discarded]
+  ana.discard(discarded.name) catch :changed { dropped.clear() }
+  _ = ana.wake()
+  ana.sync()
+  expect Name.all.filter(name => {
+    contents = ana.read_all(files[Int(name)]) catch :gone { return true }
+    not contents.ends_with(" unsaved")
+  }) == dropped
 }
