@@ -5,10 +5,6 @@
   without the card, and the old blocks may have been reused since. Here those writes count as saved,
   so they're back once the machine catches up. The alternative is to refuse until a `wake` succeeds,
   but then it wouldn't work while my colleague has the card.
-- **Should `discard` fail as `:changed`, as `remove` does, if a call has found changes that `wake`
-  has yet to report?** A path that I remember may lead to another file by then. The ticket lists no
-  such refusal, and it would last as long as the card is away. So here the path means what it does
-  for `open` and `unsaved_files` at that moment.
 
 ## Rules that must always hold
 1. My laptop never writes over what my colleague saved, even if nobody told it that the card was out.
@@ -29,6 +25,8 @@
 12. Replacing loses no unsaved write but the target's.
 13. Discarding never reads or writes the card.
 14. Once a discard has succeeded, no later sync saves the writes that it threw away.
+15. Discarding only throws away the writes of the file that I knew by that path, even if I forgot to
+    wake.
 
 ## Other rules
 - The slot must report a loan, as card.stet says, or else the program keeps the machine awake during

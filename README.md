@@ -62,8 +62,8 @@ slot can't tell, keep the machine awake during each call.
   write to it is saved at once instead, so write to those in large pieces.
 - **Forgetting to wake loses nothing,** since every call that goes to the card reads its header
   first. But if the card has changed, `rename`, `remove`, `replace` and a write to a file with new
-  contents fail as `:changed`, until `wake` has reported it. `discard` doesn't, so see below for
-  which path to give it.
+  contents fail as `:changed`, until `wake` has reported it. So does `discard`, once another call has
+  found the change.
 - **After `:card_failed`,** the change may or may not be on the card. Call `wake`, and look before
   you try again: a second `append` to a large file could add its bytes twice. `sync` is safe to
   repeat.
@@ -85,9 +85,9 @@ files keep their unsaved writes, and it works while someone else has the card.
   to a file that's too large to hold. If nothing is unsaved, nothing happens.
 - **A file that has never been saved** is removed, and its handles fail as `:gone`. So is a conflict's
   copy or a rescued file before its first sync.
-- **Pass a path that you've just got** from `unsaved_files` or `path_of`, as in
-  `volume.discard(volume.path_of(file))`. Any call that goes to the card may find that your file has
-  moved or become a conflict's copy, and `discard` doesn't wait for `wake` to report that.
+- **It fails as `:changed` if any call has found changes that `wake` has yet to report,** whatever
+  the path, since that may lead to another file by then. The refusal lasts until a `wake` succeeds,
+  which takes the card. Your own failed save counts as a change too.
 - **It can't take back a `sync` or a `replace` that failed but reached the card.** After
   `:card_failed`, call `wake` to see what's saved.
 
@@ -276,13 +276,15 @@ each ledger. A machine *catches up* when `wake` or another call finds that the h
   order of the refusals, when there's room, and all of `conflicts`.
 
 **Proved: discarding**
-- `discard` makes no call to the card. It succeeds whenever the path leads to a file, and changes
-  nothing if it fails, or if that file has nothing unsaved.
+- `discard` makes no call to the card. It fails as `:changed` while the next report has a reloaded
+  region, and otherwise succeeds whenever the path leads to a file. It changes nothing if it fails,
+  or if that file has nothing unsaved.
 - It leaves that file with no unsaved writes. Other files keep all of theirs, the saved bookkeeping
   is as it was, and no handle is closed or given another file.
 - A `sync` never saves over a file that had no unsaved writes when it began.
-- *Only tested:* that the file then reads as it was saved, that its room and a new file's name are
-  free again, and that no sync saves the discarded bytes as a new file or with a later write.
+- *Only tested:* that it's the file that you knew by that path, that it then reads as it was saved,
+  that its room and a new file's name are free again, and that no sync saves the discarded bytes as a
+  new file or with a later write.
 
 **Proved: salvaging**
 - `salvage` and its reads never write to the card, or flush it.

@@ -135,13 +135,21 @@ pub fn Volume.resize(edit self, handle: Handle, size: Size) fails Error uses Car
 // Throws away a file's unsaved writes, for good, and makes no call to the card. A file that's on
 // the card goes back to its saved contents. Any other is removed, and its handles fail as gone.
 //
-// It can't take back a sync or a replace that failed but reached the card, which `wake` then finds.
+// It fails as changed if a call has found changes that `wake` has yet to report. It can't take back
+// a sync or a replace that failed but reached the card, which `wake` then finds.
 pub fn Volume.discard(edit self, at: Str) fails Error uses nothing {
-  // It succeeds just when `open` would, and then nothing of that file's is left for a sync to save.
-  claim succeeds == (Volume.find_file(old self, at) returned _)
+  // With nothing to report, it succeeds just when `open` would. Then nothing of that file's is left
+  // for a sync to save.
+  claim if old @news.regions_reloaded > 0 {
+    fails Error.changed
+  } else {
+    succeeds == (Volume.find_file(old self, at) returned _)
+  }
+
   claim if fails { identical(self, old self) }
   claim every Volume.find_file(_, _) returned id { @has_discarded(old self, id) }
 
+  @check_reported()
   id = @find_file(at)
 
   // A sync that failed may have reached the card, where it mustn't pass for another machine's work.

@@ -89,8 +89,13 @@ test "a conflict's copy that's waiting for its first sync is removed" {
   ben.append(ben.open("log.txt"), ", 2 otters")
   ben.sync()
 
-  // Any call may find the conflict, and it needn't have been reported.
-  if each(true, false) { _ = ana.wake() } else { expect ana.remove("log.txt") fails :changed }
+  // Any call may find the conflict, but it has to have been reported.
+  if each(true, false) {
+    expect ana.remove("log.txt") fails :changed
+    expect ana.discard("log (conflict 1).txt") fails :changed
+  }
+
+  _ = ana.wake()
   ana.discard("log (conflict 1).txt")
   expect ana.read_all(log) fails :gone
   expect ana.conflicts().is_empty() and ana.unsaved_files().is_empty()
@@ -140,7 +145,9 @@ test "discarding a file that no longer fits lets a sync succeed" with Card = Sim
   ana.append(ana.create("large"), blocks_of('l', 20))
   save(edit ben, "theirs", blocks_of('t', 50))
   expect ana.sync() fails :full
+  expect ana.discard("large") fails :changed
 
+  _ = ana.wake()
   ana.discard("large")
   ana.sync()
   expect ana.wake().blocks_homeless == 0 and ana.free_bytes() == 10 * block_size

@@ -547,8 +547,11 @@ fn play(seed: Int, step_count: Size, take tally: Tally = Tally {}) -> Tally {
 
     step = random_step(edit rng, machine.view)
 
-    // Most replaces would be refused as changed, if nobody woke first.
-    if step is :replace(_, _) and rng.chance(0.7) { machine.take_turn(edit world, :wake, none) }
+    // Most of these would be refused as changed, if nobody woke first.
+    if step is :replace(_, _) | :discard(_) and rng.chance(0.7) {
+      machine.take_turn(edit world, :wake, none)
+    }
+
     is_cut = if step is :sync | :replace(_, _) {
       rng.chance(0.5) and not machine.has_attempt_on(world.shelf)
     } else {

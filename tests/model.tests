@@ -401,6 +401,7 @@ pub fn View.take_step(edit self, step: Step, edit counter: Counter) -> Tree? fai
     :resize(handle, size) => @draft(handle).resize(size)
     :read(handle, _, _) | :read_all(handle) => _ = @file_of(handle)
     :discard(at) => {
+      if @has_news { fail :changed }
       number = tree.find(at)
       if tree.is_folder(number) { fail :not_a_file }
       if @drafts.swap_remove(number)?.attempt is some(edition) {
