@@ -71,3 +71,78 @@ test "a file that only moved, my unsaved version and my own failed write are rea
   ana.make_folder("d")
   expect [moved, unsaved, large].map(file => piece(edit ana, file)) == ["M", "Ux", "LLy"]
 }
+
+type Few = Int where 0 <= it <= 3
+
+// Ben changes the file in the first three ways, and moves it in the fourth. The rest are Ana's.
+type Event =
+  | overwrite(Few, Few)
+  | resize(Few)
+  | replace
+  | move
+  | read(Few, Few)
+  | read_all(Few)
+  | reopen(Few)
+  | make_folder
+  | wake
+
+// A handle, and each block that has been read through it since the last wake.
+type Reader { file: Handle, pieces: List<(Size, Text)> = [] }
+
+fn has_pieces(version: Str, pieces: [(Size, Text)]) -> Bool {
+  pieces.all(((index, text)) => {
+    version[min(index * block_size, version.size)..].first_bytes(block_size) == text
+  })
+}
+
+test "the pieces that one handle reads between wakes are all from one version" (
+  events: List<Event>,
+  cache_blocks: Few,
+) {
+  var (_, ben) = two_machines()
+  theirs = save(edit ben, "f", blocks_of('0', 4))
+  var ana = cardfs.mount(Options { cache_bytes: cache_blocks * block_size })
+  var versions: List<Text> = [blocks_of('0', 4)]
+  var readers = List.filled_by(4, _ => Reader { file: ana.open("f") })
+  var woken_at = 1
+
+  for turn, event in events {
+    letter = Char(u8(97 + turn % 26))
+    match event {
+      :overwrite(index, more) => ben.write(theirs, index * block_size, blocks_of(letter, 1 + more))
+      :resize(count) => ben.resize(theirs, count * block_size)
+      :replace => {
+        source = ben.create("source")
+        ben.append(source, blocks_of(letter, 4))
+        ben.replace(theirs, source)
+      }
+      :move => ben.rename(ben.path_of(theirs), "f{turn}")
+      :read(which, index) => {
+        edit reader = readers[which]
+        text = piece(edit ana, reader.file, index) catch :changed {
+          expect versions.size > woken_at
+          continue
+        }
+
+        reader.pieces.push((index, text))
+        expect versions.any(version => has_pieces(version, reader.pieces))
+      }
+      :read_all(which) => expect versions.has(text_of(edit ana, readers[which].file))
+      :reopen(which) => readers[which] = Reader { file: ana.open(ana.path_of(readers[0].file)) }
+      :make_folder => {
+        ana.make_folder("d{turn}") catch :too_many_files {}
+        _ = ben.wake()
+      }
+      :wake => {
+        _ = ana.wake()
+        woken_at = versions.size
+        for edit reader in readers { reader.pieces.clear() }
+      }
+    }
+
+    ben.sync()
+    if event is :overwrite(_, _) | :resize(_) | :replace {
+      versions.push(text_of(edit ben, theirs))
+    }
+  }
+}
