@@ -27,10 +27,12 @@
 14. Once a discard has succeeded, no later sync saves the writes that it threw away.
 15. Discarding only throws away the writes of the file that I knew by that path, even if I forgot to
     wake.
+16. The pieces that I read through one handle, with no `wake` between them, never mix the bytes from
+    before and after another machine's edit.
 
 ## Other rules
 - The slot must report a loan, as card.stet says, or else the program keeps the machine awake during
-  each call. Rules 1, 3, 6, 9, 10 and 11 rest on that.
+  each call. Rules 1, 3, 6, 9, 10, 11 and 16 rest on that.
 - Unsaved work is new files and file contents. Making a folder, renaming, removing and replacing are
   saved before the call returns, so a merge never undoes one.
 - If the other machine removed a file that has unsaved writes here, it comes back as a new file.
@@ -76,6 +78,9 @@
 - A handle is outdated from when any call learns that another machine has edited its file, even if
   it later follows a conflict's copy. A move doesn't outdate it, nor does a conflict whose copy it
   follows, or a change of my own, including one that failed but reached the card.
+- `read` fails as `:changed` after just the edits that outdate a handle, even one that was outdated
+  already. Until `wake` it then makes no call to the card, and fails that way even for no bytes, or if
+  the file has since been removed.
 - `conflicts` pairs two files in one folder if a conflict on the first's name could give the
   second's, for any N from 1 that fits an Int. A shortened name pairs with each other file that it
   fits.

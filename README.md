@@ -64,6 +64,10 @@ slot can't tell, keep the machine awake during each call.
   first. But if the card has changed, `rename`, `remove`, `replace` and a write to a file with new
   contents fail as `:changed`, until `wake` has reported it. So does `discard`, once another call has
   found the change.
+- **`read` never mixes two versions between wakes.** Once any call has found that another machine
+  edited a file, `read` fails as `:changed` through the handles that were open then, until `wake` has
+  reported it. Start again from the beginning after that. A new handle reads the new contents, and
+  `read_all` always gives one whole version.
 - **After `:card_failed`,** the change may or may not be on the card. Call `wake`, and look before
   you try again: a second `append` to a large file could add its bytes twice. `sync` is safe to
   repeat.
@@ -263,6 +267,13 @@ each ledger. A machine *catches up* when `wake` or another call finds that the h
   made, as in a conflict. Catching up gives that id the file's unsaved bytes.
 - A mount never makes the same id twice, or gives a new file one that it knows to be in use.
 - A handle is refused if its file has no unsaved writes, and its record is gone or is now a folder's.
+
+**Proved: reading in pieces**
+- Catching up marks a handle just when its file has another version, unless that's one that this
+  machine remembers failing to save. Only `wake` or `close` takes the mark off.
+- `read` returns no bytes through a marked handle, even if it was that read that caught up.
+- *Only tested:* that it then fails as `:changed`, that it succeeds otherwise, and that the pieces
+  which it does return are all from one version.
 
 **Proved: replacing**
 - Catching up outdates a handle just when its file has another version, unless that's one that this

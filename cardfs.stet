@@ -72,6 +72,8 @@ pub unique type Volume {
   // What has been found since `wake` last returned.
   news: Report = Report {},
   unreported_edits: Set<Tag> = Set(),
+  // The handles that were open when another machine's edit of their file was found.
+  overtaken_handles: Set<Handle> = Set(),
 }
   claim every id, draft in @drafts { draft.record.id == id }
   claim every handle, _ in @open_files { @tags.has_made(handle.tag) }
@@ -88,6 +90,8 @@ pub unique type Volume {
       if (old self).is_current() { volume.is_current() }
     }
   }
+  // An open handle that an edit has overtaken stays so until `wake`.
+  claim every pub method except [wake, close] { @keeps_overtaken_of(old self) }
   // Only the calls that are meant to can change or drop what's unsaved.
   claim every pub method except [write, append, resize, discard, remove, replace, sync] {
     if (old self).is_current() { @keeps_work_of(old self) }

@@ -41,6 +41,7 @@ fn Volume.new_handle(edit self, id: Tag) -> Handle {
 // Closing doesn't save the file. Its unsaved writes are kept for the next `sync`.
 pub fn Volume.close(edit self, handle: Handle) fails Error {
   if @open_files.swap_remove(handle) is none { fail :closed }
+  @overtaken_handles.swap_remove(handle)
 }
 
 fn Volume.file_of(self, handle: Handle) -> Tag fails Error {
@@ -64,11 +65,19 @@ pub fn Volume.path_of(self, handle: Handle) -> Text fails Error { @path_to(@file
 pub fn Volume.size_of(self, handle: Handle) -> Size fails Error { @record(@file_of(handle)).size }
 
 // Returns how many bytes were read, which is fewer than asked for only at the end of the file.
+//
+// Once any call has found that another machine edited the file while this handle was open, it fails
+// as changed until `wake` has reported that. So the pieces that it reads never mix two versions.
 pub fn Volume.read(edit self, handle: Handle, at: Size, edit into: [u8]) -> Size fails Error
     uses Card {
   claim before Volume.read_range(volume, id, _, _, _) { volume.open_files.get(handle)?.id == id }
+  claim before Volume.read_range(volume, _, _, _, _) { not volume.overtaken_handles.has(handle) }
 
+  // An earlier call may have found the edit, or this one may.
+  if @overtaken_handles.has(handle) { fail :changed }
   id = @prepare_to_read(handle, at, at + into.size)
+  if @overtaken_handles.has(handle) { fail :changed }
+
   size = min(into.size, max(0, @record(id).size - at))
   is_sequential = replace(edit @open_files[handle].read_up_to, at + size) == at
   @read_range(id, at, edit into[..size], if is_sequential { @cache.read_ahead() } else { 0 })
@@ -91,7 +100,7 @@ pub fn Volume.read_all(edit self, handle: Handle, limit: Size = default_read_lim
 
 // The card's blocks may belong to other files by now, so it's checked before any of them is read.
 fn Volume.prepare_to_read(edit self, handle: Handle, from: Int, to: Int) -> Tag fails Error {
-  claim @keeps_handles_of(old self)
+  claim @keeps_handles_of(old self) and @keeps_overtaken_of(old self)
   claim if (old self).is_current() { @is_current() and @keeps_work_of(old self) }
   claim if succeeds { @open_files.get(handle)?.id == result }
   claim every each, _ in @drafts { (old @drafts).has(each) or not @has_record(each) }
@@ -160,7 +169,7 @@ pub fn Volume.discard(edit self, at: Str) fails Error uses nothing {
 }
 
 fn Volume.change(edit self, handle: Handle, change: Edit) fails Error {
-  claim @keeps_handles_of(old self)
+  claim @keeps_handles_of(old self) and @keeps_overtaken_of(old self)
   claim if (old self).is_current() { @is_current() }
   claim before Volume.save_drafts(volume, _) {
     if (old self).is_current() { volume.is_current() }

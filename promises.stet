@@ -16,6 +16,10 @@ spec fn Volume.keeps_handles_of(self, before: Volume) -> Bool {
   }
 }
 
+spec fn Volume.keeps_overtaken_of(self, before: Volume) -> Bool {
+  every handle in before.overtaken_handles { @overtaken_handles.has(handle) }
+}
+
 spec fn Volume.has_same_handles(self, before: Volume) -> Bool {
   every handle: Handle { @open_files.has(handle) == before.open_files.has(handle) }
 }
@@ -30,11 +34,14 @@ spec fn Volume.is_edited_elsewhere(self, before: Volume, id: Tag) -> Bool {
     }
 }
 
-// Whether the handles that have become outdated are just those whose files were edited elsewhere.
+// Whether the handles that have become outdated, or been overtaken, are just those whose files were
+// edited elsewhere.
 spec fn Volume.has_outdated_handles_of(self, before: Volume) -> Bool {
   every handle, now in @open_files {
     before.open_files.get(handle) is some(was)
       and now.is_outdated == (was.is_outdated or @is_edited_elsewhere(before, now.id))
+      and @overtaken_handles.has(handle)
+        == (before.overtaken_handles.has(handle) or @is_edited_elsewhere(before, now.id))
   }
 }
 

@@ -60,6 +60,7 @@ pub fn Volume.wake(edit self) -> Report fails Error uses Card {
 
   @catch_up()
   @unreported_edits.clear()
+  @overtaken_handles.clear()
   @news.blocks_homeless = @homeless_blocks()
 
   // This machine may have made room itself, which doesn't count as a change to the card.
@@ -75,6 +76,7 @@ pub fn Volume.wake(edit self) -> Report fails Error uses Card {
 
 fn Volume.catch_up(edit self) fails Error {
   claim @keeps_handles_of(old self) and @has_same_handles(old self)
+  claim @keeps_overtaken_of(old self)
   claim if (old self).is_current() { @is_current() and @keeps_work_of(old self) }
   claim if succeeds and Store.reload called { @has_free_homes() }
   claim every id, _ in @drafts { (old @drafts).has(id) or not @has_record(id) }
@@ -127,8 +129,15 @@ fn Volume.outdate_handles(edit self, edited: Set<Tag>) {
     }
   }
 
+  claim every handle: Handle {
+    @overtaken_handles.has(handle)
+      == ((old @overtaken_handles).has(handle)
+        or (@open_files.get(handle) is some(file) and @is_outdating(file.id, edited)))
+  }
+
   handles = @open_files.keys().filter(handle => @is_outdating(@open_files[handle].id, edited))
   mark_outdated(edit @open_files, handles)
+  @overtaken_handles.extend(handles)
 }
 
 // A draft's handles are left alone. If the edit isn't its own, they follow it to a new file.

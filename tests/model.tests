@@ -176,6 +176,8 @@ pub data View {
   // What has been found since the last wake.
   has_news: Bool = false,
   edited: Set<Int> = Set(),
+  // The handles that were open when another machine's edit of their file was found.
+  overtaken: Set<Size> = Set(),
   notices: List<Notice> = [],
 }
 
@@ -279,7 +281,10 @@ pub fn View.catch_up(
   }
 
   for handle, file in @handles {
-    if file is some(number) and edited_elsewhere.has(number) { @outdated.add(handle) }
+    if file is some(number) and edited_elsewhere.has(number) {
+      @outdated.add(handle)
+      @overtaken.add(handle)
+    }
   }
 
   @is_crowded = @unsaved_blocks() > @room()
@@ -361,6 +366,7 @@ pub fn View.goes_to_card(self, step: Step) -> Bool? {
   if @is_idle(step) { return false }
   match step {
     :create(_) | :open(_) | :close(_) | :discard(_) => false
+    :read(handle, _, _) if @overtaken.has(handle) => false
     :write(handle, _, _) | :resize(handle, _) | :read(handle, _, _) | :read_all(handle) => {
       number = @file_of(handle) catch _ { return false }
       if @drafts.has(number) { false } else if @saves_at_once(step) { true } else { none }
@@ -399,6 +405,7 @@ pub fn View.take_step(edit self, step: Step, edit counter: Counter) -> Tree? fai
     :close(handle) => if @handles[handle].take() is none { fail :closed }
     :write(handle, at, text) => @draft(handle).write(at, text)
     :resize(handle, size) => @draft(handle).resize(size)
+    :read(handle, _, _) if @handles[handle] is not none and @overtaken.has(handle) => fail :changed
     :read(handle, _, _) | :read_all(handle) => _ = @file_of(handle)
     :discard(at) => {
       if @has_news { fail :changed }
@@ -439,6 +446,7 @@ pub fn View.take_step(edit self, step: Step, edit counter: Counter) -> Tree? fai
     :wake => {
       @has_news = false
       @edited.clear()
+      @overtaken.clear()
       @notices.clear()
       @is_crowded = @unsaved_blocks() > @room()
     }

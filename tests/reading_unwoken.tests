@@ -57,6 +57,22 @@ test "each edit refuses the handles that are open when it's found, even with the
   expect piece(edit ana, each(first, second)) fails :changed
 }
 
+test "the refusal outlasts the file's removal, but not the handle's closing" {
+  var (ana, _) = two_machines()
+  (kept, closed) = (save(edit ana, "f", "0"), ana.open("f"))
+  overwrite_elsewhere("f", "1")
+  ana.make_folder("d")
+  var ben = cardfs.mount()
+  ben.remove("f")
+  ana.make_folder("e")
+  ana.close(closed)
+
+  expect piece(edit ana, closed) fails :closed
+  expect piece(edit ana, kept) fails :changed
+  _ = ana.wake()
+  expect piece(edit ana, kept) fails :gone
+}
+
 test "a file that only moved, my unsaved version and my own failed write are read as before" {
   cardfs.format(4)
   var ana = cardfs.mount(Options { max_held_bytes: 1 })
