@@ -78,9 +78,9 @@
 - A handle is outdated from when any call learns that another machine has edited its file, even if
   it later follows a conflict's copy. A move doesn't outdate it, nor does a conflict whose copy it
   follows, or a change of my own, including one that failed but reached the card.
-- `read` fails as `:changed` after just the edits that outdate a handle, even one that was outdated
-  already. Until `wake` it then makes no call to the card, and fails that way even for no bytes, or if
-  the file has since been removed.
+- A `read` that's refused as `:changed` stays so until `wake`, with no call to the card, even for no
+  bytes or if the file has since been removed. My own failed save doesn't cause that, unless it turns
+  up on a copy of the card after my machine has found some other edit.
 - `conflicts` pairs two files in one folder if a conflict on the first's name could give the
   second's, for any N from 1 that fits an Int. A shortened name pairs with each other file that it
   fits.

@@ -270,7 +270,7 @@ each ledger. A machine *catches up* when `wake` or another call finds that the h
 
 **Proved: reading in pieces**
 - Catching up marks a handle just when its file has another version, unless that's one that this
-  machine remembers failing to save. Only `wake` or `close` takes the mark off.
+  machine has failed to save since it last found an edit. Only `wake` or `close` takes the mark off.
 - `read` returns no bytes through a marked handle, even if it was that read that caught up.
 - *Only tested:* that it then fails as `:changed`, that it succeeds otherwise, and that the pieces
   which it does return are all from one version.

@@ -67,6 +67,9 @@ pub unique type Volume {
   // The versions that writes, replaces and discarded drafts failed to save, and which may be on the
   // card even so.
   failed_versions: Set<Tag> = Set(),
+  // Those of them that are from since any edit was last found. The others can only turn up on a
+  // copy of the card, and may lack an edit that has been read since.
+  recent_failures: Set<Tag> = Set(),
   // A discarded draft's last try at saving, by file, until that file's next draft takes it over.
   discarded_attempts: Map<Tag, Tag> = Map(),
   // What has been found since `wake` last returned.

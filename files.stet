@@ -163,7 +163,7 @@ pub fn Volume.discard(edit self, at: Str) fails Error uses nothing {
 
   // A sync that failed may have reached the card, where it mustn't pass for another machine's work.
   if @take_draft(id)?.lineage.attempt is some(version) {
-    @failed_versions.add(version)
+    @note_failed_version(version)
     @discarded_attempts[id] = version
   }
 }
@@ -206,7 +206,7 @@ fn Volume.change(edit self, handle: Handle, change: Edit) fails Error {
   } catch e {
     // Dropping one draft leaves the others current.
     prove if (old self).is_current() { @is_current() }
-    if @take_draft(id)?.lineage.attempt is some(version) { @failed_versions.add(version) }
+    if @take_draft(id)?.lineage.attempt is some(version) { @note_failed_version(version) }
     fail e
   }
 

@@ -25,10 +25,10 @@ spec fn Volume.has_same_handles(self, before: Volume) -> Bool {
 }
 
 // Whether the file has a version that the earlier volume hadn't seen, and hadn't tried to save.
-spec fn Volume.is_edited_elsewhere(self, before: Volume, id: Tag) -> Bool {
+spec fn Volume.is_edited_elsewhere(self, before: Volume, id: Tag, failed: Set<Tag>) -> Bool {
   @version_of(id) is some(version)
     and version != before.version_of(id)
-    and not before.failed_versions.has(version)
+    and not failed.has(version)
     and if before.drafts.get(id) is some(draft) {
       version != draft.lineage.attempt and version != draft.lineage.replacement?.version
     }
@@ -39,9 +39,11 @@ spec fn Volume.is_edited_elsewhere(self, before: Volume, id: Tag) -> Bool {
 spec fn Volume.has_outdated_handles_of(self, before: Volume) -> Bool {
   every handle, now in @open_files {
     before.open_files.get(handle) is some(was)
-      and now.is_outdated == (was.is_outdated or @is_edited_elsewhere(before, now.id))
+      and now.is_outdated
+        == (was.is_outdated or @is_edited_elsewhere(before, now.id, before.failed_versions))
       and @overtaken_handles.has(handle)
-        == (before.overtaken_handles.has(handle) or @is_edited_elsewhere(before, now.id))
+        == (before.overtaken_handles.has(handle)
+          or @is_edited_elsewhere(before, now.id, before.recent_failures))
   }
 }
 

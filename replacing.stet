@@ -152,7 +152,7 @@ fn given_to(file: Tag, runs: [Run]) -> List<Run> {
 fn Volume.note_failed_replace(edit self, replacement: Replacement, source: Tag) {
   claim are_alike(@drafts, old @drafts)
 
-  @failed_versions.add(replacement.version)
+  @note_failed_version(replacement.version)
   if edit @drafts.get(replacement.target) is some(draft) { draft.note_failed_replace(replacement) }
   if edit @drafts.get(source) is some(draft) { draft.note_failed_replace(replacement) }
 }

@@ -88,6 +88,7 @@ fn Volume.catch_up(edit self) fails Error {
   @news.regions_reloaded += reloaded.regions.size
   @unreported_edits.add_all(reloaded.edited)
   @outdate_handles(reloaded.edited)
+  @overtake_handles(reloaded.edited)
 
   // A cached block is still right if its region is unchanged, or else if its file is.
   for region in reloaded.regions {
@@ -123,29 +124,37 @@ fn Volume.outdate_handles(edit self, edited: Set<Tag>) {
     if (old @open_files).get(handle) is some(was) {
       @open_files.get(handle) is some(now)
         and now.id == was.id
-        and now.is_outdated == (was.is_outdated or @is_outdating(was.id, edited))
+        and now.is_outdated == (was.is_outdated or @is_their_edit(was.id, edited, @failed_versions))
     } else {
       not @open_files.has(handle)
     }
   }
 
+  mark_outdated(edit @open_files, @handles_edited(edited, @failed_versions))
+}
+
+fn Volume.overtake_handles(edit self, edited: Set<Tag>) {
   claim every handle: Handle {
     @overtaken_handles.has(handle)
       == ((old @overtaken_handles).has(handle)
-        or (@open_files.get(handle) is some(file) and @is_outdating(file.id, edited)))
+        or (@open_files.get(handle) is some(file)
+          and @is_their_edit(file.id, edited, old @recent_failures)))
   }
 
-  handles = @open_files.keys().filter(handle => @is_outdating(@open_files[handle].id, edited))
-  mark_outdated(edit @open_files, handles)
-  @overtaken_handles.extend(handles)
+  @overtaken_handles.extend(@handles_edited(edited, @recent_failures))
+  if not edited.is_empty() { @recent_failures.clear() }
+}
+
+fn Volume.handles_edited(self, edited: Set<Tag>, own_versions: Set<Tag>) -> List<Handle> {
+  @open_files.keys().filter(handle => @is_their_edit(@open_files[handle].id, edited, own_versions))
 }
 
 // A draft's handles are left alone. If the edit isn't its own, they follow it to a new file.
-fn Volume.is_outdating(self, id: Tag, edited: Set<Tag>) -> Bool {
+fn Volume.is_their_edit(self, id: Tag, edited: Set<Tag>, own_versions: Set<Tag>) -> Bool {
   edited.has(id)
     and not @drafts.has(id)
     and @store.catalog.file(id) is some(record)
-    and not @failed_versions.has(record.version)
+    and not own_versions.has(record.version)
 }
 
 fn mark_outdated(edit open_files: Map<Handle, OpenFile>, handles: [Handle]) {

@@ -167,6 +167,8 @@ pub data View {
   // The editions that its failed writes and replaces left on the card, and its failed syncs of
   // files that it then discarded.
   failed_editions: Set<Int> = Set(),
+  // Those of them that are from since it last found an edit.
+  recent_failures: Set<Int> = Set(),
   // The last of those syncs' editions for each file, until it's written to again.
   discarded_attempts: Map<Int, Int> = Map(),
   // Whether some unsaved blocks may be without homes. The rules don't say which.
@@ -251,6 +253,12 @@ pub fn View.catch_up(
     not @failed_editions.has(item.edition) and @drafts.get(number)?.attempt != item.edition
   })
 
+  overtaking = edited.filter((number, item) => {
+    not @recent_failures.has(item.edition) and not @drafts.has(number)
+  })
+
+  if edited.any((_, item) => item.kind == :file) { @recent_failures.clear() }
+
   // A failed replace is found done, but a source that's back on the card keeps its unsaved writes.
   @drafts.retain((number, draft) => {
     edition = draft.replaced_by else return true
@@ -281,10 +289,8 @@ pub fn View.catch_up(
   }
 
   for handle, file in @handles {
-    if file is some(number) and edited_elsewhere.has(number) {
-      @outdated.add(handle)
-      @overtaken.add(handle)
-    }
+    if file is some(number) and edited_elsewhere.has(number) { @outdated.add(handle) }
+    if file is some(number) and overtaking.has(number) { @overtaken.add(handle) }
   }
 
   @is_crowded = @unsaved_blocks() > @room()
@@ -413,6 +419,7 @@ pub fn View.take_step(edit self, step: Step, edit counter: Counter) -> Tree? fai
       if tree.is_folder(number) { fail :not_a_file }
       if @drafts.swap_remove(number)?.attempt is some(edition) {
         @failed_editions.add(edition)
+        @recent_failures.add(edition)
         @discarded_attempts[number] = edition
       }
     }
@@ -479,6 +486,7 @@ pub fn View.note_failed_save(edit self, step: Step, tree: Tree) fails Error {
   :write(handle, _, _) | :resize(handle, _) | :replace(handle, _) = step else return
   edition = tree.items[@file_of(handle)].edition
   @failed_editions.add(edition)
+  @recent_failures.add(edition)
   :replace(target, source) = step else return
   for number in [@file_of(target), @file_of(source)] {
     if edit @drafts.get(number) is some(draft) { draft.replaced_by = edition }

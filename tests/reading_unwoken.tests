@@ -88,6 +88,32 @@ test "a file that only moved, my unsaved version and my own failed write are rea
   expect [moved, unsaved, large].map(file => piece(edit ana, file)) == ["M", "Ux", "LLy"]
 }
 
+test "my own failed write is a difference like any other, if it turns up on a copy of the card" {
+  var card = SimulatedCard(66)
+  var (ana, f) = with Card = edit card {
+    cardfs.format(4)
+    var volume = cardfs.mount(Options { max_held_bytes: 0 })
+    file = save(edit volume, "f", blocks_of('o', 2))
+    (volume, file)
+  }
+
+  var twin = copy card
+  with Card = edit card {
+    with Card = FailsAtHeader {} { expect ana.append(f, "!") fails :card_failed }
+  }
+
+  with Card = edit twin {
+    overwrite_elsewhere("f", blocks_of('n', 2))
+    _ = ana.wake()
+    expect piece(edit ana, f, 0) == blocks_of('n', 1)
+  }
+
+  with Card = edit card {
+    ana.make_folder("d")
+    expect piece(edit ana, f, 1) fails :changed
+  }
+}
+
 type Few = Int where 0 <= it <= 3
 
 // Ben changes the file in the first three ways, and moves it in the fourth. The rest are Ana's.
