@@ -33,3 +33,53 @@ test "what the failed sync wrote doesn't need room twice" {
   ana.sync()
   expect files_on_card() == [("t", blocks_of('x', 59) + "y")] and ana.free_bytes() == 0
 }
+
+type Offset = Int where 0 <= it <= 8 * block_size
+type Calls = Int where 0 <= it <= 11
+type Change = write(Offset, Offset) | resize(Offset)
+
+// Some changes, and then a sync that's cut after this many calls, if it makes more.
+data Round { changes: List<Change>, calls: Calls, wakes_first: Bool }
+
+test "whichever syncs fail, only the blocks that I've written since the last success need room" (
+  rounds: List<Round>,
+) {
+  var (ana, _) = two_machines(1)
+  var contents = blocks_of('-', 8), written = Set<Int>(), turn = 0
+  t = save(edit ana, "t", contents)
+
+  for Round { changes, calls, wakes_first } in rounds {
+    for change in changes {
+      turn += 1
+      (at, text): (Int, Text) = match change {
+        :write(from, size) => (from, "{turn % 10}".repeat(1 + size / 4))
+        :resize(size) => (size, "")
+      }
+
+      // To grow, a file has to clear the rest of its last block.
+      if at > contents.size { written.add(contents.size / block_size) }
+      start = contents.first_bytes(at).pad_end(at, '\u{0}')
+      if text.is_empty() {
+        ana.resize(t, at)
+        contents = start
+      } else {
+        ana.write(t, at, text)
+        contents = start + text + contents[min(at + text.size, contents.size)..]
+        for index in at / block_size..(at + text.size).ceil_div(block_size) { written.add(index) }
+      }
+    }
+
+    if wakes_first {
+      _ = ana.wake()
+      expect cardfs.mount().free_bytes() - ana.free_bytes() <= written.size * block_size
+    }
+
+    Card.fail_after(calls)
+    ana.sync() catch :card_failed {}
+    Card.stop_failing()
+    if ana.unsaved_files().is_empty() { written.clear() }
+  }
+
+  ana.sync()
+  expect files_on_card() == [("t", contents)] and ana.free_bytes() == cardfs.mount().free_bytes()
+}
