@@ -59,7 +59,8 @@
   A move on one machine and an edit on the other don't.
 - If two of this machine's files want the same new name, either may get it.
 - A sync that failed but reached the card isn't a conflict. Only a file's last try is remembered, so
-  an earlier one that turns up on a copy of the card counts as another machine's edit.
+  an earlier one that turns up on a copy of the card counts as another machine's edit. Once
+  my machine has found it, only the blocks that I've written since that sync need room.
 - A replace that failed but reached the card isn't a conflict either. `wake` finds it done, and
   reports the target as updated and the source as removed. If I've written to the target since, my
   version becomes a conflict's copy, and if to the source, that comes back as a new file. If another
@@ -68,8 +69,8 @@
   unsaved file is remembered, until its next sync.
 - A discarded file whose failed sync had reached the card has that sync's contents once the machine
   catches up, and its handles aren't outdated. If I've written to it since, my version replaces them,
-  with no conflict. If it was new, it comes back with no notice, and its handles work again. A new
-  file that I've given its name meanwhile becomes a conflict's copy.
+  with no conflict, but needs room for the whole file. If it was new, it comes back with no notice,
+  and its handles work again. A new file that I've given its name meanwhile becomes a conflict's copy.
 - `replace` refuses in this order: `:changed`; `:closed` or `:gone`, target first; `:same_file`;
   `:outdated`; `:full`; `:too_many_files`. A refusal changes neither file. It needs room on the card
   only for the source's unsaved blocks, and a free record only if both files are new. It may take

@@ -70,7 +70,7 @@ slot can't tell, keep the machine awake during each call.
   `read_all` always gives one whole version.
 - **After `:card_failed`,** the change may or may not be on the card. Call `wake`, and look before
   you try again: a second `append` to a large file could add its bytes twice. `sync` is safe to
-  repeat.
+  repeat, and if you write more first, it only needs room for the blocks that you've written.
 - **`read_all` fails as `:too_large` over 1 GiB,** on a volume or a salvage, since it takes as much
   memory as the file is long, gaps included. `read` a larger file in pieces. You can pass another
   limit, as in `read_all(file, limit: 4 << 30)`, but a program that runs out of memory panics.
@@ -252,13 +252,16 @@ each ledger. A machine *catches up* when `wake` or another call finds that the h
   file turns out to have reached the card, and you haven't edited the file since, that counts as done.
 - Your unsaved version stays the same file only if the card still has the version that it was made
   from, or your own failed save. Otherwise it becomes a new file, which needs none of the old blocks.
+- If the card has your own failed save, a block that you wrote only counts as saved if you haven't
+  changed its bytes since that save began.
 - A `sync` or a write only saves over the version that your contents were made from, and never over
   a folder.
 - After catching up, no unsaved block is headed for a place that's in use on the card.
 - Saving a file writes each of its unsaved blocks, and asks for each to go at its place in the file.
   If that save fails, it drops none of them.
 - *Only tested:* the copy's name, that the ledgers then give the file just the blocks that were asked
-  for, and that `sync`, `remove` and the writes drop no other unsaved work.
+  for, that `sync`, `remove` and the writes drop no other unsaved work, that a failed save's
+  blocks are where this machine noted them, and how much room the next `sync` needs.
 
 **Proved: a handle stays with its file**
 - An open handle keeps its file's id, and reads and writes go by that. An id leads only to its own

@@ -102,7 +102,7 @@ spec fn is_heir(now: Draft, was: Draft, on_card: Tag?) -> Bool {
       or (is_same_file
         and on_card is not none
         and on_card == was.lineage.attempt
-        and now.stands_alone())
+        and now.relies_on_try_of(was))
       or (not is_same_file and on_card is none and now.stands_alone()))
 }
 

@@ -248,7 +248,7 @@ fn Volume.merge_draft(edit self, id: Tag) -> Bool {
 
   saved = theirs else return false
   draft.move_to(saved.parent, saved.name)
-  if verdict == :replace_own_save { draft.detach(id, saved.version) }
+  if verdict == :replace_own_save { draft.rebase(edit @homes) }
   verdict != :split
 }
 
@@ -334,7 +334,7 @@ fn Volume.set_aside(edit self, id: Tag, old_path: Str) -> Tag {
   wanted = draft.record.name
   has_rival = parent == draft.record.parent and @store.catalog.names.get(parent, wanted) is not none
   draft.move_to(parent, merge.free_name(wanted, name => @child(parent, name) is not none))
-  draft.detach(new_id, none)
+  draft.detach(new_id)
   @add_draft(draft)
   @news.notices.push(
     if has_rival {

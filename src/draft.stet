@@ -15,7 +15,12 @@ import ./tag { Tag }
 // The block that has a page already, or the one that's promised to it.
 pub type Place = saved(Size) | promised(Size) | homeless
 
-pub data Page { bytes: List<u8>, place: Place }
+pub data Page {
+  bytes: List<u8>,
+  place: Place,
+  // Where the draft's last try at saving put it, unless it has been written to since.
+  tried_in: Size? = none,
+}
 
 pub type Draft {
   pub readonly record: Record,
@@ -39,14 +44,26 @@ pub type Draft {
       @lineage.replacement == old @lineage.replacement and @has_contents_of(old self)
     }
   }
-  // It stays the draft of one version of one file, until it's detached.
-  claim every pub method except [detach] {
+  // It stays the draft of one version of one file, until it's detached or rebased.
+  claim every pub method except [detach, rebase] {
     @record.id == old @record.id and @lineage.base == old @lineage.base
   }
   // Moving it, saving it, and losing or finding homes never change a byte of it.
   claim every pub method except [write, resize, take_pages] { @has_contents_of(old self) }
-  // Nothing that's unsaved ever comes to count as saved.
-  claim every pub method { @relies_on_no_more_than(old self) }
+  // Nothing that's unsaved comes to count as saved, unless the last try turns out to have saved it.
+  claim every pub method except [rebase] { @relies_on_no_more_than(old self) }
+  // A page that says where that try put it still has the bytes that it had then.
+  claim every pub method except [begin_save] { @keeps_tries_of(old self) }
+
+spec fn Draft.keeps_tries_of(self, before: Draft) -> Bool {
+  every index, page in @pages {
+    if page.tried_in is not none {
+      before.pages.get(index) is some(was)
+        and was.tried_in == page.tried_in
+        and was.bytes == page.bytes
+    }
+  }
+}
 
 pub spec fn Draft.relies_on_no_more_than(self, before: Draft) -> Bool {
   @kept_blocks <= before.kept_blocks and every index, page in @pages {
@@ -57,6 +74,16 @@ pub spec fn Draft.relies_on_no_more_than(self, before: Draft) -> Bool {
 // Whether it relies on none of its base's blocks.
 pub spec fn Draft.stands_alone(self) -> Bool {
   @kept_blocks == 0 and every _, page in @pages { page.place is not :saved(_) }
+}
+
+// Whether it relies only on blocks where the earlier draft's last try put pages that it still had.
+pub spec fn Draft.relies_on_try_of(self, before: Draft) -> Bool {
+  (every index, page in @pages {
+    if page.place is :saved(block) { before.pages.get(index)?.tried_in == block }
+  })
+    and (@kept_blocks == 0 or any index, page in before.pages {
+      page.tried_in is not none and @kept_blocks <= index + 1
+    })
 }
 
 pub spec fn Draft.has_contents_of(self, other: Draft) -> Bool {
@@ -99,9 +126,15 @@ pub fn Draft.move_to(edit self, parent: Tag, take name: Name) {
 // Each try at saving has a version of its own, so that a version always means the same blocks.
 pub fn Draft.begin_save(edit self, version: Tag) {
   claim @lineage.attempt == version
+  claim every _, page in @pages { page.tried_in == block_of(page.place) }
 
   @record.version = version
   @lineage = Lineage { base: @lineage.base, attempt: version }
+  for _, edit page in @pages { page.tried_in = block_of(page.place) }
+}
+
+fn block_of(place: Place) -> Size? {
+  if place is :saved(block) | :promised(block) { block } else { none }
 }
 
 pub fn Draft.note_failed_replace(edit self, replacement: Replacement) {
@@ -110,14 +143,35 @@ pub fn Draft.note_failed_replace(edit self, replacement: Replacement) {
   @lineage.replacement = replacement
 }
 
-// Makes this the draft of the given file, to replace all of `base`. The blocks that it shared with
-// its old base may have been reused, so those pages have to be saved again too.
-pub fn Draft.detach(edit self, id: Tag, base: Tag?) {
-  claim @record.id == id and @lineage == Lineage { base }
+// Makes its last try at saving its base, since that reached the card after all. Only the pages that
+// have been written since stay unsaved. If the try was a discarded draft's, that's all of them.
+pub fn Draft.rebase(edit self, edit homes: Homes) {
+  claim @record.id == old @record.id and @lineage == Lineage { base: old @lineage.attempt }
+  claim @relies_on_try_of(old self)
+
+  @lineage = Lineage { base: @lineage.attempt }
+  @kept_blocks = 0
+  for index, edit page in @pages {
+    if page.tried_in is some(block) {
+      if page.place is :promised(home) { homes.release(home) }
+      page.place = :saved(block)
+
+      // Cutting the file off anywhere before this page would have dropped it.
+      @kept_blocks = max(@kept_blocks, index + 1)
+    } else if page.place is :saved(_) {
+      page.place = :homeless
+    }
+  }
+}
+
+// Makes this the draft of a new file. The blocks that it shared with its old base may have been
+// reused, so those pages have to be saved again too.
+pub fn Draft.detach(edit self, id: Tag) {
+  claim @record.id == id and @lineage == Lineage { base: none }
   claim @stands_alone()
 
   @record.id = id
-  @lineage = Lineage { base }
+  @lineage = Lineage { base: none }
   @kept_blocks = 0
   for _, edit page in @pages {
     if page.place is :saved(_) { page.place = :homeless }
@@ -229,6 +283,7 @@ fn Draft.unsaved_page(edit self, index: Int, edit homes: Homes, used: Bitmap) ->
     page.place = new_home(edit homes, used)
   }
 
+  @pages[index].tried_in = none
   @pages[index]
 }
 

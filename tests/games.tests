@@ -355,6 +355,7 @@ fn Machine.follow_sync(edit self, edit world: World, outcome: Outcome, before: B
     item = Item { ..draft.item, edition: world.counter.next() }
     if unsaved.has(at) {
       (draft.attempt, draft.is_edited) = (item.edition, false)
+      draft.written_since = Set()
       unconfirmed.push((number, item))
     } else {
       @view.drafts.swap_remove(number)

@@ -150,6 +150,8 @@ pub data Draft {
   // The edition that a failed sync left on the card, and whether the file has been edited since.
   attempt: Int? = none,
   is_edited: Bool = false,
+  // The blocks that have been written since that sync. It's none if a discarded draft made it.
+  written_since: Set<Int>? = none,
   // The edition that a failed replace of it or from it left on the card, until it's edited again.
   replaced_by: Int? = none,
 }
@@ -321,7 +323,8 @@ fn View.merge(edit self, number: Int) -> Bool {
 
   // The card has this machine's own save, which it took for a failure.
   if draft.is_edited {
-    draft = Draft.whole(Item { ..draft.item, edition: theirs.edition })
+    unsaved_blocks = draft.item.blocks.intersection(draft.written_since else draft.item.blocks)
+    draft = Draft { item: Item { ..draft.item, edition: theirs.edition }, unsaved_blocks }
   } else {
     @drafts.swap_remove(number)
   }
@@ -520,14 +523,19 @@ fn Draft.write(edit self, at: Size, text: Str) {
   @item.contents = @item.contents[..at] + text + @item.contents[end..]
   for index in at / block_size..end.ceil_div(block_size) {
     @item.blocks.add(index)
-    @unsaved_blocks.add(index)
+    @note_written(index)
   }
+}
+
+fn Draft.note_written(edit self, index: Int) {
+  @unsaved_blocks.add(index)
+  if edit @written_since is some(indexes) { indexes.add(index) }
 }
 
 fn Draft.resize(edit self, size: Size) {
   // To grow, a file has to clear the rest of its last block.
   last = @item.contents.size / block_size
-  if size > @item.contents.size and @item.blocks.has(last) { @unsaved_blocks.add(last) }
+  if size > @item.contents.size and @item.blocks.has(last) { @note_written(last) }
 
   @item.contents = @item.contents.first_bytes(size).pad_end(size, '\u{0}')
   @item.blocks.retain(index => index * block_size < size)
