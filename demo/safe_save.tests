@@ -41,3 +41,96 @@ test "a version that was kept after a refusal stays through the next save" {
   save_safely(edit ana, ana.open("c"), "two")
   expect ana.unsaved_files().is_empty() and files_on_card() == [("c", "two"), ("c.tmp", "one")]
 }
+
+type Calls = Int where 0 <= it <= 14
+type Trouble = edited_before | too_large | cut(Calls) | lent(Loan)
+type Neighbor = saved | unsaved | folder
+
+// After this many calls, Ben edits the file or another. The card may fail some calls after that.
+data Loan { calls: Calls, edits_the_file: Bool, cut: Calls? }
+
+data Slot { card: SimulatedCard, name: Text = "", loan: Loan? = none }
+
+fn Slot.was_lent(edit self) -> Bool {
+  loan = @loan.take() else return false
+  if loan.calls > 0 {
+    @loan = Loan { ..loan, calls: loan.calls - 1 }
+    return false
+  }
+
+  edited = if loan.edits_the_file { @name[..] } else { "other" }
+  with Card = edit @card {
+    append_elsewhere(edited, "1") catch e { panic("Ben was told: {e}") }
+  }
+
+  if loan.cut is some(calls) { @card.fail_after(calls) }
+  true
+}
+
+Slot is Card {
+  fn block_count(edit self) -> Card.block_count {
+    with Card = edit @card { Card.block_count() }
+  }
+
+  fn read(edit self, first_block: Size, edit into: [u8]) -> Card.read {
+    if @was_lent() and first_block != 0 { return :failed }
+    with Card = edit @card { Card.read(first_block, edit into) }
+  }
+
+  fn write(edit self, first_block: Size, bytes: [u8]) -> Card.write {
+    if @was_lent() { return :failed }
+    with Card = edit @card { Card.write(first_block, bytes) }
+  }
+
+  fn flush(edit self) -> Card.flush {
+    if @was_lent() { return :failed }
+    with Card = edit @card { Card.flush() }
+  }
+}
+
+test "whatever goes wrong, the next save works, and leaves only the files that I was told of" (
+  tries: List<Trouble>,
+  neighbor: Neighbor,
+  has_long_name: Bool,
+) with Card = Slot { card: SimulatedCard(1026) } {
+  var (ana, _) = two_machines()
+  name = if has_long_name { "c".repeat(251) } else { "c" }
+  file = save(edit ana, name, "C")
+  save(edit ana, "other", "")
+  match neighbor {
+    :saved => save(edit ana, "{name}.tmp", "mine")
+    :unsaved => ana.append(ana.create("{name}.tmp"), "mine")
+    :folder => ana.make_folder("{name}.tmp")
+  }
+
+  var kept = List<(Text, Text)>()
+  if neighbor != :folder { kept.push(("{name}.tmp", "mine")) }
+  for turn, trouble in tries.first_items(12) {
+    var text = "try {turn}"
+    match trouble {
+      :edited_before => append_elsewhere(name, "1")
+      :too_large => text = "x".repeat(ana.capacity())
+      :cut(calls) => Card.card.fail_after(calls)
+      :lent(loan) => (Card.name, Card.loan) = (name, loan)
+    }
+
+    names = names_in(ana)
+    Console.out.clear()
+    save_safely(edit ana, file, text) catch :card_failed | :changed | :full {}
+    Card.card.stop_failing()
+    Card.loan = none
+
+    // Discarding takes a wake once a change has been found, so a loan and a cut may leave a file.
+    _ = ana.wake()
+    may_stay = Console.out.contains("Someone else has edited it")
+      or (trouble is :lent(loan) and loan.cut is not none)
+    for added in names_in(ana).filter(each => not names.has(each)) {
+      expect may_stay and Console.out.contains(" {added}.\n")
+      kept.push((added, text))
+    }
+  }
+
+  save_safely(edit ana, ana.open(name), "last")
+  ana.sync()
+  expect files_on_card().filter(((at, _)) => at != "other") == (kept + [(name, "last")]).sorted()
+}
