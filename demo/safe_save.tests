@@ -26,6 +26,7 @@ test "a save that the card failed can be tried again, wherever it was cut" {
   expect save_safely(edit ana, c, "one") fails :card_failed
   Card.stop_failing()
 
+  expect ana.unsaved_files().is_empty() and names_in(ana) == ["c"]
   save_safely(edit ana, c, "one")
   expect ana.unsaved_files().is_empty() and files_on_card() == [("c", "one")]
 }
@@ -40,6 +41,31 @@ test "a version that was kept after a refusal stays through the next save" {
 
   save_safely(edit ana, ana.open("c"), "two")
   expect ana.unsaved_files().is_empty() and files_on_card() == [("c", "two"), ("c.tmp", "one")]
+}
+
+test "a refused version that the card fails to keep is only left if it reached the card" {
+  var (ana, _) = two_machines()
+  c = save(edit ana, "c", "C")
+  append_elsewhere("c", "1")
+  _ = ana.wake()
+  calls = each(2..11)  // The sync makes nine calls, after two that read the header.
+  Card.fail_after(calls)
+  expect save_safely(edit ana, c, "one") fails :card_failed
+  Card.stop_failing()
+
+  expect Console.out.utf8_lossy() == "Someone else has edited it. Your version may be c.tmp.\n"
+  ana.sync()
+  expect files_on_card() == if calls < 7 { [("c", "C1")] } else { [("c", "C1"), ("c.tmp", "one")] }
+}
+
+test "a file in a folder can be saved, whatever the length of its name" {
+  var (ana, _) = two_machines()
+  folder = "é".repeat(127)
+  ana.make_folder(folder)
+  at = "{folder}/{"é".repeat(127)}"
+  file = save(edit ana, at, "C")
+  save_safely(edit ana, file, "one")
+  expect files_on_card() == [(at, "one")]
 }
 
 type Calls = Int where 0 <= it <= 14
