@@ -59,7 +59,12 @@ slot can't tell, keep the machine awake during each call.
 
 - **Unsaved files are held whole in memory,** however large they grow, because the other machine may
   reuse any of their blocks. A saved file over `Options.max_held_bytes` (16 MiB) isn't loaded. Each
-  write to it is saved at once instead, so write to those in large pieces.
+  write to it is saved at once instead, so write to those in large pieces if you can.
+- **Appends to a large file keep their speed,** whatever their size, and for a few files in turn, as
+  long as the card has long free stretches. **Scattered overwrites don't.** Each one splits the file
+  further, and every later write to it takes time for each piece. 100,000 overwrites of 4,096 bytes in
+  a file of 256 MiB take about three minutes, and write 29 GB. Overwrites in order slow down too,
+  unless they're of whole blocks. A file that's already in many pieces stays that way.
 - **Forgetting to wake loses nothing,** since every call that goes to the card reads its header
   first. But if the card has changed, `rename`, `remove`, `replace` and a write to a file with new
   contents fail as `:changed`, until `wake` has reported it. So does `discard`, once another call has
@@ -242,8 +247,9 @@ fn copy_files_off() {
 
 ## Speed
 
-test/real_size.stet uses a simulated 32 GiB card with 100,000 notes and a 512 MiB film. The times
-are from an optimized build, and a real card would add its own.
+test/real_size.stet uses a simulated 32 GiB card with 100,000 notes and a 512 MiB film, and
+test/recording.stet makes the appends on an empty one. The times are from an optimized build, and a
+real card would add its own.
 
 | Job | Time | Card traffic |
 |-|-|-|
@@ -255,8 +261,10 @@ are from an optimized build, and a real card would add its own.
 | Read the film | 0.1 s | 1,024 reads |
 | Salvage, and read every file | 0.5 s | 2 reads for each note |
 | Find 1,000 conflicts | 12 ms | none |
-| Replace a note with the film | 1.2 ms | 9 writes, 98 blocks |
+| Replace a note with the film | 1.2 ms | 10 writes, 114 blocks |
 | Discard 100,000 notes and 512 MiB | 0.17 s | none |
+| Append 5,000 bytes to a large file, 200,000 times | 3.5 s | a save for each |
+| Append 16,384 bytes to two in turn, 100,000 times | 2.3 s | a save for each |
 
 ## How sure it is
 
@@ -381,13 +389,17 @@ in any call, loses power, is copied, is changed for its copy and has files forge
 nobody has to wake. The games check what each call returns, whether a refusal is due, where a
 conflict's copy goes, which files pair, every notice, the free space, the cache, which ledgers are
 read, and what the card holds after each save or loss of power. tests/games.tests lists the few open
-choices that the model takes from the real run. A loan in the middle of a call is tested by examples
-alone.
+choices that the model takes from the real run. They have no loan in the middle of a call, which is
+tested by examples.
 
 Two more games use bad cards. One forges records and runs between calls, and checks that nothing
 panics, that waking loses no unsaved write, and that no save leaves a card that won't mount. The
 other cuts saves, damages headers and ledgers, and checks each listing and read of the salvage
 against the rules and the bytes that were saved.
+
+Smaller drawn tests check discarding and reading without a wake, the room that's needed after failed
+syncs, that appends leave a file in a few pieces, and `save_safely` just as it's shown here, with
+cuts and loans in the middle of it.
 
 **Assumed:** two mounts never draw the same 64-bit random number, and a changed ledger never has the
 same 64-bit checksum. A card keeps what was flushed, and the slot reports one that's taken out in

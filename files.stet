@@ -202,7 +202,10 @@ fn Volume.change(edit self, handle: Handle, change: Edit) fails Error {
   prove if (old self).is_current() { @is_current() }
   {
     @apply(id, change)
-    if not is_held { @save_drafts([id]) }
+    if not is_held {
+      if change is :write(at, _) and at == record.size { @line_up_append(id, at) }
+      @save_drafts([id])
+    }
   } catch e {
     // Dropping one draft leaves the others current.
     prove if (old self).is_current() { @is_current() }
@@ -211,6 +214,15 @@ fn Volume.change(edit self, handle: Handle, change: Edit) fails Error {
   }
 
   @discarded_attempts.swap_remove(id)
+}
+
+// A save takes time for each of its file's runs, so appends mustn't each add one.
+fn Volume.line_up_append(edit self, id: Tag, at: Size) {
+  claim if (old self).is_current() { @is_current() }
+
+  first = at / block_size
+  last = @store.catalog.runs_between(id, first - 1, first).first()?.block else return
+  @drafts[id].line_up(last, edit @homes, @store.catalog.used)
 }
 
 // Returns the pages of which a change may keep some bytes and replace others.

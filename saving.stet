@@ -46,7 +46,25 @@ pub fn Volume.sync(edit self) fails Error uses Card {
       fail if @homeless_blocks() > 0 { :full } else { :too_many_files }
     }
 
+    @deal_homes(ready)
+    prove if (old self).is_current() {
+      @is_current() and every id, draft in @drafts { (old @drafts).has(id) or draft.is_new() }
+    }
+
     @save_drafts(ready)
+  }
+}
+
+// Homes were given in the order of the writes. Dealing them out again keeps each file together.
+fn Volume.deal_homes(edit self, ids: [Tag]) {
+  claim are_alike(@drafts, old @drafts)
+
+  blocks = ids.flat_map(id => @drafts[id].homes()).sorted()
+  var dealt = 0
+  for id in ids {
+    invariant are_alike(@drafts, old @drafts)
+
+    dealt += @drafts[id].exchange_homes(blocks[dealt..])
   }
 }
 
@@ -128,16 +146,7 @@ fn Volume.save_drafts(edit self, ids: [Tag]) fails Error {
     }
   }
 
-  // Homes were given in the order of the writes. Dealing them out again keeps each file together.
-  blocks = ids.flat_map(id => @drafts[id].homes()).sorted()
-  var dealt = 0
-  for id in ids {
-    invariant @tags.follows(old @tags) and are_alike(@drafts, old @drafts)
-
-    edit draft = @drafts[id]
-    dealt += draft.exchange_homes(blocks[dealt..])
-    draft.begin_save(@tags.next())
-  }
+  @begin_saves(ids)
 
   var updates = List<Update>(), data = List<Placed>()
   for done, id in ids {
@@ -178,6 +187,16 @@ fn Volume.save_drafts(edit self, ids: [Tag]) fails Error {
     }
 
     @cache_saved_draft(id)
+  }
+}
+
+fn Volume.begin_saves(edit self, ids: [Tag]) {
+  claim @tags.follows(old @tags) and are_alike(@drafts, old @drafts)
+
+  for id in ids {
+    invariant @tags.follows(old @tags) and are_alike(@drafts, old @drafts)
+
+    @drafts[id].begin_save(@tags.next())
   }
 }
 

@@ -315,6 +315,22 @@ pub fn Draft.exchange_homes(edit self, blocks: [Size]) -> Size {
   promises.size
 }
 
+// Moves the homes of its whole pages so that they carry on from block `last`, if they can. A last
+// page that's partly filled stays out of the way. The next append has to save that in another
+// block, which would leave a gap in the line.
+pub fn Draft.line_up(edit self, last: Size, edit homes: Homes, used: Bitmap) {
+  whole = @promises().filter(((index, _)) => index < @record.size / block_size)
+  if whole.is_empty() { return }
+  for (_, block) in whole { homes.release(block) }
+
+  var next = homes.room_after(last, whole.size, used)
+  for (index, _) in whole {
+    block = homes.reserve_from(next, used) else panic("as many blocks were just given back")
+    @pages[index].place = :promised(block)
+    next = block + 1
+  }
+}
+
 pub fn Draft.take_pages(edit self) -> Map<Int, Page> { replace(edit @pages, Map()) }
 
 pub fn Draft.homeless_pages(self) -> Int { @pages.count((_, page) => page.place == :homeless) }

@@ -117,6 +117,13 @@ pub fn Homes.free_blocks(self, used: Bitmap) -> Int { used.size - used.count - @
 
 // Promises a free block. Each search goes on from the last, which keeps a file's blocks together.
 pub fn Homes.reserve(edit self, used: Bitmap) -> Size? {
+  block = try @reserve_from(@next, used)
+  @next = block + 1
+  block
+}
+
+// Promises the first free block from `start` on, or else the first on the card.
+pub fn Homes.reserve_from(edit self, start: Size, used: Bitmap) -> Size? {
   require used.size == @promised.size
 
   // A home is never a block that's in use on the card, or one that's already promised.
@@ -133,10 +140,34 @@ pub fn Homes.reserve(edit self, used: Bitmap) -> Size? {
     every block in 0..used.size { used.has(block) or @promised.has(block) }
   }
 
-  block = try (first_free(used, @promised, @next) else first_free(used, @promised, 0))
+  block = try (first_free(used, @promised, start) else first_free(used, @promised, 0))
   @promised.set(block, 1, true)
-  @next = block + 1
   block
+}
+
+// Returns where a file that ends in block `last` should grow by `count` more. If anything is in its
+// way, stepping over that would keep it among whatever is being written there.
+pub fn Homes.room_after(self, last: Size, count: Size, used: Bitmap) -> Size {
+  for block in last + 1..=last + count {
+    if block >= used.size or used.has(block) or @promised.has(block) { return @open_space(used) }
+  }
+
+  last + 1
+}
+
+// Returns the middle of the longest free stretch, since a file may be growing into its start. Only
+// whole words count, so the search is quick however scattered the free blocks are.
+fn Homes.open_space(self, used: Bitmap) -> Size {
+  var middle = @next, longest = 0, length = 0
+  for word in 0..used.size / 64 {
+    length = if (used.words[word] | @promised.words[word]) == 0 { length + 1 } else { 0 }
+    if length > longest {
+      longest = length
+      middle = (word + 1) * 64 - length * 32
+    }
+  }
+
+  middle
 }
 
 pub fn Homes.release(edit self, block: Size) { @promised.set(block, 1, false) }

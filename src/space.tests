@@ -50,3 +50,15 @@ test "homes move on to the next region after each batch of drafts" {
   expect blocks[run_batch - 1] == run_batch - 1 and blocks[run_batch] == 1000
   expect blocks[2 * run_batch] == run_batch
 }
+
+test "a growing file goes on in the next blocks, or else amid the longest free stretch" {
+  var used = Bitmap(1000), homes = Homes(1000, 7)
+  used.set(0, 100, true)
+  used.set(300, 1, true)
+  expect homes.room_after(99, 200, used) == 100
+  expect homes.room_after(each(98, 100, 999), 200, used) == 640  // That stretch is from 320 to 960.
+
+  // With no stretch, it goes where any other write would.
+  for block in 0..1000 by 50 { used.set(block, 1, true) }
+  expect homes.room_after(98, 1, used) == 7
+}

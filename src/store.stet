@@ -178,8 +178,8 @@ pub fn Store.has_older_header(self) -> Bool {
 
 fn Store.header_copy(self, side: Side) -> [u8] { @seen[side * block_size..][..block_size] }
 
-// Saves the updates and their data, which is in order of its blocks, all or nothing. If it fails,
-// the catalog is as it was, and the next look shows whether the save reached the card after all.
+// Saves the updates and their data, all or nothing. If it fails, the catalog is as it was, and the
+// next look shows whether the save reached the card after all.
 pub fn Store.save(edit self, updates: [Update], data: [Placed], save: Tag) fails Error {
   proved require catalog.keep_to_their_files(updates)
 

@@ -16,13 +16,9 @@ type Aside = nothing | note_saved | restart
 
 const options = Options { max_held_bytes: 0 }
 
-test "appends of any sizes, to a few files in turn, leave each file in a few runs" (
-  sizes: (AppendSize, AppendSize, AppendSize),
-  file_count: FileCount,
-  regions: Regions,
-  aside: Aside,
-) with Card = SimulatedCard(1 << 18) {
-  set_time_limit(120s)
+with Card = SimulatedCard(1 << 18)
+
+fn check_appends(sizes: [AppendSize], file_count: FileCount, regions: Regions, aside: Aside) {
   cardfs.format(regions)
   var ana = cardfs.mount(options), files = List<(Text, Text)>()
   for number in 0..file_count {
@@ -32,7 +28,7 @@ test "appends of any sizes, to a few files in turn, leave each file in a few run
 
   for turn in 0..200 {
     edit file = files[turn % file_count]
-    text = "{turn % 10}".repeat([sizes.0, sizes.1, sizes.2][turn / file_count % 3])
+    text = "{turn % 10}".repeat(sizes[turn / file_count % sizes.size])
     ana.append(ana.open(file.0), text)
     file.1.add(text)
     if turn % 10 == 9 and aside == :note_saved { save(edit ana, "note {turn}", "rain") }
@@ -45,4 +41,18 @@ test "appends of any sizes, to a few files in turn, leave each file in a few run
     id = catalog.names.get(tag.root, name) else panic("it's on the card")
     expect catalog.runs_of(id).size <= 8
   }
+}
+
+test "appends of any sizes, to a few files in turn, leave each file in a few runs" (
+  sizes: [AppendSize; 3],
+  file_count: FileCount,
+  regions: Regions,
+  aside: Aside,
+) {
+  set_time_limit(120s)
+  check_appends(sizes, file_count, regions, aside)
+}
+
+test "so they do if small appends put a last page just ahead of a large one" {
+  check_appends([1, 10_221, 31], 2, 1, :restart)
 }

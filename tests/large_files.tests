@@ -34,6 +34,21 @@ test "a large file that's cut down to a small one is held like any other" {
   expect mine.unsaved_files() == ["film"] and text_of(edit mine, film) == "ff"
 }
 
+test "an append of several blocks is all there or not at all, even into the last free ones" {
+  var mine = machine_with_film()
+  film = mine.open("film")
+  added = blocks_of('a', each(2, 14))
+  Card.fail_after(each(0..20))
+  mine.append(film, added) catch :card_failed {}
+  Card.lose_power(each(0..3))
+  Card.stop_failing()
+
+  _ = mine.wake()
+  if mine.size_of(film) == 40 * block_size + 3 { mine.append(film, added) }
+  expect files_on_card() == [("film", blocks_of('f', 40) + "end" + added)]
+  expect mine.free_bytes() == 15 * block_size - added.size
+}
+
 test "a write that the card fails is all there or not at all, and wake says which" {
   var mine = machine_with_film()
   film = mine.open("film")
