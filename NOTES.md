@@ -6,9 +6,10 @@
   so they're back once the machine catches up. The alternative is to refuse until a `wake` succeeds,
   but then it wouldn't work while my colleague has the card.
 - **May README's `save_safely` leave a file behind when it can't remove it?** A failed try should
-  leave none. But if the card is changed in the middle of the save and then fails, `discard` is refused
-  until it's back. And a failed `sync` of a refused version may have reached the card. Here it prints
-  the path in both cases. A discard by handle, which needs no `wake`, would close the first.
+  leave none. But if the card is changed in the middle of the save and then fails, `discard` is
+  refused until it's back. And a failed `sync` of a refused version may have reached the card. Here
+  it prints the path in both cases. A discard by handle, which needs no `wake`, would close the
+  first.
 
 ## Rules that must always hold
 1. My laptop never writes over what my colleague saved, even if nobody told it that the card was out.

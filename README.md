@@ -165,13 +165,13 @@ fn throw_away(edit volume: Volume, temporary: Handle) {
 }
 ```
 
-If `save_safely` fails, call it again. It throws its temporary file away, and touches no file that it
-didn't make. In two cases it can't be sure of that, and says which file may be left: if the `sync`
-that keeps your version fails, or if the card is changed in the middle of the save and then fails too.
-That `sync` saves your other unsaved files as well.
+If `save_safely` fails, call it again. It throws away the temporary file that it made, and no other.
+That file may still be left if the `sync` that keeps a refused version fails, or if the card is
+changed in the middle of the save and then fails too. It prints the path in both cases. That `sync`
+saves your other unsaved files as well.
 
-If you call `replace` yourself and it fails as `:card_failed`, call `wake`. If it reached the card, the
-source's handles fail as `:gone`. Otherwise both files are as they were, and you can try again.
+If you call `replace` yourself and it fails as `:card_failed`, call `wake`. If it reached the card,
+the source's handles fail as `:gone`. Otherwise both files are as they were, and you can try again.
 
 ## Settling a conflict
 
