@@ -172,7 +172,7 @@ test "the pieces that one handle reads between wakes are all from one version" (
       :read_all(which) => expect versions.has(text_of(edit ana, readers[which].file))
       :reopen(which) => readers[which] = Reader { file: ana.open(ana.path_of(readers[0].file)) }
       :make_folder => {
-        ana.make_folder("d{turn}") catch :too_many_files {}
+        ana.make_folder("d") catch :exists {}  // It goes to the card either way.
         _ = ben.wake()
       }
       :wake => {
