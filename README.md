@@ -80,6 +80,8 @@ slot can't tell, keep the machine awake during each call.
   memory as the file is long, gaps included. `read` a larger file in pieces. You can pass another
   limit, as in `read_all(file, limit: 4 << 30)`, but a program that runs out of memory panics.
 - **Overwriting needs free space,** since old blocks stay until the new ones are saved.
+- **A card has 10 to 2^32 blocks,** and a record for every 8 of them, or at least 8 for each region.
+  Each file or folder takes one record. A file can't be larger than the card, even if it's mostly gaps.
 
 Failures are listed in src/error.stet, and NOTES.md has the finer rules. The format is described at
 the top of src/geometry.stet, src/header.stet and src/ledger.stet.
