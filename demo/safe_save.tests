@@ -43,6 +43,21 @@ test "a version that was kept after a refusal stays through the next save" {
   expect ana.unsaved_files().is_empty() and files_on_card() == [("c", "two"), ("c.tmp", "one")]
 }
 
+test "my other files stay unsaved, unless the save is refused" {
+  var (ana, _) = two_machines()
+  c = save(edit ana, "c", "C")
+  ana.append(save(edit ana, "other", "O"), "x")
+  is_refused = each(true, false)
+  if is_refused { append_elsewhere("c", "1") }
+
+  save_safely(edit ana, c, "one")
+  if is_refused {
+    expect files_on_card() == [("c", "C1"), ("c.tmp", "one"), ("other", "Ox")]
+  } else {
+    expect ana.unsaved_files() == ["other"] and files_on_card() == [("c", "one"), ("other", "O")]
+  }
+}
+
 test "a refused version that the card fails to keep is only left if it reached the card" {
   var (ana, _) = two_machines()
   c = save(edit ana, "c", "C")

@@ -81,6 +81,20 @@ test "it works while the card is away, and the other machine's edit is then no c
   expect ana.replace(t, ana.create("tmp")) fails :outdated
 }
 
+test "a file that's discarded while the card is away can't be read until it's back" {
+  var (ana, _) = two_machines()
+  a = save(edit ana, "a", "good")
+  ana.append(a, "x")
+  Card.fail_after(0)
+  ana.discard("a")
+  expect ana.size_of(a) == 4
+  expect ana.read_all(a) fails :card_failed
+  expect ana.append(a, "y") fails :card_failed
+
+  Card.stop_failing()
+  expect text_of(edit ana, a) == "good"
+}
+
 test "a conflict's copy that's waiting for its first sync is removed" {
   var (ana, ben) = two_machines()
   log = save(edit ana, "log.txt", "4 herons")

@@ -41,6 +41,22 @@ test "what a failed sync left on the card is all that stays, and it outdates no 
   ana.replace(t, ana.create("tmp"))
 }
 
+test "once a call has found my failed sync, a discard waits for wake, and goes back to that sync" {
+  var (ana, _) = two_machines()
+  t = save(edit ana, "t", "T")
+  ana.append(t, "x")
+  fail_once_saved(edit ana)
+  ana.append(t, "y")
+  ana.make_folder("d")
+
+  var bytes = [u8(0); 3]
+  expect ana.read(t, 0, edit bytes) == 3 and bytes.utf8() == "Txy"
+  expect ana.discard("t") fails :changed
+  expect ana.wake().notices.is_empty()
+  ana.discard("t")
+  expect text_of(edit ana, t) == "Tx" and ana.unsaved_files().is_empty()
+}
+
 test "what I write after the discard replaces that, with no conflict" {
   var (ana, t) = machine_that_discarded()
   match each(0..3) {

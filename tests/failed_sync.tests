@@ -2,7 +2,7 @@
 import ../card { Card, block_size }
 import ../cardfs
 import ../simulated { SimulatedCard }
-import ./helpers { blocks_of, files_on_card, save, two_machines }
+import ./helpers { FailsAtHeader, blocks_of, files_on_card, save, two_machines }
 
 // One region, of 60 data blocks.
 with Card = SimulatedCard(66)
@@ -32,6 +32,31 @@ test "what the failed sync wrote doesn't need room twice" {
   ana.append(t, "y")
   ana.sync()
   expect files_on_card() == [("t", blocks_of('x', 59) + "y")] and ana.free_bytes() == 0
+}
+
+test "a gap that's filled after a failed sync reached the card leaves the later blocks in place" {
+  var (ana, _) = two_machines(1)
+  t = ana.create("t")
+  ana.write(t, 8192, "z")
+  ana.write(t, 0, "a")
+  with Card = FailsAtHeader {} { expect ana.sync() fails :card_failed }
+
+  ana.write(t, 4096, "m")
+  ana.sync()
+  gap = "\u{0}".repeat(4095)
+  expect files_on_card() == [("t", "a{gap}m{gap}z")] and cardfs.mount().free_bytes() == 233_472
+}
+
+test "removing a file that fails but reaches the card leaves its unsaved writes to be rescued"
+    with Card = SimulatedCard(1026) {
+  var (ana, _) = two_machines()
+  ana.append(save(edit ana, "t", "T"), "x")
+  with Card = FailsAtHeader {} { expect ana.remove("t") fails :card_failed }
+
+  expect ana.wake().notices.map(notice => "{notice}")
+    == ["t was removed, and its unsaved version is now t"]
+  ana.sync()
+  expect files_on_card() == [("t", "Tx")]
 }
 
 type Offset = Int where 0 <= it <= 8 * block_size

@@ -1,7 +1,7 @@
 import ../card { Card, block_size }
 import ../cardfs { Options, Volume }
 import ../simulated { SimulatedCard }
-import ./helpers { blocks_of, files_on_card, save, text_of }
+import ./helpers { FailsAtHeader, blocks_of, files_on_card, save, text_of }
 
 with Card = SimulatedCard(66)
 
@@ -59,4 +59,17 @@ test "a write that the card fails is all there or not at all, and wake says whic
 
   ending = if mine.wake().notices == [:updated("film")] { "end!" } else { "end" }
   expect text_of(edit mine, film) == blocks_of('f', 40) + ending and mine.unsaved_files().is_empty()
+}
+
+test "writing again after a failed write, without waking, can make a conflict with myself"
+    with Card = SimulatedCard(1026) {
+  cardfs.format(4)
+  var ana = cardfs.mount(Options { max_held_bytes: 2 })
+  big = save(edit ana, "big", "BIG")
+  with Card = FailsAtHeader {} { expect ana.append(big, "x") fails :card_failed }
+
+  ana.resize(big, 0)
+  ana.append(big, "new")
+  ana.sync()
+  expect files_on_card() == [("big", "BIGx"), ("big (conflict 1)", "new")]
 }

@@ -36,6 +36,19 @@ test "a safe save is refused after another machine's edit, until the file is ope
   expect ana.replace(first, second) fails :same_file
 }
 
+test "once wake has reported an edit, an old handle may overwrite it, but is still outdated" {
+  var (ana, _) = two_machines()
+  log = save(edit ana, "log", "L")
+  append_elsewhere("log", "1")
+
+  _ = ana.wake()
+  ana.resize(log, 0)
+  ana.append(log, "Lx")
+  ana.sync()
+  expect files_on_card() == [("log", "Lx")]
+  expect ana.replace(log, ana.create("tmp")) fails :outdated
+}
+
 test "a move outdates nothing" {
   var (ana, ben) = two_machines()
   first = save(edit ana, "a.csv", "one")
