@@ -12,8 +12,9 @@ import ./src/cache { Cache }
 import ./src/catalog { Update }
 import ./src/draft { Draft, Page, places }
 import ./src/error
+import ./src/failed_saves { FailedSaves, Replacement }
 import ./src/ledger { Record, Run }
-import ./src/merge { Replacement }
+import ./src/merge
 import ./src/names { Names }
 import ./src/path
 import ./src/remains { Remains }
@@ -64,14 +65,7 @@ pub unique type Volume {
   open_files: Map<Handle, OpenFile> = Map(),
   // The ids that files had when they were opened, though this mount had yet to make them.
   forged_ids: Set<Tag> = Set(),
-  // The versions that writes, replaces and discarded drafts failed to save, and which may be on the
-  // card even so.
-  failed_versions: Set<Tag> = Set(),
-  // Those of them that are from since any edit was last found. The others can only turn up on a
-  // copy of the card, and may lack an edit that has been read since.
-  recent_failures: Set<Tag> = Set(),
-  // A discarded draft's last try at saving, by file, until that file's next draft takes it over.
-  discarded_attempts: Map<Tag, Tag> = Map(),
+  failed_saves: FailedSaves = FailedSaves(),
   // What has been found since `wake` last returned.
   news: Report = Report {},
   unreported_edits: Set<Tag> = Set(),

@@ -160,12 +160,7 @@ pub fn Volume.discard(edit self, at: Str) fails Error uses nothing {
 
   @check_reported()
   id = @find_file(at)
-
-  // A sync that failed may have reached the card, where it mustn't pass for another machine's work.
-  if @take_draft(id)?.lineage.attempt is some(version) {
-    @note_failed_version(version)
-    @discarded_attempts[id] = version
-  }
+  if @take_draft(id) is some(draft) { @failed_saves.note_discarded(id, draft.lineage) }
 }
 
 fn Volume.change(edit self, handle: Handle, change: Edit) fails Error {
@@ -198,7 +193,7 @@ fn Volume.change(edit self, handle: Handle, change: Edit) fails Error {
   }
 
   prove not @drafts.has(id) and record.id == id and @version_of(id) == record.version
-  @add_draft(Draft.of_saved_file(record, pages, @discarded_attempts.get(id)))
+  @add_draft(Draft.of_saved_file(record, pages, @failed_saves.to_take_over(id)))
   prove if (old self).is_current() { @is_current() }
   {
     @apply(id, change)
@@ -209,11 +204,11 @@ fn Volume.change(edit self, handle: Handle, change: Edit) fails Error {
   } catch e {
     // Dropping one draft leaves the others current.
     prove if (old self).is_current() { @is_current() }
-    if @take_draft(id)?.lineage.attempt is some(version) { @note_failed_version(version) }
+    if @take_draft(id) is some(draft) { @failed_saves.note_abandoned(draft.lineage) }
     fail e
   }
 
-  @discarded_attempts.swap_remove(id)
+  @failed_saves.note_taken_over(id)
 }
 
 // A save takes time for each of its file's runs, so appends mustn't each add one.

@@ -40,10 +40,10 @@ spec fn Volume.has_outdated_handles_of(self, before: Volume) -> Bool {
   every handle, now in @open_files {
     before.open_files.get(handle) is some(was)
       and now.is_outdated
-        == (was.is_outdated or @is_edited_elsewhere(before, now.id, before.failed_versions))
+        == (was.is_outdated or @is_edited_elsewhere(before, now.id, before.failed_saves.versions))
       and @overtaken_handles.has(handle)
         == (before.overtaken_handles.has(handle)
-          or @is_edited_elsewhere(before, now.id, before.recent_failures))
+          or @is_edited_elsewhere(before, now.id, before.failed_saves.recent))
   }
 }
 

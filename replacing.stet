@@ -152,14 +152,7 @@ fn given_to(file: Tag, runs: [Run]) -> List<Run> {
 fn Volume.note_failed_replace(edit self, replacement: Replacement, source: Tag) {
   claim are_alike(@drafts, old @drafts)
 
-  @note_failed_version(replacement.version)
+  @failed_saves.add(replacement.version)
   if edit @drafts.get(replacement.target) is some(draft) { draft.note_failed_replace(replacement) }
   if edit @drafts.get(source) is some(draft) { draft.note_failed_replace(replacement) }
-}
-
-// Whether the card has the result of a failed replace, whose target or source was just this draft.
-fn Volume.is_replaced(self, draft: Draft) -> Bool {
-  Replacement { target, version } = draft.lineage.replacement else return false
-  @store.catalog.file(target)?.version == version
-    and (draft.record.id == target or @store.catalog.file(draft.record.id) is none)
 }

@@ -241,11 +241,6 @@ fn Volume.cache_saved_draft(edit self, id: Tag) {
   _ = @take_draft(id)
 }
 
-fn Volume.note_failed_version(edit self, version: Tag) {
-  @failed_versions.add(version)
-  @recent_failures.add(version)
-}
-
 fn Volume.add_draft(edit self, take draft: Draft) {
   @homes.begin_draft(@store.catalog.shape.data_per_region)
   if draft.is_new() { @new_names.add(draft.record) }

@@ -89,6 +89,7 @@ fn Volume.catch_up(edit self) fails Error {
   @unreported_edits.add_all(reloaded.edited)
   @outdate_handles(reloaded.edited)
   @overtake_handles(reloaded.edited)
+  @failed_saves.note_edits(reloaded.edited)
 
   // A cached block is still right if its region is unchanged, or else if its file is.
   for region in reloaded.regions {
@@ -124,13 +125,14 @@ fn Volume.outdate_handles(edit self, edited: Set<Tag>) {
     if (old @open_files).get(handle) is some(was) {
       @open_files.get(handle) is some(now)
         and now.id == was.id
-        and now.is_outdated == (was.is_outdated or @is_their_edit(was.id, edited, @failed_versions))
+        and now.is_outdated
+          == (was.is_outdated or @is_their_edit(was.id, edited, @failed_saves.versions))
     } else {
       not @open_files.has(handle)
     }
   }
 
-  mark_outdated(edit @open_files, @handles_edited(edited, @failed_versions))
+  mark_outdated(edit @open_files, @handles_edited(edited, @failed_saves.versions))
 }
 
 fn Volume.overtake_handles(edit self, edited: Set<Tag>) {
@@ -138,11 +140,10 @@ fn Volume.overtake_handles(edit self, edited: Set<Tag>) {
     @overtaken_handles.has(handle)
       == ((old @overtaken_handles).has(handle)
         or (@open_files.get(handle) is some(file)
-          and @is_their_edit(file.id, edited, old @recent_failures)))
+          and @is_their_edit(file.id, edited, @failed_saves.recent)))
   }
 
-  @overtaken_handles.extend(@handles_edited(edited, @recent_failures))
-  if not edited.is_empty() { @recent_failures.clear() }
+  @overtaken_handles.extend(@handles_edited(edited, @failed_saves.recent))
 }
 
 fn Volume.handles_edited(self, edited: Set<Tag>, own_versions: Set<Tag>) -> List<Handle> {
@@ -207,7 +208,10 @@ fn Volume.merge_drafts(edit self, old_paths: Map<Tag, Text>, edited: Set<Tag>) -
       }
     }
 
-    if @drafts.get(id) is some(draft) and @is_replaced(draft) { _ = @take_draft(id) }
+    if @drafts.get(id) is some(draft) and draft.lineage.is_replaced(id, @store.catalog) {
+      _ = @take_draft(id)
+    }
+
     if not @drafts.has(id) {
       @notice_changes(id, old_path, edited.has(id))
     } else if @merge_draft(id) {
@@ -236,7 +240,7 @@ fn Volume.merge_draft(edit self, id: Tag) -> Bool {
   }
 
   theirs = @store.catalog.file(id)
-  verdict = merge.verdict(@drafts[id].lineage, theirs?.version)
+  verdict = @drafts[id].lineage.verdict(theirs?.version)
   if verdict == :already_saved {
     _ = @take_draft(id)
     return true

@@ -5,9 +5,9 @@
 
 import ../card { block_size }
 import ./error { Error }
+import ./failed_saves { Lineage, Replacement }
 import ./geometry { Geometry }
 import ./ledger { Record, Run }
-import ./merge { Lineage, Replacement }
 import ./path { Name }
 import ./space { Bitmap, Homes }
 import ./tag { Tag }
@@ -102,17 +102,21 @@ spec fn has_same_bytes(pages: Map<Int, Page>, others: Map<Int, Page>) -> Bool {
 }
 
 pub fn Draft.of_new_file(take record: Record) -> Draft {
-  Draft { record, lineage: Lineage { base: none }, pages: Map(), kept_blocks: 0 }
+  Draft { record, lineage: Lineage(none), pages: Map(), kept_blocks: 0 }
 }
 
-// `attempt` is a version that an earlier draft failed to save, and that this one may replace.
+// `taken_over` is a version that a discarded draft failed to save, and that this one may replace.
 pub fn Draft.of_saved_file(
   take record: Record,
   take pages: Map<Int, Page>,
-  attempt: Tag? = none,
+  taken_over: Tag? = none,
 ) -> Draft {
-  lineage = Lineage { base: record.version, attempt, is_edited_since_attempt: attempt is not none }
-  if attempt is some(version) { record.version = version }
+  lineage = Lineage(record.version, taken_over)
+
+  // A draft's record always has the version of its last try, so that the version which is
+  // remembered is the one that was written. This one is never saved, since `begin_save` gives it a
+  // new one.
+  if taken_over is some(version) { record.version = version }
   Draft { lineage, kept_blocks: record.size.ceil_div(block_size), record, pages }
 }
 
@@ -129,7 +133,7 @@ pub fn Draft.begin_save(edit self, version: Tag) {
   claim every _, page in @pages { page.tried_in == block_of(page.place) }
 
   @record.version = version
-  @lineage = Lineage { base: @lineage.base, attempt: version }
+  @lineage.note_attempt(version)
   for _, edit page in @pages { page.tried_in = block_of(page.place) }
 }
 
@@ -138,18 +142,20 @@ fn block_of(place: Place) -> Size? {
 }
 
 pub fn Draft.note_failed_replace(edit self, replacement: Replacement) {
-  claim @lineage == Lineage { ..old @lineage, replacement }
+  claim @lineage.base == old @lineage.base and @lineage.attempt == old @lineage.attempt
+  claim @lineage.is_edited_since_attempt == old @lineage.is_edited_since_attempt
+  claim @lineage.replacement == replacement
 
-  @lineage.replacement = replacement
+  @lineage.note_failed_replace(replacement)
 }
 
 // Makes its last try at saving its base, since that reached the card after all. Only the pages that
 // have been written since stay unsaved. If the try was a discarded draft's, that's all of them.
 pub fn Draft.rebase(edit self, edit homes: Homes) {
-  claim @record.id == old @record.id and @lineage == Lineage { base: old @lineage.attempt }
+  claim @record.id == old @record.id and @lineage == Lineage(old @lineage.attempt)
   claim @relies_on_try_of(old self)
 
-  @lineage = Lineage { base: @lineage.attempt }
+  @lineage = Lineage(@lineage.attempt)
   @kept_blocks = 0
   for index, edit page in @pages {
     if page.tried_in is some(block) {
@@ -167,11 +173,11 @@ pub fn Draft.rebase(edit self, edit homes: Homes) {
 // Makes this the draft of a new file. The blocks that it shared with its old base may have been
 // reused, so those pages have to be saved again too.
 pub fn Draft.detach(edit self, id: Tag) {
-  claim @record.id == id and @lineage == Lineage { base: none }
+  claim @record.id == id and @lineage == Lineage(none)
   claim @stands_alone()
 
   @record.id = id
-  @lineage = Lineage { base: none }
+  @lineage = Lineage(none)
   @kept_blocks = 0
   for _, edit page in @pages {
     if page.place is :saved(_) { page.place = :homeless }
@@ -224,7 +230,7 @@ pub fn Draft.write(edit self, at: Size, bytes: [u8], edit homes: Homes, used: Bi
   }
 
   @record.size = max(@record.size, end)
-  @note_edit()
+  @lineage.note_edit()
 }
 
 // Cuts the file off, which needs no space, or adds zeros to it.
@@ -248,12 +254,7 @@ pub fn Draft.resize(edit self, size: Size, edit homes: Homes, used: Bitmap) fail
   }
 
   @record.size = size
-  @note_edit()
-}
-
-fn Draft.note_edit(edit self) {
-  @lineage.is_edited_since_attempt = true
-  @lineage.replacement = none
+  @lineage.note_edit()
 }
 
 // The index of the page that the file ends in the middle of, unless that's a hole.
