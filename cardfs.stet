@@ -5,7 +5,7 @@
 
 pub module
 
-part files, folders, promises, replacing, salvaging, saving, waking
+part files, folders, handles, promises, replacing, salvaging, saving, waking
 
 import ./card { Card, block_size }
 import ./src/cache { Cache }
@@ -26,7 +26,7 @@ import ./src/tags { Tags }
 // Apart from formatting, every write goes through the one function that checks the card first.
 claim never uses Card.write except [store.format, Store.save]
 
-// Every edit that's made elsewhere comes in through the one function that outdates handles.
+// Every edit that's made elsewhere comes in through the one function that marks handles.
 claim never uses Store.reload except [Store.mount, Volume.catch_up]
 
 claim never uses Store.save except [
@@ -69,14 +69,13 @@ pub unique type Volume {
   // What has been found since `wake` last returned.
   news: Report = Report {},
   unreported_edits: Set<Tag> = Set(),
-  // The handles that were open when another machine's edit of their file was found.
-  overtaken_handles: Set<Handle> = Set(),
 }
   claim every id, draft in @drafts { draft.record.id == id }
   claim every handle, _ in @open_files { @tags.has_made(handle.tag) }
   claim every _, file in @open_files { not @tags.will_make(file.id) or @forged_ids.has(file.id) }
-  // A handle never attaches to a different file.
-  claim every pub method { @keeps_handles_of(old self) }
+  // A handle never attaches to a different file, and only `wake` takes a mark off one.
+  claim every pub method { @keeps_handles_for_good(old self) }
+  claim every pub method except [wake] { @keeps_handles_of(old self) }
   // Every draft is of the version that's in the catalog. That's so from `mount` on, and whenever
   // drafts are saved.
   claim every pub method {
@@ -87,8 +86,6 @@ pub unique type Volume {
       if (old self).is_current() { volume.is_current() }
     }
   }
-  // An open handle that an edit has overtaken stays so until `wake`.
-  claim every pub method except [wake, close] { @keeps_overtaken_of(old self) }
   // Only the calls that are meant to can change or drop what's unsaved.
   claim every pub method except [write, append, resize, discard, remove, replace, sync] {
     if (old self).is_current() { @keeps_work_of(old self) }

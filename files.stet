@@ -2,18 +2,6 @@
 
 part of cardfs
 
-// Stands for one file for as long as it's open, whatever happens to the file's name or record.
-pub type Handle { tag: Tag }
-
-Handle is Equal
-
-data OpenFile {
-  id: Tag,
-  read_up_to: Size = 0,
-  // Whether this machine has learned, since it was opened, that another has edited its file.
-  is_outdated: Bool = false,
-}
-
 type Edit = write(Size, [u8]) | resize(Size)
 
 // Makes an empty file, which the next `sync` saves.
@@ -25,36 +13,9 @@ pub fn Volume.create(edit self, at: Str) -> Handle fails Error {
 
 pub fn Volume.open(edit self, at: Str) -> Handle fails Error { @new_handle(@find_file(at)) }
 
-fn Volume.new_handle(edit self, id: Tag) -> Handle {
-  claim not (old @open_files).has(result) and @open_files.get(result)?.id == id
-  claim @tags.follows(old @tags)
-  claim every other: Handle {
-    other == result or @open_files.get(other) == (old @open_files).get(other)
-  }
-
-  if @tags.will_make(id) { @forged_ids.add(id) }
-  handle = Handle { tag: @tags.next() }
-  @open_files[handle] = OpenFile { id }
-  handle
-}
-
 // Closing doesn't save the file. Its unsaved writes are kept for the next `sync`.
 pub fn Volume.close(edit self, handle: Handle) fails Error {
   if @open_files.swap_remove(handle) is none { fail :closed }
-  @overtaken_handles.swap_remove(handle)
-}
-
-fn Volume.file_of(self, handle: Handle) -> Tag fails Error {
-  claim succeeds
-    == (@open_files.get(handle) is some(file)
-      and (@drafts.has(file.id) or @version_of(file.id) is not none))
-  claim if succeeds {
-    @open_files.get(handle)?.id == result and @find_record(result)?.id == result
-  }
-
-  id = @open_files.get(handle)?.id else fail :closed
-  if not @has_file(id) { fail :gone }
-  id
 }
 
 fn Volume.has_file(self, id: Tag) -> Bool { @drafts.has(id) or @store.catalog.file(id) is not none }
@@ -71,12 +32,12 @@ pub fn Volume.size_of(self, handle: Handle) -> Size fails Error { @record(@file_
 pub fn Volume.read(edit self, handle: Handle, at: Size, edit into: [u8]) -> Size fails Error
     uses Card {
   claim before Volume.read_range(volume, id, _, _, _) { volume.open_files.get(handle)?.id == id }
-  claim before Volume.read_range(volume, _, _, _, _) { not volume.overtaken_handles.has(handle) }
+  claim before Volume.read_range(volume, _, _, _, _) { not volume.is_overtaken(handle) }
 
   // An earlier call may have found the edit, or this one may.
-  if @overtaken_handles.has(handle) { fail :changed }
+  if @is_overtaken(handle) { fail :changed }
   id = @prepare_to_read(handle, at, at + into.size)
-  if @overtaken_handles.has(handle) { fail :changed }
+  if @is_overtaken(handle) { fail :changed }
 
   size = min(into.size, max(0, @record(id).size - at))
   is_sequential = replace(edit @open_files[handle].read_up_to, at + size) == at
@@ -100,7 +61,7 @@ pub fn Volume.read_all(edit self, handle: Handle, limit: Size = default_read_lim
 
 // The card's blocks may belong to other files by now, so it's checked before any of them is read.
 fn Volume.prepare_to_read(edit self, handle: Handle, from: Int, to: Int) -> Tag fails Error {
-  claim @keeps_handles_of(old self) and @keeps_overtaken_of(old self)
+  claim @keeps_handles_of(old self)
   claim if (old self).is_current() { @is_current() and @keeps_work_of(old self) }
   claim if succeeds { @open_files.get(handle)?.id == result }
   claim every each, _ in @drafts { (old @drafts).has(each) or not @has_record(each) }
@@ -164,7 +125,7 @@ pub fn Volume.discard(edit self, at: Str) fails Error uses nothing {
 }
 
 fn Volume.change(edit self, handle: Handle, change: Edit) fails Error {
-  claim @keeps_handles_of(old self) and @keeps_overtaken_of(old self)
+  claim @keeps_handles_of(old self)
   claim if (old self).is_current() { @is_current() }
   claim before Volume.save_drafts(volume, _) {
     if (old self).is_current() { volume.is_current() }

@@ -83,7 +83,7 @@ pub fn Volume.remove(edit self, at: Str) fails Error uses Card {
 }
 
 fn Volume.find_to_change(edit self, at: Str) -> Tag fails Error {
-  claim @keeps_handles_of(old self) and @keeps_overtaken_of(old self)
+  claim @keeps_handles_of(old self)
   claim if (old self).is_current() { @is_current() and @keeps_work_of(old self) }
 
   names = path.split(at)
@@ -93,7 +93,7 @@ fn Volume.find_to_change(edit self, at: Str) -> Tag fails Error {
 }
 
 fn Volume.catch_up_to_change(edit self) fails Error {
-  claim @keeps_handles_of(old self) and @keeps_overtaken_of(old self)
+  claim @keeps_handles_of(old self)
   claim if (old self).is_current() { @is_current() and @keeps_work_of(old self) }
 
   @catch_up()

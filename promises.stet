@@ -2,10 +2,17 @@
 
 part of cardfs
 
-// Whether each handle that's still open has the file that it had. If that file had unsaved writes,
-// the handle may instead have a file that this machine has made since. One that was outdated still
-// is.
+// Whether each handle that's still open has its file and both of its marks.
 spec fn Volume.keeps_handles_of(self, before: Volume) -> Bool {
+  @keeps_handles_for_good(before) and every handle, was in before.open_files {
+    if was.is_overtaken and @open_files.get(handle) is some(now) { now.is_overtaken }
+  }
+}
+
+// The part of that which outlasts `wake` too: a handle has the file that it had, and one that was
+// outdated still is. If that file had unsaved writes, the handle may instead have a file that this
+// machine has made since.
+spec fn Volume.keeps_handles_for_good(self, before: Volume) -> Bool {
   @tags.follows(before.tags) and every handle, was in before.open_files {
     if @open_files.get(handle) is some(now) {
       (now.is_outdated or not was.is_outdated)
@@ -14,10 +21,6 @@ spec fn Volume.keeps_handles_of(self, before: Volume) -> Bool {
         }
     }
   }
-}
-
-spec fn Volume.keeps_overtaken_of(self, before: Volume) -> Bool {
-  every handle in before.overtaken_handles { @overtaken_handles.has(handle) }
 }
 
 spec fn Volume.has_same_handles(self, before: Volume) -> Bool {
@@ -34,16 +37,14 @@ spec fn Volume.is_edited_elsewhere(self, before: Volume, id: Tag, failed: Set<Ta
     }
 }
 
-// Whether the handles that have become outdated, or been overtaken, are just those whose files were
-// edited elsewhere.
-spec fn Volume.has_outdated_handles_of(self, before: Volume) -> Bool {
+// Whether the handles that have got a mark are just those whose files were edited elsewhere.
+spec fn Volume.has_marked_handles_of(self, before: Volume) -> Bool {
   every handle, now in @open_files {
     before.open_files.get(handle) is some(was)
       and now.is_outdated
         == (was.is_outdated or @is_edited_elsewhere(before, now.id, before.failed_saves.versions))
-      and @overtaken_handles.has(handle)
-        == (before.overtaken_handles.has(handle)
-          or @is_edited_elsewhere(before, now.id, before.failed_saves.recent))
+      and now.is_overtaken
+        == (was.is_overtaken or @is_edited_elsewhere(before, now.id, before.failed_saves.recent))
   }
 }
 

@@ -60,7 +60,7 @@ pub fn Volume.wake(edit self) -> Report fails Error uses Card {
 
   @catch_up()
   @unreported_edits.clear()
-  @overtaken_handles.clear()
+  if @news.regions_reloaded > 0 { clear_overtaken(edit @open_files) }
   @news.blocks_homeless = @homeless_blocks()
 
   // This machine may have made room itself, which doesn't count as a change to the card.
@@ -76,19 +76,17 @@ pub fn Volume.wake(edit self) -> Report fails Error uses Card {
 
 fn Volume.catch_up(edit self) fails Error {
   claim @keeps_handles_of(old self) and @has_same_handles(old self)
-  claim @keeps_overtaken_of(old self)
   claim if (old self).is_current() { @is_current() and @keeps_work_of(old self) }
   claim if succeeds and Store.reload called { @has_free_homes() }
   claim every id, _ in @drafts { (old @drafts).has(id) or not @has_record(id) }
-  claim if (old self).is_current() { @has_outdated_handles_of(old self) }
+  claim if (old self).is_current() { @has_marked_handles_of(old self) }
 
   sighting = @store.look() else return
   old_paths = @watched_paths()
   reloaded = @store.reload(sighting)
   @news.regions_reloaded += reloaded.regions.size
   @unreported_edits.add_all(reloaded.edited)
-  @outdate_handles(reloaded.edited)
-  @overtake_handles(reloaded.edited)
+  @mark_handles(reloaded.edited)
   @failed_saves.note_edits(reloaded.edited)
 
   // A cached block is still right if its region is unchanged, or else if its file is.
@@ -118,57 +116,6 @@ fn Volume.catch_up(edit self) fails Error {
   spec merged = self
   @relocate()
   proof work_outlasts_rehoming(old self, merged, self)
-}
-
-fn Volume.outdate_handles(edit self, edited: Set<Tag>) {
-  claim every handle: Handle {
-    if (old @open_files).get(handle) is some(was) {
-      @open_files.get(handle) is some(now)
-        and now.id == was.id
-        and now.is_outdated
-          == (was.is_outdated or @is_their_edit(was.id, edited, @failed_saves.versions))
-    } else {
-      not @open_files.has(handle)
-    }
-  }
-
-  mark_outdated(edit @open_files, @handles_edited(edited, @failed_saves.versions))
-}
-
-fn Volume.overtake_handles(edit self, edited: Set<Tag>) {
-  claim every handle: Handle {
-    @overtaken_handles.has(handle)
-      == ((old @overtaken_handles).has(handle)
-        or (@open_files.get(handle) is some(file)
-          and @is_their_edit(file.id, edited, @failed_saves.recent)))
-  }
-
-  @overtaken_handles.extend(@handles_edited(edited, @failed_saves.recent))
-}
-
-fn Volume.handles_edited(self, edited: Set<Tag>, own_versions: Set<Tag>) -> List<Handle> {
-  @open_files.keys().filter(handle => @is_their_edit(@open_files[handle].id, edited, own_versions))
-}
-
-// A draft's handles are left alone. If the edit isn't its own, they follow it to a new file.
-fn Volume.is_their_edit(self, id: Tag, edited: Set<Tag>, own_versions: Set<Tag>) -> Bool {
-  edited.has(id)
-    and not @drafts.has(id)
-    and @store.catalog.file(id) is some(record)
-    and not own_versions.has(record.version)
-}
-
-fn mark_outdated(edit open_files: Map<Handle, OpenFile>, handles: [Handle]) {
-  claim every handle: Handle {
-    if (old open_files).get(handle) is some(was) {
-      open_files.get(handle)
-        == OpenFile { ..was, is_outdated: was.is_outdated or handles.has(handle) }
-    } else {
-      not open_files.has(handle)
-    }
-  }
-
-  for handle in handles { open_files[handle].is_outdated = true }
 }
 
 // Finds new homes for the unsaved pages whose space was taken.
@@ -349,24 +296,6 @@ fn Volume.set_aside(edit self, id: Tag, old_path: Str) -> Tag {
   )
 
   new_id
-}
-
-fn redirect(edit open_files: Map<Handle, OpenFile>, new_ids: Map<Tag, Tag>) {
-  claim every handle: Handle {
-    if (old open_files).get(handle) is some(was) {
-      open_files.get(handle) == OpenFile { ..was, id: new_ids.get(was.id) else was.id }
-    } else {
-      not open_files.has(handle)
-    }
-  }
-
-  claim every handle, file in open_files {
-    (old open_files).get(handle)?.id == file.id or any _, new_id in new_ids { new_id == file.id }
-  }
-
-  for _, edit file in open_files {
-    if new_ids.get(file.id) is some(new_id) { file.id = new_id }
-  }
 }
 
 fn Volume.notice_changes(edit self, id: Tag, old_path: Str, is_edited: Bool) {
