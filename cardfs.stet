@@ -5,7 +5,7 @@
 
 pub module
 
-part files, folders, handles, promises, replacing, salvaging, saving, waking
+part files, folders, handles, news, promises, replacing, salvaging, saving, waking
 
 import ./card { Card, block_size }
 import ./src/cache { Cache }
@@ -19,7 +19,7 @@ import ./src/names { Names }
 import ./src/path
 import ./src/remains { Remains }
 import ./src/space { Homes }
-import ./src/store { Placed, Store }
+import ./src/store { Placed, Reloaded, Store }
 import ./src/tag { Tag }
 import ./src/tags { Tags }
 
@@ -66,9 +66,7 @@ pub unique type Volume {
   // The ids that files had when they were opened, though this mount had yet to make them.
   forged_ids: Set<Tag> = Set(),
   failed_saves: FailedSaves = FailedSaves(),
-  // What has been found since `wake` last returned.
-  news: Report = Report {},
-  unreported_edits: Set<Tag> = Set(),
+  news: News = News {},
 }
   claim every id, draft in @drafts { draft.record.id == id }
   claim every handle, _ in @open_files { @tags.has_made(handle.tag) }

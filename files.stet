@@ -110,7 +110,7 @@ pub fn Volume.resize(edit self, handle: Handle, size: Size) fails Error uses Car
 pub fn Volume.discard(edit self, at: Str) fails Error uses nothing {
   // With nothing to report, it succeeds just when `open` would. Then nothing of that file's is left
   // for a sync to save.
-  claim if old @news.regions_reloaded > 0 {
+  claim if old @news.has_changes {
     fails Error.changed
   } else {
     succeeds == (Volume.find_file(old self, at) returned _)
@@ -119,7 +119,7 @@ pub fn Volume.discard(edit self, at: Str) fails Error uses nothing {
   claim if fails { identical(self, old self) }
   claim every Volume.find_file(_, _) returned id { @has_discarded(old self, id) }
 
-  @check_reported()
+  @news.check_reported()
   id = @find_file(at)
   if @take_draft(id) is some(draft) { @failed_saves.note_discarded(id, draft.lineage) }
 }
@@ -142,7 +142,7 @@ fn Volume.change(edit self, handle: Handle, change: Edit) fails Error {
   record = copy (@store.catalog.file(id) else fail :gone)
 
   // The caller chose its offset without knowing of the other machine's edit.
-  if @unreported_edits.has(id) { fail :changed }
+  if @news.edited_files.has(id) { fail :changed }
 
   var pages = Map<Int, Page>()
   if is_held {

@@ -92,19 +92,6 @@ fn Volume.find_to_change(edit self, at: Str) -> Tag fails Error {
   @find(names)
 }
 
-fn Volume.catch_up_to_change(edit self) fails Error {
-  claim @keeps_handles_of(old self)
-  claim if (old self).is_current() { @is_current() and @keeps_work_of(old self) }
-
-  @catch_up()
-  @check_reported()
-}
-
-// If the card has changed unannounced, a path or a file may not be what the caller thinks it is.
-fn Volume.check_reported(self) fails Error {
-  if @news.regions_reloaded > 0 { fail :changed }
-}
-
 // Returns the record as this machine sees it, with its unsaved changes.
 fn Volume.find_record(self, id: Tag) -> read Record? {
   if @drafts.get(id) is some(draft) { draft.record } else { @store.catalog.record(id) }

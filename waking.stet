@@ -2,44 +2,6 @@
 
 part of cardfs
 
-// What has happened since `wake` last returned.
-pub data Report {
-  regions_reloaded: Int = 0,
-  // Unsaved blocks that were given new homes.
-  blocks_relocated: Int = 0,
-  // Unsaved blocks that there's no room for now. They wait in memory until some is made.
-  blocks_homeless: Int = 0,
-  notices: List<Notice> = [],
-}
-
-// What became of a file that was open or had unsaved writes. Each Text is a path.
-pub type Notice =
-  // It, or a folder above it, was moved from the first path to the second.
-  | moved(Text, Text)
-  // It has no unsaved writes, and now has the other machine's contents, or those from a write or a
-  // replace that failed here but reached the card.
-  | updated(Text)
-  // It was removed, and has no unsaved writes to rescue. Its handles fail as gone.
-  | removed(Text)
-  // Both machines changed it, or both used its name. The other machine's version is at the first
-  // path. This machine's, which its handles follow, is now at the second.
-  | kept_both(Text, Text)
-  // It or its folder was removed. It had unsaved writes, so it's back as a new file at the second
-  // path.
-  | rescued(Text, Text)
-
-Notice is Shown {
-  fn text(self) -> Text {
-    match self {
-      :moved(from, to) => "{from} was moved to {to}"
-      :updated(at) => "{at} has new contents"
-      :removed(at) => "{at} was removed"
-      :kept_both(theirs, mine) => "{theirs} is the other machine's, and this one's is now {mine}"
-      :rescued(from, to) => "{from} was removed, and its unsaved version is now {to}"
-    }
-  }
-}
-
 // Brings the volume up to date. An untouched card costs one read. If this fails, as it does when
 // the slot is empty or has another card, the volume is as it was and can be woken again.
 //
@@ -59,19 +21,28 @@ pub fn Volume.wake(edit self) -> Report fails Error uses Card {
   claim if succeeds and Store.reload called { @has_free_homes() }
 
   @catch_up()
-  @unreported_edits.clear()
-  if @news.regions_reloaded > 0 { clear_overtaken(edit @open_files) }
-  @news.blocks_homeless = @homeless_blocks()
+
+  // Only a change overtakes a handle, so an untouched card takes no time for each.
+  if @news.has_changes { clear_overtaken(edit @open_files) }
 
   // This machine may have made room itself, which doesn't count as a change to the card.
-  if @news.blocks_homeless > 0 {
+  var homeless = @homeless_blocks()
+  if homeless > 0 {
     spec caught_up = self
     @news.blocks_relocated += @find_homes()
     proof work_outlasts_rehoming(old self, caught_up, self)
-    @news.blocks_homeless = @homeless_blocks()
+    homeless = @homeless_blocks()
   }
 
-  replace(edit @news, Report {})
+  @news.take_report(homeless)
+}
+
+fn Volume.catch_up_to_change(edit self) fails Error {
+  claim @keeps_handles_of(old self)
+  claim if (old self).is_current() { @is_current() and @keeps_work_of(old self) }
+
+  @catch_up()
+  @news.check_reported()
 }
 
 fn Volume.catch_up(edit self) fails Error {
@@ -84,8 +55,7 @@ fn Volume.catch_up(edit self) fails Error {
   sighting = @store.look() else return
   old_paths = @watched_paths()
   reloaded = @store.reload(sighting)
-  @news.regions_reloaded += reloaded.regions.size
-  @unreported_edits.add_all(reloaded.edited)
+  @news.note_reload(reloaded)
   @mark_handles(reloaded.edited)
   @failed_saves.note_edits(reloaded.edited)
 
@@ -162,7 +132,7 @@ fn Volume.merge_drafts(edit self, old_paths: Map<Tag, Text>, edited: Set<Tag>) -
     if not @drafts.has(id) {
       @notice_changes(id, old_path, edited.has(id))
     } else if @merge_draft(id) {
-      @unreported_edits.swap_remove(id)  // Any edit on the card was this machine's own.
+      @news.edited_files.swap_remove(id)  // Any edit on the card was this machine's own.
       @notice_changes(id, old_path, false)
     } else {
       displaced.add(id)
