@@ -5,7 +5,7 @@
 
 pub module
 
-part files, folders, handles, news, promises, replacing, salvaging, saving, waking
+part drafts, files, folders, handles, news, promises, replacing, salvaging, saving, waking, writing
 
 import ./card { Card, block_size }
 import ./src/cache { Cache }

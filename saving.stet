@@ -240,24 +240,3 @@ fn Volume.cache_saved_draft(edit self, id: Tag) {
 
   _ = @take_draft(id)
 }
-
-fn Volume.add_draft(edit self, take draft: Draft) {
-  @homes.begin_draft(@store.catalog.shape.data_per_region)
-  if draft.is_new() { @new_names.add(draft.record) }
-  id = draft.record.id
-  @drafts[id] = draft
-}
-
-// Removes a file's draft, if it has one, and gives back its homes and its new name.
-fn Volume.take_draft(edit self, id: Tag) -> Draft? {
-  claim if (old self).is_current() { @is_current() }
-  claim not @drafts.has(id)
-  claim every other: Tag {
-    other == id or identical(@drafts.get(other), (old @drafts).get(other))
-  }
-
-  var draft = try @drafts.swap_remove(id)
-  draft.release(edit @homes)
-  if draft.is_new() { @new_names.remove(draft.record) }
-  draft
-}
