@@ -5,7 +5,8 @@
 
 pub module
 
-part drafts, files, folders, handles, news, promises, replacing, salvaging, saving, waking, writing
+part drafts, files, folders, handles, news, paths, promises, records
+part replacing, salvaging, saving, waking, writing
 
 import ./card { Card, block_size }
 import ./src/cache { Cache }

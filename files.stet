@@ -16,8 +16,6 @@ pub fn Volume.close(edit self, handle: Handle) fails Error {
   if @open_files.swap_remove(handle) is none { fail :closed }
 }
 
-fn Volume.has_file(self, id: Tag) -> Bool { @drafts.has(id) or @store.catalog.file(id) is not none }
-
 // Returns where the file is now.
 pub fn Volume.path_of(self, handle: Handle) -> Text fails Error { @path_to(@file_of(handle)) }
 

@@ -1,4 +1,4 @@
-// Paths and folders. The calls that change them are saved before they return.
+// Listing folders, and changing the tree. Each change is saved before its call returns.
 
 part of cardfs
 
@@ -90,98 +90,4 @@ fn Volume.find_to_change(edit self, at: Str) -> Tag fails Error {
   if names.is_empty() { fail :bad_path }
   @catch_up_to_change()
   @find(names)
-}
-
-// Returns the record as this machine sees it, with its unsaved changes.
-fn Volume.find_record(self, id: Tag) -> read Record? {
-  if @drafts.get(id) is some(draft) { draft.record } else { @store.catalog.record(id) }
-}
-
-fn Volume.record(self, id: Tag) -> read Record {
-  @find_record(id) else panic("an id comes from a folder or a live handle")
-}
-
-fn Volume.path_to(self, id: Tag) -> Text {
-  record = @record(id)
-  @path_in(record.parent, record.name)
-}
-
-// The folders come from the catalog alone, since a draft that's being set aside may have one's id.
-fn Volume.path_in(self, folder: Tag, name: Str) -> Text {
-  var names: List<Str> = [name], at = folder
-  while at != tag.root {
-    record = @store.catalog.record(at) else panic("every folder is on the card")
-    names.push(record.name)
-    at = record.parent
-  }
-
-  names.reversed().join("/")
-}
-
-fn Volume.children(self, folder: Tag) -> List<Tag> {
-  @store.catalog.names.children(folder) + @new_names.children(folder)
-}
-
-fn Volume.child(self, folder: Tag, name: Str) -> Tag? {
-  @store.catalog.names.get(folder, name) else @new_names.get(folder, name)
-}
-
-fn Volume.find(self, names: [Str]) -> Tag fails Error {
-  var id = tag.root
-  for name in names {
-    if not @store.catalog.is_folder(id) { fail :not_a_folder }
-    id = @child(id, name) else fail :not_found
-  }
-
-  id
-}
-
-fn Volume.find_file(self, at: Str) -> Tag fails Error {
-  id = @find(path.split(at))
-  if @store.catalog.is_folder(id) { fail :not_a_file }
-  id
-}
-
-fn Volume.find_folder(self, names: [Str]) -> Tag fails Error {
-  id = @find(names)
-  if not @store.catalog.is_folder(id) { fail :not_a_folder }
-  id
-}
-
-// Returns the folder and the name for something that's to be put at a path.
-fn Volume.free_place(self, at: Str) -> (Tag, Text) fails Error {
-  names = path.split(at)
-  name = names.last() else fail :bad_path
-  parent = @find_folder(names[..names.size - 1])
-  if @child(parent, name) is not none { fail :exists }
-  (parent, name)
-}
-
-fn Volume.new_record(edit self, at: Str, kind: Kind) -> Record fails Error {
-  (parent, name) = @free_place(at)
-  if @spare_records() <= @new_names.size { fail :too_many_files }
-  Record { id: @new_id(), parent, name, kind, version: @tags.next() }
-}
-
-// A forged card may have ids that this mount has yet to make, and a handle keeps one after that.
-fn Volume.new_id(edit self) -> Tag {
-  claim @tags.follows(old @tags) and @tags.has_made(result) and not (old @tags).has_made(result)
-  claim not @drafts.has(result) and not @has_record(result)
-  claim every _, file in @open_files { file.id != result }
-
-  var id = @tags.next()
-  while @find_record(id) is not none or @forged_ids.has(id) { id = @tags.next() }
-
-  id
-}
-
-// How many more records the card has room for.
-fn Volume.spare_records(self) -> Int {
-  @store.catalog.shape.max_records() - @store.catalog.names.size
-}
-
-fn Volume.is_inside(self, folder: Tag, ancestor: Tag) -> Bool {
-  var id = folder
-  while id != tag.root and id != ancestor { id = @record(id).parent }
-  id == ancestor
 }

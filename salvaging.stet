@@ -74,12 +74,4 @@ fn Salvage.find_file(self, at: Str) -> read Record fails Error {
   @remains.catalog.file(@find(at)) else fail :not_a_file
 }
 
-fn Salvage.find(self, at: Str) -> Tag fails Error {
-  var id = tag.root
-  for name in path.split(at) {
-    if not @remains.catalog.is_folder(id) { fail :not_a_folder }
-    id = @remains.catalog.names.get(id, name) else fail :not_found
-  }
-
-  id
-}
+fn Salvage.find(self, at: Str) -> Tag fails Error { @remains.catalog.find(path.split(at)) }

@@ -5,6 +5,7 @@
 part proofs/catalog
 
 import ../card { block_size }
+import ./error { Error }
 import ./geometry { Geometry, Region }
 import ./ledger { Ledger, Record, Run }
 import ./names { Names }
@@ -132,6 +133,17 @@ pub fn Catalog.file(self, id: Tag) -> read Record? {
 }
 
 pub fn Catalog.is_folder(self, id: Tag) -> Bool { id == tag.root or @record(id)?.kind == :folder }
+
+// Follows a path's names down from the top folder. `unsaved` has the files that aren't on the card.
+pub fn Catalog.find(self, names: [Str], unsaved: Names = Names()) -> Tag fails Error {
+  var id = tag.root
+  for name in names {
+    if not @is_folder(id) { fail :not_a_folder }
+    id = (@names.get(id, name) else unsaved.get(id, name)) else fail :not_found
+  }
+
+  id
+}
 
 // Whether a new record's id is unused, and its folder is there and has nothing of that name.
 pub fn Catalog.is_free(self, record: Record) -> Bool {
