@@ -31,12 +31,13 @@ pub fn Volume.read(edit self, handle: Handle, at: Size, edit into: [u8]) -> Size
   claim before Volume.read_range(volume, _, _, _, _) { not volume.is_overtaken(handle) }
 
   // An earlier call may have found the edit, or this one may.
-  if @is_overtaken(handle) { fail :changed }
+  if @news.has_changes and @is_overtaken(handle) { fail :changed }
   id = @prepare_to_read(handle, at, at + into.size)
-  if @is_overtaken(handle) { fail :changed }
-
   size = min(into.size, max(0, @record(id).size - at))
-  is_sequential = replace(edit @open_files[handle].read_up_to, at + size) == at
+  edit file = @open_files[handle]
+  if file.is_overtaken { fail :changed }
+
+  is_sequential = replace(edit file.read_up_to, at + size) == at
   @read_range(id, at, edit into[..size], if is_sequential { @cache.read_ahead() } else { 0 })
   size
 }
@@ -65,7 +66,8 @@ fn Volume.prepare_to_read(edit self, handle: Handle, from: Int, to: Int) -> Tag 
   id = @file_of(handle)
   if @drafts.has(id) { return id }
   runs = @store.catalog.runs_between(id, from / block_size, to.ceil_div(block_size))
-  if from < to and not runs.all(run => @cache.has_all(run)) { @catch_up() }
+  if from >= to or runs.all(run => @cache.has_all(run)) { return id }
+  @catch_up()
   @file_of(handle)
 }
 
