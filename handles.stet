@@ -47,15 +47,42 @@ fn Volume.is_overtaken(self, handle: Handle) -> Bool {
   @open_files.get(handle)?.is_overtaken else false
 }
 
-// Marks the handles of the files that have just been found edited, unless by this machine itself. A
-// draft's handles are left alone. If the edit isn't its own, they follow it to a new file.
+// Marks the handles of the files that have just been found edited, unless by this machine itself.
 fn Volume.mark_handles(edit self, edited: Set<Tag>) {
+  claim every handle: Handle { @has_marked(old self, handle, edited) }
+
   for _, edit file in @open_files {
+    invariant every handle: Handle {
+      if _rest.has(handle) {
+        @open_files.get(handle) == (old @open_files).get(handle)
+      } else {
+        @has_marked(old self, handle, edited)
+      }
+    }
+
+    // If a draft's file was edited elsewhere, its handles follow it to a new file instead.
     if not edited.has(file.id) or @drafts.has(file.id) { continue }
     version = @store.catalog.file(file.id)?.version else continue
     if not @failed_saves.versions.has(version) { file.is_outdated = true }
     if not @failed_saves.recent.has(version) { file.is_overtaken = true }
   }
+}
+
+spec fn Volume.has_marked(self, before: Volume, handle: Handle, edited: Set<Tag>) -> Bool {
+  was = before.open_files.get(handle) else return not @open_files.has(handle)
+  @open_files.get(handle) is some(now)
+    and now.id == was.id
+    and now.is_outdated
+      == (was.is_outdated or before.is_their_edit(was.id, edited, before.failed_saves.versions))
+    and now.is_overtaken
+      == (was.is_overtaken or before.is_their_edit(was.id, edited, before.failed_saves.recent))
+}
+
+spec fn Volume.is_their_edit(self, id: Tag, edited: Set<Tag>, own_versions: Set<Tag>) -> Bool {
+  edited.has(id)
+    and not @drafts.has(id)
+    and @store.catalog.file(id) is some(record)
+    and not own_versions.has(record.version)
 }
 
 fn clear_overtaken(edit open_files: Map<Handle, OpenFile>) {
