@@ -1,7 +1,7 @@
 import system { FakeStdout }
 import ../card { Card }
 import ../simulated { SimulatedCard }
-import ../tests/helpers { files_on_card, names_in, save, two_machines }
+import ../tests/helpers/machines { files_on_card, names_in, save, two_machines }
 
 const readme: [u8] = embed "../README.md"
 const source: [u8] = embed "safe_save.stet"

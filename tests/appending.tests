@@ -4,8 +4,8 @@ import ../card { Card, block_size }
 import ../cardfs { Options }
 import ../simulated { SimulatedCard }
 import ../src/store { Store }
-import ./helpers { files_on_card, save }
 import ../src/tag
+import ./helpers/machines { files_on_card, save }
 
 type AppendSize = Int where 1 <= it <= 5 * block_size
 type FileCount = Int where 1 <= it <= 4

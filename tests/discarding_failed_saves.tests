@@ -2,7 +2,7 @@
 import ../card { Card }
 import ../cardfs { Handle, Volume }
 import ../simulated { SimulatedCard }
-import ./helpers { FailsAtHeader, files_on_card, names_in, save, text_of, two_machines }
+import ./helpers/machines { FailsAtHeader, files_on_card, names_in, save, text_of, two_machines }
 
 with Card = SimulatedCard(1026)
 

@@ -2,8 +2,8 @@
 import ../card { Card }
 import ../cardfs { Error, Volume }
 import ../simulated { SimulatedCard }
-import ./helpers { files_on_card, save, two_machines }
-import ./spy { Spy }
+import ./helpers/machines { files_on_card, save, two_machines }
+import ./helpers/spy { Spy }
 
 with Card = SimulatedCard(1026)
 

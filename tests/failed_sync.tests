@@ -2,7 +2,7 @@
 import ../card { Card, block_size }
 import ../cardfs
 import ../simulated { SimulatedCard }
-import ./helpers { FailsAtHeader, blocks_of, files_on_card, save, two_machines }
+import ./helpers/machines { FailsAtHeader, blocks_of, files_on_card, save, two_machines }
 
 // One region, of 60 data blocks.
 with Card = SimulatedCard(66)

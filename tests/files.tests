@@ -1,7 +1,7 @@
 import ../card { Card, block_size }
 import ../cardfs { Entry }
 import ../simulated { SimulatedCard }
-import ./helpers { blocks_of, files_on_card, save, text_of, two_machines }
+import ./helpers/machines { blocks_of, files_on_card, save, text_of, two_machines }
 
 // Four regions, of 14 data blocks each.
 with Card = SimulatedCard(66)

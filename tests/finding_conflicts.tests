@@ -1,7 +1,7 @@
 import ../card { Card }
 import ../cardfs { Volume }
 import ../simulated { SimulatedCard, Traffic }
-import ./helpers { save, two_machines }
+import ./helpers/machines { save, two_machines }
 
 with Card = SimulatedCard(1026)
 

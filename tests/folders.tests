@@ -1,7 +1,7 @@
 import ../card { Card }
 import ../cardfs { Report }
 import ../simulated { SimulatedCard, Traffic }
-import ./helpers { names_in, two_machines }
+import ./helpers/machines { names_in, two_machines }
 
 with Card = SimulatedCard(66)
 

@@ -5,8 +5,8 @@ import ../cardfs
 import ../simulated { SimulatedCard }
 import ../src/ledger { Ledger, Record }
 import ../src/tag { Tag }
-import ./forgery { as_folder, forge, forge_records, ledgers_on_card, record_at }
-import ./helpers { files_on_card, names_in, save, text_of, two_machines }
+import ./helpers/forgery { as_folder, forge, forge_records, ledgers_on_card, record_at }
+import ./helpers/machines { files_on_card, names_in, save, text_of, two_machines }
 
 with Card = SimulatedCard(1026)
 

@@ -6,8 +6,8 @@ import ../cardfs { Error, Handle, Options, Salvage, Volume }
 import ../simulated { SimulatedCard }
 import ../src/ledger { Ledger, Record, Run }
 import ../src/tag { Tag }
-import ./damage { flip_a_bit, ledger_address }
-import ./forgery { forge, ledgers_on_card }
+import ./helpers/damage { flip_a_bit, ledger_address }
+import ./helpers/forgery { forge, ledgers_on_card }
 
 const paths: List<Text> = ["a", "b", "c", "a/a", "a/b", "b/a", "a/a/a"]
 

@@ -1,7 +1,7 @@
 // Three machines take random turns with one card, mostly without waking, and are compared with
-// model.tests. The card may fail in any call, and lose power then or later. It may be copied, and
-// changed for its copy, a file's record may be forged into a folder, and a machine may be
-// restarted.
+// helpers/model.tests. The card may fail in any call, and lose power then or later. It may be
+// copied, and changed for its copy, a file's record may be forged into a folder, and a machine may
+// be restarted.
 //
 // The model takes these from the real run: whether a small cache spared a trip to the card, which
 // of two files got a name that both wanted, whether a save that failed reached the card, and when
@@ -14,10 +14,10 @@ import ../src/catalog { Catalog }
 import ../src/header { Header }
 import ../src/store { Store }
 import ../src/tag { Tag }
-import ./forgery { as_folder, forge_records, record_at }
-import ./helpers { files_on_card }
-import ./model { Counter, Item, Saved, Step, Tree, View }
-import ./spy { Call, Spy }
+import ./helpers/forgery { as_folder, forge_records, record_at }
+import ./helpers/machines { files_on_card }
+import ./helpers/model { Counter, Item, Saved, Step, Tree, View }
+import ./helpers/spy { Call, Spy }
 
 // The real volume, and the model of it.
 type Machine {

@@ -1,7 +1,7 @@
 import ../card { Card, block_size }
 import ../cardfs { Options, Volume }
 import ../simulated { SimulatedCard }
-import ./helpers { FailsAtHeader, blocks_of, files_on_card, save, text_of }
+import ./helpers/machines { FailsAtHeader, blocks_of, files_on_card, save, text_of }
 
 with Card = SimulatedCard(66)
 

@@ -2,7 +2,7 @@
 import ../card { Card }
 import ../cardfs { Handle, Options, Volume }
 import ../simulated { SimulatedCard }
-import ./helpers { files_on_card, save, text_of, two_machines }
+import ./helpers/machines { files_on_card, save, text_of, two_machines }
 
 with Card = SimulatedCard(1026)
 

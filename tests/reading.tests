@@ -3,8 +3,8 @@ import ../card { Card, block_size }
 import ../cardfs { Options }
 import ../simulated { SimulatedCard }
 import ../src/geometry { header_copies }
-import ./helpers { blocks_of, save, two_machines }
-import ./spy { Spy }
+import ./helpers/machines { blocks_of, save, two_machines }
+import ./helpers/spy { Spy }
 
 const file_blocks = 80
 

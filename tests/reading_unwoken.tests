@@ -2,7 +2,7 @@
 import ../card { Card, block_size }
 import ../cardfs { Error, Handle, Options, Volume }
 import ../simulated { SimulatedCard }
-import ./helpers { FailsAtHeader, blocks_of, save, text_of, two_machines }
+import ./helpers/machines { FailsAtHeader, blocks_of, save, text_of, two_machines }
 
 with Card = SimulatedCard(1026)
 

@@ -1,7 +1,7 @@
 import ../card { Card, block_size }
 import ../cardfs { Handle, Options, Volume }
 import ../simulated { SimulatedCard }
-import ./helpers { blocks_of, files_on_card, names_in, save, text_of, two_machines }
+import ./helpers/machines { blocks_of, files_on_card, names_in, save, text_of, two_machines }
 
 with Card = SimulatedCard(1026)
 

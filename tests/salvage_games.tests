@@ -10,8 +10,8 @@ import ../src/header
 import ../src/ledger { Ledger, Record }
 import ../src/store
 import ../src/tag { Tag }
-import ./damage { WornCard, flip_a_bit, ledger_address }
-import ./forgery { header_on_card, ledgers_on_card, record_at }
+import ./helpers/damage { WornCard, flip_a_bit, ledger_address }
+import ./helpers/forgery { header_on_card, ledgers_on_card, record_at }
 
 fn random_size(edit rng: Rng) -> Size { rng.below(4) * block_size + [0, 0, 1, 4095][rng.below(4)] }
 

@@ -1,11 +1,11 @@
-import ../card { Card, block_size }
+import ../card { Card }
 import ../cardfs { Salvage, SalvagedEntry, Volume }
 import ../simulated { SimulatedCard }
 import ../src/ledger { Ledger, Record, Run }
 import ../src/tag { Tag }
-import ./damage { WornCard, flip_a_bit, ledger_address }
-import ./forgery { forge, ledgers_on_card, record_at }
-import ./helpers { blocks_of, save }
+import ./helpers/damage { WornCard, flip_a_bit, ledger_address }
+import ./helpers/forgery { forge, ledgers_on_card, record_at }
+import ./helpers/machines { blocks_of, save }
 
 with Card = SimulatedCard(1026)
 

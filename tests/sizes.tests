@@ -3,7 +3,7 @@
 import ../card { Card }
 import ../cardfs { Entry }
 import ../simulated { SimulatedCard }
-import ./helpers { save, two_machines }
+import ./helpers/machines { save, two_machines }
 
 test "a file as large as the card reads back" with Card = SimulatedCard(66) {
   cardfs.format(1)

@@ -2,7 +2,7 @@
 import ../card { Card }
 import ../cardfs { Volume }
 import ../simulated { SimulatedCard }
-import ./helpers { blocks_of, files_on_card, save, two_machines }
+import ./helpers/machines { blocks_of, files_on_card, save, two_machines }
 
 // The card loses power as the seed chooses. Then the colleague may replace "map" with "otters".
 data Loan { seed: Int, is_edited: Bool }

@@ -1,6 +1,7 @@
-import ../card { Card, block_size }
-import ../cardfs { Handle, Volume }
-import ../src/geometry { header_copies }
+// Setting machines up, and looking at what they and the card have.
+import ../../card { Card, block_size }
+import ../../cardfs { Handle, Volume }
+import ../../src/geometry { header_copies }
 
 // Formats the card, and mounts it on two machines.
 pub fn two_machines(regions: Int = 4) -> (Volume, Volume) {

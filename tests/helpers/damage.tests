@@ -1,8 +1,8 @@
 // A card that has gone bad.
-import ../card { Card, block_size }
-import ../simulated { SimulatedCard }
-import ../src/device
-import ../src/geometry { Region }
+import ../../card { Card, block_size }
+import ../../simulated { SimulatedCard }
+import ../../src/device
+import ../../src/geometry { Region }
 import ./forgery { header_on_card }
 
 // It fails each read that covers a bad block. It's only for salvaging, which never writes.

@@ -1,7 +1,7 @@
 // What a machine should see and answer, written from SPEC.md and NOTES.md. A file is just a number
-// and its bytes. games.tests compares the real volume with it.
-import ../card { block_size }
-import ../cardfs { Entry, Error, Notice }
+// and its bytes. tests/games.tests compares the real volume with it.
+import ../../card { block_size }
+import ../../cardfs { Entry, Error, Notice }
 
 // The number of the top folder, which has no item.
 pub const top = 0

@@ -1,12 +1,12 @@
 // Reads and rewrites a card's bookkeeping, with the right checksums and no other check.
 import xxh
-import ../card { block_size }
-import ../src/device
-import ../src/header { Header, Stamp }
-import ../src/ledger { Ledger, Record }
-import ../src/store { Store }
-import ../src/tag
-import ../src/tags { Tags }
+import ../../card { block_size }
+import ../../src/device
+import ../../src/header { Header, Stamp }
+import ../../src/ledger { Ledger, Record }
+import ../../src/store { Store }
+import ../../src/tag
+import ../../src/tags { Tags }
 
 pub fn header_on_card() -> Header { header.newest(store.read_header()).header }
 

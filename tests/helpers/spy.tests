@@ -1,8 +1,8 @@
 // A simulated card that notes each call, so that a test can see just which blocks were read.
-import ../card { Card, block_size }
-import ../simulated { SimulatedCard }
-import ../src/geometry { header_copies }
-import ../src/header { Header }
+import ../../card { Card, block_size }
+import ../../simulated { SimulatedCard }
+import ../../src/geometry { header_copies }
+import ../../src/header { Header }
 
 // A read or a write has the address of its first block.
 pub type Call = read(Size) | write(Size) | flush
