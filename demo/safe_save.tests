@@ -1,18 +1,13 @@
 import system { FakeStdout }
 import ../card { Card }
 import ../simulated { SimulatedCard }
-import ../tests/helpers/machines { files_on_card, names_in, save, two_machines }
+import ../tests/helpers/lending { LendingSlot, Loan }
+import ../tests/helpers/machines { append_elsewhere, files_on_card, names_in, save, two_machines }
 
 const readme: [u8] = embed "../README.md"
 const source: [u8] = embed "safe_save.stet"
 
 with Card = SimulatedCard(1026), Console = FakeStdout.new()
-
-fn append_elsewhere(at: Str, text: Str) {
-  var ben = cardfs.mount()
-  ben.append(ben.open(at), text)
-  ben.sync()
-}
 
 test "README.md shows just the code that these tests run" {
   code = source.cut_bytes("\n\n").1 else panic("a blank line follows the imports")
@@ -84,56 +79,17 @@ test "a file in a folder can be saved, whatever the length of its name" {
 }
 
 type Calls = Int where 0 <= it <= 14
-type Trouble = edited_before | too_large | cut(Calls) | lent(Loan)
+type Trouble = edited_before | too_large | cut(Calls) | lent(Lending)
 type Neighbor = saved | unsaved | folder
 
 // After this many calls, Ben edits the file or another. The card may fail some calls after that.
-data Loan { calls: Calls, edits_the_file: Bool, cut: Calls? }
-
-data Slot { card: SimulatedCard, name: Text = "", loan: Loan? = none }
-
-fn Slot.was_lent(edit self) -> Bool {
-  loan = @loan.take() else return false
-  if loan.calls > 0 {
-    @loan = Loan { ..loan, calls: loan.calls - 1 }
-    return false
-  }
-
-  edited = if loan.edits_the_file { @name[..] } else { "other" }
-  with Card = edit @card {
-    append_elsewhere(edited, "1") catch e { panic("Ben was told: {e}") }
-  }
-
-  if loan.cut is some(calls) { @card.fail_after(calls) }
-  true
-}
-
-Slot is Card {
-  fn block_count(edit self) -> Card.block_count {
-    with Card = edit @card { Card.block_count() }
-  }
-
-  fn read(edit self, first_block: Size, edit into: [u8]) -> Card.read {
-    if @was_lent() and first_block != 0 { return :failed }
-    with Card = edit @card { Card.read(first_block, edit into) }
-  }
-
-  fn write(edit self, first_block: Size, bytes: [u8]) -> Card.write {
-    if @was_lent() { return :failed }
-    with Card = edit @card { Card.write(first_block, bytes) }
-  }
-
-  fn flush(edit self) -> Card.flush {
-    if @was_lent() { return :failed }
-    with Card = edit @card { Card.flush() }
-  }
-}
+data Lending { calls: Calls, edits_the_file: Bool, cut: Calls? }
 
 test "whatever goes wrong, the next save works, and leaves only the files that I was told of" (
   tries: List<Trouble>,
   neighbor: Neighbor,
   has_long_name: Bool,
-) with Card = Slot { card: SimulatedCard(1026) } {
+) with Card = LendingSlot { card: SimulatedCard(1026) } {
   var (ana, _) = two_machines()
   name = if has_long_name { "c".repeat(251) } else { "c" }
   file = save(edit ana, name, "C")
@@ -152,7 +108,10 @@ test "whatever goes wrong, the next save works, and leaves only the files that I
       :edited_before => append_elsewhere(name, "1")
       :too_large => text = "x".repeat(ana.capacity())
       :cut(calls) => Card.card.fail_after(calls)
-      :lent(loan) => (Card.name, Card.loan) = (name, loan)
+      :lent(Lending { calls, edits_the_file, cut }) => {
+        edited = if edits_the_file { name[..] } else { "other" }
+        Card.loan = Loan { calls, errand: :append(edited), cut }
+      }
     }
 
     names = names_in(ana)

@@ -1,8 +1,13 @@
 import ../simulated { SimulatedCard, Traffic }
+import ../tests/helpers/damage { flip_a_bit }
 import ./ledger { Record, Run }
 
 // Four regions, of six data blocks each.
 with Card = SimulatedCard(34)
+
+// In a ledger this is a byte of a record's id, so the ledger still decodes, and only its checksum
+// shows the damage.
+const quiet_byte = 30
 
 fn id(serial: u64) -> Tag { Tag { mount: 7, serial } }
 
@@ -33,13 +38,6 @@ fn log_on_card() -> u8 {
   device.read_blocks(catalog.shape.data_address(catalog.runs_of(id(1))[0].block), edit bytes)
   expect bytes.all(byte => catalog.record(id(1))?.version == id(byte))
   bytes[0]
-}
-
-fn flip_a_bit(address: Size) {
-  var bytes = List.filled(block_size, u8(0))
-  device.read_blocks(address, edit bytes)
-  bytes[30] ^= 1
-  device.write_blocks(address, bytes)
 }
 
 test "only the regions that another machine changed are read again" {
@@ -81,7 +79,7 @@ test "a second cut doesn't tear the only header that the first one left" {
   var store = formatted()
   save_log(edit store, 5, 0)
   device.flush()
-  flip_a_bit(each(0, 1))
+  flip_a_bit(each(0, 1), byte: quiet_byte)
   store = Store.mount()
 
   Card.fail_after(each(0..9))
@@ -116,10 +114,10 @@ test "a damaged header doesn't undo a save, and a damaged ledger is reported" {
   var store = formatted()
   save_log(edit store, 5, 0)
   save_log(edit store, 6, 1)
-  flip_a_bit(each(0, 1))
+  flip_a_bit(each(0, 1), byte: quiet_byte)
   expect log_on_card() == 6
 
-  flip_a_bit(store.catalog.shape.ledger_address(0, 0))
+  flip_a_bit(store.catalog.shape.ledger_address(0, 0), byte: quiet_byte)
   expect Store.mount() fails :damaged
 }
 
@@ -128,7 +126,7 @@ test "a damaged header doesn't undo a save if the card was pulled straight after
   save_log(edit store, 5, 0)
   save_log(edit store, 6, 1)
   Card.lose_power(each(0..12))
-  flip_a_bit(each(0, 1))
+  flip_a_bit(each(0, 1), byte: quiet_byte)
   expect log_on_card() == 6
 }
 

@@ -1,19 +1,18 @@
 // One machine goes on working, while its card's bookkeeping is forged at random. It needn't notice
 // a forgery. But no call may panic, lose an unsaved write, or leave a card that won't mount.
 import random { Rng }
-import ../card { Card, block_size }
+import ../card { Card }
 import ../cardfs { Error, Handle, Options, Salvage, Volume }
 import ../simulated { SimulatedCard }
 import ../src/ledger { Ledger, Record, Run }
 import ../src/tag { Tag }
 import ./helpers/damage { flip_a_bit, ledger_address }
 import ./helpers/forgery { forge, ledgers_on_card }
+import ./helpers/machines { random_size }
 
 const paths: List<Text> = ["a", "b", "c", "a/a", "a/b", "b/a", "a/a/a"]
 
 fn one_of<T: Copy>(edit rng: Rng, choices: [T]) -> T { choices[rng.below(choices.size)] }
-
-fn random_size(edit rng: Rng) -> Size { rng.below(3) * block_size + rng.below(2) }
 
 // Returns the top folder's id, a tag that the card has, or one that its maker would make later.
 fn random_tag(edit rng: Rng, ledgers: [Ledger]) -> Tag {

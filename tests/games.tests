@@ -8,14 +8,14 @@
 // there's no room for everything, which files were saved and how many blocks have homes.
 import random { Rng }
 import ../card { Card, block_size }
-import ../cardfs { Entry, Error, Handle, Notice, Options, Report, Volume }
+import ../cardfs { Error, Handle, Notice, Options, Report, Volume }
 import ../simulated { SimulatedCard }
 import ../src/catalog { Catalog }
 import ../src/header { Header }
 import ../src/store { Store }
 import ../src/tag { Tag }
 import ./helpers/forgery { as_folder, forge_records, record_at }
-import ./helpers/machines { files_on_card }
+import ./helpers/machines { files_on_card, listing, random_size }
 import ./helpers/model { Counter, Item, Saved, Step, Tree, View }
 import ./helpers/spy { Call, Spy }
 
@@ -67,8 +67,6 @@ fn random_path(edit rng: Rng, view: View) -> Text {
   paths.extend(view.tree().listing().map(((at, _)) => at).filter(at => at.size < 100))
   paths[rng.below(paths.size)]
 }
-
-fn random_size(edit rng: Rng) -> Size { rng.below(4) * block_size + [0, 0, 1, 4095][rng.below(4)] }
 
 fn recent_handle(edit rng: Rng, view: View) -> Size {
   view.handles.size - 1 - rng.below(min(view.handles.size, 4))
@@ -459,18 +457,6 @@ fn Machine.check_view(self) {
     expect @volume.path_of(handle) == tree.path(number)
     expect @volume.size_of(handle) == tree.items[number].contents.size
   }
-}
-
-fn listing(volume: Volume) -> List<(Text, Entry)> {
-  var found = List<(Text, Entry)>(), prefixes: List<Text> = [""]
-  while prefixes.pop() is some(prefix) {
-    for entry in volume.list(prefix.trim_suffix("/")) {
-      if entry.kind == :folder { prefixes.push("{prefix}{entry.name}/") }
-      found.push((prefix + entry.name, entry))
-    }
-  }
-
-  found.sorted_by(((at, _)) => at[..])
 }
 
 data Bookkeeping { header: Header, has_older_header: Bool, catalog: Catalog }

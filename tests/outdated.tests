@@ -2,15 +2,9 @@
 import ../card { Card }
 import ../cardfs { Handle, Options, Volume }
 import ../simulated { SimulatedCard }
-import ./helpers/machines { files_on_card, save, text_of, two_machines }
+import ./helpers/machines { append_elsewhere, files_on_card, save, text_of, two_machines }
 
 with Card = SimulatedCard(1026)
-
-fn append_elsewhere(at: Str, text: Str) {
-  var ben = cardfs.mount()
-  ben.append(ben.open(at), text)
-  ben.sync()
-}
 
 fn new_version(edit volume: Volume, contents: Str) -> Handle {
   file = volume.create("tmp")

@@ -2,7 +2,9 @@
 import ../card { Card, block_size }
 import ../cardfs { Error, Handle, Options, Volume }
 import ../simulated { SimulatedCard }
-import ./helpers/machines { FailsAtHeader, blocks_of, save, text_of, two_machines }
+import ./helpers/machines {
+  FailsAtHeader, blocks_of, overwrite_elsewhere, save, text_of, two_machines,
+}
 
 with Card = SimulatedCard(1026)
 
@@ -10,12 +12,6 @@ fn piece(edit volume: Volume, file: Handle, index: Size = 0) -> Text fails Error
   var bytes = List.filled(block_size, u8(0))
   size = volume.read(file, index * block_size, edit bytes)
   bytes[..size].utf8_lossy()
-}
-
-fn overwrite_elsewhere(at: Str, text: Str) {
-  var ben = cardfs.mount()
-  ben.write(ben.open(at), 0, text)
-  ben.sync()
 }
 
 test "a read that finds an edit is refused, and so are the later ones until wake reports it" {

@@ -12,25 +12,13 @@ import ../src/store
 import ../src/tag { Tag }
 import ./helpers/damage { WornCard, flip_a_bit, ledger_address }
 import ./helpers/forgery { header_on_card, ledgers_on_card, record_at }
-
-fn random_size(edit rng: Rng) -> Size { rng.below(4) * block_size + [0, 0, 1, 4095][rng.below(4)] }
-
-fn paths_under(volume: Volume, folder: Str, kind: cardfs.Kind) -> List<Text> {
-  var paths = List<Text>()
-  for entry in volume.list(folder) {
-    at = if folder.is_empty() { entry.name } else { "{folder}/{entry.name}" }
-    if entry.kind == kind { paths.push(at) }
-    if entry.kind == :folder { paths.append(paths_under(volume, at, kind)) }
-  }
-
-  paths
-}
+import ./helpers/machines { paths_of, random_size }
 
 // Saves one change. No two records ever have the same name, and no two writes the same bytes.
 fn save_a_change(edit rng: Rng, step: Int, edit volume: Volume) fails Error {
-  folders = paths_under(volume, "", :folder)
+  folders = paths_of(volume, :folder)
   place = "{rng.choice(folders) else ""}/{step}"
-  file = rng.choice(paths_under(volume, "", :file)) else {
+  file = rng.choice(paths_of(volume, :file)) else {
     _ = volume.create(place)
     return volume.sync()
   }
@@ -43,8 +31,8 @@ fn save_a_change(edit rng: Rng, step: Int, edit volume: Volume) fails Error {
     7 => volume.resize(volume.open(file), random_size(edit rng))
     8 => volume.rename(file, place)
     9 => {
-      source = rng.choice(paths_under(volume, "", :file).filter(at => at != file))
-        else return volume.sync()
+      source =
+        rng.choice(paths_of(volume, :file).filter(at => at != file)) else return volume.sync()
       if rng.chance(0.5) { volume.append(volume.open(source), letter) }
       volume.replace(volume.open(file), volume.open(source))
     }
@@ -59,7 +47,7 @@ type Versions = Map<Tag, List<u8>>
 
 fn note_new_versions(edit versions: Versions) {
   var volume = cardfs.mount()
-  for at in paths_under(volume, "", :file) {
+  for at in paths_of(volume, :file) {
     _ = versions.get_or_insert(record_at(at).version, volume.read_all(volume.open(at)))
   }
 }

@@ -32,11 +32,11 @@ pub fn ledger_address(region: Region) -> Size {
   current.geometry.ledger_address(region, current.stamps[region].side)
 }
 
-// The bit is one that every header and every ledger has.
-pub fn flip_a_bit(address: Size) {
+// Every header and every ledger is long enough to have the default byte.
+pub fn flip_a_bit(address: Size, byte: Size = 20) {
   var bytes = List.filled(block_size, u8(0))
   device.read_blocks(address, edit bytes)
-  bytes[20] ^= 1
+  bytes[byte] ^= 1
   device.write_blocks(address, bytes)
   device.flush()
 }
