@@ -1,5 +1,6 @@
 import ../simulated { SimulatedCard, Traffic }
 import ../tests/helpers/damage { flip_a_bit }
+import ../tests/helpers/failing { fails_once_saved }
 import ./ledger { Record, Run }
 
 // Four regions, of six data blocks each.
@@ -92,9 +93,7 @@ test "a second cut doesn't tear the only header that the first one left" {
 test "a save that a machine has seen can't be lost afterward" {
   var store = formatted()
   save_log(edit store, 5, 0)
-  Card.fail_after(6)  // The header is written, but the flush after it fails.
-  expect save_log(edit store, 6, 20) fails :card_failed
-  Card.stop_failing()
+  with Card = fails_once_saved() { expect save_log(edit store, 6, 20) fails :card_failed }
 
   _ = store.reload(store.look() else panic("the header has changed"))
   Card.lose_power(each(0..12))

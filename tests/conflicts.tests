@@ -1,6 +1,7 @@
 import ../card { Card, block_size }
 import ../cardfs
 import ../simulated { SimulatedCard }
+import ./helpers/failing { fails_once_saved }
 import ./helpers/machines { blocks_of, files_on_card, save, text_of, two_machines }
 
 // Four regions, of 14 data blocks each.
@@ -103,9 +104,7 @@ test "a sync that failed but reached the card isn't mistaken for another machine
 test "if a failed sync reached the card and was edited there, neither version is lost" {
   var (mine, theirs) = two_machines()
   mine.append(mine.create("log"), "dry")
-  Card.fail_after(7)
-  expect mine.sync() fails :card_failed
-  Card.stop_failing()
+  with Card = fails_once_saved() { expect mine.sync() fails :card_failed }
   _ = theirs.wake()
   theirs.write(theirs.open("log"), 0, "wet")
   theirs.sync()
@@ -139,9 +138,7 @@ test "a file that's resized after a failed sync reached the card is saved again"
   var (mine, _) = two_machines()
   log = mine.create("log")
   mine.append(log, "dry and windy")
-  Card.fail_after(each(6, 7))  // The header has been written by then.
-  expect mine.sync() fails :card_failed
-  Card.stop_failing()
+  with Card = fails_once_saved() { expect mine.sync() fails :card_failed }
   expect files_on_card() == [("log", "dry and windy")]
 
   (size, contents) = each((3, "dry"), (14, "dry and windy\u{0}"))
@@ -196,9 +193,7 @@ test "bytes that were cut off after a failed sync don't come back from that sync
   mine.resize(log, 2 * block_size)
   mine.sync()
   mine.write(log, block_size, "secret")
-  Card.fail_after(7)
-  expect mine.sync() fails :card_failed
-  Card.stop_failing()
+  with Card = fails_once_saved() { expect mine.sync() fails :card_failed }
 
   for size in [block_size, 2 * block_size] { mine.resize(log, size) }
   mine.sync()
@@ -226,15 +221,12 @@ test "an earlier failed sync that turns up on a copy of the card is kept as a se
 
   with Card = edit twin {
     mine.append(log, "!")
-    Card.fail_after(7)  // This try reaches the copy.
-    expect mine.sync() fails :card_failed
-    Card.stop_failing()
+    with Card = fails_once_saved() { expect mine.sync() fails :card_failed }
   }
 
   with Card = edit card {
     mine.append(log, "?")
-    Card.fail_after(5)
-    expect mine.sync() fails :card_failed
+    with Card = fails_once_saved() { expect mine.sync() fails :card_failed }
   }
 
   with Card = edit twin {

@@ -2,20 +2,17 @@
 import ../card { Card }
 import ../cardfs { Handle, Volume }
 import ../simulated { SimulatedCard }
-import ./helpers/machines { FailsAtHeader, files_on_card, names_in, save, text_of, two_machines }
+import ./helpers/failing { fails_once_saved }
+import ./helpers/machines { files_on_card, names_in, save, text_of, two_machines }
 
 with Card = SimulatedCard(1026)
-
-fn fail_once_saved(edit volume: Volume) {
-  with Card = FailsAtHeader {} { expect volume.sync() fails :card_failed }
-}
 
 // Returns a machine and its handle to t, which it takes to be empty, though the card has "x".
 fn machine_that_discarded() -> (Volume, Handle) {
   var (ana, _) = two_machines()
   t = save(edit ana, "t", "")
   ana.append(t, "x")
-  fail_once_saved(edit ana)
+  with Card = fails_once_saved() { expect ana.sync() fails :card_failed }
   ana.discard("t")
   expect ana.size_of(t) == 0 and files_on_card() == [("t", "x")]
   (ana, t)
@@ -45,7 +42,7 @@ test "once a call has found my failed sync, a discard waits for wake, and goes b
   var (ana, _) = two_machines()
   t = save(edit ana, "t", "T")
   ana.append(t, "x")
-  fail_once_saved(edit ana)
+  with Card = fails_once_saved() { expect ana.sync() fails :card_failed }
   ana.append(t, "y")
   ana.make_folder("d")
 
@@ -92,7 +89,7 @@ test "a new file that reached the card comes back, and keeps its name" {
   var (ana, _) = two_machines()
   first = ana.create("t")
   ana.append(first, "x")
-  fail_once_saved(edit ana)
+  with Card = fails_once_saved() { expect ana.sync() fails :card_failed }
   ana.discard("t")
   expect ana.size_of(first) fails :gone
   second = ana.create("t")
@@ -108,9 +105,13 @@ test "a failed replace is still all or nothing, whichever file is discarded" {
   ana.append(t, "x")
   ana.append(s, "y")
   is_saved = each(true, false)
-  Card.fail_after(if is_saved { 7 } else { 3 })
-  expect ana.replace(t, s) fails :card_failed
-  Card.stop_failing()
+  if is_saved {
+    with Card = fails_once_saved() { expect ana.replace(t, s) fails :card_failed }
+  } else {
+    Card.fail_after(3)
+    expect ana.replace(t, s) fails :card_failed
+    Card.stop_failing()
+  }
 
   discarded = each("t", "s")
   ana.discard(discarded)

@@ -2,7 +2,8 @@
 import ../card { Card }
 import ../cardfs { Handle, Volume }
 import ../simulated { SimulatedCard }
-import ./helpers/machines { FailsAtHeader, files_on_card, save, text_of, two_machines }
+import ./helpers/failing { fails_once_saved }
+import ./helpers/machines { files_on_card, save, text_of, two_machines }
 
 with Card = SimulatedCard(1026)
 
@@ -14,10 +15,6 @@ fn machine_with_edits() -> (Volume, Handle, Handle) {
   ana.append(t, "x")
   ana.append(s, "y")
   (ana, t, s)
-}
-
-fn fail_once_saved(edit volume: Volume, target: Handle, source: Handle) {
-  with Card = FailsAtHeader {} { expect volume.replace(target, source) fails :card_failed }
 }
 
 test "a card that's pulled has both files as they were or the result, and so has the machine" {
@@ -52,7 +49,7 @@ test "one that reached the card is found done, and outdates no handle, even for 
   t = if each(true, false) { save(edit ana, "t", "T") } else { ana.create("t") }
   s = ana.create("s")
   ana.append(s, "S")
-  fail_once_saved(edit ana, t, s)
+  with Card = fails_once_saved() { expect ana.replace(t, s) fails :card_failed }
   later = ana.open("t")
 
   if each(true, false) { ana.sync() }
@@ -69,13 +66,13 @@ test "a write that finds the replace done isn't made at an offset in the old con
   ana = cardfs.mount()
   (t, s) = (ana.open("t"), ana.create("s"))
   ana.append(s, "longer")
-  fail_once_saved(edit ana, t, s)
+  with Card = fails_once_saved() { expect ana.replace(t, s) fails :card_failed }
   expect ana.append(t, "!") fails :changed
 }
 
 test "a file that I've written to since is kept, beside the result" {
   var (ana, t, s) = machine_with_edits()
-  fail_once_saved(edit ana, t, s)
+  with Card = fails_once_saved() { expect ana.replace(t, s) fails :card_failed }
 
   (edits_target, edits_source) = each((true, false), (false, true), (true, true))
   var wanted: List<(Text, Text)> = [("t", "Sy")]
@@ -97,7 +94,7 @@ test "a file that I've written to since is kept, beside the result" {
 
 test "it's still found done if another machine has moved the target, or used the source's name" {
   var (ana, t, s) = machine_with_edits()
-  fail_once_saved(edit ana, t, s)
+  with Card = fails_once_saved() { expect ana.replace(t, s) fails :card_failed }
   var ben = cardfs.mount()
   ben.rename("t", "u")
   save(edit ben, "s", "theirs")
@@ -108,7 +105,7 @@ test "it's still found done if another machine has moved the target, or used the
 
 test "nothing is lost if another machine has edited the target since" {
   var (ana, t, s) = machine_with_edits()
-  fail_once_saved(edit ana, t, s)
+  with Card = fails_once_saved() { expect ana.replace(t, s) fails :card_failed }
   var ben = cardfs.mount()
   ben.write(ben.open("t"), 0, "12")
   ben.sync()
@@ -120,12 +117,12 @@ test "nothing is lost if another machine has edited the target since" {
 test "nor if another machine has saved the source again" {
   var (ana, ben) = two_machines()
   _ = ben.create("s")
-  with Card = FailsAtHeader {} { expect ben.sync() fails :card_failed }
+  with Card = fails_once_saved() { expect ben.sync() fails :card_failed }
   _ = ana.wake()
   ana.sync()  // This writes the other header, or else the replace would fail there.
   (t, s) = (ana.create("t"), ana.open("s"))
   ana.append(s, "y")
-  fail_once_saved(edit ana, t, s)
+  with Card = fails_once_saved() { expect ana.replace(t, s) fails :card_failed }
   ben.sync()  // He never learned that s was saved, so it's still a new file to him.
 
   expect ana.wake().notices == [:updated("t"), :kept_both("s", "s (conflict 1)")]
@@ -141,7 +138,7 @@ test "one that didn't reach the card isn't mistaken for a later one that did" {
 
   second = ana.create("second")
   ana.append(second, "2")
-  fail_once_saved(edit ana, t, second)
+  with Card = fails_once_saved() { expect ana.replace(t, second) fails :card_failed }
   ana.sync()
   expect files_on_card() == [("s", "Sy"), ("t", "2")]
 }

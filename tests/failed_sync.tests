@@ -2,7 +2,8 @@
 import ../card { Card, block_size }
 import ../cardfs
 import ../simulated { SimulatedCard }
-import ./helpers/machines { FailsAtHeader, blocks_of, files_on_card, save, two_machines }
+import ./helpers/failing { fails_once_saved }
+import ./helpers/machines { blocks_of, files_on_card, save, two_machines }
 
 // One region, of 60 data blocks.
 with Card = SimulatedCard(66)
@@ -39,7 +40,7 @@ test "a gap that's filled after a failed sync reached the card leaves the later 
   t = ana.create("t")
   ana.write(t, 8192, "z")
   ana.write(t, 0, "a")
-  with Card = FailsAtHeader {} { expect ana.sync() fails :card_failed }
+  with Card = fails_once_saved() { expect ana.sync() fails :card_failed }
 
   ana.write(t, 4096, "m")
   ana.sync()
@@ -51,7 +52,7 @@ test "removing a file that fails but reaches the card leaves its unsaved writes 
     with Card = SimulatedCard(1026) {
   var (ana, _) = two_machines()
   ana.append(save(edit ana, "t", "T"), "x")
-  with Card = FailsAtHeader {} { expect ana.remove("t") fails :card_failed }
+  with Card = fails_once_saved() { expect ana.remove("t") fails :card_failed }
 
   expect ana.wake().notices.map(notice => "{notice}")
     == ["t was removed, and its unsaved version is now t"]

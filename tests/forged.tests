@@ -5,6 +5,7 @@ import ../cardfs
 import ../simulated { SimulatedCard }
 import ../src/ledger { Ledger, Record }
 import ../src/tag { Tag }
+import ./helpers/failing { fails_once_saved }
 import ./helpers/forgery { as_folder, forge, forge_records, ledgers_on_card, record_at }
 import ./helpers/machines { files_on_card, names_in, save, text_of, two_machines }
 
@@ -73,9 +74,7 @@ test "a folder with the version of a failed sync isn't taken for that sync" {
   var (mine, _) = two_machines()
   log = if each(true, false) { save(edit mine, "log", "") } else { mine.create("log") }
   mine.append(log, "dry")
-  Card.fail_after(7)  // The header has been written by then.
-  expect mine.sync() fails :card_failed
-  Card.stop_failing()
+  with Card = fails_once_saved() { expect mine.sync() fails :card_failed }
   forge_records([Record { ..as_folder(record_at("log")), name: "site" }])
 
   more = each("", "!")

@@ -1,7 +1,8 @@
 import ../card { Card, block_size }
 import ../cardfs { Options, Volume }
 import ../simulated { SimulatedCard }
-import ./helpers/machines { FailsAtHeader, blocks_of, files_on_card, save, text_of }
+import ./helpers/failing { fails_once_saved }
+import ./helpers/machines { blocks_of, files_on_card, save, text_of }
 
 with Card = SimulatedCard(66)
 
@@ -66,7 +67,7 @@ test "writing again after a failed write, without waking, can make a conflict wi
   cardfs.format(4)
   var ana = cardfs.mount(Options { max_held_bytes: 2 })
   big = save(edit ana, "big", "BIG")
-  with Card = FailsAtHeader {} { expect ana.append(big, "x") fails :card_failed }
+  with Card = fails_once_saved() { expect ana.append(big, "x") fails :card_failed }
 
   ana.resize(big, 0)
   ana.append(big, "new")

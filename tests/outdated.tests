@@ -2,6 +2,7 @@
 import ../card { Card }
 import ../cardfs { Handle, Options, Volume }
 import ../simulated { SimulatedCard }
+import ./helpers/failing { fails_once_saved }
 import ./helpers/machines { append_elsewhere, files_on_card, save, text_of, two_machines }
 
 with Card = SimulatedCard(1026)
@@ -109,9 +110,7 @@ test "a sync of my own that failed but reached the card outdates nothing" {
   var (ana, _) = two_machines()
   t = save(edit ana, "t", "T")
   ana.append(t, "x")
-  Card.fail_after(7)  // The header has been written by then.
-  expect ana.sync() fails :card_failed
-  Card.stop_failing()
+  with Card = fails_once_saved() { expect ana.sync() fails :card_failed }
   expect files_on_card() == [("t", "Tx")]
 
   ana.append(t, each("", "y"))
@@ -124,9 +123,7 @@ test "nor does such a write to a large file, unless another machine has edited i
   cardfs.format(4)
   var ana = cardfs.mount(Options { max_held_bytes: 0 })
   t = save(edit ana, "t", "T")
-  Card.fail_after(7)
-  expect ana.append(t, "x") fails :card_failed
-  Card.stop_failing()
+  with Card = fails_once_saved() { expect ana.append(t, "x") fails :card_failed }
   expect files_on_card() == [("t", "Tx")]
 
   is_edited = each(true, false)

@@ -2,9 +2,8 @@
 import ../card { Card, block_size }
 import ../cardfs { Error, Handle, Options, Volume }
 import ../simulated { SimulatedCard }
-import ./helpers/machines {
-  FailsAtHeader, blocks_of, overwrite_elsewhere, save, text_of, two_machines,
-}
+import ./helpers/failing { fails_once_saved }
+import ./helpers/machines { blocks_of, overwrite_elsewhere, save, text_of, two_machines }
 
 with Card = SimulatedCard(1026)
 
@@ -75,7 +74,7 @@ test "a file that only moved, my unsaved version and my own failed write are rea
   (moved, unsaved) = (save(edit ana, "moved", "M"), save(edit ana, "unsaved", "U"))
   large = save(edit ana, "large", "LL")
   ana.append(unsaved, "x")
-  with Card = FailsAtHeader {} { expect ana.append(large, "y") fails :card_failed }
+  with Card = fails_once_saved() { expect ana.append(large, "y") fails :card_failed }
   var ben = cardfs.mount()
   ben.rename("moved", "elsewhere")
   overwrite_elsewhere("unsaved", "1")
@@ -95,7 +94,7 @@ test "my own failed write is a difference like any other, if it turns up on a co
 
   var twin = copy card
   with Card = edit card {
-    with Card = FailsAtHeader {} { expect ana.append(f, "!") fails :card_failed }
+    with Card = fails_once_saved() { expect ana.append(f, "!") fails :card_failed }
   }
 
   with Card = edit twin {

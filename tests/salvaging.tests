@@ -4,6 +4,7 @@ import ../simulated { SimulatedCard }
 import ../src/ledger { Ledger, Record, Run }
 import ../src/tag { Tag }
 import ./helpers/damage { WornCard, flip_a_bit, ledger_address }
+import ./helpers/failing { FailsOnceSaved }
 import ./helpers/forgery { forge, ledgers_on_card, record_at }
 import ./helpers/machines { blocks_of, save }
 
@@ -264,9 +265,7 @@ fn cut_a_sync_between_its_headers() -> (SimulatedCard, Volume) {
     var volume = cardfs.mount()
     log = save(edit volume, "log", "dry")
     volume.write(log, 0, "wet")
-    Card.fail_after(6)
-    expect volume.sync() fails :card_failed
-    Card.stop_failing()
+    with Card = FailsOnceSaved { call: :flush_between } { expect volume.sync() fails :card_failed }
     volume
   }
 

@@ -1,8 +1,7 @@
 // Setting machines up, and looking at what they and the card have.
 import random { Rng }
-import ../../card { Card, block_size }
+import ../../card { block_size }
 import ../../cardfs { Entry, Handle, Volume }
-import ../../src/geometry { header_copies }
 
 // Formats the card, and mounts it on two machines.
 pub fn two_machines(regions: Int = 4) -> (Volume, Volume) {
@@ -65,16 +64,4 @@ pub fn paths_of(volume: Volume, kind: cardfs.Kind) -> List<Text> {
 pub fn files_on_card() -> List<(Text, Text)> {
   var volume = cardfs.mount()
   paths_of(volume, :file).map(at => (at, text_of(edit volume, volume.open(at))))
-}
-
-// A header that's written reaches the card, but the write fails.
-pub data FailsAtHeader {}
-
-pub FailsAtHeader is Card {
-  forward block_count, read, flush
-
-  fn write(self, first_block: Size, bytes: [u8]) -> Card.write {
-    answer = Card.write(first_block, bytes)
-    if first_block < header_copies { :failed } else { answer }
-  }
 }
