@@ -1,12 +1,91 @@
-// Writing to a file again after a sync that failed, and may have reached the card.
+// The card fails in the middle of a sync, which may or may not have reached it.
 import ../card { Card, block_size }
 import ../cardfs
 import ../simulated { SimulatedCard }
 import ./helpers/failing { fails_once_saved }
 import ./helpers/machines { blocks_of, files_on_card, save, two_machines }
 
-// One region, of 60 data blocks.
+// As one region it has 60 data blocks, and as four, 14 in each.
 with Card = SimulatedCard(66)
+
+test "a sync that failed but reached the card isn't mistaken for another machine's work" {
+  var (mine, _) = two_machines()
+  log = if each(true, false) { save(edit mine, "log", "") } else { mine.create("log") }
+  mine.append(log, "dry")
+  Card.fail_after(each(0..9))  // This sync makes nine calls.
+  expect mine.sync() fails :card_failed
+  Card.stop_failing()
+
+  more = each("", "!")
+  mine.append(log, more)
+  mine.sync()
+  expect files_on_card() == [("log", "dry{more}")]
+
+  mine.append(log, "?")
+  mine.sync()
+  expect mine.wake().notices.is_empty() and files_on_card() == [("log", "dry{more}?")]
+  expect mine.free_bytes() == mine.capacity() - block_size
+}
+
+test "if a failed sync reached the card and was edited there, neither version is lost" {
+  var (mine, theirs) = two_machines()
+  mine.append(mine.create("log"), "dry")
+  with Card = fails_once_saved() { expect mine.sync() fails :card_failed }
+  _ = theirs.wake()
+  theirs.write(theirs.open("log"), 0, "wet")
+  theirs.sync()
+
+  mine.sync()
+  expect files_on_card() == [("log", "wet"), ("log (conflict 1)", "dry")]
+}
+
+test "a file that's resized after a failed sync reached the card is saved again" {
+  var (mine, _) = two_machines()
+  log = mine.create("log")
+  mine.append(log, "dry and windy")
+  with Card = fails_once_saved() { expect mine.sync() fails :card_failed }
+  expect files_on_card() == [("log", "dry and windy")]
+
+  (size, contents) = each((3, "dry"), (14, "dry and windy\u{0}"))
+  mine.resize(log, size)
+  mine.sync()
+  expect files_on_card() == [("log", contents)]
+}
+
+test "bytes that were cut off after a failed sync don't come back from that sync" {
+  var (mine, _) = two_machines()
+  log = save(edit mine, "log", "")
+  mine.resize(log, 2 * block_size)
+  mine.sync()
+  mine.write(log, block_size, "secret")
+  with Card = fails_once_saved() { expect mine.sync() fails :card_failed }
+
+  for size in [block_size, 2 * block_size] { mine.resize(log, size) }
+  mine.sync()
+  expect files_on_card() == [("log", "\u{0}".repeat(2 * block_size))]
+}
+
+test "an earlier failed sync that turns up on a copy of the card is kept as a second version" {
+  var card = SimulatedCard(66)
+  var (mine, _) = with Card = edit card { two_machines() }
+  log = with Card = edit card { save(edit mine, "log", "dry") }
+  var twin = copy card
+
+  with Card = edit twin {
+    mine.append(log, "!")
+    with Card = fails_once_saved() { expect mine.sync() fails :card_failed }
+  }
+
+  with Card = edit card {
+    mine.append(log, "?")
+    with Card = fails_once_saved() { expect mine.sync() fails :card_failed }
+  }
+
+  with Card = edit twin {
+    mine.sync()
+    expect files_on_card() == [("log", "dry!"), ("log (conflict 1)", "dry!?")]
+  }
+}
 
 test "one more byte takes one more block, wherever the first sync was cut" {
   var (ana, _) = two_machines(1)
@@ -46,18 +125,6 @@ test "a gap that's filled after a failed sync reached the card leaves the later 
   ana.sync()
   gap = "\u{0}".repeat(4095)
   expect files_on_card() == [("t", "a{gap}m{gap}z")] and cardfs.mount().free_bytes() == 233_472
-}
-
-test "removing a file that fails but reaches the card leaves its unsaved writes to be rescued"
-    with Card = SimulatedCard(1026) {
-  var (ana, _) = two_machines()
-  ana.append(save(edit ana, "t", "T"), "x")
-  with Card = fails_once_saved() { expect ana.remove("t") fails :card_failed }
-
-  expect ana.wake().notices.map(notice => "{notice}")
-    == ["t was removed, and its unsaved version is now t"]
-  ana.sync()
-  expect files_on_card() == [("t", "Tx")]
 }
 
 type Offset = Int where 0 <= it <= 8 * block_size

@@ -1,6 +1,7 @@
 import ../card { Card, block_size }
 import ../cardfs { Entry }
 import ../simulated { SimulatedCard }
+import ./helpers/failing { fails_once_saved }
 import ./helpers/machines { blocks_of, files_on_card, save, text_of, two_machines }
 
 // Four regions, of 14 data blocks each.
@@ -83,6 +84,18 @@ test "a handle follows a rename, and fails once its file is removed or it's clos
   expect mine.read_all(log) fails :gone
   mine.close(log)
   expect mine.close(log) fails :closed
+}
+
+test "removing a file that fails but reaches the card leaves its unsaved writes to be rescued"
+    with Card = SimulatedCard(1026) {
+  var (ana, _) = two_machines()
+  ana.append(save(edit ana, "t", "T"), "x")
+  with Card = fails_once_saved() { expect ana.remove("t") fails :card_failed }
+
+  expect ana.wake().notices.map(notice => "{notice}")
+    == ["t was removed, and its unsaved version is now t"]
+  ana.sync()
+  expect files_on_card() == [("t", "Tx")]
 }
 
 test "reading a file in order brings in what follows" {

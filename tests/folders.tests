@@ -1,6 +1,6 @@
 import ../card { Card }
-import ../cardfs { Report }
-import ../simulated { SimulatedCard, Traffic }
+import ../cardfs
+import ../simulated { SimulatedCard }
 import ./helpers/machines { names_in, two_machines }
 
 with Card = SimulatedCard(66)
@@ -31,16 +31,6 @@ test "every record can be used, with the longest name" {
   for i in 0..32 { mine.make_folder("{i}".pad_end(255)) }
   expect mine.make_folder("one more") fails :too_many_files
   expect cardfs.mount().list("").size == 32
-}
-
-test "an untouched card is ready after a single read" {
-  var (mine, theirs) = two_machines()
-  mine.make_folder("site")
-  _ = theirs.wake()  // Looking at a card doesn't touch it.
-
-  Card.take_traffic()
-  expect mine.wake() == Report {}
-  expect Card.take_traffic() == Traffic { reads: 1, blocks_read: 2 }
 }
 
 test "a machine that wasn't woken keeps the other's folders, and removes nothing unawares" {

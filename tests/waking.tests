@@ -6,6 +6,16 @@ import ./helpers/machines { blocks_of, files_on_card, save, text_of, two_machine
 // Four regions, of 14 data blocks each.
 with Card = SimulatedCard(66)
 
+test "an untouched card is ready after a single read" {
+  var (mine, theirs) = two_machines()
+  mine.make_folder("site")
+  _ = theirs.wake()  // Looking at a card doesn't touch it.
+
+  Card.take_traffic()
+  expect mine.wake() == Report {}
+  expect Card.take_traffic() == Traffic { reads: 1, blocks_read: 2 }
+}
+
 test "after a loan that touched nothing, one read serves every cached file" {
   var (mine, _) = two_machines()
   map = save(edit mine, "map", blocks_of('m', 20))
@@ -47,6 +57,32 @@ test "an edited file keeps its cached blocks in the regions that didn't change" 
   Card.take_traffic()
   expect text_of(edit mine, map) == blocks_of('m', 14) + "x"
   expect Card.take_traffic() == Traffic { reads: 2, blocks_read: 3 }  // The header, and one block.
+}
+
+test "the cache is dropped where two copies of the card differ only in a block's contents" {
+  var card = SimulatedCard(66)
+  with Card = edit card {
+    var (maker, _) = two_machines()
+
+    // So the log's block isn't in its record's region.
+    save(edit maker, "filler", blocks_of('f', 14))
+    save(edit maker, "log", "dry")
+  }
+
+  var twin = copy card
+  var (mine, theirs) = with Card = edit card { (cardfs.mount(), cardfs.mount()) }
+  log = mine.open("log")
+  with Card = edit card {
+    mine.append(log, "wet")
+    mine.sync()
+  }
+
+  with Card = edit twin {
+    theirs.append(theirs.open("log"), "icy")
+    theirs.sync()
+    expect mine.wake().notices == [:updated("log")]
+    expect text_of(edit mine, log) == "dryicy"
+  }
 }
 
 test "a handle and its unsaved writes follow a file that moved" {
