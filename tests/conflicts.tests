@@ -1,3 +1,4 @@
+// Both machines change a file, or use its name.
 import ../card { Card }
 import ../simulated { SimulatedCard }
 import ./helpers/machines { blocks_of, files_on_card, save, two_machines }

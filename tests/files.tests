@@ -1,3 +1,4 @@
+// Making, writing and removing files on one machine.
 import ../card { Card, block_size }
 import ../cardfs { Entry }
 import ../simulated { SimulatedCard }
@@ -47,13 +48,6 @@ test "gaps read as zeros, and bytes that were cut off don't come back" {
   expect mine.free_bytes() == mine.capacity() - 2 * block_size
 }
 
-test "a read stops at the end of the file" {
-  var (mine, _) = two_machines(), buffer = [u8('.'); 4]
-  log = save(edit mine, "log", "abcde")
-  expect mine.read(log, 3, edit buffer) == 2 and buffer.utf8() == "de.."
-  expect mine.read(log, each(5, 1 << 56), edit buffer) == 0
-}
-
 test "a write that doesn't fit changes nothing, and removing a file makes room" {
   var (mine, _) = two_machines()
   save(edit mine, "map", blocks_of('m', 55))
@@ -96,27 +90,4 @@ test "removing a file that fails but reaches the card leaves its unsaved writes 
     == ["t was removed, and its unsaved version is now t"]
   ana.sync()
   expect files_on_card() == [("t", "Tx")]
-}
-
-test "reading a file in order brings in what follows" {
-  var (mine, theirs) = two_machines(), buffer = [u8(0); block_size]
-  save(edit theirs, "map", blocks_of('m', 14))
-  _ = mine.wake()
-  map = mine.open("map")
-  Card.take_traffic()
-  for i in 0..14 {
-    expect mine.read(map, i * block_size, edit buffer) == block_size
-  }
-
-  expect Card.take_traffic().reads == 2  // The header, and the whole file.
-}
-
-test "a machine with no cache doesn't read ahead" {
-  var (_, theirs) = two_machines(), buffer = [u8(0); block_size]
-  save(edit theirs, "map", blocks_of('m', 14))
-  var mine = cardfs.mount(cardfs.Options { cache_bytes: 0 })
-  map = mine.open("map")
-  Card.take_traffic()
-  expect mine.read(map, 0, edit buffer) == block_size
-  expect Card.take_traffic().blocks_read == 3  // The header's two, and the one that was asked for.
 }

@@ -1,3 +1,4 @@
+// Which files `conflicts` pairs.
 import ../card { Card }
 import ../cardfs { Volume }
 import ../simulated { SimulatedCard, Traffic }

@@ -1,3 +1,4 @@
+// Making, moving and removing folders.
 import ../card { Card }
 import ../cardfs
 import ../simulated { SimulatedCard }

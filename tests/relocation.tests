@@ -1,3 +1,4 @@
+// Unsaved blocks whose space another machine has taken.
 import ../card { Card, block_size }
 import ../cardfs { Report }
 import ../simulated { SimulatedCard }

@@ -1,3 +1,4 @@
+// Giving one file the contents of another.
 import ../card { Card, block_size }
 import ../cardfs { Handle, Options, Volume }
 import ../simulated { SimulatedCard }

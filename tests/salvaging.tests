@@ -1,3 +1,4 @@
+// Getting the files off a damaged card.
 import ../card { Card }
 import ../cardfs { Salvage, SalvagedEntry, Volume }
 import ../simulated { SimulatedCard }

@@ -1,3 +1,4 @@
+// What `wake` reads, keeps and reports.
 import ../card { Card }
 import ../cardfs { Notice, Report }
 import ../simulated { SimulatedCard, Traffic }
