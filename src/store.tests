@@ -42,23 +42,23 @@ fn log_on_card() -> u8 {
 }
 
 test "only the regions that another machine changed are read again" {
-  var mine = formatted(), theirs = Store.mount()
-  expect mine.look() is none
-  save_log(edit theirs, 5, 13)
-  expect theirs.look() is none
+  var ana = formatted(), ben = Store.mount()
+  expect ana.look() is none
+  save_log(edit ben, 5, 13)
+  expect ben.look() is none
 
   Card.take_traffic()
-  reloaded = mine.reload(mine.look() else panic("the card has changed"))
+  reloaded = ana.reload(ana.look() else panic("the card has changed"))
   expect reloaded == Reloaded { regions: [0, 2], edited: Set.of([id(1)]) }
   expect Card.take_traffic() == Traffic { reads: 3, blocks_read: 4 }
-  expect mine.catalog.ledgers == theirs.catalog.ledgers
+  expect ana.catalog.ledgers == ben.catalog.ledgers
 }
 
 test "a stale store writes nothing" {
-  var mine = formatted(), theirs = Store.mount()
-  save_log(edit theirs, 5, 0)
+  var ana = formatted(), ben = Store.mount()
+  save_log(edit ben, 5, 0)
   Card.take_traffic()
-  expect save_log(edit mine, 6, 0) fails :changed
+  expect save_log(edit ana, 6, 0) fails :changed
   expect Card.take_traffic().writes == 0 and log_on_card() == 5
 }
 
@@ -138,15 +138,15 @@ test "a card that has been formatted again is another card" {
 }
 
 test "a ledger that's whole, but isn't the one that was stamped, is damaged" {
-  var mine = formatted(), theirs = Store.mount()
-  save_log(edit theirs, 5, 0)
-  save_log(edit theirs, 6, 1)
+  var ana = formatted(), ben = Store.mount()
+  save_log(edit ben, 5, 0)
+  save_log(edit ben, 6, 1)
   var older = List.filled(block_size, u8(0))
-  device.read_blocks(mine.catalog.shape.ledger_address(0, 1), edit older)
-  device.write_blocks(mine.catalog.shape.ledger_address(0, 0), older)
+  device.read_blocks(ana.catalog.shape.ledger_address(0, 1), edit older)
+  device.write_blocks(ana.catalog.shape.ledger_address(0, 0), older)
 
-  expect mine.reload(mine.look() else panic("the card has changed")) fails :damaged
-  expect mine.catalog.record(id(1)) is none
+  expect ana.reload(ana.look() else panic("the card has changed")) fails :damaged
+  expect ana.catalog.record(id(1)) is none
 }
 
 test "a ledger with the right checksum is still damaged if it makes no sense" {

@@ -9,80 +9,80 @@ import ./helpers/machines { blocks_of, files_on_card, save, two_machines }
 with Card = SimulatedCard(66)
 
 test "a sync that failed but reached the card isn't mistaken for another machine's work" {
-  var (mine, _) = two_machines()
-  log = if each(true, false) { save(edit mine, "log", "") } else { mine.create("log") }
-  mine.append(log, "dry")
+  var (ana, _) = two_machines()
+  log = if each(true, false) { save(edit ana, "log", "") } else { ana.create("log") }
+  ana.append(log, "dry")
   Card.fail_after(each(0..9))  // This sync makes nine calls.
-  expect mine.sync() fails :card_failed
+  expect ana.sync() fails :card_failed
   Card.stop_failing()
 
   more = each("", "!")
-  mine.append(log, more)
-  mine.sync()
+  ana.append(log, more)
+  ana.sync()
   expect files_on_card() == [("log", "dry{more}")]
 
-  mine.append(log, "?")
-  mine.sync()
-  expect mine.wake().notices.is_empty() and files_on_card() == [("log", "dry{more}?")]
-  expect mine.free_bytes() == mine.capacity() - block_size
+  ana.append(log, "?")
+  ana.sync()
+  expect ana.wake().notices.is_empty() and files_on_card() == [("log", "dry{more}?")]
+  expect ana.free_bytes() == ana.capacity() - block_size
 }
 
 test "if a failed sync reached the card and was edited there, neither version is lost" {
-  var (mine, theirs) = two_machines()
-  mine.append(mine.create("log"), "dry")
-  with Card = fails_once_saved() { expect mine.sync() fails :card_failed }
-  _ = theirs.wake()
-  theirs.write(theirs.open("log"), 0, "wet")
-  theirs.sync()
+  var (ana, ben) = two_machines()
+  ana.append(ana.create("log"), "dry")
+  with Card = fails_once_saved() { expect ana.sync() fails :card_failed }
+  _ = ben.wake()
+  ben.write(ben.open("log"), 0, "wet")
+  ben.sync()
 
-  mine.sync()
+  ana.sync()
   expect files_on_card() == [("log", "wet"), ("log (conflict 1)", "dry")]
 }
 
 test "a file that's resized after a failed sync reached the card is saved again" {
-  var (mine, _) = two_machines()
-  log = mine.create("log")
-  mine.append(log, "dry and windy")
-  with Card = fails_once_saved() { expect mine.sync() fails :card_failed }
+  var (ana, _) = two_machines()
+  log = ana.create("log")
+  ana.append(log, "dry and windy")
+  with Card = fails_once_saved() { expect ana.sync() fails :card_failed }
   expect files_on_card() == [("log", "dry and windy")]
 
   (size, contents) = each((3, "dry"), (14, "dry and windy\u{0}"))
-  mine.resize(log, size)
-  mine.sync()
+  ana.resize(log, size)
+  ana.sync()
   expect files_on_card() == [("log", contents)]
 }
 
 test "bytes that were cut off after a failed sync don't come back from that sync" {
-  var (mine, _) = two_machines()
-  log = save(edit mine, "log", "")
-  mine.resize(log, 2 * block_size)
-  mine.sync()
-  mine.write(log, block_size, "secret")
-  with Card = fails_once_saved() { expect mine.sync() fails :card_failed }
+  var (ana, _) = two_machines()
+  log = save(edit ana, "log", "")
+  ana.resize(log, 2 * block_size)
+  ana.sync()
+  ana.write(log, block_size, "secret")
+  with Card = fails_once_saved() { expect ana.sync() fails :card_failed }
 
-  for size in [block_size, 2 * block_size] { mine.resize(log, size) }
-  mine.sync()
+  for size in [block_size, 2 * block_size] { ana.resize(log, size) }
+  ana.sync()
   expect files_on_card() == [("log", "\u{0}".repeat(2 * block_size))]
 }
 
 test "an earlier failed sync that turns up on a copy of the card is kept as a second version" {
   var card = SimulatedCard(66)
-  var (mine, _) = with Card = edit card { two_machines() }
-  log = with Card = edit card { save(edit mine, "log", "dry") }
+  var (ana, _) = with Card = edit card { two_machines() }
+  log = with Card = edit card { save(edit ana, "log", "dry") }
   var twin = copy card
 
   with Card = edit twin {
-    mine.append(log, "!")
-    with Card = fails_once_saved() { expect mine.sync() fails :card_failed }
+    ana.append(log, "!")
+    with Card = fails_once_saved() { expect ana.sync() fails :card_failed }
   }
 
   with Card = edit card {
-    mine.append(log, "?")
-    with Card = fails_once_saved() { expect mine.sync() fails :card_failed }
+    ana.append(log, "?")
+    with Card = fails_once_saved() { expect ana.sync() fails :card_failed }
   }
 
   with Card = edit twin {
-    mine.sync()
+    ana.sync()
     expect files_on_card() == [("log", "dry!"), ("log (conflict 1)", "dry!?")]
   }
 }

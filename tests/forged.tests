@@ -12,48 +12,48 @@ import ./helpers/machines { files_on_card, names_in, save, text_of, two_machines
 with Card = SimulatedCard(1026)
 
 test "an open file whose record becomes a folder has been removed" {
-  var (mine, _) = two_machines()
-  log = save(edit mine, "log.txt", "4 herons")
+  var (ana, _) = two_machines()
+  log = save(edit ana, "log.txt", "4 herons")
   forge_records([as_folder(record_at("log.txt"))])
 
-  expect mine.wake().notices == [:removed("log.txt")]
-  expect mine.read_all(log) fails :gone
-  expect mine.append(log, ", 1 otter") fails :gone
-  mine.sync()
+  expect ana.wake().notices == [:removed("log.txt")]
+  expect ana.read_all(log) fails :gone
+  expect ana.append(log, ", 1 otter") fails :gone
+  ana.sync()
   expect names_in(cardfs.mount(), "log.txt").is_empty()
 }
 
 test "a write that's the first to see the folder fails as gone" {
   cardfs.format(4)
-  var mine = cardfs.mount(cardfs.Options { cache_bytes: 0, max_held_bytes: each(0, 100) })
-  log = save(edit mine, "log.txt", "4 herons")
+  var ana = cardfs.mount(cardfs.Options { cache_bytes: 0, max_held_bytes: each(0, 100) })
+  log = save(edit ana, "log.txt", "4 herons")
   forge_records([as_folder(record_at("log.txt"))])
 
-  expect mine.append(log, ", 1 otter") fails :gone
-  expect mine.wake().notices == [:removed("log.txt")]
+  expect ana.append(log, ", 1 otter") fails :gone
+  expect ana.wake().notices == [:removed("log.txt")]
 }
 
 test "unsaved writes are kept beside a folder that has their file's record, of any version" {
-  var (mine, _) = two_machines()
-  log = save(edit mine, "log.txt", "4 herons")
-  other = save(edit mine, "other", "x")
-  mine.close(other)
-  mine.append(log, ", 1 otter")
+  var (ana, _) = two_machines()
+  log = save(edit ana, "log.txt", "4 herons")
+  other = save(edit ana, "other", "x")
+  ana.close(other)
+  ana.append(log, ", 1 otter")
   var folder = as_folder(record_at("log.txt"))
   folder.version = each(folder.version, Tag { mount: 7, serial: 7 })
   forge_records([folder, Record { ..record_at("other"), parent: folder.id }])
 
-  expect mine.wake().notices == [:kept_both("log.txt", "log (conflict 1).txt")]
-  mine.sync()
+  expect ana.wake().notices == [:kept_both("log.txt", "log (conflict 1).txt")]
+  ana.sync()
   expect files_on_card() == [("log (conflict 1).txt", "4 herons, 1 otter"), ("log.txt/other", "x")]
 }
 
 test "unsaved writes don't follow the folder, and an open file that's put in it does" {
-  var (mine, _) = two_machines()
-  mine.make_folder("site")
-  log = save(edit mine, "site/weather", "dry")
-  note = save(edit mine, "note", "")
-  mine.append(log, "!")
+  var (ana, _) = two_machines()
+  ana.make_folder("site")
+  log = save(edit ana, "site/weather", "dry")
+  note = save(edit ana, "note", "")
+  ana.append(log, "!")
 
   // The file and its folder change places.
   folder = Record { ..as_folder(record_at("site/weather")), parent: tag.root }
@@ -63,34 +63,34 @@ test "unsaved writes don't follow the folder, and an open file that's put in it 
     Record { ..record_at("note"), parent: folder.id },
   ])
 
-  expect mine.wake().notices
+  expect ana.wake().notices
     == [:moved("note", "weather/note"), :rescued("site/weather", "weather/site/weather")]
-  mine.sync()
-  expect mine.path_of(note) == "weather/note"
+  ana.sync()
+  expect ana.path_of(note) == "weather/note"
   expect files_on_card() == [("weather/note", ""), ("weather/site/weather", "dry!")]
 }
 
 test "a folder with the version of a failed sync isn't taken for that sync" {
-  var (mine, _) = two_machines()
-  log = if each(true, false) { save(edit mine, "log", "") } else { mine.create("log") }
-  mine.append(log, "dry")
-  with Card = fails_once_saved() { expect mine.sync() fails :card_failed }
+  var (ana, _) = two_machines()
+  log = if each(true, false) { save(edit ana, "log", "") } else { ana.create("log") }
+  ana.append(log, "dry")
+  with Card = fails_once_saved() { expect ana.sync() fails :card_failed }
   forge_records([Record { ..as_folder(record_at("log")), name: "site" }])
 
   more = each("", "!")
-  mine.append(log, more)
-  expect mine.wake().notices == [:rescued("log", "log")]
-  mine.sync()
-  expect files_on_card() == [("log", "dry{more}")] and names_in(mine) == ["log", "site"]
+  ana.append(log, more)
+  expect ana.wake().notices == [:rescued("log", "log")]
+  ana.sync()
+  expect files_on_card() == [("log", "dry{more}")] and names_in(ana) == ["log", "site"]
 }
 
 test "a folder that becomes a file is read from the card, and not from an old cached block" {
-  var (mine, theirs) = two_machines()
-  mine.make_folder("site")
-  save(edit mine, "log", "dry")
-  _ = theirs.wake()
-  theirs.remove("log")
-  save(edit theirs, "note", "wet")  // This reuses the log's block.
+  var (ana, ben) = two_machines()
+  ana.make_folder("site")
+  save(edit ana, "log", "dry")
+  _ = ben.wake()
+  ben.remove("log")
+  save(edit ben, "note", "wet")  // This reuses the log's block.
 
   site = record_at("site")
   var ledgers = ledgers_on_card()
@@ -98,15 +98,15 @@ test "a folder that becomes a file is read from the card, and not from an old ca
   ledgers[0].runs[0].file = site.id
   forge(ledgers)
 
-  _ = mine.wake()
-  file = mine.open("site")
-  expect text_of(edit mine, file) == "wet"
+  _ = ana.wake()
+  file = ana.open("site")
+  expect text_of(edit ana, file) == "wet"
 }
 
 test "a card that has the next ids of this machine doesn't stop it from making files" {
-  var (mine, _) = two_machines()
-  log = save(edit mine, "log", "dry")
-  mine.append(log, "!")
+  var (ana, _) = two_machines()
+  log = save(edit ana, "log", "dry")
+  ana.append(log, "!")
 
   // The log is removed, so waking needs a new id too.
   saved = record_at("log")
@@ -116,23 +116,23 @@ test "a card that has the next ids of this machine doesn't stop it from making f
   })
 
   forge(ledgers)
-  expect mine.wake().notices == [:rescued("log", "log")]
-  mine.make_folder("site")
-  save(edit mine, "site/note", "hello")
+  expect ana.wake().notices == [:rescued("log", "log")]
+  ana.make_folder("site")
+  save(edit ana, "site/note", "hello")
   files = files_on_card()
   expect files.size == 22 and files[20..] == [("log", "dry!"), ("site/note", "hello")]
 }
 
 test "a handle on a removed file doesn't get a new one that's given its forged id" {
-  var (mine, _) = two_machines()
-  save(edit mine, "log", "")
+  var (ana, _) = two_machines()
+  save(edit ana, "log", "")
   var ledgers = ledgers_on_card()
   ledgers[0].records[0].id.serial += u64(each(1..12))
   forge(ledgers)
-  _ = mine.wake()
-  log = mine.open("log")
-  mine.remove("log")
+  _ = ana.wake()
+  log = ana.open("log")
+  ana.remove("log")
 
-  for number in 0..4 { _ = mine.create("{number}") }
-  expect mine.path_of(log) fails :gone
+  for number in 0..4 { _ = ana.create("{number}") }
+  expect ana.path_of(log) fails :gone
 }

@@ -18,51 +18,51 @@ fn machine_with_film() -> Volume {
 }
 
 test "a write to a large file is saved at once, without loading the file" {
-  var mine = machine_with_film()
-  film = mine.open("film")
-  mine.append(mine.create("note"), "hello")
+  var ana = machine_with_film()
+  film = ana.open("film")
+  ana.append(ana.create("note"), "hello")
   Card.take_traffic()
-  mine.write(film, block_size - 1, "xy")
+  ana.write(film, block_size - 1, "xy")
   expect Card.take_traffic().blocks_read == 6  // The header twice, and the two blocks.
 
-  mine.write(film, 42 * block_size, "!")
+  ana.write(film, 42 * block_size, "!")
   gap = "\u{0}".repeat(2 * block_size - 3)
   start = blocks_of('f', 1)[1..] + "xy" + blocks_of('f', 39)[1..]
-  expect files_on_card() == [("film", "{start}end{gap}!")] and mine.unsaved_files() == ["note"]
+  expect files_on_card() == [("film", "{start}end{gap}!")] and ana.unsaved_files() == ["note"]
 }
 
 test "a large file that's cut down to a small one is held like any other" {
-  var mine = machine_with_film()
-  film = mine.open("film")
-  mine.resize(film, 2)
-  expect mine.unsaved_files() == ["film"] and text_of(edit mine, film) == "ff"
+  var ana = machine_with_film()
+  film = ana.open("film")
+  ana.resize(film, 2)
+  expect ana.unsaved_files() == ["film"] and text_of(edit ana, film) == "ff"
 }
 
 test "an append of several blocks is all there or not at all, even into the last free ones" {
-  var mine = machine_with_film()
-  film = mine.open("film")
+  var ana = machine_with_film()
+  film = ana.open("film")
   added = blocks_of('a', each(2, 14))
   Card.fail_after(each(0..20))
-  mine.append(film, added) catch :card_failed {}
+  ana.append(film, added) catch :card_failed {}
   Card.lose_power(each(0..3))
   Card.stop_failing()
 
-  _ = mine.wake()
-  if mine.size_of(film) == 40 * block_size + 3 { mine.append(film, added) }
+  _ = ana.wake()
+  if ana.size_of(film) == 40 * block_size + 3 { ana.append(film, added) }
   expect files_on_card() == [("film", blocks_of('f', 40) + "end" + added)]
-  expect mine.free_bytes() == 15 * block_size - added.size
+  expect ana.free_bytes() == 15 * block_size - added.size
 }
 
 test "a write that the card fails is all there or not at all, and wake says which" {
-  var mine = machine_with_film()
-  film = mine.open("film")
+  var ana = machine_with_film()
+  film = ana.open("film")
   Card.fail_after(each(0..11))  // This write makes eleven calls.
-  expect mine.append(film, "!") fails :card_failed
+  expect ana.append(film, "!") fails :card_failed
   Card.lose_power(each(0..3))
   Card.stop_failing()
 
-  ending = if mine.wake().notices == [:updated("film")] { "end!" } else { "end" }
-  expect text_of(edit mine, film) == blocks_of('f', 40) + ending and mine.unsaved_files().is_empty()
+  ending = if ana.wake().notices == [:updated("film")] { "end!" } else { "end" }
+  expect text_of(edit ana, film) == blocks_of('f', 40) + ending and ana.unsaved_files().is_empty()
 }
 
 test "writing again after a failed write, without waking, can make a conflict with myself"

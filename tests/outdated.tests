@@ -88,8 +88,8 @@ test "another machine's replace outdates the target, even if the bytes are the s
   var (ana, ben) = two_machines()
   t = save(edit ana, "t", "T")
   _ = ben.wake()
-  their_tmp = new_version(edit ben, "T")
-  ben.replace(ben.open("t"), their_tmp)
+  bens_tmp = new_version(edit ben, "T")
+  ben.replace(ben.open("t"), bens_tmp)
 
   _ = ana.wake()
   tmp = new_version(edit ana, "new")

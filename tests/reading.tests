@@ -10,32 +10,32 @@ import ./helpers/spy { Spy }
 with Card = SimulatedCard(1026)
 
 test "a read stops at the end of the file" with Card = SimulatedCard(66) {
-  var (mine, _) = two_machines(), buffer = [u8('.'); 4]
-  log = save(edit mine, "log", "abcde")
-  expect mine.read(log, 3, edit buffer) == 2 and buffer.utf8() == "de.."
-  expect mine.read(log, each(5, 1 << 56), edit buffer) == 0
+  var (ana, _) = two_machines(), buffer = [u8('.'); 4]
+  log = save(edit ana, "log", "abcde")
+  expect ana.read(log, 3, edit buffer) == 2 and buffer.utf8() == "de.."
+  expect ana.read(log, each(5, 1 << 56), edit buffer) == 0
 }
 
 test "reading a file in order brings in what follows" with Card = SimulatedCard(66) {
-  var (mine, theirs) = two_machines(), buffer = [u8(0); block_size]
-  save(edit theirs, "map", blocks_of('m', 14))
-  _ = mine.wake()
-  map = mine.open("map")
+  var (ana, ben) = two_machines(), buffer = [u8(0); block_size]
+  save(edit ben, "map", blocks_of('m', 14))
+  _ = ana.wake()
+  map = ana.open("map")
   Card.take_traffic()
   for i in 0..14 {
-    expect mine.read(map, i * block_size, edit buffer) == block_size
+    expect ana.read(map, i * block_size, edit buffer) == block_size
   }
 
   expect Card.take_traffic().reads == 2  // The header, and the whole file.
 }
 
 test "a machine with no cache doesn't read ahead" with Card = SimulatedCard(66) {
-  var (_, theirs) = two_machines(), buffer = [u8(0); block_size]
-  save(edit theirs, "map", blocks_of('m', 14))
-  var mine = cardfs.mount(cardfs.Options { cache_bytes: 0 })
-  map = mine.open("map")
+  var (_, ben) = two_machines(), buffer = [u8(0); block_size]
+  save(edit ben, "map", blocks_of('m', 14))
+  var ana = cardfs.mount(cardfs.Options { cache_bytes: 0 })
+  map = ana.open("map")
   Card.take_traffic()
-  expect mine.read(map, 0, edit buffer) == block_size
+  expect ana.read(map, 0, edit buffer) == block_size
   expect Card.take_traffic().blocks_read == 3  // The header's two, and the one that was asked for.
 }
 
@@ -51,20 +51,20 @@ test "reading a file in order fetches each block once, whatever the size of the 
   piece_size: PieceSize,
 ) {
   var spy = Spy { card: SimulatedCard(130) }
-  var mine = with Card = edit spy.card {
+  var ana = with Card = edit spy.card {
     var (maker, _) = two_machines(regions)
     save(edit maker, "film", blocks_of('f', file_blocks))
     cardfs.mount(Options { cache_bytes })
   }
 
-  film = mine.open("film")
+  film = ana.open("film")
   spy.card.take_traffic()
 
   // A block that two pieces share is only fetched again if the cache can't hold even that one.
   var piece = List.filled(piece_size, u8(0)), at = 0, fetched_again = 0
   while at < file_blocks * block_size {
     if cache_bytes < block_size and at % block_size != 0 { fetched_again += 1 }
-    at += with Card = edit spy { mine.read(film, at, edit piece) }
+    at += with Card = edit spy { ana.read(film, at, edit piece) }
   }
 
   header_blocks = header_copies * spy.calls.count(call => call == :read(0))
@@ -203,7 +203,7 @@ test "the pieces that one handle reads between wakes are all from one version" (
   cache_blocks: Few,
 ) {
   var (_, ben) = two_machines()
-  theirs = save(edit ben, "f", blocks_of('0', 4))
+  bens_file = save(edit ben, "f", blocks_of('0', 4))
   var ana = cardfs.mount(Options { cache_bytes: cache_blocks * block_size })
   var versions: List<Text> = [blocks_of('0', 4)]
   var readers = List.filled_by(4, _ => Reader { file: ana.open("f") })
@@ -212,14 +212,15 @@ test "the pieces that one handle reads between wakes are all from one version" (
   for turn, event in events {
     letter = Char(u8(97 + turn % 26))
     match event {
-      :overwrite(index, more) => ben.write(theirs, index * block_size, blocks_of(letter, 1 + more))
-      :resize(count) => ben.resize(theirs, count * block_size)
+      :overwrite(index, more) =>
+        ben.write(bens_file, index * block_size, blocks_of(letter, 1 + more))
+      :resize(count) => ben.resize(bens_file, count * block_size)
       :replace => {
         source = ben.create("source")
         ben.append(source, blocks_of(letter, 4))
-        ben.replace(theirs, source)
+        ben.replace(bens_file, source)
       }
-      :move => ben.rename(ben.path_of(theirs), "f{turn}")
+      :move => ben.rename(ben.path_of(bens_file), "f{turn}")
       :read(which, index) => {
         edit reader = readers[which]
         text = piece(edit ana, reader.file, index) catch :changed {
@@ -245,7 +246,7 @@ test "the pieces that one handle reads between wakes are all from one version" (
 
     ben.sync()
     if event is :overwrite(_, _) | :resize(_) | :replace {
-      versions.push(text_of(edit ben, theirs))
+      versions.push(text_of(edit ben, bens_file))
     }
   }
 }

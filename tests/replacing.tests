@@ -45,22 +45,22 @@ test "the target gets the source's contents, whether either is new, saved or edi
 
 test "a conflict is settled by replacing the original with the copy" {
   var (ana, ben) = two_machines()
-  mine = save(edit ana, "log.txt", "4 herons")
-  ana.append(mine, ", 1 kingfisher")
+  anas_log = save(edit ana, "log.txt", "4 herons")
+  ana.append(anas_log, ", 1 kingfisher")
   _ = ben.wake()
-  theirs = ben.open("log.txt")
-  ben.append(theirs, ", 2 otters")
+  bens_log = ben.open("log.txt")
+  ben.append(bens_log, ", 2 otters")
   ben.sync()
 
   _ = ana.wake()
   expect ana.conflicts() == [("log.txt", "log (conflict 1).txt")]
-  ana.append(mine, ", 2 otters")
-  ana.replace(ana.open("log.txt"), mine)
+  ana.append(anas_log, ", 2 otters")
+  ana.replace(ana.open("log.txt"), anas_log)
   expect files_on_card() == [("log.txt", "4 herons, 1 kingfisher, 2 otters")]
   expect ana.conflicts().is_empty() and ana.unsaved_files().is_empty()
-  expect ana.read_all(mine) fails :gone
+  expect ana.read_all(anas_log) fails :gone
   expect ben.wake().notices.map(notice => "{notice}") == ["log.txt has new contents"]
-  expect text_of(edit ben, theirs) == "4 herons, 1 kingfisher, 2 otters"
+  expect text_of(edit ben, bens_log) == "4 herons, 1 kingfisher, 2 otters"
 }
 
 test "another machine sees an edit of the target and a removal of the source" {

@@ -118,9 +118,9 @@ test "a read fails once the card has changed, though it was read before" {
   salvage = cardfs.salvage()
   expect salvage.read_all("notes/n5") == "note 5".bytes
 
-  var theirs = cardfs.mount(), bytes = [u8(0); 4]
-  theirs.remove("notes/n5")
-  save(edit theirs, "otters", "2")
+  var ben = cardfs.mount(), bytes = [u8(0); 4]
+  ben.remove("notes/n5")
+  save(edit ben, "otters", "2")
   expect salvage.read_all("notes/n5") fails :changed
   expect salvage.read("notes/n6", 0, edit bytes) fails :changed
   expect salvage.list("notes") == notes(numbers(0, 100), true)
@@ -261,7 +261,7 @@ test "good ledgers that contradict each other can't be salvaged" {
 // so.
 fn cut_a_sync_between_its_headers() -> (SimulatedCard, Volume) {
   var card = SimulatedCard(1026)
-  mine = with Card = edit card {
+  ana = with Card = edit card {
     cardfs.format(4)
     var volume = cardfs.mount()
     log = save(edit volume, "log", "dry")
@@ -270,14 +270,14 @@ fn cut_a_sync_between_its_headers() -> (SimulatedCard, Volume) {
     volume
   }
 
-  (card, mine)
+  (card, ana)
 }
 
 test "a bad header doesn't bring back older bytes once a sync has been repeated" {
-  var (card, mine) = cut_a_sync_between_its_headers()
+  var (card, ana) = cut_a_sync_between_its_headers()
   with Card = edit card {
-    if each(true, false) { _ = mine.wake() }
-    mine.sync()
+    if each(true, false) { _ = ana.wake() }
+    ana.sync()
 
     flip_a_bit(each(0, 1))
     expect cardfs.salvage().read_all("log").utf8_lossy() == "wet"
@@ -287,10 +287,10 @@ test "a bad header doesn't bring back older bytes once a sync has been repeated"
 test "a bad header doesn't lead to a block that a later save has reused" {
   var (card, _) = cut_a_sync_between_its_headers()
   with Card = edit card {
-    var theirs = cardfs.mount()
-    theirs.append(theirs.create("note"), "hello")  // This gets the block that had "dry".
+    var ben = cardfs.mount()
+    ben.append(ben.create("note"), "hello")  // This gets the block that had "dry".
     Card.fail_after(each(2..7))
-    expect theirs.sync() fails :card_failed
+    expect ben.sync() fails :card_failed
     Card.stop_failing()
 
     flip_a_bit(1)

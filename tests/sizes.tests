@@ -7,20 +7,20 @@ import ./helpers/machines { save, two_machines }
 
 test "a file as large as the card reads back" with Card = SimulatedCard(66) {
   cardfs.format(1)
-  var mine = cardfs.mount()
-  expect mine.capacity() == 245_760
-  mine.resize(mine.create("image"), 245_760)
-  mine.sync()
+  var ana = cardfs.mount()
+  expect ana.capacity() == 245_760
+  ana.resize(ana.create("image"), 245_760)
+  ana.sync()
   expect cardfs.mount().list("") == [Entry { name: "image", kind: :file, size: 245_760 }]
 }
 
 test "a file of more than 4 GiB reads back" with Card = SimulatedCard(8 << 20) {
   cardfs.format()
-  var mine = cardfs.mount()
-  film = mine.create("film")
-  mine.resize(film, 5 << 30)
-  mine.append(film, "end")
-  mine.sync()
+  var ana = cardfs.mount()
+  film = ana.create("film")
+  ana.resize(film, 5 << 30)
+  ana.append(film, "end")
+  ana.sync()
 
   var fresh = cardfs.mount(), ending = [u8('?'); 5]
   expect fresh.list("") == [Entry { name: "film", kind: :file, size: 5_368_709_123 }]

@@ -9,7 +9,7 @@ import ./helpers/machines { blocks_of, files_on_card, save, two_machines }
 // many calls, the card loses power as the seed chooses. Then Ben may replace "map" with "otters".
 fn slot_and_machine(calls: Size, is_edited: Bool, seed: Int = 0) -> (LendingSlot, Volume) {
   var card = SimulatedCard(66)
-  mine = with Card = edit card {
+  ana = with Card = edit card {
     var (maker, _) = two_machines()
     save(edit maker, "map", blocks_of('m', 3))
     save(edit maker, "log", "dry")
@@ -17,24 +17,24 @@ fn slot_and_machine(calls: Size, is_edited: Bool, seed: Int = 0) -> (LendingSlot
   }
 
   errand: Errand = if is_edited { :give_way_to_otters("map") } else { :nothing }
-  (LendingSlot { card, loan: Loan { calls, power_loss: seed, errand } }, mine)
+  (LendingSlot { card, loan: Loan { calls, power_loss: seed, errand } }, ana)
 }
 
 test "a loan in the middle of a sync loses nobody's work" {
   calls = each(0..9)  // This sync makes nine calls.
   is_edited = each(true, false)
-  var (slot, mine) = slot_and_machine(calls, is_edited, seed: each(0..6))
-  with Card = edit slot.card { mine.append(mine.open("log"), "!") }
+  var (slot, ana) = slot_and_machine(calls, is_edited, seed: each(0..6))
+  with Card = edit slot.card { ana.append(ana.open("log"), "!") }
 
   with Card = edit slot {
     if calls == 0 or (calls == 1 and not is_edited) {
-      mine.sync()
+      ana.sync()
     } else {
-      expect mine.sync() fails :changed | :card_failed
+      expect ana.sync() fails :changed | :card_failed
     }
 
-    expect mine.wake().notices.is_empty()
-    mine.sync()
+    expect ana.wake().notices.is_empty()
+    ana.sync()
     other = if is_edited { ("otters", blocks_of('o', 20)) } else { ("map", blocks_of('m', 3)) }
     expect files_on_card() == [("log", "dry!"), other]
   }
@@ -43,35 +43,35 @@ test "a loan in the middle of a sync loses nobody's work" {
 test "a loan in the middle of a replace loses nobody's work" {
   calls = each(0..9)  // This replace makes nine calls.
   is_edited = each(true, false)
-  var (slot, mine) = slot_and_machine(calls, is_edited, seed: each(0..6))
-  (log, tmp) = (mine.open("log"), mine.create("tmp"))
-  with Card = edit slot.card { mine.append(tmp, "wet") }
+  var (slot, ana) = slot_and_machine(calls, is_edited, seed: each(0..6))
+  (log, tmp) = (ana.open("log"), ana.create("tmp"))
+  with Card = edit slot.card { ana.append(tmp, "wet") }
 
   with Card = edit slot {
     if calls <= 1 and not is_edited {
-      mine.replace(log, tmp)
+      ana.replace(log, tmp)
     } else {
-      expect mine.replace(log, tmp) fails :changed | :card_failed
+      expect ana.replace(log, tmp) fails :changed | :card_failed
     }
 
-    _ = mine.wake()
-    if mine.unsaved_files() == ["tmp"] { mine.replace(log, tmp) }
+    _ = ana.wake()
+    if ana.unsaved_files() == ["tmp"] { ana.replace(log, tmp) }
     other = if is_edited { ("otters", blocks_of('o', 20)) } else { ("map", blocks_of('m', 3)) }
-    expect files_on_card() == [("log", "wet"), other] and mine.unsaved_files().is_empty()
+    expect files_on_card() == [("log", "wet"), other] and ana.unsaved_files().is_empty()
   }
 }
 
 test "a loan in the middle of a read doesn't give it another file's bytes" {
-  var (slot, mine) = slot_and_machine(1, is_edited: true)
-  map = mine.open("map")
+  var (slot, ana) = slot_and_machine(1, is_edited: true)
+  map = ana.open("map")
   with Card = edit slot {
     if each(true, false) {
-      expect mine.read_all(map) fails :card_failed
+      expect ana.read_all(map) fails :card_failed
     } else {
-      expect mine.append(map, "!") fails :card_failed  // A first write loads the file.
+      expect ana.append(map, "!") fails :card_failed  // A first write loads the file.
     }
 
-    expect mine.wake().notices == [:removed("map")]
+    expect ana.wake().notices == [:removed("map")]
   }
 }
 

@@ -8,55 +8,55 @@ import ./helpers/machines { blocks_of, files_on_card, save, text_of, two_machine
 with Card = SimulatedCard(66)
 
 test "an untouched card is ready after a single read" {
-  var (mine, theirs) = two_machines()
-  mine.make_folder("site")
-  _ = theirs.wake()  // Looking at a card doesn't touch it.
+  var (ana, ben) = two_machines()
+  ana.make_folder("site")
+  _ = ben.wake()  // Looking at a card doesn't touch it.
 
   Card.take_traffic()
-  expect mine.wake() == Report {}
+  expect ana.wake() == Report {}
   expect Card.take_traffic() == Traffic { reads: 1, blocks_read: 2 }
 }
 
 test "after a loan that touched nothing, one read serves every cached file" {
-  var (mine, _) = two_machines()
-  map = save(edit mine, "map", blocks_of('m', 20))
-  log = save(edit mine, "log", "dry")
-  mine.append(log, "!")
+  var (ana, _) = two_machines()
+  map = save(edit ana, "map", blocks_of('m', 20))
+  log = save(edit ana, "log", "dry")
+  ana.append(log, "!")
 
   Card.take_traffic()
-  expect mine.wake() == Report {}
-  expect text_of(edit mine, map) == blocks_of('m', 20) and text_of(edit mine, log) == "dry!"
+  expect ana.wake() == Report {}
+  expect text_of(edit ana, map) == blocks_of('m', 20) and text_of(edit ana, log) == "dry!"
   expect Card.take_traffic() == Traffic { reads: 1, blocks_read: 2 }
 }
 
 test "only the changed regions and the changed block are read again" {
-  var (mine, theirs) = two_machines()
-  save(edit mine, "note", "hello")                  // This is in region 0,
-  map = save(edit mine, "map", blocks_of('m', 14))  // and this ends with one block in region 1.
-  _ = theirs.wake()
-  their_map = theirs.open("map")
-  theirs.write(their_map, 13 * card.block_size, "x")
-  theirs.sync()
+  var (ana, ben) = two_machines()
+  save(edit ana, "note", "hello")                  // This is in region 0,
+  map = save(edit ana, "map", blocks_of('m', 14))  // and this ends with one block in region 1.
+  _ = ben.wake()
+  bens_map = ben.open("map")
+  ben.write(bens_map, 13 * card.block_size, "x")
+  ben.sync()
 
   Card.take_traffic()
-  expect mine.wake().regions_reloaded == 2
+  expect ana.wake().regions_reloaded == 2
   expect Card.take_traffic() == Traffic { reads: 3, blocks_read: 4 }
-  note = mine.open("note")
-  expect text_of(edit mine, note) == "hello" and Card.take_traffic() == Traffic {}
-  expect text_of(edit mine, map) == text_of(edit theirs, their_map)
+  note = ana.open("note")
+  expect text_of(edit ana, note) == "hello" and Card.take_traffic() == Traffic {}
+  expect text_of(edit ana, map) == text_of(edit ben, bens_map)
 }
 
 test "an edited file keeps its cached blocks in the regions that didn't change" {
-  var (mine, theirs) = two_machines()
-  save(edit mine, "filler", blocks_of('f', 14))
-  map = save(edit mine, "map", blocks_of('m', 14))  // This is all of region 1.
-  _ = theirs.wake()
-  theirs.append(theirs.open("map"), "x")
-  theirs.sync()
+  var (ana, ben) = two_machines()
+  save(edit ana, "filler", blocks_of('f', 14))
+  map = save(edit ana, "map", blocks_of('m', 14))  // This is all of region 1.
+  _ = ben.wake()
+  ben.append(ben.open("map"), "x")
+  ben.sync()
 
-  expect mine.wake() == Report { regions_reloaded: 2, notices: [:updated("map")] }
+  expect ana.wake() == Report { regions_reloaded: 2, notices: [:updated("map")] }
   Card.take_traffic()
-  expect text_of(edit mine, map) == blocks_of('m', 14) + "x"
+  expect text_of(edit ana, map) == blocks_of('m', 14) + "x"
   expect Card.take_traffic() == Traffic { reads: 2, blocks_read: 3 }  // The header, and one block.
 }
 
@@ -71,104 +71,104 @@ test "the cache is dropped where two copies of the card differ only in a block's
   }
 
   var twin = copy card
-  var (mine, theirs) = with Card = edit card { (cardfs.mount(), cardfs.mount()) }
-  log = mine.open("log")
+  var (ana, ben) = with Card = edit card { (cardfs.mount(), cardfs.mount()) }
+  log = ana.open("log")
   with Card = edit card {
-    mine.append(log, "wet")
-    mine.sync()
+    ana.append(log, "wet")
+    ana.sync()
   }
 
   with Card = edit twin {
-    theirs.append(theirs.open("log"), "icy")
-    theirs.sync()
-    expect mine.wake().notices == [:updated("log")]
-    expect text_of(edit mine, log) == "dryicy"
+    ben.append(ben.open("log"), "icy")
+    ben.sync()
+    expect ana.wake().notices == [:updated("log")]
+    expect text_of(edit ana, log) == "dryicy"
   }
 }
 
 test "a handle and its unsaved writes follow a file that moved" {
-  var (mine, theirs) = two_machines()
-  mine.make_folder("site")
-  log = save(edit mine, "log", "dry")
-  photo = save(edit mine, "site/photo", "heron")
-  mine.append(log, "!")
-  _ = theirs.wake()
-  theirs.rename("log", "site/weather")
-  theirs.rename("site", "done")
+  var (ana, ben) = two_machines()
+  ana.make_folder("site")
+  log = save(edit ana, "log", "dry")
+  photo = save(edit ana, "site/photo", "heron")
+  ana.append(log, "!")
+  _ = ben.wake()
+  ben.rename("log", "site/weather")
+  ben.rename("site", "done")
 
-  expect mine.wake().notices == [:moved("log", "done/weather"), :moved("site/photo", "done/photo")]
-  expect mine.path_of(photo) == "done/photo"
-  mine.sync()
+  expect ana.wake().notices == [:moved("log", "done/weather"), :moved("site/photo", "done/photo")]
+  expect ana.path_of(photo) == "done/photo"
+  ana.sync()
   expect files_on_card() == [("done/photo", "heron"), ("done/weather", "dry!")]
 }
 
 test "handles stay with their files when two names are swapped" {
-  var (mine, theirs) = two_machines()
-  first = save(edit mine, "a", "first")
-  save(edit mine, "b", "second")
-  _ = theirs.wake()
-  for (from, to) in [("a", "c"), ("b", "a"), ("c", "b")] { theirs.rename(from, to) }
+  var (ana, ben) = two_machines()
+  first = save(edit ana, "a", "first")
+  save(edit ana, "b", "second")
+  _ = ben.wake()
+  for (from, to) in [("a", "c"), ("b", "a"), ("c", "b")] { ben.rename(from, to) }
 
-  _ = mine.wake()
-  expect mine.path_of(first) == "b" and text_of(edit mine, first) == "first"
+  _ = ana.wake()
+  expect ana.path_of(first) == "b" and text_of(edit ana, first) == "first"
 }
 
 test "a handle never attaches to a file that reuses its name, its record and its block" {
   cardfs.format(1)
-  var mine = cardfs.mount(cardfs.Options { cache_bytes: 0 })
-  log = save(edit mine, "log", "mine")
-  var theirs = cardfs.mount()
-  theirs.remove("log")
-  save(edit theirs, "log", "ours")
+  var ana = cardfs.mount(cardfs.Options { cache_bytes: 0 })
+  log = save(edit ana, "log", "mine")
+  var ben = cardfs.mount()
+  ben.remove("log")
+  save(edit ben, "log", "ours")
 
-  if each(true, false) { expect mine.wake().notices == [:removed("log")] }
-  expect mine.read_all(log) fails :gone
-  expect mine.append(log, "!") fails :gone
+  if each(true, false) { expect ana.wake().notices == [:removed("log")] }
+  expect ana.read_all(log) fails :gone
+  expect ana.append(log, "!") fails :gone
   expect files_on_card() == [("log", "ours")]
 }
 
 test "a write waits for wake to report that the file has new contents" {
-  var (mine, theirs) = two_machines()
-  save(edit theirs, "log", "dry")
-  _ = mine.wake()
-  log = mine.open("log")
-  theirs.append(theirs.open("log"), ", windy")
-  theirs.sync()
+  var (ana, ben) = two_machines()
+  save(edit ben, "log", "dry")
+  _ = ana.wake()
+  log = ana.open("log")
+  ben.append(ben.open("log"), ", windy")
+  ben.sync()
 
-  for _ in 0..2 { expect mine.append(log, "!") fails :changed }
-  expect mine.wake().notices == [:updated("log")]
-  mine.append(log, "!")
-  expect text_of(edit mine, log) == "dry, windy!"
+  for _ in 0..2 { expect ana.append(log, "!") fails :changed }
+  expect ana.wake().notices == [:updated("log")]
+  ana.append(log, "!")
+  expect text_of(edit ana, log) == "dry, windy!"
 }
 
 test "a wake that's cut off changes nothing, and can be tried again" {
-  var (mine, theirs) = two_machines()
-  log = save(edit mine, "log", "dry")
-  _ = theirs.wake()
-  theirs.rename("log", "weather")
-  save(edit theirs, "map", blocks_of('m', 20))
+  var (ana, ben) = two_machines()
+  log = save(edit ana, "log", "dry")
+  _ = ben.wake()
+  ben.rename("log", "weather")
+  save(edit ben, "map", blocks_of('m', 20))
 
   Card.fail_after(each(0..4))
-  expect mine.wake() fails :card_failed
-  expect mine.path_of(log) == "log" and text_of(edit mine, log) == "dry"
+  expect ana.wake() fails :card_failed
+  expect ana.path_of(log) == "log" and text_of(edit ana, log) == "dry"
   Card.stop_failing()
-  expect mine.wake() == Report { regions_reloaded: 2, notices: [:moved("log", "weather")] }
+  expect ana.wake() == Report { regions_reloaded: 2, notices: [:moved("log", "weather")] }
 }
 
 test "another card is refused, and the unsaved writes wait for the right one" {
-  var (mine, _) = two_machines()
-  log = mine.create("log")
-  mine.append(log, "dry")
+  var (ana, _) = two_machines()
+  log = ana.create("log")
+  ana.append(log, "dry")
   with Card = SimulatedCard(66) {
-    expect mine.wake() fails :not_formatted
+    expect ana.wake() fails :not_formatted
     cardfs.format(4)
     Card.take_traffic()
-    expect mine.wake() fails :wrong_card
-    expect mine.sync() fails :wrong_card
+    expect ana.wake() fails :wrong_card
+    expect ana.sync() fails :wrong_card
     expect Card.take_traffic().writes == 0
   }
 
-  mine.sync()
+  ana.sync()
   expect files_on_card() == [("log", "dry")]
 }
 
