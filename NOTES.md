@@ -1,25 +1,25 @@
 # Notes
 
 ## Rules that must always hold
-1. My laptop never writes over what my colleague saved, even if nobody told it that the card was out.
-   Nor does a replace, unless I opened that file after my laptop learned of their edit.
+1. My laptop never writes over what my colleague saved, even if nobody told it that the card was
+   out. Nor does a replace, unless I opened that file after my laptop learned of their edit.
 2. If we both changed a file, both versions survive whole, under different names.
 3. My open file stays the same file. It follows a move, and never turns into another file that took
    its name or its record.
 4. My unsaved writes survive the loan, even if their space on the card was taken. They survive a
    replace too, unless they're the target's.
 5. An untouched card is ready after one read, and a changed one costs only the regions that changed.
-6. A card that is pulled in the middle of a save has each file as it was before or after, never a mix.
-   For a replace, that's both files as they were, or the finished result.
+6. A card that is pulled in the middle of a save has each file as it was before or after, never a
+   mix. For a replace, that's both files as they were, or the finished result.
 7. The pieces that I read through one handle, with no `wake` between them, never mix the bytes from
    before and after another machine's edit.
 8. Nothing that's on a card makes any call panic. If I raise a call's limit, the memory for that is
    my own concern.
 9. Salvaging never writes to the card. Where only bookkeeping is damaged, it gives me a file's bytes
-   as they were last saved, or refuses. It never gives older bytes, another file's, or zeros for lost
-   ones.
-10. Discarding never reads or writes the card. It only throws away the writes of the file that I knew
-    by that path, even if I forgot to wake, and once it has succeeded no later sync saves them.
+   as they were last saved, or refuses. It never gives older bytes, another file's, or zeros for
+   lost ones.
+10. Discarding never reads or writes the card. It only throws away the writes of the file that I
+    knew by that path, even if I forgot to wake, and once it has succeeded no later sync saves them.
 
 Rules 1, 3, 6, 7 and 9 rest on the slot reporting a loan, or the machine staying awake during each
 call, as README.md says.
@@ -29,13 +29,13 @@ call, as README.md says.
 ### Files and cards
 - Names are 1 to 255 bytes of UTF-8, compared exactly. They can't be `.` or `..`, or contain `/` or
   NUL.
-- `rename` never replaces anything, and `remove` only takes a folder that's empty. Removing a file on
-  this machine discards its unsaved writes too.
+- `rename` never replaces anything, and `remove` only takes a folder that's empty. Removing a file
+  on this machine discards its unsaved writes too.
 - A handle whose file was removed with no unsaved writes fails as `:gone`.
 - A volume's `read_all` compares the limit with the size that it would have read, after any check of
   the card. A salvage's fails as `:too_large` before it goes to the card or looks for lost blocks.
-- Another card, or this one formatted again, is refused as the wrong card. Unsaved files can still be
-  read, and are saved when the right card is back.
+- Another card, or this one formatted again, is refused as the wrong card. Unsaved files can still
+  be read, and are saved when the right card is back.
 - A block-for-block copy of a card counts as the same card, and its differences as another machine's
   edits.
 - `format` may fail once as `:card_failed` on a card that has just been put in.
@@ -67,21 +67,21 @@ call, as README.md says.
 - Another machine sees it as an edit of the target and a removal of the source.
 
 ### A save that failed but reached the card
-It's my own work, so it isn't a conflict, outdates no handle, and makes no `read` fail as `:changed`.
-These are the details and the exceptions.
+It's my own work, so it isn't a conflict, outdates no handle, and makes no `read` fail as
+`:changed`. These are the details and the exceptions.
 
 - **Only the last try counts.** An unsaved file remembers its last failed sync, and until its next
-  sync, its last failed replace. An earlier one that turns up on a copy of the card counts as another
-  machine's edit. Any failed save that turns up on a copy after my machine has found some other edit
-  does make `read` fail as `:changed`.
-- **After a replace,** `wake` reports the target as updated and the source as removed. If I've written
-  to the target since, my version becomes a conflict's copy, and if to the source, that comes back as
-  a new file. If another machine has edited or removed the target since, the unsaved writes of both
-  files are kept in the same way, and so are the source's if it has saved that again.
-- **After a sync and then a discard,** the file has that sync's contents once the machine catches up.
-  If I've written to it since, my version replaces them, but needs room for the whole file. If it was
-  new, it comes back with no notice, and its handles work again. A new file that I've given its name
-  meanwhile becomes a conflict's copy.
+  sync, its last failed replace. An earlier one that turns up on a copy of the card counts as
+  another machine's edit. Any failed save that turns up on a copy after my machine has found some
+  other edit does make `read` fail as `:changed`.
+- **After a replace,** `wake` reports the target as updated and the source as removed. If I've
+  written to the target since, my version becomes a conflict's copy, and if to the source, that
+  comes back as a new file. If another machine has edited or removed the target since, the unsaved
+  writes of both files are kept in the same way, and so are the source's if it has saved that again.
+- **After a sync and then a discard,** the file has that sync's contents once the machine catches
+  up. If I've written to it since, my version replaces them, but needs room for the whole file. If
+  it was new, it comes back with no notice, and its handles work again. A new file that I've given
+  its name meanwhile becomes a conflict's copy.
 - **If it failed between its two headers,** it has only one, so a bad block there undoes it, whole,
   for `mount` and `salvage` alike. The next save, or the next `sync` by a machine that has seen it,
   writes the other. That is the only time that a `sync` with nothing unsaved goes to the card.

@@ -1,17 +1,19 @@
 # cardfs
 
-A file system for a removable card that other machines may change while yours is asleep. Close the
-laptop with files open and writes unsaved, lend the card, put it back, and call `wake`.
+cardfs is a file system for a removable card that other machines may change while yours is asleep.
+You can close your laptop with files open and writes unsaved, lend the card, put it back, and call
+`wake`. Your open files follow any moves, and your unsaved writes are kept. If both machines changed
+a file, both versions survive under different names.
 
-Each region of the card has a stamp with a change number, and all the stamps are in one header. So
-waking takes one read if the card is untouched. Otherwise it reloads only the regions that changed,
-keeps the cached blocks that are still right, points handles at files that moved, and finds new
-homes for unsaved blocks whose space was taken. If both machines changed a file, both versions stay.
+The card is divided into *regions*. Each has a *ledger*, which is the bookkeeping for its share of
+the files and blocks, and the card's *header* has a change number for each ledger. So waking takes
+one read if the card is untouched, and otherwise reloads only the regions that changed.
 
-## Using it
+## Lending the card
 
-Add the package with `stet add DIR field/cardfs`, and put `may use Random` under its entry in
-package.stet. It uses that to make ids that no other machine will.
+Add the package to your project with `stet add DIR field/cardfs`, where DIR is this folder. Then put
+`may use Random` under its entry in package.stet, so that it can make ids that no other machine
+will. In this program, Ana and Ben each have a *volume*, which is one machine's view of the card.
 
 ```stet
 import field/cardfs
@@ -38,69 +40,53 @@ fn main() {
 ```
 
 It prints `log.txt is the other machine's, and this one's is now log (conflict 1).txt`.
-demo/main.stet is a longer story.
+demo/main.stet tells a longer story.
 
-For another kind of card, provide the port in card.stet. **It has to report that the card may have
-been out,** in the way that file says. Otherwise a laptop that's closed in the middle of a save
-finishes it after the loan, which can destroy the other machine's files or the whole card. If your
-slot can't tell, keep the machine awake during each call.
+To use a real card, provide the port in card.stet. **It has to report that the card may have been
+out,** in the way that file says. Otherwise a laptop that's closed in the middle of a save finishes
+it after the loan, which can destroy the other machine's files or the whole card. If your slot can't
+tell, keep the machine awake during each call.
+
+## The calls
 
 | Calls | What they do |
 |-|-|
-| `format`, `mount` | Erase a card, and make a `Volume`, which is one machine's view of it. |
-| `wake` | Catches up with the card, and reports what happened to open and unsaved files. Going to sleep takes no call. |
-| `create`, `open`, `close`, `path_of`, `size_of` | Work with handles. Closing doesn't save. |
-| `read`, `read_all`, `write`, `append`, `resize` | Work with contents. Changes stay in memory until `sync`. |
-| `sync` | Saves the new files and unsaved writes. Call it before you drop a volume. |
-| `discard` | Throws away the unsaved writes of the file at a path, without going to the card. **It can't be undone.** |
-| `make_folder`, `rename`, `remove` | Change the tree, and save that before they return. A new file still waits for `sync`. |
-| `replace` | Gives one open file the contents of another, removes that one, and saves both changes in one step. |
-| `list`, `conflicts`, `unsaved_files`, `free_bytes`, `capacity` | Answer from memory. |
+| `format`, `mount` | They give a card an empty file system, and make a volume. |
+| `wake` | It catches up with the card, and reports what happened to open and unsaved files. Going to sleep takes no call. |
+| `create`, `open`, `close`, `path_of`, `size_of` | They work with handles. Closing a file doesn't save it. |
+| `read`, `read_all`, `write`, `append`, `resize` | They work with contents. Changes stay in memory until `sync`. |
+| `sync` | It saves the new files and unsaved writes. Call it before you drop a volume. |
+| `discard` | It throws away one file's unsaved writes. **That can't be undone.** |
+| `make_folder`, `rename`, `remove` | They change the tree, and save that before they return. A new file still waits for `sync`. |
+| `replace` | It gives one open file the contents of another, and removes that one, in a single save. |
+| `list`, `conflicts`, `unsaved_files`, `free_bytes`, `capacity` | They answer from memory. |
 
-- **Unsaved files are held whole in memory,** however large they grow, because the other machine may
-  reuse any of their blocks. A saved file over `Options.max_held_bytes` (16 MiB) isn't loaded. Each
-  write to it is saved at once instead, so write to those in large pieces if you can.
-- **Appends to a large file keep their speed,** whatever their size, and for a few files in turn, as
-  long as the card has long free stretches. **Scattered overwrites don't.** Each one splits the file
-  further, and every later write to it takes time for each piece. 100,000 overwrites of 4,096 bytes in
-  a file of 256 MiB take about three minutes, and write 29 GB. Overwrites in order slow down too,
-  unless they're of whole blocks. A file that's already in many pieces stays that way.
-- **Forgetting to wake loses nothing,** since every call that goes to the card reads its header
-  first. But if the card has changed, `rename`, `remove`, `replace` and a write to a file with new
-  contents fail as `:changed`, until `wake` has reported it. So does `discard`, once another call has
-  found the change.
-- **`read` never mixes two versions between wakes.** Once any call has found that another machine
-  edited a file, `read` fails as `:changed` through the handles that were open then, until `wake` has
-  reported it. Start again from the beginning after that. A new handle reads the new contents, and
+**Forgetting to wake loses nothing,** since every call that goes to the card checks it first. But
+once any call has found a change, these fail as `:changed` until `wake` has reported it:
+
+- `rename`, `remove`, `replace` and `discard` do, whatever the file.
+- A write does, if its file has new contents.
+- `read` does, through a handle that was open when another machine's edit of its file was found.
+  Start again from the beginning after the `wake`. A new handle reads the new contents, and
   `read_all` always gives one whole version.
-- **After `:card_failed`,** the change may or may not be on the card. Call `wake`, and look before
-  you try again: a second `append` to a large file could add its bytes twice. `sync` is safe to
-  repeat, and if you write more first, it only needs room for the blocks that you've written.
-- **`read_all` fails as `:too_large` over 1 GiB,** on a volume or a salvage, since it takes as much
-  memory as the file is long, gaps included. `read` a larger file in pieces. You can pass another
-  limit, as in `read_all(file, limit: 4 << 30)`, but a program that runs out of memory panics.
-- **Overwriting needs free space,** since old blocks stay until the new ones are saved.
-- **A card has 10 to 2^32 blocks,** and a record for every 8 of them, or at least 8 for each region.
-  Each file or folder takes one record. A file can't be larger than the card, even if it's mostly gaps.
 
-Failures are listed in src/error.stet, and NOTES.md has the finer rules. The format is described at
-the top of src/geometry.stet, src/header.stet and src/ledger.stet.
+**After `:card_failed`, your change may or may not be on the card.** Call `wake`, and look before
+you try again, since a second `append` to a large file could add its bytes twice. `sync` is safe to
+repeat, and if you write more first, it only needs room for the blocks that you've written since.
+
+src/error.stet lists the failures, and NOTES.md has the finer rules. The card's format is described
+at the top of src/geometry.stet, src/header.stet and src/ledger.stet.
 
 ## Throwing away unsaved writes
 
-`discard(path)` is an editor's "Don't save". It can't be undone. The file needn't be open, your other
-files keep their unsaved writes, and it works while someone else has the card.
+`discard(path)` is an editor's "Don't save". The file needn't be open, and your other files keep
+their unsaved writes. It makes no call to the card, so it works while someone else has that, unless
+there's a change for `wake` to report. Your own failed save counts as one, once a call has found it.
 
-- **A file that's on the card** goes back to its saved contents and size, and its handles stay open.
-  Reading those contents may need the card. What was saved at once stays, such as a rename or a write
-  to a file that's too large to hold. If nothing is unsaved, nothing happens.
-- **A file that has never been saved** is removed, and its handles fail as `:gone`. So is a conflict's
-  copy or a rescued file before its first sync.
-- **It fails as `:changed` if any call has found changes that `wake` has yet to report,** whatever
-  the path, since that may lead to another file by then. The refusal lasts until a `wake` succeeds,
-  which takes the card. Your own failed save counts as a change too.
-- **It can't take back a `sync` or a `replace` that failed but reached the card.** After
-  `:card_failed`, call `wake` to see what's saved.
+A file that's on the card goes back to its saved contents, and its handles stay open. What was saved
+at once stays, such as a rename or a write to a large file. If nothing is unsaved, nothing happens.
+A file that has never been saved is removed, and its handles fail as `:gone`. That includes a
+conflict's copy or a rescued file before its first sync.
 
 ## Saving a new version
 
@@ -110,8 +96,9 @@ target stays the same file, so its handles read the new contents, and its own un
 discarded. No saved block is copied, and your other unsaved files stay unsaved.
 
 This is an editor's safe save. **Pass the handle that you read the file through.** It becomes
-outdated when your machine learns that another has edited the file, and `replace` then refuses it.
-Opening the file again gives one that isn't, so only do that once you've decided to overwrite them.
+*outdated* when any call finds that another machine has edited the file, and `replace` then refuses
+it. Opening the file again gives one that isn't, so only do that once you've decided to overwrite
+their edit.
 
 ```stet
 fn save_safely(edit volume: Volume, file: Handle, text: Str) {
@@ -168,10 +155,6 @@ fn throw_away(edit volume: Volume, temporary: Handle) {
 ```
 
 If `save_safely` fails, call it again. It throws away the temporary file that it made, and no other.
-That file may still be left if the `sync` that keeps a refused version fails, or if the card is
-changed in the middle of the save and then fails too. It prints the path in both cases. That `sync`
-saves your other unsaved files as well.
-
 If you call `replace` yourself and it fails as `:card_failed`, call `wake`. If it reached the card,
 the source's handles fail as `:gone`. Otherwise both files are as they were, and you can try again.
 
@@ -179,12 +162,8 @@ the source's handles fail as `:gone`. Otherwise both files are as they were, and
 
 `conflicts` returns pairs of paths, an original and its copy, such as `log.txt` and
 `log (conflict 1).txt`. The original has the other machine's version, and the copy has that of the
-machine that found the conflict.
-
-**Pairs go by name alone.** So any machine sees them, and renaming or removing either file ends one.
-A file that you name like a copy makes a pair too, and a copy whose long name was shortened pairs
-with each file that it fits. If that comes to over 1 GiB of paths, or a `limit` that you pass, it
-fails as `:too_large`. Look at both files before you choose. Here `ask` is your own function.
+machine that found the conflict. Any machine sees the pair, until either file is renamed or removed.
+Here `ask` is your own function, which shows both files and returns a choice.
 
 ```stet
 type Choice = mine | theirs | both(Text)
@@ -236,16 +215,62 @@ fn copy_files_off() {
 }
 ```
 
-- **A lost region takes the records and the blocks that it kept.** A region is lost if its current
-  ledger is bad or can't be read. A file whose record was there isn't listed at all. One whose blocks
-  were there is listed, but a read that touches them fails as `:damaged`. Its other parts can still
-  be read. A file's record and its blocks are often in different regions.
-- **Gaps can't be read once any region is lost,** since they look just like lost blocks.
-- **What was in a folder whose record is lost** is in a top-level folder `lost 1`, `lost 2` and so
-  on.
-- **It needs one good header,** and fails as `:damaged` if the good ledgers contradict each other.
-- **A salvage is of the card as it was.** If that has changed, `read` and `read_all` fail as
-  `:changed`, or as `:wrong_card` for another card. Call `salvage` again.
+A region is lost if its ledger is bad or can't be read. A file whose *record*, with its name and
+size, was there isn't listed at all. One whose blocks were there is listed, and only the reads that
+touch them fail as `:damaged`. What was in a lost folder is in a top-level folder `lost 1`, `lost 2`
+and so on. If the card has changed since you called `salvage`, reads fail as `:changed`, or as
+`:wrong_card` for another card, and you have to call it again.
+
+## Limits
+
+**Some calls can lose work, or surprise you.**
+- Only one volume may be in a call on a card at a time. Two saves at once can destroy data.
+- Once `wake` has reported an edit, `write` and `resize` through an old handle overwrite it. Only
+  `replace` refuses.
+- `format` leaves the files' contents on the card.
+- `discard` can't take back a `sync` or a `replace` that failed but reached the card.
+- A file that's discarded while the card is away may be unreadable until it's back.
+- Writing again after a failed write to a large file, without waking, can make a conflict with
+  yourself.
+- `save_safely` may leave its temporary file in two cases, and prints the path in both. One is that
+  the `sync` which keeps a refused version fails. The other is that the card is changed in the
+  middle of the save, and then fails too. Keeping a refused version also saves your other unsaved
+  files.
+- `conflicts` goes by name alone. A file that you name like a copy makes a pair too, and a copy
+  whose long name was shortened pairs with each file that it fits.
+
+**Not all damage can be found or got around.**
+- File contents have no checksums, so a flipped bit is returned as data. The bookkeeping's checksums
+  are against accidents, and not forgery.
+- One bad ledger can take every file from a card that has few, even for `salvage`. A file's record
+  and its blocks are often in different regions.
+- `salvage` fails as `:damaged` if the good ledgers contradict each other. It also needs one good
+  copy of the header, which is kept twice. A torn header stays torn until the next save.
+- Gaps in a file can't be salvaged once any region is lost, since they look just like lost blocks.
+- `copy_files_off` stops at the first data block that won't read. A bad block can also fail a
+  volume's reads of the good ones before it, and block `sync`.
+
+**Memory and room are limited.**
+- An unsaved file is held whole in memory, however large it grows, because the other machine may
+  reuse any of its blocks. A saved file over `Options.max_held_bytes` (16 MiB) counts as large, and
+  isn't held. Each write to it is saved at once, so write to it in large pieces if you can.
+- `read_all` fails as `:too_large` over 1 GiB, gaps included, on a volume or a salvage. Use `read`
+  for a larger file. `conflicts` fails likewise over 1 GiB of paths. Both take another limit, as in
+  `read_all(file, limit: 4 << 30)`, but a program that runs out of memory panics.
+- Overwriting needs free space, since the old blocks stay until the new ones are saved.
+- A card has 10 to 2^32 blocks, and a record for every 8 of them, or at least 8 for each region.
+  Each file or folder takes one record. A file can't be larger than the card, even if it's mostly
+  gaps.
+
+**Some jobs are slow.**
+- Appending to a held file and syncing takes time for the whole file, and waking takes time for each
+  unsaved file.
+- Each scattered overwrite splits a large file further, and every later write to it takes time for
+  each piece. 100,000 overwrites of 4,096 bytes in a file of 256 MiB take about three minutes, and
+  write 29 GB. Overwrites in order slow down too, unless they're of whole blocks. A file that's in
+  many pieces stays that way.
+- Appends to a large file, or to a few in turn, keep their speed whatever their size, but only while
+  the card has long free stretches.
 
 ## Speed
 
@@ -268,142 +293,40 @@ real card would add its own.
 | Append 5,000 bytes to a large file, 200,000 times | 3.5 s | a save for each |
 | Append 16,384 bytes to two in turn, 100,000 times | 2.3 s | a save for each |
 
-## How sure it is
+## What is proved, and what is only tested
 
-The proofs are about one machine: what it holds in memory, and what it reads from the card and writes
-to it. They say what can't go wrong in a call, whether it returns or fails.
+**These are proved,** for any one call on one machine, whether it succeeds or fails.
+- A save writes nothing unless it has just found the card's header as this machine last saw it. It
+  never writes on a block that a saved file has, and it only succeeds once all that it wrote is
+  flushed.
+- Catching up with the card drops no unsaved write, unless a failed `sync` or `replace` of that file
+  turns out to have reached the card. A `sync` or a write only saves over the version that your
+  contents were made from, and `replace` never saves through an outdated handle.
+- A handle stays with its file, except that it may follow your unsaved version to a new one.
+- Once a call has found another machine's edit of a file, `read` returns nothing until `wake`
+  through the handles that it had then, unless they've followed your unsaved version.
+- `discard` never goes to the card. If it succeeds, one file has no unsaved writes left, and the
+  others keep all of theirs.
+- Salvaging never writes to the card.
+- `wake` reads an untouched card once. Otherwise it reads only the header, and the ledgers whose
+  entries there have changed.
 
-A *ledger* is one region's bookkeeping. It says which file owns each block there, and holds *records*,
-which give a file's id, name, size and *version*. The *header*, which is kept twice, has a stamp for
-each ledger. A machine *catches up* when `wake` or another call finds that the header has changed. A
-*save* is any call's change to the card, apart from `format`.
+**These are checked on every call,** so a slip would end in a panic or `:damaged`, and not on the
+card. Data only goes to free blocks, and bookkeeping is only written or believed if it describes a
+sound tree in which no block has two owners. The proofs about saving rest on those checks.
 
-**All of the rules below rely on these, which are only tested**
-- A call that should succeed does, and the rules add up across several machines.
-- Each save of new contents gives the file a new version, which is how other machines see the edit.
-- A machine catches up with each change that it finds, and `wake` reports it.
-- The failed saves that a machine remembers as its own are the right ones.
-- A path leads to the right file, and a file has the right path.
-- A file has the right bytes. That covers loading it, what `write` and `resize` change and mark as
-  unsaved, keeping its other blocks when it's saved, and what a read returns, from the cache or not.
+**Everything else is only tested,** including some things that the proofs rely on.
+- A call that should succeed does, a path leads to the right file, and a file has the right bytes,
+  whether it's read, saved or salvaged.
+- Each edit gets a new version, which other machines notice and `wake` reports. A machine tells its
+  own failed saves from their edits.
+- A card that's pulled in the middle of a save has each file as it was before or after.
+- A conflict's copy gets the right name, and nothing that's on a card makes a call panic.
 
-**Proved: stale bookkeeping isn't written over another machine's work**
-- A save reads the header first. It only writes if that's byte for byte as this machine last saw it,
-  and stops once a call to the card fails. Nothing else writes but `format`.
-- The ledgers in memory are always the ones that this header stamps. What the machine takes to be the
-  records, the blocks' owners and the used blocks is what they say.
-- A save never writes on one of those ledgers, or on a block that they give to a file. Each file that
-  it isn't saving keeps its record and its blocks.
-- A save writes a header only once all that it wrote before is flushed, and succeeds only once
-  everything is.
-- If one header is whole but out of date, a save replaces it before it writes any data or ledger. A
-  `sync` that succeeds leaves no such header that this machine has seen.
-- A header or a ledger that's written reads back as the same one.
-- *Only tested:* that `rename`, `remove` and `make_folder` save the right change, that a save that's
-  cut short leaves a whole header, old or new, and that a fresh mount accepts the saved card.
+The main test has three machines take random turns against a plain model, while the card fails,
+loses power and is copied. Others forge and damage cards at random, or lend one in the middle of a
+call. The tests run the first example and `save_safely` as they're shown here.
 
-**Proved: both versions survive**
-- Catching up keeps every unsaved write, with one exception. If a failed `sync` or `replace` of a
-  file turns out to have reached the card, and you haven't edited the file since, that counts as done.
-- Your unsaved version stays the same file only if the card still has the version that it was made
-  from, or your own failed save. Otherwise it becomes a new file, which needs none of the old blocks.
-- If the card has your own failed save, a block that you wrote only counts as saved if you haven't
-  changed its bytes since that save began.
-- A `sync` or a write only saves over the version that your contents were made from, and never over
-  a folder.
-- After catching up, no unsaved block is headed for a place that's in use on the card.
-- Saving a file writes each of its unsaved blocks, and asks for each to go at its place in the file.
-  If that save fails, it drops none of them.
-- *Only tested:* the copy's name, that the ledgers then give the file just the blocks that were asked
-  for, that `sync`, `remove` and the writes drop no other unsaved work, that a failed save's
-  blocks are where this machine noted them, and how much room the next `sync` needs.
-
-**Proved: a handle stays with its file**
-- An open handle keeps its file's id, and reads and writes go by that. An id leads only to its own
-  record and blocks.
-- The one exception is a file with unsaved writes, whose handles may get an id that has just been
-  made, as in a conflict. Catching up gives that id the file's unsaved bytes.
-- A mount never makes the same id twice, or gives a new file one that it knows to be in use.
-- A handle is refused if its file has no unsaved writes, and its record is gone or is now a folder's.
-
-**Proved: reading in pieces**
-- Catching up marks a handle just when its file has another version, unless that's one that this
-  machine has failed to save since it last found an edit. Only `wake` or `close` takes the mark off.
-- `read` returns no bytes through a marked handle, even if it was that read that caught up.
-- *Only tested:* that it then fails as `:changed`, that it succeeds otherwise, and that the pieces
-  which it does return are all from one version.
-
-**Proved: replacing**
-- Catching up outdates a handle just when its file has another version, unless that's one that this
-  machine remembers failing to save. An outdated handle stays outdated.
-- `replace` only saves if neither handle is outdated. It's one save, which asks for the source to be
-  removed, and for each of the source's unsaved blocks to go at its place in the target.
-- That save changes no other file's record or unsaved writes. If it succeeds, the target has its own
-  name and folder and the source's size, and neither file has unsaved writes.
-- Until that save has succeeded, `replace` keeps every unsaved write that catching up does.
-- *Only tested:* that the target gets the source's saved blocks, that the source leaves the card, the
-  order of the refusals, when there's room, and all of `conflicts`.
-
-**Proved: discarding**
-- `discard` makes no call to the card. It fails as `:changed` while the next report has a reloaded
-  region, and otherwise succeeds whenever the path leads to a file. It changes nothing if it fails,
-  or if that file has nothing unsaved.
-- It leaves that file with no unsaved writes. Other files keep all of theirs, the saved bookkeeping
-  is as it was, and no handle is closed or given another file.
-- A `sync` never saves over a file that had no unsaved writes when it began.
-- *Only tested:* that it's the file that you knew by that path, that it then reads as it was saved,
-  that its room and a new file's name are free again, and that no sync saves the discarded bytes as a
-  new file or with a later write.
-
-**Proved: salvaging**
-- `salvage` and its reads never write to the card, or flush it.
-- Each region either has the ledger that the header stamps, or is counted as lost and gives no block
-  to any file. It's only counted as lost if the card still has that header afterward.
-- The step that finds a read's blocks fails unless the card still has that header. It only picks
-  blocks that the ledgers give to that file, each at its own place. If a region is lost, it fails
-  unless it has a block for every byte that's asked for.
-- *Only tested:* that salvaging goes by the newer header, and that each read takes that step and
-  returns those blocks' bytes. So are the listings with their `lost N` folders, refusing ledgers that
-  contradict each other, and that a good region or a readable part is never refused or read as zeros.
-
-**Also proved**
-- If `wake` finds the header as it was, that's its only read. Otherwise it reads only the ledgers
-  whose stamps differ, with no more reads than there are of those. That a save stamps just the
-  regions that it changes is only tested.
-- The search for a free block never picks one that's used or promised to another write, and finds one
-  whenever there is one. Counting free blocks, and giving promised ones back, are only tested.
-- Data blocks never overlap each other, a header or a ledger, and a ledger always fits its place.
-- `read_all` never returns more bytes than its limit. That it refuses before it takes the memory is
-  only tested.
-- Decoding a header or a ledger doesn't panic, whatever its bytes. That nothing else on a card
-  makes a call panic is only tested.
-
-**Checked on every call,** so a slip here would end in a panic or `:damaged`, and not on the card
-- A save writes data only to free blocks, and only if every unsaved block has one. It writes
-  bookkeeping only if that describes a sound tree in which no block has two owners. The proofs about
-  used and unsaved blocks rest on these checks.
-- Each record that's written has a name, an id and a size that a card may have. The proof that a
-  ledger reads back rests on this check.
-- Bookkeeping that's read has to match its checksum and be sound in the same way.
-
-**Tested** by examples, and by three machines that take random turns against a model. The card fails
-in any call, loses power, is copied, is changed for its copy and has files forged into folders, and
-nobody has to wake. The games check what each call returns, whether a refusal is due, where a
-conflict's copy goes, which files pair, every notice, the free space, the cache, which ledgers are
-read, and what the card holds after each save or loss of power. tests/games.tests lists the few open
-choices that the model takes from the real run. They have no loan in the middle of a call, which is
-tested by examples.
-
-Two more games use bad cards. One forges records and runs between calls, and checks that nothing
-panics, that waking loses no unsaved write, and that no save leaves a card that won't mount. The
-other cuts saves, damages headers and ledgers, and checks each listing and read of the salvage
-against the rules and the bytes that were saved.
-
-Smaller drawn tests check discarding and reading without a wake, the room that's needed after failed
-syncs, that appends leave a file in a few pieces, and `save_safely` just as it's shown here, with
-cuts and loans in the middle of it.
-
-**Assumed:** two mounts never draw the same 64-bit random number, and a changed ledger never has the
-same 64-bit checksum. A card keeps what was flushed, and the slot reports one that's taken out in
-the middle of a call. File contents have no checksums, and the bookkeeping's are against accidents
-and not forgery.
+**It's assumed** that two mounts never draw the same 64-bit random number, that a changed ledger
+never has the same 64-bit checksum, that a card keeps what was flushed, and that the slot reports a
+loan.

@@ -90,7 +90,8 @@ pub unique type Volume {
     if (old self).is_current() { @keeps_work_of(old self) }
   }
 
-// Erases the card. Unless `regions` says otherwise, it gets a region for each MiB, up to 192.
+// Gives the card an empty file system, but leaves the old files' contents in its blocks. Unless
+// `regions` says otherwise, it gets a region for each MiB, up to 192.
 pub fn format(regions: Int? = none) fails Error uses Card, Random { store.format(regions) }
 
 pub fn mount(options: Options = Options {}) -> Volume fails Error uses Card, Random {
