@@ -28,7 +28,9 @@ pub fn Volume.size_of(self, handle: Handle) -> Size fails Error { @record(@file_
 pub fn Volume.read(edit self, handle: Handle, at: Size, edit into: [u8]) -> Size fails Error
     uses Card {
   claim before Volume.read_range(volume, id, _, _, _) { volume.open_files.get(handle)?.id == id }
-  claim before Volume.read_range(volume, _, _, _, _) { not volume.is_overtaken(handle) }
+  claim before Volume.read_range(volume, _, _, _, _) {
+    volume.open_files.get(handle) is some(opened) and not opened.is_overtaken
+  }
 
   // An earlier call may have found the edit, or this one may.
   if @news.has_changes and @is_overtaken(handle) { fail :changed }

@@ -28,6 +28,9 @@ pub data Replacement { target: Tag, version: Tag }
 // A try that's taken over from a discarded draft has none of this draft's writes, so this one
 // counts as edited since.
 pub fn Lineage.new(base: Tag?, taken_over: Tag? = none) -> Lineage {
+  claim result.base == base and result.attempt == taken_over and result.replacement is none
+  claim result.is_edited_since_attempt == (taken_over is not none)
+
   Lineage { base, attempt: taken_over, is_edited_since_attempt: taken_over is not none }
 }
 
